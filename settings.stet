@@ -1,0 +1,20 @@
+// What a designer asks for. This is only data, which the plain version reads too.
+
+// A side has a wall at each end. The upper limit keeps the number of cells within a Size.
+pub type Side = Int where 3 <= it < 1 << 28
+
+pub type Percent = Int where 0 <= it <= 100
+
+// The top left cell is (0, 0), and y grows downward.
+pub data Point { x: Int, y: Int }
+
+Point is Shown {
+  fn text(self) -> Text { "({@x}, {@y})" }
+}
+
+pub data Settings {
+  width: Side,
+  height: Side,
+  // How much of the noise is rock, to the nearest 128th.
+  rock_percent: Percent = 48,
+}

@@ -1,0 +1,21 @@
+// Rule 4: the package gives the same cave as the plain version.
+import caves { Percent, Settings }
+import ./plain
+
+// These sides end at every place in a tile, and reach past one vector of tiles.
+type Width = Int where 3 <= it <= 75
+type Height = Int where 3 <= it <= 35
+
+fn expect_agreement(seed: u64, settings: Settings) {
+  cave = caves.generate(seed, settings)
+  expected = plain.generate(seed, settings)
+  for y in 0..settings.height {
+    for x in 0..settings.width { expect cave.is_floor(x, y) == expected.is_floor(x, y) }
+  }
+
+  expect cave.floor_count() == expected.floor.count(is_floor => is_floor)
+}
+
+test "any noise" (seed: u64, width: Width, height: Height, rock_percent: Percent) {
+  expect_agreement(seed, Settings { width, height, rock_percent })
+}

@@ -1,0 +1,42 @@
+// The plain version, which says what cave a seed and settings give. It works a cell at a time, and
+// shares only the types of the settings with the package. Keep it that way, so that one slip can't
+// change both.
+import ../settings { Point, Settings }
+
+pub data Grid { width: Int, height: Int, floor: List<Bool> }
+
+fn Grid.index(self, point: Point) -> Int { point.y * @width + point.x }
+
+fn Grid.point(self, index: Int) -> Point { Point { x: index % @width, y: index / @width } }
+
+fn Grid.is_wall(self, point: Point) -> Bool {
+  point.x == 0 or point.y == 0 or point.x == @width - 1 or point.y == @height - 1
+}
+
+pub fn Grid.is_floor(self, x: Int, y: Int) -> Bool { @floor[@index(Point { x, y })] }
+
+pub fn generate(seed: u64, settings: Settings) -> Grid {
+  var grid = Grid { width: settings.width, height: settings.height, floor: [] }
+  for cell in 0..settings.width * settings.height {
+    point = grid.point(cell)
+    grid.floor.push(not grid.is_wall(point) and starts_as_floor(seed, point, settings.rock_percent))
+  }
+
+  grid
+}
+
+fn split_mix(start: u64) -> u64 {
+  var n = start
+  n = (n ^ (n >> 30)) *% 0xbf58_476d_1ce4_e5b9
+  n = (n ^ (n >> 27)) *% 0x94d0_49bb_1331_11eb
+  n ^ (n >> 31)
+}
+
+fn random_at(seed: u64, x: Int, y: Int) -> u64 {
+  split_mix(split_mix(seed) +% (u64(y) * 0x1_0000_0000 + u64(x)) *% 0x9e37_79b9_7f4a_7c15)
+}
+
+fn starts_as_floor(seed: u64, point: Point, rock_percent: Int) -> Bool {
+  roll = random_at(seed, point.x, point.y / 8).le_bytes()[point.y % 8] % 128
+  roll >= (rock_percent * 128 + 50) / 100
+}

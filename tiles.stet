@@ -1,0 +1,65 @@
+// Sets of cells, at one bit for each cell.
+//
+// A tile is a u64 that holds a square of 8 by 8 cells, with cell (x, y) in bit 8 * y + x. A board
+// is a list of tiles, row by row. Squares suit searches better than rows of 64 do, since the front
+// of a search crosses several cells of a square at once, whichever way it's heading.
+import ./settings { Point, Side }
+
+pub const left_column: u64 = 0x0101_0101_0101_0101
+pub const right_column: u64 = 0x8080_8080_8080_8080
+
+// Some of the cells of one tile.
+pub data Patch { tile: Size, cells: u64 }
+
+// Says where each cell is in a board. A ring of empty tiles surrounds the map, so that code can
+// look at a tile's neighbors without testing for an edge.
+pub data Layout { width: Side, height: Side }
+
+// The number of tiles in a row of a board.
+pub fn Layout.stride(self) -> Size { (@width + 7) / 8 + 2 }
+
+pub fn Layout.tile_rows(self) -> Size { (@height + 7) / 8 + 2 }
+
+pub fn Layout.empty_board(self) -> List<u64> { List.filled(@stride() * @tile_rows(), u64(0)) }
+
+pub fn Layout.contains(self, point: Point) -> Bool {
+  0 <= point.x < @width and 0 <= point.y < @height
+}
+
+pub fn Layout.patch_at(self, point: Point) -> Patch {
+  require @contains(point)
+
+  Patch {
+    tile: (point.y / 8 + 1) * @stride() + point.x / 8 + 1,
+    cells: u64(1) << (point.y % 8 * 8 + point.x % 8),
+  }
+}
+
+pub fn Layout.has(self, board: [u64], point: Point) -> Bool {
+  if not @contains(point) { return false }
+  patch = @patch_at(point)
+  board[patch.tile] & patch.cells != 0
+}
+
+// Returns a board of all the cells but the outer wall.
+pub fn Layout.interior(self) -> List<u64> {
+  var board = @empty_board()
+  stride = @stride()
+  columns = List.filled_by(stride, column => inner_lines(column, @width, left_column, 1))
+  for row in 0..@tile_rows() {
+    rows = inner_lines(row, @height, 0xff, 8)
+    for column, cells in columns { board[row * stride + column] = cells & rows }
+  }
+
+  board
+}
+
+// Returns those of a tile's columns, or those of its rows, that lie between the two walls.
+fn inner_lines(tile: Size, side: Side, first_line: u64, bits_apart: Size) -> u64 {
+  var cells: u64 = 0
+  for line in 0..8 {
+    if 0 < (tile - 1) * 8 + line < side - 1 { cells |= first_line << (line * bits_apart) }
+  }
+
+  cells
+}
