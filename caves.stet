@@ -3,14 +3,19 @@
 pub module
 
 import ./noise { Noise }
+import ./rules
 import ./settings as model
 import ./terrain { Terrain }
 import ./tiles { Layout }
 
+pub type Counts = rules.Counts
+pub type InvalidRule = rules.InvalidRule
 pub type Percent = model.Percent
 pub type Point = model.Point
+pub type Rule = rules.Rule
 pub type Settings = model.Settings
 pub type Side = model.Side
+pub type Stage = model.Stage
 
 pub type Cave { layout: Layout, floor: List<u64> }
 
@@ -19,6 +24,7 @@ pub fn generate(seed: u64, settings: Settings) -> Cave {
   noise = Noise(seed)
   var terrain = Terrain(layout)
   terrain.dig(noise.floor(layout, settings.rock_percent))
+  terrain.grow(settings.schedule)
   Cave { layout, floor: terrain.floor }
 }
 

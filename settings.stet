@@ -1,4 +1,5 @@
 // What a designer asks for. This is only data, which the plain version reads too.
+import ./rules { Rule }
 
 // A side has a wall at each end. The upper limit keeps the number of cells within a Size.
 pub type Side = Int where 3 <= it < 1 << 28
@@ -12,9 +13,14 @@ Point is Shown {
   fn text(self) -> Text { "({@x}, {@y})" }
 }
 
+// A rule, and how many times in a row to apply it.
+pub data Stage { rule: Rule, steps: Size }
+
 pub data Settings {
   width: Side,
   height: Side,
   // How much of the noise is rock, to the nearest 128th.
   rock_percent: Percent = 48,
+  // The stages run in order.
+  schedule: List<Stage> = [Stage { rule: Rule.smooth(), steps: 5 }],
 }

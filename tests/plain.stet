@@ -1,6 +1,7 @@
 // The plain version, which says what cave a seed and settings give. It works a cell at a time, and
 // shares only the types of the settings with the package. Keep it that way, so that one slip can't
 // change both.
+import ../rules { Rule }
 import ../settings { Point, Settings }
 
 pub data Grid { width: Int, height: Int, floor: List<Bool> }
@@ -22,6 +23,10 @@ pub fn generate(seed: u64, settings: Settings) -> Grid {
     grid.floor.push(not grid.is_wall(point) and starts_as_floor(seed, point, settings.rock_percent))
   }
 
+  for stage in settings.schedule {
+    for _ in 0..stage.steps { grid.apply(stage.rule) }
+  }
+
   grid
 }
 
@@ -39,4 +44,23 @@ fn random_at(seed: u64, x: Int, y: Int) -> u64 {
 fn starts_as_floor(seed: u64, point: Point, rock_percent: Int) -> Bool {
   roll = random_at(seed, point.x, point.y / 8).le_bytes()[point.y % 8] % 128
   roll >= (rock_percent * 128 + 50) / 100
+}
+
+fn Grid.apply(edit self, rule: Rule) {
+  var next = copy @floor
+  for y in 1..@height - 1 {
+    for x in 1..@width - 1 {
+      var rocks = 0
+      for dy in -1..=1 {
+        for dx in -1..=1 {
+          if (dx != 0 or dy != 0) and not @is_floor(x + dx, y + dy) { rocks += 1 }
+        }
+      }
+
+      counts = if @is_floor(x, y) { rule.birth } else { rule.survival }
+      next[@index(Point { x, y })] = (counts >> rocks) & 1 == 0
+    }
+  }
+
+  @floor = next
 }
