@@ -3,15 +3,22 @@
 pub module
 
 import ./noise { Noise }
+import ./problem
+import ./rooms
 import ./rules
 import ./settings as model
 import ./terrain { Terrain }
 import ./tiles { Layout }
 
+pub type Cell = rooms.Cell
 pub type Counts = rules.Counts
+pub type InvalidDrawing = rooms.InvalidDrawing
 pub type InvalidRule = rules.InvalidRule
+pub type Lock = rooms.Lock
 pub type Percent = model.Percent
 pub type Point = model.Point
+pub type Problem = problem.Problem
+pub type Room = rooms.Room
 pub type Rule = rules.Rule
 pub type Settings = model.Settings
 pub type Side = model.Side
@@ -19,10 +26,14 @@ pub type Stage = model.Stage
 
 pub type Cave { layout: Layout, floor: List<u64> }
 
-pub fn generate(seed: u64, settings: Settings) -> Cave {
+pub fn generate(seed: u64, settings: Settings) -> Cave fails Problem {
   layout = Layout { width: settings.width, height: settings.height }
   noise = Noise(seed)
   var terrain = Terrain(layout)
+  for room in settings.rooms {
+    for lock in room.locks { terrain.lock(lock) }
+  }
+
   terrain.dig(noise.floor(layout, settings.rock_percent))
   terrain.grow(settings.schedule)
   Cave { layout, floor: terrain.floor }

@@ -33,3 +33,36 @@ test "stages run in order" {
   expect empty_hall_after([smooth, clear]) == empty_hall_after([])
   expect empty_hall_after([clear, smooth]) == empty_hall_after([smooth])
 }
+
+test "a room outlasts rules that would clear it or bury it" {
+  settings = Settings {
+    width: 6,
+    height: 4,
+    rooms: [Room.draw(1, 1, "#..")],
+    schedule: [Stage { rule: Rule.parse("B/S"), steps: 1 }],
+  }
+
+  expect generate(1, settings).drawing() == "######\n##...#\n#....#\n######"
+
+  bury = Stage { rule: Rule.parse("B012345678/S012345678"), steps: 1 }
+  buried = generate(1, Settings { ..settings, schedule: [bury] })
+  expect buried.drawing() == "######\n##..##\n######\n######"
+}
+
+fn hall_with(take rooms: List<Room>) -> Cave {
+  generate(1, Settings { width: 8, height: 6, rock_percent: 0, schedule: [], rooms })
+}
+
+test "a room that doesn't fit is refused" {
+  expect hall_with([Room.draw(7, 2, "##")]) fails :lock_outside_map(Point { x: 8, y: 2 })
+  expect hall_with([Room.draw(2, 5, "#.")]) fails :floor_on_outer_wall(Point { x: 3, y: 5 })
+  expect hall_with([Room.draw(7, 5, "#??\n???")]) succeeds
+}
+
+test "rooms may overlap only where they agree" {
+  wall = Room.draw(2, 2, "##")
+  gap = Room.draw(3, 2, ".")
+  expect hall_with([wall, wall]) succeeds
+  expect hall_with([wall, gap]) fails :locks_disagree(Point { x: 3, y: 2 })
+  expect hall_with([gap, wall]) fails :locks_disagree(Point { x: 3, y: 2 })
+}

@@ -1,4 +1,5 @@
 // What a designer asks for. This is only data, which the plain version reads too.
+import ./rooms { Room }
 import ./rules { Rule }
 
 // A side has a wall at each end. The upper limit keeps the number of cells within a Size.
@@ -23,4 +24,6 @@ pub data Settings {
   rock_percent: Percent = 48,
   // The stages run in order.
   schedule: List<Stage> = [Stage { rule: Rule.smooth(), steps: 5 }],
+  // Rooms may overlap where they agree.
+  rooms: List<Room> = [],
 }

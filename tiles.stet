@@ -26,6 +26,10 @@ pub fn Layout.contains(self, point: Point) -> Bool {
   0 <= point.x < @width and 0 <= point.y < @height
 }
 
+pub fn Layout.is_outer_wall(self, point: Point) -> Bool {
+  point.x == 0 or point.y == 0 or point.x == @width - 1 or point.y == @height - 1
+}
+
 pub fn Layout.patch_at(self, point: Point) -> Patch {
   require @contains(point)
 

@@ -1,5 +1,6 @@
 // Rule 4: the package gives the same cave as the plain version.
-import caves { Percent, Rule, Settings, Stage }
+import caves { Cell, Lock, Percent, Point, Problem, Room, Rule, Settings, Stage }
+import ./designs
 import ./plain
 
 // These sides end at every place in a tile, and reach past one vector of tiles.
@@ -8,9 +9,18 @@ type Height = Int where 3 <= it <= 35
 type ShortStage = Stage where it.steps <= 3
 type Schedule = List<ShortStage> where it.size <= 3
 
+fn problem_with(seed: u64, settings: Settings) -> Problem? {
+  _ = caves.generate(seed, settings) catch problem { return problem }
+  none
+}
+
 fn expect_agreement(seed: u64, settings: Settings) {
+  expected = plain.generate(seed, settings) catch problem {
+    expect problem_with(seed, settings) == problem
+    return
+  }
+
   cave = caves.generate(seed, settings)
-  expected = plain.generate(seed, settings)
   for y in 0..settings.height {
     for x in 0..settings.width { expect cave.is_floor(x, y) == expected.is_floor(x, y) }
   }
@@ -31,4 +41,13 @@ test "each count by itself, for floor and for rock" {
   rule = each(Rule { birth: counts, survival: 0 }, Rule { birth: 0, survival: counts })
   schedule: List<Stage> = [Stage { rule, steps: 1 }]
   expect_agreement(3, Settings { width: 70, height: 20, rock_percent: each(15, 50, 85), schedule })
+}
+
+test "designs with rooms" (seed: u64) { expect_agreement(seed, designs.from_seed(seed)) }
+
+type Coordinate = Int where -1 <= it <= 5
+
+test "any locks, even ones that have to be refused" (cells: List<(Coordinate, Coordinate, Cell)>) {
+  locks = cells.map(((x, y, cell)) => Lock { at: Point { x, y }, cell })
+  expect_agreement(1, Settings { width: 5, height: 5, rooms: [Room { locks }] })
 }

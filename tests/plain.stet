@@ -1,10 +1,12 @@
 // The plain version, which says what cave a seed and settings give. It works a cell at a time, and
-// shares only the types of the settings with the package. Keep it that way, so that one slip can't
-// change both.
+// shares only the types of the settings and the problems with the package. Keep it that way, so
+// that one slip can't change both.
+import ../problem { Problem }
+import ../rooms { Cell, Lock }
 import ../rules { Rule }
 import ../settings { Point, Settings }
 
-pub data Grid { width: Int, height: Int, floor: List<Bool> }
+pub data Grid { width: Int, height: Int, floor: List<Bool>, locks: List<Cell?> }
 
 fn Grid.index(self, point: Point) -> Int { point.y * @width + point.x }
 
@@ -16,11 +18,26 @@ fn Grid.is_wall(self, point: Point) -> Bool {
 
 pub fn Grid.is_floor(self, x: Int, y: Int) -> Bool { @floor[@index(Point { x, y })] }
 
-pub fn generate(seed: u64, settings: Settings) -> Grid {
-  var grid = Grid { width: settings.width, height: settings.height, floor: [] }
-  for cell in 0..settings.width * settings.height {
-    point = grid.point(cell)
-    grid.floor.push(not grid.is_wall(point) and starts_as_floor(seed, point, settings.rock_percent))
+// Changes a cell, unless it's locked or in the outer wall.
+fn Grid.set(edit self, cell: Int, is_floor: Bool) {
+  if @locks[cell] is none and not @is_wall(@point(cell)) { @floor[cell] = is_floor }
+}
+
+pub fn generate(seed: u64, settings: Settings) -> Grid fails Problem {
+  area = settings.width * settings.height
+  var grid = Grid {
+    width: settings.width,
+    height: settings.height,
+    floor: List.filled(area, false),
+    locks: List<Cell?>.filled(area, none),
+  }
+
+  for room in settings.rooms {
+    for lock in room.locks { grid.lock(lock) }
+  }
+
+  for cell in 0..area {
+    grid.set(cell, starts_as_floor(seed, grid.point(cell), settings.rock_percent))
   }
 
   for stage in settings.schedule {
@@ -28,6 +45,15 @@ pub fn generate(seed: u64, settings: Settings) -> Grid {
   }
 
   grid
+}
+
+fn Grid.lock(edit self, lock: Lock) fails Problem {
+  at = lock.at
+  if at.x < 0 or at.y < 0 or at.x >= @width or at.y >= @height { fail :lock_outside_map(at) }
+  if lock.cell is :floor and @is_wall(at) { fail :floor_on_outer_wall(at) }
+  if @locks[@index(at)] is some(earlier) and earlier != lock.cell { fail :locks_disagree(at) }
+  @locks[@index(at)] = lock.cell
+  @floor[@index(at)] = lock.cell is :floor
 }
 
 fn split_mix(start: u64) -> u64 {
@@ -58,7 +84,8 @@ fn Grid.apply(edit self, rule: Rule) {
       }
 
       counts = if @is_floor(x, y) { rule.birth } else { rule.survival }
-      next[@index(Point { x, y })] = (counts >> rocks) & 1 == 0
+      cell = @index(Point { x, y })
+      if @locks[cell] is none { next[cell] = (counts >> rocks) & 1 == 0 }
     }
   }
 

@@ -1,0 +1,14 @@
+// The reasons that a cave can't be made.
+import ./settings { Point }
+
+pub type Problem = lock_outside_map(Point) | floor_on_outer_wall(Point) | locks_disagree(Point)
+
+Problem is Shown {
+  fn text(self) -> Text {
+    match self {
+      :lock_outside_map(at) => "a room locks {at}, which is outside the map"
+      :floor_on_outer_wall(at) => "a room has floor at {at}, which is in the outer wall"
+      :locks_disagree(at) => "{at} is locked both as rock and as floor"
+    }
+  }
+}

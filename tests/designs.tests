@@ -1,0 +1,49 @@
+// Makes varied settings from a seed. Generated values seldom have rooms that fit their map, or
+// rules that leave a cave with several chambers.
+import caves { Cell, Lock, Point, Room, Rule, Settings, Stage }
+import random { Rng }
+
+pub fn from_seed(seed: u64) -> Settings {
+  var rng = random.new(seed)
+  width = rng.between(3, 70)
+  height = rng.between(3, 40)
+  Settings {
+    width,
+    height,
+    rock_percent: if rng.chance(0.2) { rng.between(0, 100) } else { rng.between(40, 62) },
+    schedule: List.filled_by(rng.below(4), _ => any_stage(edit rng)),
+    rooms: any_rooms(edit rng, width, height),
+  }
+}
+
+fn any_stage(edit rng: Rng) -> Stage {
+  odd_rule = Rule { birth: u16(rng.below(512)), survival: u16(rng.below(512)) }
+  rules = [Rule.smooth(), Rule.smooth(), Rule.pillars(), Rule.caverns(), Rule.erode(), odd_rule]
+  Stage { rule: rules[rng.below(rules.size)], steps: rng.below(4) }
+}
+
+// Each room is a ring of rock with a few doors or none, around floor or unlocked cells. It's cut
+// short by the outer wall and by earlier rooms, so the locks are always valid.
+fn any_rooms(edit rng: Rng, width: Int, height: Int) -> List<Room> {
+  var rooms = List<Room>(), taken = Set<Point>()
+  for _ in 0..rng.below(4) {
+    (left, top) = (rng.below(width), rng.below(height))
+    (right, bottom) = (left + rng.below(14), top + rng.below(14))
+    is_hollow = rng.chance(0.3)
+    var locks = List<Lock>()
+    for y in max(top, 1)..min(bottom + 1, height - 1) {
+      for x in max(left, 1)..min(right + 1, width - 1) {
+        at = Point { x, y }
+        is_ring = x == left or x == right or y == top or y == bottom
+        if taken.has(at) or (is_hollow and not is_ring) { continue }
+        cell: Cell = if is_ring and rng.chance(0.9) { :rock } else { :floor }
+        taken.add(at)
+        locks.push(Lock { at, cell })
+      }
+    }
+
+    rooms.push(Room { locks })
+  }
+
+  rooms
+}
