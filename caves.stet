@@ -3,6 +3,7 @@
 pub module
 
 import ./noise { Noise }
+import ./pockets
 import ./problem
 import ./rooms
 import ./rules
@@ -36,6 +37,7 @@ pub fn generate(seed: u64, settings: Settings) -> Cave fails Problem {
 
   terrain.dig(noise.floor(layout, settings.rock_percent))
   terrain.grow(settings.schedule)
+  _ = pockets.fill(edit terrain, settings.min_chamber_size)
   Cave { layout, floor: terrain.floor }
 }
 

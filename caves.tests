@@ -9,12 +9,20 @@ test "with no rock in the noise, only the outer wall is left" {
 }
 
 test "everything beyond the map is rock" (x: Int, y: Int) {
-  cave = generate(1, Settings { width: 5, height: 4, rock_percent: 0, schedule: [] })
+  cave = generate(1, Settings {
+    width: 5,
+    height: 4,
+    rock_percent: 0,
+    schedule: [],
+    min_chamber_size: 0,
+  })
+
   expect cave.is_floor(x, y) == (1 <= x <= 3 and 1 <= y <= 2)
 }
 
 fn empty_hall_after(take schedule: List<Stage>) -> Text {
-  generate(1, Settings { width: 7, height: 5, rock_percent: 0, schedule }).drawing()
+  generate(1, Settings { width: 7, height: 5, rock_percent: 0, schedule, min_chamber_size: 0 })
+    .drawing()
 }
 
 test "the outer wall counts as rock, so smoothing rounds a hall's corners" {
@@ -38,6 +46,7 @@ test "a room outlasts rules that would clear it or bury it" {
   settings = Settings {
     width: 6,
     height: 4,
+    min_chamber_size: 0,
     rooms: [Room.draw(1, 1, "#..")],
     schedule: [Stage { rule: Rule.parse("B/S"), steps: 1 }],
   }
@@ -65,4 +74,16 @@ test "rooms may overlap only where they agree" {
   expect hall_with([wall, wall]) succeeds
   expect hall_with([wall, gap]) fails :locks_disagree(Point { x: 3, y: 2 })
   expect hall_with([gap, wall]) fails :locks_disagree(Point { x: 3, y: 2 })
+}
+
+test "a pocket is filled if it's under the size, unless it has locked floor" {
+  // The wall leaves four cells on the left, and six on the right.
+  wall = Room.draw(3, 1, "#\n#")
+  settings = Settings { width: 8, height: 4, rock_percent: 0, schedule: [], rooms: [wall] }
+  expect generate(1, Settings { ..settings, min_chamber_size: 5 }).floor_count() == 6
+  expect generate(1, Settings { ..settings, min_chamber_size: 6 }).floor_count() == 6
+
+  rooms: List<Room> = [wall, Room.draw(1, 1, ".")]
+  cave = generate(1, Settings { ..settings, rooms, min_chamber_size: 7 })
+  expect cave.floor_count() == 4 and cave.is_floor(2, 2)
 }

@@ -26,4 +26,6 @@ pub data Settings {
   schedule: List<Stage> = [Stage { rule: Rule.smooth(), steps: 5 }],
   // Rooms may overlap where they agree.
   rooms: List<Room> = [],
+  // A chamber with fewer cells than this is filled, unless it has locked floor.
+  min_chamber_size: Size = 12,
 }

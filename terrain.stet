@@ -8,7 +8,7 @@ import ./tiles { Layout, Patch }
 pub type Terrain {
   pub readonly layout: Layout,
   pub readonly floor: List<u64>,
-  pub readonly locked_floor: List<u64>,
+  locked_floor: List<u64>,
   // The cells that are allowed to be floor, which leaves out locked rock and the outer wall.
   pub readonly passable: List<u64>,
 }
@@ -39,6 +39,15 @@ pub fn Terrain.lock(edit self, lock: Lock) fails Problem {
       @floor[tile] |= cells
     }
   }
+}
+
+pub fn Terrain.has_locked_floor(self, patch: Patch) -> Bool {
+  @locked_floor[patch.tile] & patch.cells != 0
+}
+
+// Turns a patch into rock, where that's allowed.
+pub fn Terrain.fill(edit self, patch: Patch) {
+  @floor[patch.tile] &= ~patch.cells | @locked_floor[patch.tile]
 }
 
 // Turns a board's cells into floor, where that's allowed.

@@ -11,6 +11,33 @@ pub const right_column: u64 = 0x8080_8080_8080_8080
 // Some of the cells of one tile.
 pub data Patch { tile: Size, cells: u64 }
 
+// Keeps only the first of the cells, in reading order.
+pub inline fn Patch.first_cell(self) -> Patch {
+  Patch { tile: @tile, cells: @cells & (0 -% @cells) }
+}
+
+// Returns the cells of the same tile that are one step from any of these.
+pub inline fn spread(cells: u64) -> u64 {
+  (cells >> 8) | (cells <<% 8) | ((cells >> 1) & ~right_column) | ((cells <<% 1) & ~left_column)
+}
+
+// These four return the cells that are one step from a patch, over one edge of its tile.
+pub inline fn Patch.over_top(self, stride: Size) -> Patch {
+  Patch { tile: @tile - stride, cells: @cells <<% 56 }
+}
+
+pub inline fn Patch.over_bottom(self, stride: Size) -> Patch {
+  Patch { tile: @tile + stride, cells: @cells >> 56 }
+}
+
+pub inline fn Patch.over_left(self) -> Patch {
+  Patch { tile: @tile - 1, cells: (@cells & left_column) << 7 }
+}
+
+pub inline fn Patch.over_right(self) -> Patch {
+  Patch { tile: @tile + 1, cells: (@cells & right_column) >> 7 }
+}
+
 // Says where each cell is in a board. A ring of empty tiles surrounds the map, so that code can
 // look at a tile's neighbors without testing for an edge.
 pub data Layout { width: Side, height: Side }
@@ -36,6 +63,17 @@ pub fn Layout.patch_at(self, point: Point) -> Patch {
   Patch {
     tile: (point.y / 8 + 1) * @stride() + point.x / 8 + 1,
     cells: u64(1) << (point.y % 8 * 8 + point.x % 8),
+  }
+}
+
+// Returns the first of a patch's cells, in reading order.
+pub fn Layout.first_point(self, patch: Patch) -> Point {
+  require patch.cells != 0
+
+  bit = patch.cells.trailing_zeros()
+  Point {
+    x: (patch.tile % @stride() - 1) * 8 + bit % 8,
+    y: (patch.tile / @stride() - 1) * 8 + bit / 8,
   }
 }
 

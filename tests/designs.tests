@@ -13,6 +13,7 @@ pub fn from_seed(seed: u64) -> Settings {
     rock_percent: if rng.chance(0.2) { rng.between(0, 100) } else { rng.between(40, 62) },
     schedule: List.filled_by(rng.below(4), _ => any_stage(edit rng)),
     rooms: any_rooms(edit rng, width, height),
+    min_chamber_size: rng.below(3) * rng.below(12),
   }
 }
 

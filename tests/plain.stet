@@ -44,6 +44,7 @@ pub fn generate(seed: u64, settings: Settings) -> Grid fails Problem {
     for _ in 0..stage.steps { grid.apply(stage.rule) }
   }
 
+  grid.fill_pockets(settings.min_chamber_size)
   grid
 }
 
@@ -90,4 +91,42 @@ fn Grid.apply(edit self, rule: Rule) {
   }
 
   @floor = next
+}
+
+// Up, right, down and left. The cell can't be in the outer wall.
+fn Grid.neighbors(self, cell: Int) -> [Int; 4] {
+  [cell - @width, cell + 1, cell + @width, cell - 1]
+}
+
+// Lists the cells of each chamber. A chamber's first cell in reading order comes first in its list,
+// and the chambers are in the order of those cells.
+fn Grid.chambers(self) -> List<List<Int>> {
+  var chambers = List<List<Int>>(), is_seen = List.filled(@floor.size, false)
+  for first in 0..@floor.size {
+    if not @floor[first] or is_seen[first] { continue }
+    var chamber: List<Int> = [first], done = 0
+    is_seen[first] = true
+    while done < chamber.size {
+      for neighbor in @neighbors(chamber[done]) {
+        if @floor[neighbor] and not is_seen[neighbor] {
+          is_seen[neighbor] = true
+          chamber.push(neighbor)
+        }
+      }
+
+      done += 1
+    }
+
+    chambers.push(chamber)
+  }
+
+  chambers
+}
+
+fn Grid.fill_pockets(edit self, min_size: Int) {
+  for chamber in @chambers() {
+    if chamber.size < min_size and chamber.all(cell => @locks[cell] is none) {
+      for cell in chamber { @set(cell, false) }
+    }
+  }
 }
