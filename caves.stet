@@ -3,6 +3,7 @@
 pub module
 
 import ./noise { Noise }
+import ./passages
 import ./pockets
 import ./problem
 import ./rooms
@@ -37,7 +38,9 @@ pub fn generate(seed: u64, settings: Settings) -> Cave fails Problem {
 
   terrain.dig(noise.floor(layout, settings.rock_percent))
   terrain.grow(settings.schedule)
-  _ = pockets.fill(edit terrain, settings.min_chamber_size)
+  largest = pockets.fill(edit terrain, settings.min_chamber_size)
+  if largest.size == 0 { fail :too_little_floor }
+  passages.connect(edit terrain, largest.items(), noise, settings.passage_radius)
   Cave { layout, floor: terrain.floor }
 }
 

@@ -87,3 +87,47 @@ test "a pocket is filled if it's under the size, unless it has locked floor" {
   cave = generate(1, Settings { ..settings, rooms, min_chamber_size: 7 })
   expect cave.floor_count() == 4 and cave.is_floor(2, 2)
 }
+
+// The noise is all rock, so the only floor is the rooms' and the passages'.
+fn rock_with(take rooms: List<Room>, passage_radius: Size = 0) -> Cave {
+  generate(1, Settings { width: 12, height: 7, rock_percent: 100, rooms, passage_radius })
+}
+
+test "a passage takes the shortest way, and is widened by its radius" {
+  ends = Room.draw(2, 3, ".??????.")
+  expect rock_with([ends]).floor_count() == 8
+  expect rock_with([ends], passage_radius: 1).drawing() == """
+    ############
+    ############
+    ###......###
+    ##........##
+    ###......###
+    ############
+    ############
+    """
+}
+
+test "a passage goes around a room to reach its door" {
+  room = Room.draw(2, 1, "###\n..#\n###")
+  expect rock_with([room, Room.draw(5, 2, ".")]).drawing() == """
+    ############
+    ############
+    #...#.######
+    #.###.######
+    #.....######
+    ############
+    ############
+    """
+}
+
+test "widening doesn't reach through a locked wall" {
+  cave = rock_with([Room.draw(1, 2, ".????????.\n##########")], passage_radius: 1 << 50)
+  expect cave.floor_count() == 20
+}
+
+test "a room with no door is refused" {
+  rooms: List<Room> = [Room.draw(6, 2, "?#?\n#.#\n?#?"), Room.draw(1, 1, "..")]
+  expect rock_with(rooms) fails :cut_off(Point { x: 7, y: 3 }, Point { x: 1, y: 1 })
+}
+
+expect rock_with([]) fails :too_little_floor

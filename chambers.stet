@@ -16,8 +16,42 @@ pub fn Chambers.of(layout: Layout, take board: List<u64>) -> Chambers {
   Chambers { layout, remaining: board }
 }
 
-// Sets chamber to the next one, and returns its first cell. Chambers come in the reading order of
-// their first cells.
+// Returns the chambers of the floor that don't touch main, and adds the ones that do to it. That
+// saves flooding main again after each change to the floor.
+pub fn Chambers.apart_from(layout: Layout, floor: [u64], edit main: [u64]) -> Chambers {
+  var remaining = List.filled_by(floor.size, tile => floor[tile] & ~main[tile]), joined = Patches()
+  stride = layout.stride()
+  for tile in 0..floor.size {
+    if remaining[tile] == 0 { continue }
+    cells = remaining[tile] & cells_next_to(main, stride, tile)
+    if cells == 0 { continue }
+    flood(edit remaining, stride, Patch { tile, cells }, edit joined)
+    for patch in joined.items() { main[patch.tile] |= patch.cells }
+  }
+
+  Chambers { layout, remaining }
+}
+
+// Returns the cells of a tile that are one step from any of the board's.
+inline fn cells_next_to(board: [u64], stride: Size, tile: Size) -> u64 {
+  above = Patch { tile: tile - stride, cells: board[tile - stride] }
+  below = Patch { tile: tile + stride, cells: board[tile + stride] }
+  left = Patch { tile: tile - 1, cells: board[tile - 1] }
+  right = Patch { tile: tile + 1, cells: board[tile + 1] }
+  spread(board[tile])
+    | above.over_bottom(stride).cells
+    | below.over_top(stride).cells
+    | left.over_right().cells
+    | right.over_left().cells
+}
+
+// Leaves out the chamber that has this cell, if it's still to come.
+pub fn Chambers.skip(edit self, cell: Patch, edit scratch: Patches) {
+  flood(edit @remaining, @layout.stride(), cell, edit scratch)
+}
+
+// Sets chamber to the next one, and returns its first cell, which is also in its first patch.
+// Chambers come in the reading order of their first cells.
 pub fn Chambers.next(edit self, edit chamber: Patches) -> Patch? {
   first = try @first_remaining()
   flood(edit @remaining, @layout.stride(), first, edit chamber)

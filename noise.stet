@@ -1,6 +1,6 @@
 // Random numbers that depend only on the seed and a position, so that any number of them can be
 // worked out side by side. A change here changes the cave of every seed that a game has saved.
-import ./settings { Percent }
+import ./settings { Percent, Point }
 import ./tiles { Layout, left_column, right_column }
 
 pub type Noise { key: u64 }
@@ -11,6 +11,14 @@ pub fn Noise.new(seed: u64) -> Noise { Noise { key: mix(seed) } }
 // Returns 64 random bits for a pair of numbers, each below 2^32.
 pub inline fn Noise.at(self, x: Size, y: Size) -> u64 {
   mix(@key +% ((u64(y) <<% 32) | u64(x)) *% 0x9e37_79b9_7f4a_7c15)
+}
+
+// Returns a number below count for a cell. No row is numbered as high as 2^31, so these numbers are
+// separate from the ones that fill the map.
+pub fn Noise.choice(self, point: Point, count: Size) -> Size {
+  require count > 0
+
+  Size(@at(point.x, point.y + (1 << 31)) % u64(count))
 }
 
 // This is SplitMix64's output function.

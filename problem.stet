@@ -1,7 +1,12 @@
 // The reasons that a cave can't be made.
 import ./settings { Point }
 
-pub type Problem = lock_outside_map(Point) | floor_on_outer_wall(Point) | locks_disagree(Point)
+pub type Problem =
+  | lock_outside_map(Point)
+  | floor_on_outer_wall(Point)
+  | locks_disagree(Point)
+  | too_little_floor
+  | cut_off(Point, Point)
 
 Problem is Shown {
   fn text(self) -> Text {
@@ -9,6 +14,9 @@ Problem is Shown {
       :lock_outside_map(at) => "a room locks {at}, which is outside the map"
       :floor_on_outer_wall(at) => "a room has floor at {at}, which is in the outer wall"
       :locks_disagree(at) => "{at} is locked both as rock and as floor"
+      :too_little_floor =>
+        "too little floor is left after the rules have run and pockets are filled"
+      :cut_off(a, b) => "locked rock blocks every passage between the floor at {a} and at {b}"
     }
   }
 }

@@ -28,4 +28,6 @@ pub data Settings {
   rooms: List<Room> = [],
   // A chamber with fewer cells than this is filled, unless it has locked floor.
   min_chamber_size: Size = 12,
+  // How many cells are dug out on each side of a passage's middle line.
+  passage_radius: Size = 1,
 }

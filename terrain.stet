@@ -50,6 +50,11 @@ pub fn Terrain.fill(edit self, patch: Patch) {
   @floor[patch.tile] &= ~patch.cells | @locked_floor[patch.tile]
 }
 
+// Turns a patch into floor, where that's allowed.
+pub fn Terrain.dig_patch(edit self, patch: Patch) {
+  @floor[patch.tile] |= patch.cells & @passable[patch.tile]
+}
+
 // Turns a board's cells into floor, where that's allowed.
 pub simd fn Terrain.dig(edit self, cells: [u64]) {
   require cells.size == @floor.size

@@ -14,6 +14,7 @@ pub fn from_seed(seed: u64) -> Settings {
     schedule: List.filled_by(rng.below(4), _ => any_stage(edit rng)),
     rooms: any_rooms(edit rng, width, height),
     min_chamber_size: rng.below(3) * rng.below(12),
+    passage_radius: rng.below(3),
   }
 }
 

@@ -45,6 +45,7 @@ pub fn generate(seed: u64, settings: Settings) -> Grid fails Problem {
   }
 
   grid.fill_pockets(settings.min_chamber_size)
+  grid.connect(seed, settings.passage_radius)
   grid
 }
 
@@ -127,6 +128,57 @@ fn Grid.fill_pockets(edit self, min_size: Int) {
   for chamber in @chambers() {
     if chamber.size < min_size and chamber.all(cell => @locks[cell] is none) {
       for cell in chamber { @set(cell, false) }
+    }
+  }
+}
+
+fn Grid.connect(edit self, seed: u64, radius: Int) fails Problem {
+  largest = @chambers().min_by(chamber => (-chamber.size, chamber[0])) else fail :too_little_floor
+  main_cell = largest[0]
+  loop {
+    chambers = @chambers()
+    if chambers.size == 1 { return }
+
+    var routes = List<Int>(), ends = Set<Int>()
+    for chamber in chambers {
+      if chamber.any(cell => cell == main_cell or ends.has(cell)) { continue }
+      var search = Search.from(chamber)
+      while search.steps == 0 or not search.front.any(cell => @floor[cell]) {
+        search.advance(self)
+        if search.front.is_empty() { fail :cut_off(@point(chamber[0]), @point(main_cell)) }
+      }
+
+      var at = search.front.filter(cell => @floor[cell]).min() else panic("the front has floor")
+      ends.add(at)
+      for steps in reverse 1..search.steps {
+        choices = @neighbors(at).filter(cell => search.distances.get(cell) == steps)
+        point = @point(at)
+        at = choices[Int(random_at(seed, point.x, point.y + 0x8000_0000) % u64(choices.size))]
+        routes.push(at)
+      }
+    }
+
+    var widening = Search.from(routes)
+    while widening.steps < radius and not widening.front.is_empty() { widening.advance(self) }
+    for cell, _ in widening.distances { @set(cell, true) }
+  }
+}
+
+// A breadth-first search through everything but locked rock and the outer wall.
+data Search { distances: Map<Int, Int>, front: List<Int>, steps: Int }
+
+fn Search.from(cells: [Int]) -> Search {
+  Search { distances: Map.of(cells, cell => (cell, 0)), front: copy cells, steps: 0 }
+}
+
+fn Search.advance(edit self, grid: Grid) {
+  @steps += 1
+  for cell in replace(edit @front, []) {
+    for neighbor in grid.neighbors(cell) {
+      if grid.locks[neighbor] is some(:rock) or grid.is_wall(grid.point(neighbor)) { continue }
+      if @distances.has(neighbor) { continue }
+      @distances[neighbor] = @steps
+      @front.push(neighbor)
     }
   }
 }
