@@ -2,6 +2,7 @@
 
 pub module
 
+import ./doors { Doors }
 import ./noise { Noise }
 import ./passages
 import ./pockets
@@ -26,7 +27,15 @@ pub type Settings = model.Settings
 pub type Side = model.Side
 pub type Stage = model.Stage
 
-pub type Cave { layout: Layout, floor: List<u64> }
+pub type Cave {
+  layout: Layout,
+  floor: List<u64>,
+  pub readonly entrance: Point,
+  // No cell is a longer walk from the entrance.
+  pub readonly exit: Point,
+  // The fewest steps up, down, left and right that lead from the entrance to the exit.
+  pub readonly exit_distance: Size,
+}
 
 pub fn generate(seed: u64, settings: Settings) -> Cave fails Problem {
   layout = Layout { width: settings.width, height: settings.height }
@@ -41,7 +50,10 @@ pub fn generate(seed: u64, settings: Settings) -> Cave fails Problem {
   largest = pockets.fill(edit terrain, settings.min_chamber_size)
   if largest.size == 0 { fail :too_little_floor }
   passages.connect(edit terrain, largest.items(), noise, settings.passage_radius)
-  Cave { layout, floor: terrain.floor }
+
+  Doors { entrance, exit, distance } = doors.place(layout, terrain.floor, noise)
+  if distance == 0 { fail :too_little_floor }
+  Cave { layout, floor: terrain.floor, entrance, exit, exit_distance: distance }
 }
 
 pub fn Cave.width(self) -> Side { @layout.width }
@@ -53,15 +65,20 @@ pub fn Cave.is_floor(self, x: Int, y: Int) -> Bool { @layout.has(@floor, Point {
 
 pub fn Cave.floor_count(self) -> Int { @floor.sum(tile => tile.count_ones()) }
 
-// Returns a line for each row, with # for rock and . for floor.
+// Returns a line for each row, with # for rock, a dot for floor, < for the entrance and > for the
+// exit.
 pub fn Cave.drawing(self) -> Text {
   var drawing = ""
   for y in 0..@height() {
     if y > 0 { drawing.push('\n') }
-    for x in 0..@width() {
-      drawing.push(if @is_floor(x, y) { '.' } else { '#' })
-    }
+    for x in 0..@width() { drawing.push(@symbol_at(Point { x, y })) }
   }
 
   drawing
+}
+
+fn Cave.symbol_at(self, point: Point) -> u8 {
+  if point == @entrance { return '<' }
+  if point == @exit { return '>' }
+  if @is_floor(point.x, point.y) { '.' } else { '#' }
 }

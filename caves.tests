@@ -1,6 +1,9 @@
+// The drawing, without the entrance and the exit.
+fn Cave.outline(self) -> Text { @drawing().replace("<", ".").replace(">", ".") }
+
 test "with no rock in the noise, only the outer wall is left" {
   cave = generate(1, Settings { width: 10, height: 4, rock_percent: 0, schedule: [] })
-  expect cave.drawing() == """
+  expect cave.outline() == """
     ##########
     #........#
     #........#
@@ -22,7 +25,7 @@ test "everything beyond the map is rock" (x: Int, y: Int) {
 
 fn empty_hall_after(take schedule: List<Stage>) -> Text {
   generate(1, Settings { width: 7, height: 5, rock_percent: 0, schedule, min_chamber_size: 0 })
-    .drawing()
+    .outline()
 }
 
 test "the outer wall counts as rock, so smoothing rounds a hall's corners" {
@@ -51,11 +54,11 @@ test "a room outlasts rules that would clear it or bury it" {
     schedule: [Stage { rule: Rule.parse("B/S"), steps: 1 }],
   }
 
-  expect generate(1, settings).drawing() == "######\n##...#\n#....#\n######"
+  expect generate(1, settings).outline() == "######\n##...#\n#....#\n######"
 
   bury = Stage { rule: Rule.parse("B012345678/S012345678"), steps: 1 }
   buried = generate(1, Settings { ..settings, schedule: [bury] })
-  expect buried.drawing() == "######\n##..##\n######\n######"
+  expect buried.outline() == "######\n##..##\n######\n######"
 }
 
 fn hall_with(take rooms: List<Room>) -> Cave {
@@ -96,7 +99,7 @@ fn rock_with(take rooms: List<Room>, passage_radius: Size = 0) -> Cave {
 test "a passage takes the shortest way, and is widened by its radius" {
   ends = Room.draw(2, 3, ".??????.")
   expect rock_with([ends]).floor_count() == 8
-  expect rock_with([ends], passage_radius: 1).drawing() == """
+  expect rock_with([ends], passage_radius: 1).outline() == """
     ############
     ############
     ###......###
@@ -109,7 +112,7 @@ test "a passage takes the shortest way, and is widened by its radius" {
 
 test "a passage goes around a room to reach its door" {
   room = Room.draw(2, 1, "###\n..#\n###")
-  expect rock_with([room, Room.draw(5, 2, ".")]).drawing() == """
+  expect rock_with([room, Room.draw(5, 2, ".")]).outline() == """
     ############
     ############
     #...#.######
@@ -131,3 +134,28 @@ test "a room with no door is refused" {
 }
 
 expect rock_with([]) fails :too_little_floor
+
+test "the exit is the longest walk away, and not the farthest in a straight line" {
+  // This seed puts the entrance on the right.
+  cave = rock_with([Room.draw(1, 1, "..........\n.#########\n..........")])
+  expect cave.exit_distance == 20
+  expect cave.drawing() == """
+    ############
+    #.........<#
+    #.##########
+    #.........>#
+    ############
+    ############
+    ############
+    """
+}
+
+test "the seed picks the corner that the entrance is in" {
+  settings = Settings { width: 9, height: 9, rock_percent: 0, schedule: [] }
+  expect Set.of(List.filled_by(30, seed => generate(u64(seed), settings).entrance)).size == 4
+}
+
+test "it takes two cells to hold an entrance and an exit" {
+  expect rock_with([Room.draw(4, 4, ".")]) fails :too_little_floor
+  expect rock_with([Room.draw(4, 4, "..")]).exit_distance == 1
+}

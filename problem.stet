@@ -15,7 +15,7 @@ Problem is Shown {
       :floor_on_outer_wall(at) => "a room has floor at {at}, which is in the outer wall"
       :locks_disagree(at) => "{at} is locked both as rock and as floor"
       :too_little_floor =>
-        "too little floor is left after the rules have run and pockets are filled"
+        "the rules and the filling of pockets left no room for an entrance and an exit"
       :cut_off(a, b) => "locked rock blocks every passage between the floor at {a} and at {b}"
     }
   }

@@ -22,10 +22,12 @@ fn expect_agreement(seed: u64, settings: Settings) {
 
   cave = caves.generate(seed, settings)
   for y in 0..settings.height {
-    for x in 0..settings.width { expect cave.is_floor(x, y) == expected.is_floor(x, y) }
+    for x in 0..settings.width { expect cave.is_floor(x, y) == expected.grid.is_floor(x, y) }
   }
 
-  expect cave.floor_count() == expected.floor.count(is_floor => is_floor)
+  expect cave.floor_count() == expected.grid.floor.count(is_floor => is_floor)
+  expect cave.entrance == expected.entrance and cave.exit == expected.exit
+  expect cave.exit_distance == expected.exit_distance
 }
 
 test "any noise" (seed: u64, width: Width, height: Height, rock_percent: Percent) {

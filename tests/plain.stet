@@ -6,6 +6,8 @@ import ../rooms { Cell, Lock }
 import ../rules { Rule }
 import ../settings { Point, Settings }
 
+pub data Cave { grid: Grid, entrance: Point, exit: Point, exit_distance: Int }
+
 pub data Grid { width: Int, height: Int, floor: List<Bool>, locks: List<Cell?> }
 
 fn Grid.index(self, point: Point) -> Int { point.y * @width + point.x }
@@ -23,7 +25,7 @@ fn Grid.set(edit self, cell: Int, is_floor: Bool) {
   if @locks[cell] is none and not @is_wall(@point(cell)) { @floor[cell] = is_floor }
 }
 
-pub fn generate(seed: u64, settings: Settings) -> Grid fails Problem {
+pub fn generate(seed: u64, settings: Settings) -> Cave fails Problem {
   area = settings.width * settings.height
   var grid = Grid {
     width: settings.width,
@@ -46,7 +48,7 @@ pub fn generate(seed: u64, settings: Settings) -> Grid fails Problem {
 
   grid.fill_pockets(settings.min_chamber_size)
   grid.connect(seed, settings.passage_radius)
-  grid
+  place_doors(grid, seed)
 }
 
 fn Grid.lock(edit self, lock: Lock) fails Problem {
@@ -180,5 +182,36 @@ fn Search.advance(edit self, grid: Grid) {
       @distances[neighbor] = @steps
       @front.push(neighbor)
     }
+  }
+}
+
+fn place_doors(take grid: Grid, seed: u64) -> Cave fails Problem {
+  corners = [(0, 0), (grid.width - 1, 0), (0, grid.height - 1), (grid.width - 1, grid.height - 1)]
+  (corner_x, corner_y) = corners[Int(random_at(seed, 0, 0x8000_0000) % 4)]
+  floor = grid.chambers()[0]
+  if floor.size < 2 { fail :too_little_floor }
+  entrance = floor.min_by(cell => {
+    (dx, dy) = ((grid.point(cell).x - corner_x).abs(), (grid.point(cell).y - corner_y).abs())
+    (dx + dy, dy)
+  }) else panic("there's floor")
+
+  var distances = List.filled(grid.floor.size, -1), queue = Deque<Int>()
+  distances[entrance] = 0
+  queue.push_back(entrance)
+  while queue.pop_front() is some(cell) {
+    for neighbor in grid.neighbors(cell) {
+      if grid.floor[neighbor] and distances[neighbor] < 0 {
+        distances[neighbor] = distances[cell] + 1
+        queue.push_back(neighbor)
+      }
+    }
+  }
+
+  exit = floor.min_by(cell => (-distances[cell], cell)) else panic("there's floor")
+  Cave {
+    entrance: grid.point(entrance),
+    exit: grid.point(exit),
+    exit_distance: distances[exit],
+    grid,
   }
 }
