@@ -96,16 +96,25 @@ fn rock_with(take rooms: List<Room>, passage_radius: Size = 0) -> Cave {
   generate(1, Settings { width: 12, height: 7, rock_percent: 100, rooms, passage_radius })
 }
 
-test "a passage takes the shortest way, and is widened by its radius" {
+test "a passage winds around hard rock, and is widened by its radius" {
   ends = Room.draw(2, 3, ".??????.")
-  expect rock_with([ends]).floor_count() == 8
+  expect rock_with([ends]).outline() == """
+    ############
+    ############
+    ############
+    ##.#####..##
+    ##..###..###
+    ###.....####
+    ############
+    """
+
   expect rock_with([ends], passage_radius: 1).outline() == """
     ############
     ############
-    ###......###
-    ##........##
-    ###......###
-    ############
+    ########.###
+    ##..###...##
+    #.........##
+    ##.......###
     ############
     """
 }
@@ -117,8 +126,8 @@ test "a passage goes around a room to reach its door" {
     ############
     #...#.######
     #.###.######
-    #.....######
-    ############
+    #...#.######
+    ###...######
     ############
     """
 }

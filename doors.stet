@@ -10,7 +10,7 @@ pub data Doors { entrance: Point, exit: Point, distance: Size }
 // The floor has to be one chamber. The exit is the longest walk from the entrance, and the first in
 // reading order if there's a tie.
 pub fn place(layout: Layout, floor: [u64], noise: Noise) -> Doors {
-  entrance = nearest_to_corner(layout, floor, noise.choice(Point { x: 0, y: 0 }, 4))
+  entrance = nearest_to_corner(layout, floor, noise.corner())
   var wave = Wave(layout.stride(), floor), front = Patches(), next = Patches(), distance: Size = 0
   front.push(layout.patch_at(entrance))
   wave.close(front.items())

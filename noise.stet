@@ -1,7 +1,11 @@
 // Random numbers that depend only on the seed and a position, so that any number of them can be
 // worked out side by side. A change here changes the cave of every seed that a game has saved.
-import ./settings { Percent, Point }
+import ./settings { Percent }
 import ./tiles { Layout, left_column, right_column }
+
+// Each use of the numbers has its own range of y. The floor's starts at 0.
+const hardness_y = 1 << 30
+const corner_y = 1 << 31
 
 pub type Noise { key: u64 }
 
@@ -9,16 +13,8 @@ pub type Noise { key: u64 }
 pub fn Noise.new(seed: u64) -> Noise { Noise { key: mix(seed) } }
 
 // Returns 64 random bits for a pair of numbers, each below 2^32.
-pub inline fn Noise.at(self, x: Size, y: Size) -> u64 {
+inline fn Noise.at(self, x: Size, y: Size) -> u64 {
   mix(@key +% ((u64(y) <<% 32) | u64(x)) *% 0x9e37_79b9_7f4a_7c15)
-}
-
-// Returns a number below count for a cell. No row is numbered as high as 2^31, so these numbers are
-// separate from the ones that fill the map.
-pub fn Noise.choice(self, point: Point, count: Size) -> Size {
-  require count > 0
-
-  Size(@at(point.x, point.y + (1 << 31)) % u64(count))
 }
 
 // This is SplitMix64's output function.
@@ -57,3 +53,19 @@ simd fn Noise.fill_row(self, row: Size, threshold: u64, edit tiles: [u64]) {
     tiles[index] = cells
   }
 }
+
+// Returns a board of the cells where rock is hard to dig, which is half of them.
+pub simd fn Noise.hard_rock(self, layout: Layout) -> List<u64> {
+  var board = layout.empty_board()
+  stride = layout.stride()
+  for row in 1..layout.tile_rows() - 1 {
+    for column in 1..stride - 1 {
+      board[row * stride + column] = @at(column - 1, hardness_y + row - 1)
+    }
+  }
+
+  board
+}
+
+// Returns a number from 0 to 3.
+pub fn Noise.corner(self) -> Size { Size(@at(0, corner_y) % 4) }

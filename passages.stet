@@ -1,8 +1,11 @@
 // Digs passages until all floor is one chamber.
 //
-// The work goes in rounds. In each, every chamber but the main one finds the shortest route to any
+// The work goes in rounds. In each, every chamber but the main one finds the quickest route to any
 // other floor, unless a route has already reached it. Then all the routes are dug. Each round joins
 // every one of those chambers to another, so it at least halves their number.
+//
+// Half of the rock is hard, at random, and takes longer to dig. The quickest route winds around
+// much of that, where the shortest would be as straight as a ruler.
 import ./chambers { Chambers }
 import ./noise { Noise }
 import ./patches { Patches }
@@ -12,6 +15,9 @@ import ./terrain { Terrain }
 import ./tiles { Layout, Patch }
 import ./wave { Wave }
 
+// Hard rock takes this many more steps to dig than soft rock, which takes one.
+const hard_delay = 4
+
 // The largest chamber is the main one, since it would cost the most to search from.
 pub fn connect(edit terrain: Terrain, largest: [Patch], noise: Noise, radius: Size) fails Problem {
   require not largest.is_empty()
@@ -20,7 +26,12 @@ pub fn connect(edit terrain: Terrain, largest: [Patch], noise: Noise, radius: Si
   var main = layout.empty_board()
   for patch in largest { main[patch.tile] |= patch.cells }
 
-  var search = Search { layout, noise, wave: Wave(layout.stride(), terrain.passable) }
+  var search = Search {
+    layout,
+    hard: noise.hard_rock(layout),
+    wave: Wave(layout.stride(), terrain.passable),
+  }
+
   var chamber = Patches(), routes = Patches()
   loop {
     var others = Chambers.apart_from(layout, terrain.floor, edit main)
@@ -40,11 +51,13 @@ pub fn connect(edit terrain: Terrain, largest: [Patch], noise: Noise, radius: Si
 // A wave through all that can be dug, which remembers its fronts so that it can be traced back.
 type Search {
   layout: Layout,
-  noise: Noise,
+  hard: List<u64>,
   wave: Wave,
-  // Front n is the cells that are n steps from the start, and is reached[bounds[n]..bounds[n + 1]].
+  // Front n is the cells that are reached at step n, and is reached[bounds[n]..bounds[n + 1]].
   reached: List<Patch> = [],
   bounds: List<Size> = [],
+  // These two are scratch space.
+  dug: Patches = Patches(),
   next: Patches = Patches(),
 }
 
@@ -62,27 +75,60 @@ fn Search.steps(self) -> Size { @bounds.size - 2 }
 
 fn Search.front(self, steps: Size) -> [Patch] { @reached[@bounds[steps]..@bounds[steps + 1]] }
 
-// Returns false if there was nowhere left to go.
-fn Search.advance(edit self) -> Bool {
+// Takes a step from every cell of the last front.
+fn Search.advance(edit self) {
   @wave.advance(@reached[@bounds[@steps()]..], edit @next)
+  @add_front()
+}
+
+// Takes a step from the last front's soft rock, and from the hard rock that has waited its time.
+fn Search.advance_through_rock(edit self) {
+  steps = @steps()
+  @dug.clear()
+  pick(@reached[@bounds[steps]..], @hard, false, edit @dug)
+  if steps > hard_delay {
+    waited = steps - hard_delay
+    pick(@reached[@bounds[waited]..@bounds[waited + 1]], @hard, true, edit @dug)
+  }
+
+  @wave.advance(@dug.items(), edit @next)
+  @add_front()
+}
+
+// Adds the front's hard cells to picked, or else its soft ones.
+inline fn pick(front: [Patch], hard: [u64], is_hard: Bool, edit picked: Patches) {
+  picked.make_room(front.size)
+  for patch in front {
+    cells = patch.cells & if is_hard { hard[patch.tile] } else { ~hard[patch.tile] }
+    picked.push_if(cells != 0, Patch { tile: patch.tile, cells })
+  }
+}
+
+fn Search.add_front(edit self) {
   @reached.extend(@next.items())
   @bounds.push(@reached.size)
-  @next.size > 0
 }
+
+// Whether nothing has been reached for so long that no hard rock can still be waiting.
+fn Search.is_stuck(self) -> Bool { @bounds[max(@steps() - hard_delay, 1)] == @reached.size }
 
 // Adds the rock between a chamber and the nearest other floor to routes, and returns that floor's
 // cell. Returns none if locked rock shuts the chamber off from all other floor.
 fn Search.route(edit self, floor: [u64], chamber: [Patch], edit routes: Patches) -> Patch? {
   @start(chamber)
-  while @advance() {
-    end = @first_floor_in_front(floor) else continue
-    var at = end
-    for steps in reverse 1..@steps() {
-      at = @step_back(at, steps)
-      routes.push(@layout.patch_at(at))
+  @advance()
+  while not @is_stuck() {
+    if @first_floor_in_front(floor) is some(end) {
+      var at = end, steps = @steps()
+      while steps > 1 {
+        (at, steps) = @step_back(at, steps)
+        routes.push(@layout.patch_at(at))
+      }
+
+      return @layout.patch_at(end)
     }
 
-    return @layout.patch_at(end)
+    @advance_through_rock()
   }
 
   none
@@ -101,24 +147,24 @@ fn Search.first_floor_in_front(self, floor: [u64]) -> Point? {
   first
 }
 
-// Returns a neighbor that's in the given front. Choosing it at random makes a passage crooked.
-fn Search.step_back(self, from: Point, steps: Size) -> Point {
-  var choices = [from; 4], count: Size = 0
+// Returns the first neighbor that the search could have come from, and the step that reached it.
+fn Search.step_back(self, from: Point, steps: Size) -> (Point, Size) {
   for (dx, dy) in [(0, -1), (1, 0), (0, 1), (-1, 0)] {
     point = Point { x: from.x + dx, y: from.y + dy }
     cell = @layout.patch_at(point)
-    if @front(steps).any(patch => patch.tile == cell.tile and patch.cells & cell.cells != 0) {
-      choices[count] = point
-      count += 1
+    earlier = steps - 1 - if @hard[cell.tile] & cell.cells != 0 { hard_delay } else { 0 }
+    if earlier < 1 { continue }
+    if @front(earlier).any(patch => patch.tile == cell.tile and patch.cells & cell.cells != 0) {
+      return (point, earlier)
     }
   }
 
-  choices[@noise.choice(from, count)]
+  panic("each cell was reached from a neighbor")
 }
 
 // Reaches the cells within radius steps of the routes. The steps go around locked rock and not
 // through it, or widening could open a pocket on the far side of a room's wall.
 fn Search.widen(edit self, routes: [Patch], radius: Size) {
   @start(routes)
-  while @steps() < radius and @advance() {}
+  while @steps() < radius and not @front(@steps()).is_empty() { @advance() }
 }

@@ -144,45 +144,79 @@ fn Grid.connect(edit self, seed: u64, radius: Int) fails Problem {
     var routes = List<Int>(), ends = Set<Int>()
     for chamber in chambers {
       if chamber.any(cell => cell == main_cell or ends.has(cell)) { continue }
-      var search = Search.from(chamber)
-      while search.steps == 0 or not search.front.any(cell => @floor[cell]) {
-        search.advance(self)
-        if search.front.is_empty() { fail :cut_off(@point(chamber[0]), @point(main_cell)) }
-      }
-
-      var at = search.front.filter(cell => @floor[cell]).min() else panic("the front has floor")
-      ends.add(at)
-      for steps in reverse 1..search.steps {
-        choices = @neighbors(at).filter(cell => search.distances.get(cell) == steps)
-        point = @point(at)
-        at = choices[Int(random_at(seed, point.x, point.y + 0x8000_0000) % u64(choices.size))]
-        routes.push(at)
-      }
+      route = @route(seed, chamber) else fail :cut_off(@point(chamber[0]), @point(main_cell))
+      ends.add(route[0])
+      routes.extend(route[1..])
     }
 
-    var widening = Search.from(routes)
-    while widening.steps < radius and not widening.front.is_empty() { widening.advance(self) }
-    for cell, _ in widening.distances { @set(cell, true) }
+    @dig(routes, radius)
   }
 }
 
-// A breadth-first search through everything but locked rock and the outer wall.
-data Search { distances: Map<Int, Int>, front: List<Int>, steps: Int }
-
-fn Search.from(cells: [Int]) -> Search {
-  Search { distances: Map.of(cells, cell => (cell, 0)), front: copy cells, steps: 0 }
+fn Grid.is_passable(self, cell: Int) -> Bool {
+  @locks[cell] is not some(:rock) and not @is_wall(@point(cell))
 }
 
-fn Search.advance(edit self, grid: Grid) {
-  @steps += 1
-  for cell in replace(edit @front, []) {
-    for neighbor in grid.neighbors(cell) {
-      if grid.locks[neighbor] is some(:rock) or grid.is_wall(grid.point(neighbor)) { continue }
-      if @distances.has(neighbor) { continue }
-      @distances[neighbor] = @steps
-      @front.push(neighbor)
+// How long it takes to get through a cell of rock.
+fn Grid.digging_time(self, seed: u64, cell: Int) -> Int {
+  Point { x, y } = @point(cell)
+  is_hard = (random_at(seed, x / 8, 0x4000_0000 + y / 8) >> (y % 8 * 8 + x % 8)) & 1 == 1
+  if is_hard { 5 } else { 1 }
+}
+
+// Returns the other floor that's quickest to dig to, followed by the rock on the way back. This is
+// Dijkstra's algorithm, with ties going to the first cell in reading order.
+fn Grid.route(self, seed: u64, chamber: [Int]) -> List<Int>? {
+  // The time at which the digging starts on each cell.
+  var times = Map.of(chamber, cell => (cell, 0)), queue = Heap<(Int, Int)>()
+  for cell in chamber {
+    for neighbor in @neighbors(cell) {
+      if not times.has(neighbor) { queue.push((1, neighbor), is_sooner) }
     }
   }
+
+  while queue.pop(is_sooner) is some((time, cell)) {
+    if times.has(cell) or not @is_passable(cell) { continue }
+    times[cell] = time
+    if @floor[cell] { return @trace_back(seed, times, cell) }
+    for neighbor in @neighbors(cell) {
+      if not times.has(neighbor) {
+        queue.push((time + @digging_time(seed, cell), neighbor), is_sooner)
+      }
+    }
+  }
+
+  none
+}
+
+fn is_sooner(a: (Int, Int), b: (Int, Int)) -> Bool { a < b }
+
+fn Grid.trace_back(self, seed: u64, times: Map<Int, Int>, end: Int) -> List<Int> {
+  var route: List<Int> = [end], at = end
+  while times.get(at) is some(time) and time > 1 {
+    at = @neighbors(at).first_where(cell => {
+      not @floor[cell] and times.get(cell) == time - @digging_time(seed, cell)
+    }) else panic("each cell was reached from a neighbor")
+
+    route.push(at)
+  }
+
+  route
+}
+
+fn Grid.dig(edit self, routes: [Int], radius: Int) {
+  var cells = Set.of(routes), front = copy routes
+  for _ in 0..radius {
+    for cell in replace(edit front, []) {
+      for neighbor in @neighbors(cell) {
+        if cells.has(neighbor) or not @is_passable(neighbor) { continue }
+        cells.add(neighbor)
+        front.push(neighbor)
+      }
+    }
+  }
+
+  for cell in cells { @set(cell, true) }
 }
 
 fn place_doors(take grid: Grid, seed: u64) -> Cave fails Problem {
