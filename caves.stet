@@ -3,6 +3,7 @@
 pub module
 
 import ./doors { Doors }
+import ./locks { Locks }
 import ./noise { Noise }
 import ./passages
 import ./pockets
@@ -10,7 +11,7 @@ import ./problem
 import ./rooms
 import ./rules
 import ./settings as model
-import ./terrain { Terrain }
+import ./terrain { Terrain, obeys_locks }
 import ./tiles { Layout }
 
 pub type Cell = rooms.Cell
@@ -38,13 +39,31 @@ pub type Cave {
 }
 
 pub fn generate(seed: u64, settings: Settings) -> Cave fails Problem {
-  layout = Layout { width: settings.width, height: settings.height }
-  noise = Noise(seed)
-  var terrain = Terrain(layout)
-  for room in settings.rooms {
-    for lock in room.locks { terrain.lock(lock) }
+  claim if succeeds {
+    result.width() == settings.width and result.height() == settings.height
   }
 
+  // Locked cells are as they were drawn.
+  claim if succeeds {
+    every room in settings.rooms {
+      every lock in room.locks {
+        result.is_floor(lock.at.x, lock.at.y) == (lock.cell is :floor)
+      }
+    }
+  }
+
+  // No floor is in the outer wall, or beyond it.
+  claim if succeeds {
+    every point: Point {
+      if result.is_floor(point.x, point.y) {
+        0 < point.x < settings.width - 1 and 0 < point.y < settings.height - 1
+      }
+    }
+  }
+
+  layout = Layout { width: settings.width, height: settings.height }
+  noise = Noise(seed)
+  var terrain = Terrain(Locks(layout, settings.rooms))
   terrain.dig(noise.floor(layout, settings.rock_percent))
   terrain.grow(settings.schedule)
   largest = pockets.fill(edit terrain, settings.min_chamber_size)
@@ -53,6 +72,7 @@ pub fn generate(seed: u64, settings: Settings) -> Cave fails Problem {
 
   Doors { entrance, exit, distance } = doors.place(layout, terrain.floor, noise)
   if distance == 0 { fail :too_little_floor }
+  proof obeys_locks(terrain)
   Cave { layout, floor: terrain.floor, entrance, exit, exit_distance: distance }
 }
 

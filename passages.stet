@@ -21,15 +21,16 @@ const hard_delay = 4
 // The largest chamber is the main one, since it would cost the most to search from.
 pub fn connect(edit terrain: Terrain, largest: [Patch], noise: Noise, radius: Size) fails Problem {
   require not largest.is_empty()
+  claim terrain.locks == old terrain.locks
 
-  layout = terrain.layout
+  layout = terrain.locks.layout
   var main = layout.empty_board()
   for patch in largest { main[patch.tile] |= patch.cells }
 
   var search = Search {
     layout,
     hard: noise.hard_rock(layout),
-    wave: Wave(layout.stride(), terrain.passable),
+    wave: Wave(layout.stride(), terrain.locks.passable),
   }
 
   var chamber = Patches(), routes = Patches()

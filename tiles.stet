@@ -47,7 +47,9 @@ pub fn Layout.stride(self) -> Size { (@width + 7) / 8 + 2 }
 
 pub fn Layout.tile_rows(self) -> Size { (@height + 7) / 8 + 2 }
 
-pub fn Layout.empty_board(self) -> List<u64> { List.filled(@stride() * @tile_rows(), u64(0)) }
+pub fn Layout.tile_count(self) -> Size { @stride() * @tile_rows() }
+
+pub fn Layout.empty_board(self) -> List<u64> { List.filled(@tile_count(), u64(0)) }
 
 pub fn Layout.contains(self, point: Point) -> Bool {
   0 <= point.x < @width and 0 <= point.y < @height
@@ -85,22 +87,47 @@ pub fn Layout.has(self, board: [u64], point: Point) -> Bool {
 
 // Returns a board of all the cells but the outer wall.
 pub fn Layout.interior(self) -> List<u64> {
+  claim result.size == @tile_count()
+  claim every point: Point {
+    if @is_outer_wall(point) { not @has(result, point) }
+  }
+
   var board = @empty_board()
   stride = @stride()
-  columns = List.filled_by(stride, column => inner_lines(column, @width, left_column, 1))
+  columns = List.filled_by(stride, column => inner_columns(column, @width))
   for row in 0..@tile_rows() {
-    rows = inner_lines(row, @height, 0xff, 8)
+    invariant board.size == @tile_count()
+    invariant every y in 0..row {
+      every x in 0..stride { board[y * stride + x] == columns[x] & inner_rows(y, @height) }
+    }
+
+    rows = inner_rows(row, @height)
     for column, cells in columns { board[row * stride + column] = cells & rows }
   }
 
   board
 }
 
-// Returns those of a tile's columns, or those of its rows, that lie between the two walls.
-fn inner_lines(tile: Size, side: Side, first_line: u64, bits_apart: Size) -> u64 {
+// Whether a column or a row of a tile lies between the two walls.
+fn is_inner(tile: Size, line: Size, side: Side) -> Bool { 0 < (tile - 1) * 8 + line < side - 1 }
+
+fn inner_columns(tile: Size, width: Side) -> u64 {
+  claim every bit in 0..64 { has_bit(result, bit) == is_inner(tile, bit % 8, width) }
+
   var cells: u64 = 0
-  for line in 0..8 {
-    if 0 < (tile - 1) * 8 + line < side - 1 { cells |= first_line << (line * bits_apart) }
+  for x in 0..8 {
+    if is_inner(tile, x, width) { cells |= left_column << x }
+  }
+
+  cells
+}
+
+fn inner_rows(tile: Size, height: Side) -> u64 {
+  claim every bit in 0..64 { has_bit(result, bit) == is_inner(tile, bit / 8, height) }
+
+  var cells: u64 = 0
+  for y in 0..8 {
+    if is_inner(tile, y, height) { cells |= u64(0xff) << (y * 8) }
   }
 
   cells
