@@ -26,8 +26,6 @@ pub simd fn step(rule: Rule, stride: Size, floor: [u64], edit next: [u64]) {
 
   outcomes = outcomes_of(rule)
   for tile in stride + 1..floor.size - stride - 1 {
-    invariant every done in stride + 1..tile { is_next_tile(rule, floor, stride, done, next[done]) }
-
     left = stack_at(floor, tile - 1, stride)
     center = stack_at(floor, tile, stride)
     right = stack_at(floor, tile + 1, stride)

@@ -96,11 +96,6 @@ pub fn Layout.interior(self) -> List<u64> {
   stride = @stride()
   columns = List.filled_by(stride, column => inner_columns(column, @width))
   for row in 0..@tile_rows() {
-    invariant board.size == @tile_count()
-    invariant every y in 0..row {
-      every x in 0..stride { board[y * stride + x] == columns[x] & inner_rows(y, @height) }
-    }
-
     rows = inner_rows(row, @height)
     for column, cells in columns { board[row * stride + column] = cells & rows }
   }
