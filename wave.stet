@@ -28,7 +28,9 @@ pub fn Wave.has_open_cells(self) -> Bool { @slots.any(slot => slot.open != 0) }
 // Sets next to the open cells that are one step from the front, and closes them.
 pub fn Wave.advance(edit self, front: [Patch], edit next: Patches) {
   next.clear()
-  next.make_room(5 * front.size)
+
+  // A tile gets at most one patch, and dropping a patch takes room for one more.
+  next.make_room(min(5 * front.size, @slots.size + 1))
   for patch in front {
     @arrive(Patch { tile: patch.tile, cells: spread(patch.cells) }, edit next)
     @arrive(patch.over_top(@stride), edit next)
