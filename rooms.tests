@@ -9,3 +9,4 @@ test "a drawing locks only its rock and its floor" {
 expect Room.draw(0, 0, "").locks.is_empty()
 expect Room.draw(5, 5, "###\n#.x") fails InvalidDrawing { line: 2, column: 3 }
 expect Room.draw(5, 5, "#█") fails InvalidDrawing { line: 1, column: 2 }
+expect "{InvalidDrawing { line: 2, column: 3 }}".starts_with("line 2, column 3 of ")

@@ -13,3 +13,5 @@ test "other text is refused" {
   text = each("", "/", "B3", "B3/", "3/23", "S23/B3", "B9/S2", "B3/S2/", "B3/S2 ", "Bé/S")
   expect Rule.parse(text) fails InvalidRule { .. }
 }
+
+expect "{InvalidRule { text: "B9" }}" == "\"B9\" isn't a rule such as B5678/S45678"
