@@ -2,6 +2,7 @@
 
 ## Open questions
 - SPEC.md doesn't say whether a diagonal step counts. Here it doesn't, so a cave can be played with four directions or with eight.
+- SPEC.md doesn't say what to do with a chamber that locked rock seals off, if it's no pocket and none of its floor is locked. It could be filled, but that might silently lose much of a cave, so it's refused.
 - SPEC.md gives no size. The package is meant for anything from one screen to some thousands of cells on a side.
 
 ## What must always hold
@@ -11,3 +12,17 @@
 4. The same seed and settings give the same cave, cell for cell, as the plain version does.
 5. The entrance and the exit are two different floor cells, and no cell is a longer walk from the entrance than the exit.
 6. I'm not refused a cave whose chambers could have been joined.
+
+## Other rules
+- The rules count locked cells and the outer wall as neighbors, like any others.
+- `rock_percent` is rounded to the nearest 128th.
+- A side is from 3 to 2^28 - 1 cells, so that the number of cells fits a Size. Memory runs out long before both sides reach that.
+- A cell's noise depends only on the seed and its position, so resizing a map keeps the noise that was there.
+- A room may lock rock in the outer wall, and its unlocked cells may hang over the map's edge.
+- If several locks are bad, the first one in the order of the rooms is reported.
+- Pockets are filled once, before any digging. A pocket that locked rock seals off is filled like any other.
+- A passage is the quickest route to other floor, where a random half of the rock takes five times as long to dig. Widening goes around locked rock, so a passage can be narrower there.
+- Digging stops once all floor connects, so a room's second door may lead nowhere.
+- The seed picks a corner, and the entrance is the floor cell nearest to it. If several cells tie for the exit, it's the first in reading order.
+- The entrance or the exit may be on a room's floor.
+- There's no least distance to the exit. A game that needs one can test `exit_distance`, and try another seed.
