@@ -1,41 +1,40 @@
 // Applies a rule to all cells at once.
 //
 // A count is kept as four words, one for each of its binary digits, so each logic instruction works
-// on the 64 cells of a tile. The loop over tiles is vectorized, which makes that 256 with AVX2.
+// on the 32 cells of a word. The loop over words is vectorized, which makes that 256 with AVX2.
 import ./rules { Rule }
-import ./tiles { left_column, right_column }
 
-// A count for each cell of a tile.
-data SmallCounts { ones: u64, twos: u64 }
-data TileCounts { ones: u64, twos: u64, fours: u64, eights: u64 }
+// A count for each cell of a word.
+data SmallCounts { ones: u32, twos: u32 }
+data WordCounts { ones: u32, twos: u32, fours: u32, eights: u32 }
 
-// A tile and the ones directly above and below it.
-data Stack { above: u64, middle: u64, below: u64 }
+// A word and the ones directly above and below it.
+data Stack { above: u32, middle: u32, below: u32 }
 
 // A rule, indexed by the number of neighbors that are floor. An entry is all ones if the cell will
 // be floor, and otherwise zero.
-data Outcomes { of_rock: [u64; 9], of_floor: [u64; 9] }
+data Outcomes { of_rock: [u32; 9], of_floor: [u32; 9] }
 
-// Writes the floor that the rule makes into next, for every tile of the map. It takes no notice of
-// the outer wall, and leaves meaningless cells in the ring of tiles around the map.
-pub simd fn step(rule: Rule, stride: Size, floor: [u64], edit next: [u64]) {
+// Writes the floor that the rule makes into next, for every word of the map. It takes no notice of
+// the outer wall, and leaves meaningless cells in the words around the map.
+pub simd fn step(rule: Rule, stride: Size, floor: [u32], edit next: [u32]) {
   require next.size == floor.size
-  claim every tile in stride + 1..floor.size - stride - 1 {
-    is_next_tile(rule, floor, stride, tile, next[tile])
+  claim every word in stride + 1..floor.size - stride - 1 {
+    is_next_word(rule, floor, stride, word, next[word])
   }
 
   outcomes = outcomes_of(rule)
-  for tile in stride + 1..floor.size - stride - 1 {
-    left = stack_at(floor, tile - 1, stride)
-    center = stack_at(floor, tile, stride)
-    right = stack_at(floor, tile + 1, stride)
+  for word in stride + 1..floor.size - stride - 1 {
+    left = stack_at(floor, word - 1, stride)
+    center = stack_at(floor, word, stride)
+    right = stack_at(floor, word + 1, stride)
     counts = count_neighbors(left, center, right)
     cells = decide(outcomes, center.middle, counts)
-    prove every bit in 0..64 { follows_rule(rule, left, center, right, cells, bit) } by {
+    prove every bit in 0..32 { follows_rule(rule, left, center, right, cells, bit) } by {
       outcome_is_the_rules(outcomes, rule, has_bit(center.middle, bit), count_at(counts, bit), bit)
     }
 
-    next[tile] = cells
+    next[word] = cells
   }
 }
 
@@ -45,37 +44,33 @@ inline fn outcomes_of(rule: Rule) -> Outcomes {
   var outcomes = Outcomes { of_rock: [0; 9], of_floor: [0; 9] }
   for floors in 0..9 {
     rocks = 8 - floors
-    outcomes.of_rock[floors] = u64((rule.survival >> rocks) & 1) -% 1
-    outcomes.of_floor[floors] = u64((rule.birth >> rocks) & 1) -% 1
+    outcomes.of_rock[floors] = u32((rule.survival >> rocks) & 1) -% 1
+    outcomes.of_floor[floors] = u32((rule.birth >> rocks) & 1) -% 1
   }
 
   outcomes
 }
 
-inline fn stack_at(board: [u64], tile: Size, stride: Size) -> Stack {
-  require stride <= tile, tile + stride < board.size
+inline fn stack_at(board: [u32], word: Size, stride: Size) -> Stack {
+  require stride <= word, word + stride < board.size
 
-  Stack { above: board[tile - stride], middle: board[tile], below: board[tile + stride] }
+  Stack { above: board[word - stride], middle: board[word], below: board[word + stride] }
 }
 
-// Counts the set cells around each cell of the center's middle tile.
-inline fn count_neighbors(left: Stack, center: Stack, right: Stack) -> TileCounts {
-  claim every bit in 0..64 {
-    count_at(result, bit) == 8 - rocks_around(left, center, right, bit % 8, bit / 8)
+// Counts the set cells around each cell of the center's middle word.
+inline fn count_neighbors(left: Stack, center: Stack, right: Stack) -> WordCounts {
+  claim every bit in 0..32 {
+    count_at(result, bit) == 8 - rocks_around(left, center, right, bit)
   } by bits
 
-  // Add up each column of three first, and then move those sums sideways.
   left_sums = add(left.upper(), left.middle, left.lower())
-  sums = add(center.upper(), center.middle, center.lower())
   right_sums = add(right.upper(), right.middle, right.lower())
   ends = add(center.upper(), center.lower(), 0)
 
-  ones =
-    add(from_left(left_sums.ones, sums.ones), ends.ones, from_right(sums.ones, right_sums.ones))
-  twos =
-    add(from_left(left_sums.twos, sums.twos), ends.twos, from_right(sums.twos, right_sums.twos))
+  ones = add(left_sums.ones, ends.ones, right_sums.ones)
+  twos = add(left_sums.twos, ends.twos, right_sums.twos)
   carry = ones.twos & twos.ones
-  TileCounts {
+  WordCounts {
     ones: ones.ones,
     twos: ones.twos ^ twos.ones,
     fours: twos.twos ^ carry,
@@ -83,26 +78,22 @@ inline fn count_neighbors(left: Stack, center: Stack, right: Stack) -> TileCount
   }
 }
 
-// These four give each cell the value of its neighbor on one side.
-inline fn Stack.upper(self) -> u64 { (@middle <<% 8) | (@above >> 56) }
+// These two give each cell the value of its neighbor on one side.
+inline fn Stack.upper(self) -> u32 { (@middle <<% 1) | (@above >> 31) }
 
-inline fn Stack.lower(self) -> u64 { (@middle >> 8) | (@below <<% 56) }
+inline fn Stack.lower(self) -> u32 { (@middle >> 1) | (@below <<% 31) }
 
-inline fn from_left(left: u64, tile: u64) -> u64 { choose(left_column, left >> 7, tile <<% 1) }
-
-inline fn from_right(tile: u64, right: u64) -> u64 { choose(right_column, right <<% 7, tile >> 1) }
-
-inline fn add(a: u64, b: u64, c: u64) -> SmallCounts {
+inline fn add(a: u32, b: u32, c: u32) -> SmallCounts {
   SmallCounts { ones: a ^ b ^ c, twos: (a & b) | ((a ^ b) & c) }
 }
 
-inline fn choose(condition: u64, if_set: u64, if_clear: u64) -> u64 {
+inline fn choose(condition: u32, if_set: u32, if_clear: u32) -> u32 {
   if_clear ^ (condition & (if_set ^ if_clear))
 }
 
 // Looks up each cell's outcome, by halving the candidates with each digit of its count.
-inline fn decide(outcomes: Outcomes, floor: u64, counts: TileCounts) -> u64 {
-  claim every bit in 0..64 {
+inline fn decide(outcomes: Outcomes, floor: u32, counts: WordCounts) -> u32 {
+  claim every bit in 0..32 {
     if count_at(counts, bit) <= 8 {
       has_bit(result, bit) == outcome_at(outcomes, has_bit(floor, bit), count_at(counts, bit), bit)
     }
@@ -121,13 +112,13 @@ inline fn decide(outcomes: Outcomes, floor: u64, counts: TileCounts) -> u64 {
   choose(counts.eights, outcomes.of_count(8, floor), under_eight)
 }
 
-inline fn Outcomes.of_pair(self, even: Size, floor: u64, is_odd: u64) -> u64 {
+inline fn Outcomes.of_pair(self, even: Size, floor: u32, is_odd: u32) -> u32 {
   require even < 8
 
   choose(is_odd, @of_count(even + 1, floor), @of_count(even, floor))
 }
 
-inline fn Outcomes.of_count(self, count: Size, floor: u64) -> u64 {
+inline fn Outcomes.of_count(self, count: Size, floor: u32) -> u32 {
   require count <= 8
 
   choose(floor, @of_floor[count], @of_rock[count])
@@ -135,35 +126,34 @@ inline fn Outcomes.of_count(self, count: Size, floor: u64) -> u64 {
 
 // The claims above are written in terms of these definitions.
 
-// 1 if a cell is rock, and otherwise 0. The cell is counted from the top left of the center's
-// middle tile, and may be one step outside it.
-spec fn rock_at(left: Stack, center: Stack, right: Stack, x: Int, y: Int) -> Int {
-  stack = if x < 0 { left } else if x < 8 { center } else { right }
-  tile = if y < 0 { stack.above } else if y < 8 { stack.middle } else { stack.below }
-  if has_bit(tile, y.floor_mod(8) * 8 + x.floor_mod(8)) { 0 } else { 1 }
+// 1 if a cell is rock, and otherwise 0. The cell is counted from the top of the middle word, and
+// may be one step outside it.
+spec fn rock_at(stack: Stack, y: Int) -> Int {
+  word = if y < 0 { stack.above } else if y < 32 { stack.middle } else { stack.below }
+  if has_bit(word, y.floor_mod(32)) { 0 } else { 1 }
 }
 
-spec fn rocks_around(left: Stack, center: Stack, right: Stack, x: Int, y: Int) -> Int {
-  rock_at(left, center, right, x - 1, y - 1)
-    + rock_at(left, center, right, x, y - 1)
-    + rock_at(left, center, right, x + 1, y - 1)
-    + rock_at(left, center, right, x - 1, y)
-    + rock_at(left, center, right, x + 1, y)
-    + rock_at(left, center, right, x - 1, y + 1)
-    + rock_at(left, center, right, x, y + 1)
-    + rock_at(left, center, right, x + 1, y + 1)
+spec fn rocks_around(left: Stack, center: Stack, right: Stack, y: Int) -> Int {
+  rock_at(left, y - 1)
+    + rock_at(center, y - 1)
+    + rock_at(right, y - 1)
+    + rock_at(left, y)
+    + rock_at(right, y)
+    + rock_at(left, y + 1)
+    + rock_at(center, y + 1)
+    + rock_at(right, y + 1)
 }
 
-// Whether a cell of next is what the rule makes of that cell of the center's middle tile.
+// Whether a cell of next is what the rule makes of that cell of the center's middle word.
 spec fn follows_rule(
   rule: Rule,
   left: Stack,
   center: Stack,
   right: Stack,
-  next: u64,
+  next: u32,
   bit: Int,
 ) -> Bool {
-  rocks = rocks_around(left, center, right, bit % 8, bit / 8)
+  rocks = rocks_around(left, center, right, bit)
   has_bit(next, bit) == makes_floor(rule, has_bit(center.middle, bit), rocks)
 }
 
@@ -171,26 +161,26 @@ spec fn makes_floor(rule: Rule, is_floor: Bool, rocks: Int) -> Bool {
   not has_bit(if is_floor { rule.birth } else { rule.survival }, rocks)
 }
 
-spec fn is_next_tile(rule: Rule, floor: [u64], stride: Int, tile: Int, next: u64) -> Bool {
-  require 0 <= stride < tile, tile + stride + 1 < floor.size
+spec fn is_next_word(rule: Rule, floor: [u32], stride: Int, word: Int, next: u32) -> Bool {
+  require 0 <= stride < word, word + stride + 1 < floor.size
 
   left = Stack {
-    above: floor[tile - 1 - stride],
-    middle: floor[tile - 1],
-    below: floor[tile - 1 + stride],
+    above: floor[word - 1 - stride],
+    middle: floor[word - 1],
+    below: floor[word - 1 + stride],
   }
 
-  center = Stack { above: floor[tile - stride], middle: floor[tile], below: floor[tile + stride] }
+  center = Stack { above: floor[word - stride], middle: floor[word], below: floor[word + stride] }
   right = Stack {
-    above: floor[tile + 1 - stride],
-    middle: floor[tile + 1],
-    below: floor[tile + 1 + stride],
+    above: floor[word + 1 - stride],
+    middle: floor[word + 1],
+    below: floor[word + 1 + stride],
   }
 
-  every bit in 0..64 { follows_rule(rule, left, center, right, next, bit) }
+  every bit in 0..32 { follows_rule(rule, left, center, right, next, bit) }
 }
 
-spec fn count_at(counts: TileCounts, bit: Int) -> Int {
+spec fn count_at(counts: WordCounts, bit: Int) -> Int {
   Int(has_bit(counts.ones, bit))
     + 2 * Int(has_bit(counts.twos, bit))
     + 4 * Int(has_bit(counts.fours, bit))
@@ -204,8 +194,8 @@ spec fn stands_for(outcomes: Outcomes, rule: Rule) -> Bool {
   }
 }
 
-spec fn all_bits(is_set: Bool) -> u64 {
-  if is_set { u64.max_value() } else { 0 }
+spec fn all_bits(is_set: Bool) -> u32 {
+  if is_set { u32.max_value() } else { 0 }
 }
 
 spec fn outcome_at(outcomes: Outcomes, is_floor: Bool, floors: Int, bit: Int) -> Bool {

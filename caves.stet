@@ -12,7 +12,7 @@ import ./rooms
 import ./rules
 import ./settings as model
 import ./terrain { Terrain, obeys_locks }
-import ./tiles { Layout }
+import ./boards { Layout }
 
 pub type Cell = rooms.Cell
 pub type Counts = rules.Counts
@@ -30,7 +30,7 @@ pub type Stage = model.Stage
 
 pub type Cave {
   layout: Layout,
-  floor: List<u64>,
+  floor: List<u32>,
   pub readonly entrance: Point,
   // No cell is a longer walk from the entrance.
   pub readonly exit: Point,
@@ -83,7 +83,7 @@ pub fn Cave.height(self) -> Side { @layout.height }
 // Everything beyond the map counts as rock.
 pub fn Cave.is_floor(self, x: Int, y: Int) -> Bool { @layout.has(@floor, Point { x, y }) }
 
-pub fn Cave.floor_count(self) -> Int { @floor.sum(tile => tile.count_ones()) }
+pub fn Cave.floor_count(self) -> Int { @floor.sum(word => word.count_ones()) }
 
 // Returns a line for each row, with # for rock, a dot for floor, < for the entrance and > for the
 // exit.

@@ -8,7 +8,7 @@ fn chambers_in(drawing: Str) -> List<(Point, Int)> {
   for y, line in lines {
     for x, symbol in line.bytes {
       patch = layout.patch_at(Point { x, y })
-      if symbol == '.' { board[patch.tile] |= patch.cells }
+      if symbol == '.' { board[patch.word] |= patch.cells }
     }
   }
 
@@ -20,12 +20,12 @@ fn chambers_in(drawing: Str) -> List<(Point, Int)> {
   found
 }
 
-test "a diagonal doesn't join two chambers, and nor do the ends of a tile's rows" {
+test "a diagonal doesn't join two chambers, and nor do the ends of two bands" {
   expect chambers_in("#######.#\n.#######.\n#########")
     == [(Point { x: 7, y: 0 }, 1), (Point { x: 0, y: 1 }, 1), (Point { x: 8, y: 1 }, 1)]
 }
 
-test "a chamber may leave a tile and come back, and chambers come in reading order" {
+test "a chamber may double back, and chambers come in reading order" {
   drawing = """
     ############.
     .#.........##

@@ -2,14 +2,14 @@
 import ./noise { Noise }
 import ./patches { Patches }
 import ./settings { Point }
-import ./tiles { Layout }
+import ./boards { Layout }
 import ./wave { Wave }
 
 pub data Doors { entrance: Point, exit: Point, distance: Size }
 
 // The floor has to be one chamber. The exit is the longest walk from the entrance, and the first in
 // reading order if there's a tie.
-pub fn place(layout: Layout, floor: [u64], noise: Noise) -> Doors {
+pub fn place(layout: Layout, floor: [u32], noise: Noise) -> Doors {
   entrance = nearest_to_corner(layout, floor, noise.corner())
   var wave = Wave(layout.stride(), floor), front = Patches(), next = Patches(), distance: Size = 0
   front.push(layout.patch_at(entrance))
@@ -31,7 +31,7 @@ pub fn place(layout: Layout, floor: [u64], noise: Noise) -> Doors {
 
 // The corners are numbered in reading order. Distance is across plus down, through rock or not, and
 // a tie goes to the row that's nearer to the corner.
-fn nearest_to_corner(layout: Layout, floor: [u64], corner: Size) -> Point {
+fn nearest_to_corner(layout: Layout, floor: [u32], corner: Size) -> Point {
   var nearest: Point? = none, distance = layout.width + layout.height
   for dy in 0..layout.height {
     if dy >= distance { break }

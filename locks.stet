@@ -2,17 +2,17 @@
 import ./problem { Problem }
 import ./rooms { Lock, Room }
 import ./settings { Point }
-import ./tiles { Layout, Patch }
+import ./boards { Layout, Patch }
 
 pub type Locks {
   pub readonly layout: Layout,
   // The cells that have to be floor.
-  pub readonly floor: List<u64>,
+  pub readonly floor: List<u32>,
   // The cells that may be floor, which leaves out locked rock and the outer wall.
-  pub readonly passable: List<u64>,
+  pub readonly passable: List<u32>,
 }
-  claim @floor.size == @layout.tile_count() and @passable.size == @layout.tile_count()
-  claim every tile in 0..@floor.size { @floor[tile] & ~@passable[tile] == 0 }
+  claim @floor.size == @layout.word_count() and @passable.size == @layout.word_count()
+  claim every word in 0..@floor.size { @floor[word] & ~@passable[word] == 0 }
 
 pub spec fn Locks.has(self, lock: Lock) -> Bool {
   match lock.cell {
@@ -53,16 +53,16 @@ fn Locks.add(edit self, lock: Lock) fails Problem {
   claim if (old self).has_outer_wall() { @has_outer_wall() }
 
   if not @layout.contains(lock.at) { fail :lock_outside_map(lock.at) }
-  Patch { tile, cells } = @layout.patch_at(lock.at)
+  Patch { word, cells } = @layout.patch_at(lock.at)
   match lock.cell {
     :rock => {
-      if @floor[tile] & cells != 0 { fail :locks_disagree(lock.at) }
-      @passable[tile] &= ~cells
+      if @floor[word] & cells != 0 { fail :locks_disagree(lock.at) }
+      @passable[word] &= ~cells
     }
     :floor => {
       if @layout.is_outer_wall(lock.at) { fail :floor_on_outer_wall(lock.at) }
-      if @passable[tile] & cells == 0 { fail :locks_disagree(lock.at) }
-      @floor[tile] |= cells
+      if @passable[word] & cells == 0 { fail :locks_disagree(lock.at) }
+      @floor[word] |= cells
     }
   }
 }

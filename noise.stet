@@ -1,11 +1,16 @@
 // Random numbers that depend only on the seed and a position, so that any number of them can be
 // worked out side by side. A change here changes the cave of every seed that a game has saved.
+import cpu/simd512
 import ./settings { Percent }
-import ./tiles { Layout, left_column, right_column }
+import ./boards { Layout }
 
 // Each use of the numbers has its own range of y. The floor's starts at 0.
 const hardness_y = 1 << 30
 const corner_y = 1 << 31
+
+const golden_ratio: u64 = 0x9e37_79b9_7f4a_7c15
+const low_bits: u64 = 0x0101_0101_0101_0101
+const high_bits: u64 = 0x8080_8080_8080_8080
 
 pub type Noise { key: u64 }
 
@@ -14,7 +19,7 @@ pub fn Noise.new(seed: u64) -> Noise { Noise { key: mix(seed) } }
 
 // Returns 64 random bits for a pair of numbers, each below 2^32.
 inline fn Noise.at(self, x: Size, y: Size) -> u64 {
-  mix(@key +% ((u64(y) <<% 32) | u64(x)) *% 0x9e37_79b9_7f4a_7c15)
+  mix(@key +% u64(y) *% (golden_ratio <<% 32) +% u64(x) *% golden_ratio)
 }
 
 // This is SplitMix64's output function.
@@ -25,46 +30,68 @@ inline fn mix(n: u64) -> u64 {
 }
 
 // Returns a board of the cells that start as floor. It takes no notice of the outer wall.
-pub fn Noise.floor(self, layout: Layout, rock_percent: Percent) -> List<u64> {
+pub fn Noise.floor(self, layout: Layout, rock_percent: Percent) -> List<u32> {
   var board = layout.empty_board()
-  stride = layout.stride()
   threshold = u64((rock_percent * 128 + 50) / 100)
-  for row in 1..layout.tile_rows() - 1 {
-    @fill_row(row - 1, threshold, edit board[row * stride + 1..(row + 1) * stride - 1])
+  for band in 0..layout.band_count() {
+    start = layout.band_start(band)
+    @fill_band(band, threshold, edit board[start..start + layout.stride()])
   }
 
   board
 }
 
-// One random number serves a column of a tile. The low seven bits of each of its bytes are a
+// One random number serves a column of eight cells. The low seven bits of each of its bytes are a
 // cell's roll, and the cell is floor if that's at least the threshold.
-simd fn Noise.fill_row(self, row: Size, threshold: u64, edit tiles: [u64]) {
-  require threshold <= 128, tiles.size < 1 << 28
+simd fn Noise.fill_band(self, band: Size, threshold: u64, edit words: [u32]) {
+  require threshold <= 128, band < 1 << 28, words.size <= 1 << 28
 
-  thresholds = threshold * left_column
-  for index in 0..tiles.size {
+  simd512.enable()
+  thresholds = threshold * low_bits
+  for x in 0..words.size {
     var cells: u64 = 0
-    for column in 0..8 {
+    for quarter in 0..4 {
       // A byte keeps its top bit unless the subtraction has to borrow it.
-      compared = (@at(index * 8 + column, row) | right_column) -% thresholds
-      cells |= (compared & right_column) >> (7 - column)
+      compared = (@at(x, band * 4 + quarter) | high_bits) -% thresholds
+      cells |= (compared & high_bits) >> (7 - quarter)
     }
 
-    tiles[index] = cells
+    words[x] = as_word(cells)
   }
 }
 
-// Returns a board of the cells where rock is hard to dig, which is half of them.
-pub simd fn Noise.hard_rock(self, layout: Layout) -> List<u64> {
+// Returns a board of the cells where rock is hard to dig, which is half of them. One random number
+// serves a square of 8 by 8 cells, with a byte for each row.
+pub simd fn Noise.hard_rock(self, layout: Layout) -> List<u32> {
   var board = layout.empty_board()
-  stride = layout.stride()
-  for row in 1..layout.tile_rows() - 1 {
-    for column in 1..stride - 1 {
-      board[row * stride + column] = @at(column - 1, hardness_y + row - 1)
+  for band in 0..layout.band_count() {
+    for square in 0..layout.stride() / 8 {
+      var columns = [u64(0); 8]
+      for quarter in 0..4 {
+        bits = @at(square, hardness_y + band * 4 + quarter)
+        for x in 0..8 { columns[x] |= ((bits >> x) & low_bits) <<% quarter }
+      }
+
+      edit words = board[layout.band_start(band) + square * 8..][..8]
+      for x in 0..8 { words[x] = as_word(columns[x]) }
     }
   }
 
   board
+}
+
+// Moves bit q of byte n to bit 8 * q + n, for each q below 4. The other bits have to be 0.
+inline fn as_word(bytes: u64) -> u32 {
+  folded = u32.wrap(bytes | (bytes >> 28))
+  swap_bits(swap_bits(folded, 0x00aa_00aa, 7), 0x0000_cccc, 14)
+}
+
+// Swaps each of the mask's bits with the one that's this far above it.
+inline fn swap_bits(word: u32, mask: u32, distance: Int) -> u32 {
+  require 0 <= distance < 32
+
+  changes = (word ^ (word >> distance)) & mask
+  word ^ changes ^ (changes <<% distance)
 }
 
 // Returns a number from 0 to 3.

@@ -1,6 +1,15 @@
-fn floor_count(board: [u64]) -> Int { board.sum(tile => tile.count_ones()) }
+import ./settings { Point }
 
 const square = Layout { width: 200, height: 200 }
+
+fn floor_count(board: [u32]) -> Int {
+  var count = 0
+  for y in 0..square.height {
+    for x in 0..square.width { count += Int(square.has(board, Point { x, y })) }
+  }
+
+  count
+}
 
 // This is SplitMix64's published first output for the seed 0.
 expect Noise(0).at(1, 0) == 0xe220_a839_7b1d_cdaf
@@ -20,5 +29,5 @@ test "neighboring seeds disagree on about half of the cells" {
   seed: u64 = each(0, 1, 1000)
   a = Noise(seed).floor(square, 50)
   b = Noise(seed + 1).floor(square, 50)
-  expect 19_500 < floor_count(List.filled_by(a.size, tile => a[tile] ^ b[tile])) < 20_500
+  expect 19_500 < floor_count(List.filled_by(a.size, word => a[word] ^ b[word])) < 20_500
 }

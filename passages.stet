@@ -12,7 +12,7 @@ import ./patches { Patches }
 import ./problem { Problem }
 import ./settings { Point }
 import ./terrain { Terrain }
-import ./tiles { Layout, Patch }
+import ./boards { Layout, Patch }
 import ./wave { Wave }
 
 // Hard rock takes this many more steps to dig than soft rock, which takes one.
@@ -25,7 +25,7 @@ pub fn connect(edit terrain: Terrain, largest: [Patch], noise: Noise, radius: Si
 
   layout = terrain.locks.layout
   var main = layout.empty_board()
-  for patch in largest { main[patch.tile] |= patch.cells }
+  for patch in largest { main[patch.word] |= patch.cells }
 
   var search = Search {
     layout,
@@ -52,7 +52,7 @@ pub fn connect(edit terrain: Terrain, largest: [Patch], noise: Noise, radius: Si
 // A wave through all that can be dug, which remembers its fronts so that it can be traced back.
 type Search {
   layout: Layout,
-  hard: List<u64>,
+  hard: List<u32>,
   wave: Wave,
   // Front n is the cells that are reached at step n, and is reached[bounds[n]..bounds[n + 1]].
   reached: List<Patch> = [],
@@ -97,11 +97,11 @@ fn Search.advance_through_rock(edit self) {
 }
 
 // Adds the front's hard cells to picked, or else its soft ones.
-inline fn pick(front: [Patch], hard: [u64], is_hard: Bool, edit picked: Patches) {
+inline fn pick(front: [Patch], hard: [u32], is_hard: Bool, edit picked: Patches) {
   picked.make_room(front.size)
   for patch in front {
-    cells = patch.cells & if is_hard { hard[patch.tile] } else { ~hard[patch.tile] }
-    picked.push_if(cells != 0, Patch { tile: patch.tile, cells })
+    cells = patch.cells & if is_hard { hard[patch.word] } else { ~hard[patch.word] }
+    picked.push_if(cells != 0, Patch { word: patch.word, cells })
   }
 }
 
@@ -115,7 +115,7 @@ fn Search.is_stuck(self) -> Bool { @bounds[max(@steps() - hard_delay, 1)] == @re
 
 // Adds the rock between a chamber and the nearest other floor to routes, and returns that floor's
 // cell. Returns none if locked rock shuts the chamber off from all other floor.
-fn Search.route(edit self, floor: [u64], chamber: [Patch], edit routes: Patches) -> Patch? {
+fn Search.route(edit self, floor: [u32], chamber: [Patch], edit routes: Patches) -> Patch? {
   @start(chamber)
   @advance()
   while not @is_stuck() {
@@ -135,12 +135,12 @@ fn Search.route(edit self, floor: [u64], chamber: [Patch], edit routes: Patches)
   none
 }
 
-fn Search.first_floor_in_front(self, floor: [u64]) -> Point? {
+fn Search.first_floor_in_front(self, floor: [u32]) -> Point? {
   var first: Point? = none
   for patch in @front(@steps()) {
-    cells = patch.cells & floor[patch.tile]
+    cells = patch.cells & floor[patch.word]
     if cells == 0 { continue }
-    point = @layout.first_point(Patch { tile: patch.tile, cells })
+    point = @layout.first_point(Patch { word: patch.word, cells })
     if first is some(earlier) and (earlier.y, earlier.x) < (point.y, point.x) { continue }
     first = point
   }
@@ -153,9 +153,9 @@ fn Search.step_back(self, from: Point, steps: Size) -> (Point, Size) {
   for (dx, dy) in [(0, -1), (1, 0), (0, 1), (-1, 0)] {
     point = Point { x: from.x + dx, y: from.y + dy }
     cell = @layout.patch_at(point)
-    earlier = steps - 1 - if @hard[cell.tile] & cell.cells != 0 { hard_delay } else { 0 }
+    earlier = steps - 1 - if @hard[cell.word] & cell.cells != 0 { hard_delay } else { 0 }
     if earlier < 1 { continue }
-    if @front(earlier).any(patch => patch.tile == cell.tile and patch.cells & cell.cells != 0) {
+    if @front(earlier).any(patch => patch.word == cell.word and patch.cells & cell.cells != 0) {
       return (point, earlier)
     }
   }

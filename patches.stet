@@ -1,6 +1,6 @@
-// A list of patches for the searches' inner loops. Whether a search spills into the next tile is
+// A list of patches for the searches' inner loops. Whether a search spills into the next word is
 // too random to predict, so this list can add a patch or drop it without a branch.
-import ./tiles { Patch }
+import ./boards { Patch }
 
 pub type Patches { slots: List<Patch> = [], pub readonly size: Size = 0 } where size <= slots.size
 
@@ -18,7 +18,7 @@ pub fn Patches.clear(edit self) { @size = 0 }
 
 // Makes room for this many more calls of push_if.
 pub inline fn Patches.make_room(edit self, count: Size) {
-  if @size + count > @slots.size { @slots.grow_by(@size + count, Patch { tile: 0, cells: 0 }) }
+  if @size + count > @slots.size { @slots.grow_by(@size + count, Patch { word: 0, cells: 0 }) }
 }
 
 pub inline fn Patches.push_if(edit self, is_wanted: Bool, patch: Patch) {

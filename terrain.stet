@@ -2,12 +2,12 @@
 import ./automaton
 import ./locks { Locks }
 import ./settings { Point, Stage }
-import ./tiles { Patch }
+import ./boards { Patch }
 
-pub type Terrain { pub readonly locks: Locks, pub readonly floor: List<u64> }
+pub type Terrain { pub readonly locks: Locks, pub readonly floor: List<u32> }
   claim @floor.size == @locks.floor.size
-  claim every tile in 0..@floor.size {
-    @locks.floor[tile] & ~@floor[tile] == 0 and @floor[tile] & ~@locks.passable[tile] == 0
+  claim every word in 0..@floor.size {
+    @locks.floor[word] & ~@floor[word] == 0 and @floor[word] & ~@locks.passable[word] == 0
   }
 
 // The type's claim, a cell at a time.
@@ -26,25 +26,25 @@ pub proof fn obeys_locks(terrain: Terrain) {
 pub fn Terrain.new(take locks: Locks) -> Terrain { Terrain { floor: locks.floor, locks } }
 
 pub fn Terrain.has_locked_floor(self, patch: Patch) -> Bool {
-  @locks.floor[patch.tile] & patch.cells != 0
+  @locks.floor[patch.word] & patch.cells != 0
 }
 
 // Turns a patch into rock, where that's allowed.
 pub fn Terrain.fill(edit self, patch: Patch) {
-  @floor[patch.tile] &= ~patch.cells | @locks.floor[patch.tile]
+  @floor[patch.word] &= ~patch.cells | @locks.floor[patch.word]
 }
 
 // Turns a patch into floor, where that's allowed.
 pub fn Terrain.dig_patch(edit self, patch: Patch) {
-  @floor[patch.tile] |= patch.cells & @locks.passable[patch.tile]
+  @floor[patch.word] |= patch.cells & @locks.passable[patch.word]
 }
 
 // Turns a board's cells into floor, where that's allowed.
-pub simd fn Terrain.dig(edit self, cells: [u64]) {
+pub simd fn Terrain.dig(edit self, cells: [u32]) {
   require cells.size == @floor.size
   claim @locks == old @locks
 
-  for tile in 0..cells.size { @floor[tile] |= cells[tile] & @locks.passable[tile] }
+  for word in 0..cells.size { @floor[word] |= cells[word] & @locks.passable[word] }
 }
 
 pub fn Terrain.grow(edit self, schedule: [Stage]) {
@@ -60,10 +60,10 @@ pub fn Terrain.grow(edit self, schedule: [Stage]) {
 }
 
 // Makes a board's cells floor and all others rock, where that's allowed.
-simd fn Terrain.replace_floor(edit self, cells: [u64]) {
+simd fn Terrain.replace_floor(edit self, cells: [u32]) {
   require cells.size == @floor.size
 
-  for tile in 0..cells.size {
-    @floor[tile] = (cells[tile] & @locks.passable[tile]) | @locks.floor[tile]
+  for word in 0..cells.size {
+    @floor[word] = (cells[word] & @locks.passable[word]) | @locks.floor[word]
   }
 }

@@ -3,9 +3,9 @@ import caves { Cell, Lock, Percent, Point, Problem, Room, Rule, Settings, Stage 
 import ./designs
 import ./plain
 
-// These sides end at every place in a tile, and reach past one vector of tiles.
+// These sides end at every place in a vector or a word, and reach into a third band.
 type Width = Int where 3 <= it <= 75
-type Height = Int where 3 <= it <= 35
+type Height = Int where 3 <= it <= 70
 type ShortStage = Stage where it.steps <= 3
 type Schedule = List<ShortStage> where it.size <= 3
 

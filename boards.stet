@@ -1,0 +1,98 @@
+// Sets of cells, at one bit for each cell.
+//
+// A word is a u32 that holds a column of 32 cells, with the top one in bit 0. A band is 32 rows of
+// the map, with a word for each x, and a board is a list of words, band by band. So the words to a
+// word's left and right are next to it in memory, and code that goes along a row can be vectorized.
+import ./settings { Point, Side }
+
+// Some of the cells of one word.
+pub data Patch { word: Size, cells: u32 }
+
+// Returns the cells of the same word that are one step from any of these.
+pub inline fn spread(cells: u32) -> u32 { (cells >> 1) | (cells <<% 1) }
+
+// These four return the cells that are one step from a patch, in another word.
+pub inline fn Patch.over_top(self, stride: Size) -> Patch {
+  Patch { word: @word - stride, cells: @cells <<% 31 }
+}
+
+pub inline fn Patch.over_bottom(self, stride: Size) -> Patch {
+  Patch { word: @word + stride, cells: @cells >> 31 }
+}
+
+pub inline fn Patch.over_left(self) -> Patch { Patch { word: @word - 1, cells: @cells } }
+
+pub inline fn Patch.over_right(self) -> Patch { Patch { word: @word + 1, cells: @cells } }
+
+// Says where each cell is in a board. There are empty words before and after the map, so that code
+// can look at a word's neighbors without testing for an edge. The sides need none: a band's last
+// word is next to the following band's first, but the outer wall keeps both of those empty.
+pub data Layout { width: Side, height: Side }
+
+// The number of words in a band.
+pub fn Layout.stride(self) -> Size { (@width + 15) / 16 * 16 }
+
+pub fn Layout.band_count(self) -> Size { (@height + 31) / 32 }
+
+// Returns the first word of a band, counting from the map's top one.
+pub fn Layout.band_start(self, band: Size) -> Size { (band + 1) * @stride() + 16 }
+
+pub fn Layout.word_count(self) -> Size { (@band_count() + 2) * @stride() + 32 }
+
+pub fn Layout.empty_board(self) -> List<u32> { List.filled(@word_count(), u32(0)) }
+
+pub fn Layout.contains(self, point: Point) -> Bool {
+  0 <= point.x < @width and 0 <= point.y < @height
+}
+
+pub fn Layout.is_outer_wall(self, point: Point) -> Bool {
+  point.x == 0 or point.y == 0 or point.x == @width - 1 or point.y == @height - 1
+}
+
+pub fn Layout.patch_at(self, point: Point) -> Patch {
+  require @contains(point)
+
+  Patch { word: @band_start(point.y / 32) + point.x, cells: u32(1) << (point.y % 32) }
+}
+
+// Returns the top one of a patch's cells.
+pub fn Layout.first_point(self, patch: Patch) -> Point {
+  require patch.cells != 0
+
+  offset = patch.word - @band_start(0)
+  Point { x: offset % @stride(), y: offset / @stride() * 32 + patch.cells.trailing_zeros() }
+}
+
+pub fn Layout.has(self, board: [u32], point: Point) -> Bool {
+  if not @contains(point) { return false }
+  patch = @patch_at(point)
+  board[patch.word] & patch.cells != 0
+}
+
+// Returns a board of all the cells but the outer wall.
+pub fn Layout.interior(self) -> List<u32> {
+  claim result.size == @word_count()
+  claim every point: Point {
+    if @is_outer_wall(point) { not @has(result, point) }
+  }
+
+  var board = @empty_board()
+  for band in 0..@band_count() {
+    start = @band_start(band)
+    board[start + 1..start + @width - 1].fill(inner_rows(band, @height))
+  }
+
+  board
+}
+
+// Returns the cells of a band's word that lie between the top and bottom walls.
+fn inner_rows(band: Size, height: Side) -> u32 {
+  claim every bit in 0..32 { has_bit(result, bit) == (0 < band * 32 + bit < height - 1) }
+
+  var cells: u32 = 0
+  for bit in 0..32 {
+    if 0 < band * 32 + bit < height - 1 { cells |= u32(1) << bit }
+  }
+
+  cells
+}
