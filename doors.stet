@@ -1,9 +1,8 @@
 // Places the entrance and the exit.
 import ./noise { Noise }
-import ./patches { Patches }
 import ./settings { Point }
 import ./boards { Layout }
-import ./wave { Wave }
+import ./walk
 
 pub data Doors { entrance: Point, exit: Point, distance: Size }
 
@@ -11,22 +10,11 @@ pub data Doors { entrance: Point, exit: Point, distance: Size }
 // reading order if there's a tie.
 pub fn place(layout: Layout, floor: [u32], noise: Noise) -> Doors {
   entrance = nearest_to_corner(layout, floor, noise.corner())
-  var wave = Wave(layout.stride(), floor), front = Patches(), next = Patches(), distance: Size = 0
-  front.push(layout.patch_at(entrance))
-  wave.close(front.items())
-  loop {
-    wave.advance(front.items(), edit next)
-    if next.size == 0 { break }
-    swap(edit front, edit next)
-    distance += 1
-  }
 
-  // The walk has been everywhere that a player can go, so this checks every cave at little cost.
-  if wave.has_open_cells() { panic("some floor can't be reached from the entrance") }
-
-  exit = front.items().map(patch => layout.first_point(patch)).min_by(point => (point.y, point.x))
-    else panic("a front is never empty")
-  Doors { entrance, exit, distance }
+  // The walk goes everywhere that a player can, so this checks every cave at little cost.
+  exit = walk.farthest(layout, floor, entrance)
+    else panic("some floor can't be reached from the entrance")
+  Doors { entrance, exit: exit.cell, distance: exit.distance }
 }
 
 // The corners are numbered in reading order. Distance is across plus down, through rock or not, and

@@ -23,8 +23,6 @@ pub fn Wave.reopen(edit self, patches: [Patch]) {
   for patch in patches { @slots[patch.word].open |= patch.cells }
 }
 
-pub fn Wave.has_open_cells(self) -> Bool { @slots.any(slot => slot.open != 0) }
-
 // Sets next to the open cells that are one step from the front, and closes them.
 pub fn Wave.advance(edit self, front: [Patch], edit next: Patches) {
   next.clear()

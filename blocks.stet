@@ -1,0 +1,96 @@
+// The searches work on blocks. A block is 16 words side by side, which is 16 by 32 cells, and fills
+// one AVX-512 register or two of AVX2's. Each loop here becomes an instruction or a few, once it's
+// inlined in a simd function.
+
+pub type Block = [u32; 16]
+
+pub const no_cells: Block = [0; 16]
+
+pub inline fn union(a: Block, b: Block) -> Block {
+  var cells = no_cells
+  for x in 0..16 { cells[x] = a[x] | b[x] }
+  cells
+}
+
+pub inline fn intersection(a: Block, b: Block) -> Block {
+  var cells = no_cells
+  for x in 0..16 { cells[x] = a[x] & b[x] }
+  cells
+}
+
+pub inline fn difference(a: Block, b: Block) -> Block {
+  var cells = no_cells
+  for x in 0..16 { cells[x] = a[x] & ~b[x] }
+  cells
+}
+
+// Returns the cells that are in these rows, given as a bit for each.
+pub inline fn in_rows(block: Block, rows: u32) -> Block {
+  var cells = no_cells
+  for x in 0..16 { cells[x] = block[x] & rows }
+  cells
+}
+
+// Returns a bit for each column that has any of the cells.
+pub inline fn columns(block: Block) -> u32 {
+  var found: u32 = 0
+  for x in 0..16 {
+    found |= if block[x] != 0 { u32(1) << x } else { 0 }
+  }
+
+  found
+}
+
+// Returns a bit for each row that has any of the cells.
+pub inline fn rows(block: Block) -> u32 {
+  var found: u32 = 0
+  for x in 0..16 { found |= block[x] }
+  found
+}
+
+pub inline fn has_cells(block: Block) -> Bool { columns(block) != 0 }
+
+// Returns the x and y of the first cell in reading order.
+pub inline fn first_cell(block: Block) -> (Int, Int) {
+  y = rows(block).trailing_zeros()
+  (columns(in_rows(block, u32(1) << y)).trailing_zeros(), y)
+}
+
+// These four give each cell the value of its neighbor on one side, which may be in the next block.
+pub inline fn from_above(block: Block, above: Block) -> Block {
+  var cells = no_cells
+  for x in 0..16 { cells[x] = (block[x] <<% 1) | (above[x] >> 31) }
+  cells
+}
+
+pub inline fn from_below(block: Block, below: Block) -> Block {
+  var cells = no_cells
+  for x in 0..16 { cells[x] = (block[x] >> 1) | (below[x] <<% 31) }
+  cells
+}
+
+pub inline fn from_left(block: Block, left: Block) -> Block {
+  var cells = no_cells
+  for x in 0..16 {
+    cells[x] = if x == 0 { left[15] } else { block[x - 1] }
+  }
+
+  cells
+}
+
+pub inline fn from_right(block: Block, right: Block) -> Block {
+  var cells = no_cells
+  for x in 0..16 {
+    cells[x] = if x == 15 { right[0] } else { block[x + 1] }
+  }
+
+  cells
+}
+
+// Returns the block that's made of a board's words from 16 * index on.
+pub inline fn block_at(board: [u32], index: Size) -> Block {
+  words = board[index * 16..index * 16 + 16]
+  var cells = no_cells
+  for x in 0..16 { cells[x] = words[x] }
+  cells
+}
