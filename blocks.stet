@@ -94,3 +94,36 @@ pub inline fn block_at(board: [u32], index: Size) -> Block {
   for x in 0..16 { cells[x] = words[x] }
   cells
 }
+
+// Returns the cells that are one step from any of these, within the block.
+pub inline fn spread(block: Block) -> Block {
+  union(
+    union(from_above(block, no_cells), from_below(block, no_cells)),
+    union(from_left(block, no_cells), from_right(block, no_cells)),
+  )
+}
+
+pub inline fn cell_count(block: Block) -> Int {
+  var count: u32 = 0
+  for x in 0..16 { count += u32(block[x].count_ones()) }
+  count
+}
+
+// Some cells in each of several blocks of a board. The two lists are apart so that each Block lies
+// in one cache line.
+pub type Patches { pub readonly blocks: List<Size> = [], pub readonly cells: List<Block> = [] }
+  where blocks.size == cells.size
+
+pub fn Patches.new() -> Patches { Patches {} }
+
+pub inline fn Patches.count(self) -> Size { @blocks.size }
+
+pub inline fn Patches.push(edit self, block: Size, cells: Block) {
+  @blocks.push(block)
+  @cells.push(cells)
+}
+
+pub inline fn Patches.clear(edit self) {
+  @blocks.clear()
+  @cells.clear()
+}

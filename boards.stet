@@ -63,6 +63,16 @@ pub fn Layout.first_point(self, patch: Patch) -> Point {
   Point { x: offset % @stride(), y: offset / @stride() * 32 + patch.cells.trailing_zeros() }
 }
 
+// Returns a number for a word's cell, which grows in reading order.
+pub inline fn Layout.position_of(self, word: Size, bit: Size) -> Size {
+  offset = word - @band_start(0)
+  (offset / @stride() * 31 + bit) * @stride() + offset
+}
+
+pub fn Layout.point_at(self, position: Size) -> Point {
+  Point { x: position % @stride(), y: position / @stride() }
+}
+
 pub fn Layout.has(self, board: [u32], point: Point) -> Bool {
   if not @contains(point) { return false }
   patch = @patch_at(point)

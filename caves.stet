@@ -2,6 +2,7 @@
 
 pub module
 
+import ./chambers { Chambers }
 import ./doors { Doors }
 import ./locks { Locks }
 import ./noise { Noise }
@@ -66,9 +67,10 @@ pub fn generate(seed: u64, settings: Settings) -> Cave fails Problem {
   var terrain = Terrain(Locks(layout, settings.rooms))
   terrain.dig(noise.floor(layout, settings.rock_percent))
   terrain.grow(settings.schedule)
-  largest = pockets.fill(edit terrain, settings.min_chamber_size)
-  if largest.size == 0 { fail :too_little_floor }
-  passages.connect(edit terrain, largest.items(), noise, settings.passage_radius)
+  var chambers = Chambers.of(layout, terrain.floor)
+  largest =
+    pockets.fill(edit terrain, edit chambers, settings.min_chamber_size) else fail :too_little_floor
+  passages.connect(edit terrain, chambers, largest, noise, settings.passage_radius)
 
   Doors { entrance, exit, distance } = doors.place(layout, terrain.floor, noise)
   if distance == 0 { fail :too_little_floor }

@@ -1,5 +1,3 @@
-import ./settings { Point }
-
 // Returns each chamber's first cell and its size.
 fn chambers_in(drawing: Str) -> List<(Point, Int)> {
   lines = drawing.lines()
@@ -12,12 +10,12 @@ fn chambers_in(drawing: Str) -> List<(Point, Int)> {
     }
   }
 
-  var chambers = Chambers.of(layout, board), chamber = Patches(), found = List<(Point, Int)>()
-  while chambers.next(edit chamber) is some(first) {
-    found.push((layout.first_point(first), chamber.cell_count()))
-  }
-
-  found
+  chambers = Chambers.of(layout, board)
+  chambers.in_order.map(chamber => {
+    var size = 0
+    chambers.each_piece_of(chamber, (_, cells) => { size += blocks.cell_count(cells) })
+    (chambers.first_point(chamber), size)
+  })
 }
 
 test "a diagonal doesn't join two chambers, and nor do the ends of two bands" {

@@ -6,6 +6,7 @@
 //
 // Half of the rock is hard, at random, and takes longer to dig. The quickest route winds around
 // much of that, where the shortest would be as straight as a ruler.
+import ./blocks
 import ./chambers { Chambers }
 import ./noise { Noise }
 import ./patches { Patches }
@@ -19,33 +20,50 @@ import ./wave { Wave }
 const hard_delay = 4
 
 // The largest chamber is the main one, since it would cost the most to search from.
-pub fn connect(edit terrain: Terrain, largest: [Patch], noise: Noise, radius: Size) fails Problem {
-  require not largest.is_empty()
+pub fn connect(
+  edit terrain: Terrain,
+  take chambers: Chambers,
+  largest: Point,
+  noise: Noise,
+  radius: Size,
+) fails Problem {
   claim terrain.locks == old terrain.locks
 
   layout = terrain.locks.layout
-  var main = layout.empty_board()
-  for patch in largest { main[patch.word] |= patch.cells }
-
   var search = Search {
     layout,
     hard: noise.hard_rock(layout),
     wave: Wave(layout.stride(), terrain.locks.passable),
   }
 
-  var chamber = Patches(), routes = Patches()
-  loop {
-    var others = Chambers.apart_from(layout, terrain.floor, edit main)
+  var start = Patches(), routes = Patches(), dug = blocks.Patches()
+  while chambers.in_order.size > 1 {
+    var is_skipped = List.filled(chambers.id_limit(), false)
+    is_skipped[chambers.chamber_at(largest)] = true
     routes.clear()
-    while others.next(edit chamber) is some(first) {
-      end = search.route(terrain.floor, chamber.items(), edit routes)
-        else fail :cut_off(layout.first_point(first), layout.first_point(largest[0]))
-      others.skip(end, edit chamber)
+    for chamber in chambers.in_order {
+      if is_skipped[chamber] { continue }
+      start.clear()
+      chambers.each_piece_of(chamber, (block, cells) => {
+        for x in 0..16 {
+          if cells[x] != 0 { start.push(Patch { word: block * 16 + x, cells: cells[x] }) }
+        }
+      })
+
+      end = search.route(terrain.floor, start.items(), edit routes)
+        else fail :cut_off(chambers.first_point(chamber), largest)
+      is_skipped[chambers.chamber_at(layout.first_point(end))] = true
     }
 
-    if routes.size == 0 { return }
     search.widen(routes.items(), radius)
-    for patch in search.reached { terrain.dig_patch(patch) }
+    for patch in search.reached {
+      var cells = blocks.no_cells
+      cells[patch.word % 16] = patch.cells
+      terrain.dig_block(patch.word / 16, cells)
+      if patch.cells != 0 { dug.push(patch.word / 16, cells) }
+    }
+
+    chambers.add(edit dug, terrain.floor)
   }
 }
 

@@ -32,5 +32,3 @@ pub fn Patches.push(edit self, patch: Patch) {
   @make_room(1)
   @push_if(true, patch)
 }
-
-pub fn Patches.cell_count(self) -> Int { @items().sum(patch => patch.cells.count_ones()) }

@@ -1,24 +1,25 @@
 // Fills the chambers that are too small to be worth a passage.
+import ./blocks { cell_count }
 import ./chambers { Chambers }
-import ./patches { Patches }
+import ./settings { Point }
 import ./terrain { Terrain }
 
 // Fills each chamber that has fewer than min_size cells, unless some of them are locked. Returns
-// the largest chamber that's left, or the first in a tie. That's empty if there's no floor.
-pub fn fill(edit terrain: Terrain, min_size: Size) -> Patches {
+// the first cell of the largest chamber that's left, or of the first in a tie.
+pub simd fn fill(edit terrain: Terrain, edit chambers: Chambers, min_size: Size) -> Point? {
   claim terrain.locks == old terrain.locks
 
-  var chambers = Chambers.of(terrain.locks.layout, terrain.floor), chamber = Patches()
-  var largest = Patches(), largest_size = 0
-  while chambers.next(edit chamber) is not none {
-    size = chamber.cell_count()
-    if size < min_size and not chamber.items().any(patch => terrain.has_locked_floor(patch)) {
-      for patch in chamber.items() { terrain.fill(patch) }
-    } else if size > largest_size {
-      swap(edit largest, edit chamber)
-      largest_size = size
-    }
-  }
+  var sizes = List.filled(chambers.id_limit(), 0), is_locked = List.filled(sizes.size, false)
+  chambers.each_piece((chamber, block, cells) => {
+    sizes[chamber] += cell_count(cells)
+    is_locked[chamber] |= terrain.has_locked_floor(block, cells)
+  })
 
-  largest
+  chambers.remove_where(
+    chamber => (sizes[chamber] < min_size) & (not is_locked[chamber]),
+    (block, cells) => terrain.fill(block, cells),
+  )
+
+  largest = try chambers.in_order.min_by(chamber => -sizes[chamber])
+  chambers.first_point(largest)
 }

@@ -2,7 +2,7 @@
 import ./automaton
 import ./locks { Locks }
 import ./settings { Point, Stage }
-import ./boards { Patch }
+import ./blocks { Block, block_at }
 
 pub type Terrain { pub readonly locks: Locks, pub readonly floor: List<u32> }
   claim @floor.size == @locks.floor.size
@@ -25,18 +25,22 @@ pub proof fn obeys_locks(terrain: Terrain) {
 // Returns solid rock, apart from the locked floor.
 pub fn Terrain.new(take locks: Locks) -> Terrain { Terrain { floor: locks.floor, locks } }
 
-pub fn Terrain.has_locked_floor(self, patch: Patch) -> Bool {
-  @locks.floor[patch.word] & patch.cells != 0
+pub inline fn Terrain.has_locked_floor(self, block: Size, cells: Block) -> Bool {
+  blocks.has_cells(blocks.intersection(block_at(@locks.floor, block), cells))
 }
 
-// Turns a patch into rock, where that's allowed.
-pub fn Terrain.fill(edit self, patch: Patch) {
-  @floor[patch.word] &= ~patch.cells | @locks.floor[patch.word]
+// Turns some of a block's cells into rock, where that's allowed.
+pub inline fn Terrain.fill(edit self, block: Size, cells: Block) {
+  locked = block_at(@locks.floor, block)
+  edit words = @floor[block * 16..block * 16 + 16]
+  for x in 0..16 { words[x] &= ~cells[x] | locked[x] }
 }
 
-// Turns a patch into floor, where that's allowed.
-pub fn Terrain.dig_patch(edit self, patch: Patch) {
-  @floor[patch.word] |= patch.cells & @locks.passable[patch.word]
+// Turns some of a block's cells into floor, where that's allowed.
+pub inline fn Terrain.dig_block(edit self, block: Size, cells: Block) {
+  passable = block_at(@locks.passable, block)
+  edit words = @floor[block * 16..block * 16 + 16]
+  for x in 0..16 { words[x] |= cells[x] & passable[x] }
 }
 
 // Turns a board's cells into floor, where that's allowed.
