@@ -95,6 +95,11 @@ pub inline fn block_at(board: [u32], index: Size) -> Block {
   cells
 }
 
+pub inline fn set_block(edit board: [u32], index: Size, cells: Block) {
+  edit words = board[index * 16..index * 16 + 16]
+  for x in 0..16 { words[x] = cells[x] }
+}
+
 // Returns the cells that are one step from any of these, within the block.
 pub inline fn spread(block: Block) -> Block {
   union(

@@ -8,22 +8,6 @@ import ./settings { Point, Side }
 // Some of the cells of one word.
 pub data Patch { word: Size, cells: u32 }
 
-// Returns the cells of the same word that are one step from any of these.
-pub inline fn spread(cells: u32) -> u32 { (cells >> 1) | (cells <<% 1) }
-
-// These four return the cells that are one step from a patch, in another word.
-pub inline fn Patch.over_top(self, stride: Size) -> Patch {
-  Patch { word: @word - stride, cells: @cells <<% 31 }
-}
-
-pub inline fn Patch.over_bottom(self, stride: Size) -> Patch {
-  Patch { word: @word + stride, cells: @cells >> 31 }
-}
-
-pub inline fn Patch.over_left(self) -> Patch { Patch { word: @word - 1, cells: @cells } }
-
-pub inline fn Patch.over_right(self) -> Patch { Patch { word: @word + 1, cells: @cells } }
-
 // Says where each cell is in a board. There are empty words before and after the map, so that code
 // can look at a word's neighbors without testing for an edge. The sides need none: a band's last
 // word is next to the following band's first, but the outer wall keeps both of those empty.
@@ -53,14 +37,6 @@ pub fn Layout.patch_at(self, point: Point) -> Patch {
   require @contains(point)
 
   Patch { word: @band_start(point.y / 32) + point.x, cells: u32(1) << (point.y % 32) }
-}
-
-// Returns the top one of a patch's cells.
-pub fn Layout.first_point(self, patch: Patch) -> Point {
-  require patch.cells != 0
-
-  offset = patch.word - @band_start(0)
-  Point { x: offset % @stride(), y: offset / @stride() * 32 + patch.cells.trailing_zeros() }
 }
 
 // Returns a number for a word's cell, which grows in reading order.
