@@ -39,14 +39,23 @@ pub fn Layout.patch_at(self, point: Point) -> Patch {
   Patch { word: @band_start(point.y / 32) + point.x, cells: u32(1) << (point.y % 32) }
 }
 
-// Returns a number for a word's cell, which grows in reading order.
-pub inline fn Layout.position_of(self, word: Size, bit: Size) -> Size {
-  offset = word - @band_start(0)
-  (offset / @stride() * 31 + bit) * @stride() + offset
+// Returns a block's top left cell. Block n is the 16 words from 16 * n on.
+pub inline fn Layout.corner_of(self, block: Size) -> Point {
+  across = @stride() / 16
+  Point { x: (block - 1) % across * 16, y: ((block - 1) / across - 1) * 32 }
 }
 
-pub fn Layout.point_at(self, position: Size) -> Point {
-  Point { x: position % @stride(), y: position / @stride() }
+// Returns the fewest steps from a point to any cell of a block, through rock or not.
+pub fn Layout.distance_to_block(self, point: Point, block: Size) -> Int {
+  Point { x, y } = @corner_of(block)
+  (point.x.clamp(x, x + 15) - point.x).abs() + (point.y.clamp(y, y + 31) - point.y).abs()
+}
+
+// Returns a number for a cell of the map, which grows in reading order.
+pub inline fn position_of(x: Int, y: Int) -> Size { y * (1 << 28) + x }
+
+pub inline fn point_at(position: Size) -> Point {
+  Point { x: position % (1 << 28), y: position >> 28 }
 }
 
 pub fn Layout.has(self, board: [u32], point: Point) -> Bool {

@@ -8,8 +8,9 @@ import ./boards { Layout }
 import ./pieces
 import ./settings { Point }
 
-// The number of a piece. A chamber goes by that of its earliest piece.
-pub type Id = Size
+// The number of a piece. A chamber goes by that of its earliest piece. It would take over 400 GB of
+// pieces to use these up.
+pub type Id = u32
 
 // This piece has no cells, and ends each block's list.
 const no_piece: Id = 0
@@ -17,20 +18,38 @@ const no_piece: Id = 0
 // The floor is split this many blocks at a time, so that the work stays in the cache.
 const blocks_at_once = 64
 
-data Piece {
-  block: Size,
-  next_in_block: Id,
-  // A chamber's pieces form a ring.
-  next_in_chamber: Id,
-  // This is only kept up in a chamber's earliest piece. It's the position of the chamber's first
-  // cell in reading order.
+data Piece { block: u32, next_in_block: Id }
+
+// Where a chamber lies.
+data Bounds {
+  // The position of its first cell in reading order.
   first_cell: Size,
+  // These count blocks, from the map's left edge or its top.
+  left: u32,
+  right: u32,
+  bottom: u32,
 }
+
+inline fn Bounds.including(self, other: Bounds) -> Bounds {
+  Bounds {
+    first_cell: min(@first_cell, other.first_cell),
+    left: min(@left, other.left),
+    right: max(@right, other.right),
+    bottom: max(@bottom, other.bottom),
+  }
+}
+
+// The first and last columns of blocks, and the first and last bands, that a chamber is in.
+pub data Extent { left: Size, right: Size, top: Size, bottom: Size }
+
+pub inline fn Extent.area(self) -> Size { (@right - @left + 1) * (@bottom - @top + 1) }
 
 pub type Chambers {
   layout: Layout,
   pieces: List<Piece>,
   cells: List<Block>,
+  // These are only kept up for each chamber's earliest piece.
+  bounds: List<Bounds>,
   // An earlier piece of the same chamber, or else the piece itself. Whenever a public method
   // returns, it's the earliest.
   parents: List<Id>,
@@ -43,7 +62,8 @@ pub simd fn Chambers.of(layout: Layout, floor: [u32]) -> Chambers {
   block_count = floor.size / 16
   var chambers = Chambers {
     layout,
-    pieces: [Piece { block: 0, next_in_block: no_piece, next_in_chamber: no_piece, first_cell: 0 }],
+    pieces: [Piece { block: 0, next_in_block: no_piece }],
+    bounds: [Bounds { first_cell: 0, left: 0, right: 0, bottom: 0 }],
     cells: [no_cells],
     parents: [no_piece],
     first_in_block: List.filled(block_count, no_piece),
@@ -59,7 +79,7 @@ pub simd fn Chambers.of(layout: Layout, floor: [u32]) -> Chambers {
     first_new = chambers.pieces.size
     pieces.split(edit patches, (block, cells) => { _ = chambers.add_piece(block, cells) })
     for piece in first_new..chambers.pieces.size {
-      chambers.join_back(piece, chambers.pieces[piece].block, chambers.cells[piece], floor)
+      chambers.join_back(Id(piece), chambers.pieces[piece].block, chambers.cells[piece], floor)
     }
   }
 
@@ -88,7 +108,8 @@ pub inline fn Chambers.remove_where(
 ) {
   for piece in 1..@pieces.size {
     if not is_removed(@parents[piece]) { continue }
-    removed(@pieces[piece].block, replace(edit @cells[piece], no_cells))
+    removed(@pieces[piece].block, @cells[piece])
+    @unlink(Id(piece))
   }
 
   @in_order.retain(chamber => not is_removed(chamber))
@@ -98,7 +119,12 @@ pub inline fn Chambers.remove_where(
 pub fn Chambers.id_limit(self) -> Size { @pieces.size }
 
 pub fn Chambers.first_point(self, chamber: Id) -> Point {
-  @layout.point_at(@pieces[chamber].first_cell)
+  boards.point_at(@bounds[chamber].first_cell)
+}
+
+pub inline fn Chambers.extent_of(self, chamber: Id) -> Extent {
+  Bounds { first_cell, left, right, bottom } = @bounds[chamber]
+  Extent { left, right, top: boards.point_at(first_cell).y / 32, bottom }
 }
 
 // The cell has to be floor.
@@ -107,14 +133,20 @@ pub fn Chambers.chamber_at(self, point: Point) -> Id {
   @parents[@piece_at(cell.word, cell.cells)]
 }
 
-// Calls visit with the block and the cells of each of a chamber's pieces.
-pub inline fn Chambers.each_piece_of(self, chamber: Id, visit: fn(Size, Block)) {
-  var piece = chamber
-  loop {
-    visit(@pieces[piece].block, @cells[piece])
-    piece = @pieces[piece].next_in_chamber
-    if piece == chamber { return }
+// Returns a chamber's cells in a block.
+pub inline fn Chambers.cells_of(self, chamber: Id, block: Size) -> Block {
+  var cells = no_cells, piece = @first_in_block[block]
+  while piece != no_piece {
+    cells = blocks.union(cells, @cells[piece * Id(Int(@parents[piece] == chamber))])
+    piece = @pieces[piece].next_in_block
   }
+
+  cells
+}
+
+// Calls visit with the chamber and the block of every piece.
+pub inline fn Chambers.each_place(self, visit: fn(Id, Size)) {
+  for piece in 1..@pieces.size { visit(@parents[piece], @pieces[piece].block) }
 }
 
 // Calls visit with the chamber, the block and the cells of every piece.
@@ -123,18 +155,38 @@ pub inline fn Chambers.each_piece(self, visit: fn(Id, Size, Block)) {
 }
 
 inline fn Chambers.add_piece(edit self, block: Size, cells: Block) -> Id {
-  piece = @pieces.size
+  piece = Id(@pieces.size)
   next_in_block = replace(edit @first_in_block[block], piece)
-  first_cell = @first_position(block, cells)
-  @pieces.push(Piece { block, next_in_block, next_in_chamber: piece, first_cell })
+  @pieces.push(Piece { block: u32(block), next_in_block })
   @cells.push(cells)
+  @bounds.push(@bounds_of(block, cells))
   @parents.push(piece)
   piece
 }
 
-inline fn Chambers.first_position(self, block: Size, cells: Block) -> Size {
+// Moves a piece to block 0, which is outside the map.
+inline fn Chambers.unlink(edit self, piece: Id) {
+  Piece { block, next_in_block } =
+    replace(edit @pieces[piece], Piece { block: 0, next_in_block: no_piece })
+  var before = @first_in_block[block]
+  if before == piece {
+    @first_in_block[block] = next_in_block
+    return
+  }
+
+  while @pieces[before].next_in_block != piece { before = @pieces[before].next_in_block }
+  @pieces[before].next_in_block = next_in_block
+}
+
+inline fn Chambers.bounds_of(self, block: Size, cells: Block) -> Bounds {
+  corner = @layout.corner_of(block)
   (x, y) = blocks.first_cell(cells)
-  @layout.position_of(block * 16 + x, y)
+  Bounds {
+    first_cell: boards.position_of(corner.x + x, corner.y + y),
+    left: u32(corner.x / 16),
+    right: u32(corner.x / 16),
+    bottom: u32(corner.y / 32),
+  }
 }
 
 // Adds connected cells to a piece that they touch, or else makes them a new one, and returns it.
@@ -151,9 +203,8 @@ inline fn Chambers.merge_into_block(edit self, block: Size, cells: Block) -> Id 
 
   if merged == no_piece { return @add_piece(block, cells) }
   @cells[merged] = blocks.union(@cells[merged], cells)
-  position = @first_position(block, cells)
-  edit chamber = @pieces[@root_of(merged)]
-  chamber.first_cell = min(chamber.first_cell, position)
+  chamber = @root_of(merged)
+  @bounds[chamber] = @bounds[chamber].including(@bounds_of(block, cells))
   merged
 }
 
@@ -206,9 +257,7 @@ inline fn Chambers.join(edit self, piece: Id, other: Id) {
   if a == b { return }
   (earlier, later) = (min(a, b), max(a, b))
   @parents[later] = earlier
-  Piece { next_in_chamber, first_cell, .. } = @pieces[later]
-  @pieces[later].next_in_chamber = replace(edit @pieces[earlier].next_in_chamber, next_in_chamber)
-  @pieces[earlier].first_cell = min(@pieces[earlier].first_cell, first_cell)
+  @bounds[earlier] = @bounds[earlier].including(@bounds[later])
 }
 
 inline fn Chambers.root_of(edit self, start: Id) -> Id {
@@ -223,10 +272,10 @@ inline fn Chambers.root_of(edit self, start: Id) -> Id {
 }
 
 // Points each piece straight at its chamber, and lists the chambers again.
-fn Chambers.settle(edit self, first_new: Id) {
+fn Chambers.settle(edit self, first_new: Size) {
   edit parents = @parents[..]
   for piece in 0..parents.size { parents[piece] = parents[parents[piece]] }
-  for piece in first_new..parents.size { @in_order.push(piece) }
+  for piece in first_new..parents.size { @in_order.push(Id(piece)) }
   @in_order.retain(piece => parents[piece] == piece)
-  @in_order.sort_by_int(chamber => @pieces[chamber].first_cell)
+  @in_order.sort_by_int(chamber => @bounds[chamber].first_cell)
 }

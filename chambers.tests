@@ -13,7 +13,7 @@ fn chambers_in(drawing: Str) -> List<(Point, Int)> {
   chambers = Chambers.of(layout, board)
   chambers.in_order.map(chamber => {
     var size = 0
-    chambers.each_piece_of(chamber, (_, cells) => { size += blocks.cell_count(cells) })
+    for block in 0..board.size / 16 { size += blocks.cell_count(chambers.cells_of(chamber, block)) }
     (chambers.first_point(chamber), size)
   })
 }

@@ -10,6 +10,8 @@ import ./blocks {
   Block, block_at, columns, difference, has_cells, in_rows, intersection, no_cells, union,
 }
 import ./boards { Layout, Patch }
+import ./chambers { Chambers, Id }
+import ./survey { Survey }
 
 // Hard rock takes this many more steps to dig than soft rock, which takes one.
 const hard_delay = 4
@@ -17,11 +19,27 @@ const hard_delay = 4
 // Slots that the front has left are dropped this often.
 const steps_between_sweeps = 32
 
-// The boards that a search reads.
-pub data Ground { layout: Layout, floor: [u32], passable: [u32], hard: [u32] }
+// What a search reads.
+pub data Ground {
+  layout: Layout,
+  floor: [u32],
+  passable: [u32],
+  hard: [u32],
+  chambers: read Chambers,
+  survey: read Survey,
+}
+
+inline fn Ground.cells_of(self, chamber: Id, block: Size) -> Block {
+  @survey.cells_of(@chambers, @floor, chamber, block)
+}
+
+// A search starts from a chamber's cells in these blocks, and keeps out of the rest of it.
+pub data Start { chamber: Id, blocks: [Size], is_whole: Bool }
 
 // The floor that a search came to. Of two, the one with the lesser steps and then position is best.
 pub data Arrival { steps: Size, position: Size }
+
+pub Arrival is Ordered
 
 data Slot {
   // The cells that the next step leaves from, for even steps and odd ones.
@@ -70,11 +88,14 @@ pub type Search {
   // The distance from a block to the one on each side.
   offsets: [Int; 4],
   slot_of_block: List<Size>,
+  // The chamber that's being searched from, if some of it is outside the start.
+  partial_chamber: Id? = none,
+  // Only the slots that have links are in use.
   slots: List<Slot> = [blank_slot],
   links: List<Links> = [Links { block: 0, neighbors: [empty_slot; 4], is_active: false }],
   active: List<Size> = [],
-  // This is scratch space, with room for every active slot.
-  alarmed: List<Size> = [],
+  // This is scratch space, with room for every slot.
+  alarmed: List<Size> = [0],
 }
 
 pub fn Search.new(layout: Layout) -> Search {
@@ -85,46 +106,40 @@ pub fn Search.new(layout: Layout) -> Search {
   }
 }
 
-// Forgets the last search.
-pub inline fn Search.clear(edit self) {
-  for slot in 1..@links.size { @slot_of_block[@links[slot].block] = empty_slot }
-  @slots.truncate(1)
-  @links.truncate(1)
-  @active.clear()
-}
+// Returns none if there's no other floor within this many steps, or if locked rock shuts it all
+// off.
+pub simd fn Search.run(edit self, ground: Ground, start: Start, limit: Size) -> Arrival? {
+  @clear()
+  @partial_chamber = if start.is_whole { none } else { start.chamber }
+  for block in start.blocks {
+    cells = ground.cells_of(start.chamber, block)
+    if has_cells(cells) { @add_slot(ground, block, cells, cells) }
+  }
 
-// Adds some floor to where the search will start from.
-pub inline fn Search.start_from(edit self, ground: Ground, block: Size, cells: Block) {
-  if @slot_of_block[block] == empty_slot { @add_slot(ground, block) }
-  edit slot = @slots[@slot_of_block[block]]
-  slot.front[0] = union(slot.front[0], cells)
-  slot.open = difference(slot.open, cells)
-}
-
-// Returns none if locked rock shuts the start off from all other floor.
-pub simd fn Search.run(edit self, ground: Ground) -> Arrival? {
-  for slot in 1..@slots.size { @follow(ground, slot, @slots[slot].front[0]) }
+  for slot in 1..@links.size { @follow(ground, slot, @slots[slot].front[0]) }
 
   var steps: Size = 0
-  while not @active.is_empty() {
-    for _ in 0..steps_between_sweeps {
-      steps += 1
-      alarm_count = @step(steps)
-      if alarm_count == 0 { continue }
-      if @answer_alarms(ground, steps, alarm_count) is some(position) {
-        return Arrival { steps, position }
-      }
+  while steps < limit and not @active.is_empty() {
+    steps += 1
+    alarm_count = @step(steps)
+    if alarm_count > 0 and @answer_alarms(ground, steps, alarm_count) is some(position) {
+      return Arrival { steps, position }
     }
 
-    @sweep(ground)
+    if steps % steps_between_sweeps == 0 { @sweep(ground) }
   }
 
   none
 }
 
+inline fn Search.clear(edit self) {
+  for slot in 1..@links.size { @slot_of_block[@links[slot].block] = empty_slot }
+  @links.truncate(1)
+  @active.clear()
+}
+
 // Takes the step with this number, and returns how many slots it listed in alarmed.
 inline fn Search.step(edit self, number: Size) -> Size {
-  @alarmed.grow_to(@active.size, 0)
   (from, to, age) = ((number + 1) % 2, number % 2, number % hard_delay)
   edit slots = @slots[..]
   edit alarmed = @alarmed[..]
@@ -166,7 +181,8 @@ inline fn Search.answer_alarms(edit self, ground: Ground, number: Size, count: S
     floor = intersection(reached, block_at(ground.floor, block))
     if has_cells(floor) {
       (x, y) = blocks.first_cell(floor)
-      position = ground.layout.position_of(block * 16 + x, y)
+      corner = ground.layout.corner_of(block)
+      position = boards.position_of(corner.x + x, corner.y + y)
       first = min(first else position, position)
     } else if first is none {
       @follow(ground, slot, reached)
@@ -189,7 +205,14 @@ inline fn Search.follow(edit self, ground: Ground, slot: Size, cells: Block) {
   while wanted != 0 {
     next_block = block + @offsets[wanted.trailing_zeros()]
     neighbor = @slot_of_block[next_block]
-    if neighbor == empty_slot { @add_slot(ground, next_block) } else { @activate(ground, neighbor) }
+    if neighbor != empty_slot {
+      @activate(ground, neighbor)
+    } else if @partial_chamber is some(chamber) {
+      @add_slot(ground, next_block, no_cells, ground.cells_of(chamber, next_block))
+    } else {
+      @add_slot(ground, next_block, no_cells, no_cells)
+    }
+
     wanted &= wanted - 1
   }
 
@@ -205,8 +228,13 @@ inline fn sides_touched(cells: Block) -> u32 {
     | ((xs & 1) << 3)
 }
 
-inline fn Search.add_slot(edit self, ground: Ground, block: Size) {
-  slot = @slots.size
+inline fn Search.add_slot(edit self, ground: Ground, block: Size, front: Block, closed: Block) {
+  slot = @links.size
+  if slot == @slots.size {
+    @slots.grow_by(8, blank_slot)
+    @alarmed.grow_by(8, 0)
+  }
+
   var neighbors: [Size; 4] = [empty_slot; 4], inactive: Size = 0
   for side in 0..4 {
     neighbor = @slot_of_block[block + @offsets[side]]
@@ -218,12 +246,14 @@ inline fn Search.add_slot(edit self, ground: Ground, block: Size) {
   @slot_of_block[block] = slot
   @links.push(Links { block, neighbors, is_active: true })
   @active.push(slot)
-  @slots.push(Slot {
-    ..blank_slot,
-    open: block_at(ground.passable, block),
-    hard: block_at(ground.hard, block),
-    alarm: union(block_at(ground.floor, block), edges[inactive]),
-  })
+  edit added = @slots[slot]
+  added.front[0] = front
+  added.front[1] = no_cells
+  for age in 0..hard_delay { added.recent[age] = no_cells }
+  added.open = difference(block_at(ground.passable, block), closed)
+  added.hard = block_at(ground.hard, block)
+  added.alarm = union(block_at(ground.floor, block), edges[inactive])
+  for digit in 0..2 { added.came_from[digit] = no_cells }
 }
 
 inline fn Search.activate(edit self, ground: Ground, slot: Size) {
@@ -253,18 +283,28 @@ inline fn Slot.cells_on_their_way(self) -> Block {
 
 // Adds the cells of rock that lead to the floor that the search came to.
 pub fn Search.trace_back(self, ground: Ground, arrival: Arrival, edit route: List<Patch>) {
-  end = ground.layout.point_at(arrival.position)
-  var word = ground.layout.patch_at(end).word, y = end.y % 32
-  word_offsets = [0, 1, 0, -1]
-  y_offsets = [-1, 0, 1, 0]
+  end = boards.point_at(arrival.position)
+  first = route.size
+  var block = ground.layout.patch_at(end).word / 16, x = end.x % 16, y = end.y % 32
   loop {
-    came_from = @slots[@slot_of_block[word / 16]].came_from
-    side = Int(((came_from[0][word % 16] >> y) & 1) | (((came_from[1][word % 16] >> y) & 1) << 1))
-    next_y = y + y_offsets[side]
-    word += word_offsets[side] + (next_y >> 5) * ground.layout.stride()
-    y = next_y & 31
-    cell = Patch { word, cells: u32(1) << y }
-    if ground.floor[word] & cell.cells != 0 { return }
-    route.push(cell)
+    came_from = @slots[@slot_of_block[block]].came_from
+    floor = ground.floor[block * 16..block * 16 + 16]
+    while (0 <= x) & (x < 16) & (0 <= y) & (y < 32) {
+      cell = u32(1) << y
+      if floor[x] & cell == 0 {
+        route.push(Patch { word: block * 16 + x, cells: cell })
+      } else if route.size > first {
+        return
+      }
+
+      // The low digit says whether the step is sideways.
+      is_sideways = Int((came_from[0][x] >> y) & 1)
+      sign = Int((came_from[1][x] >> y) & 1) * 2 - 1
+      x -= sign & -is_sideways
+      y += sign & (is_sideways - 1)
+    }
+
+    block += (x >> 4) + (y >> 5) * @offsets[2]
+    (x, y) = (x & 15, y & 31)
   }
 }

@@ -1,6 +1,7 @@
 // Times the package and the plain version on large maps, and checks that they make the same caves.
 // An argument sets the length of a side.
-import caves { Cave, Room, Rule, Settings, Stage }
+import caves { Room, Rule, Settings, Stage }
+import ../tests/comparison { are_same }
 import ../tests/plain
 
 // Smaller maps may have no floor, and larger ones would make the thin maps too long.
@@ -19,18 +20,6 @@ fn cases(side: MapSide) -> List<(Text, Settings)> {
     ("wide", Settings { width: side * side / 20, height: 20 }),
     ("tall", Settings { width: 20, height: side * side / 20 }),
   ]
-}
-
-fn are_same(cave: Cave, expected: plain.Cave) -> Bool {
-  for y in 0..cave.height() {
-    for x in 0..cave.width() {
-      if cave.is_floor(x, y) != expected.grid.is_floor(x, y) { return false }
-    }
-  }
-
-  cave.entrance == expected.entrance
-    and cave.exit == expected.exit
-    and cave.exit_distance == expected.exit_distance
 }
 
 fn milliseconds(time: Duration) -> Text { "{(time.float_seconds() * 1000.0).to_fixed(2)} ms" }

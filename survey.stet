@@ -1,0 +1,109 @@
+// Says which chambers are in and near each block, for one round of digging.
+//
+// After a few rounds most of a chamber is far from any other, and a search needn't start there.
+import ./blocks { Block, block_at, no_cells }
+import ./boards { Layout }
+import ./chambers { Chambers, Id }
+
+// The least and the greatest chamber for each block. With no floor, least is above greatest.
+data Ranges { least: List<Id>, greatest: List<Id> }
+
+pub type Survey {
+  across: Size,
+  within: Ranges,
+  near: Ranges,
+  // A route of up to this many steps can only start in an exposed block, which is one that has more
+  // than one chamber near it.
+  pub readonly reach: Size,
+}
+
+pub fn Survey.of(layout: Layout, chambers: Chambers, reach: Size) -> Survey {
+  block_count = layout.word_count() / 16
+  var least = List.filled(block_count, Id.max_value()), greatest = List.filled(block_count, Id(0))
+  chambers.each_place((chamber, block) => {
+    least[block] = min(least[block], chamber)
+    greatest[block] = max(greatest[block], chamber)
+  })
+
+  // A route moves at most one cell in a step.
+  across = layout.stride() / 16
+  within = Ranges { least, greatest }
+  near = within.widened(1, reach.ceil_div(16)).widened(across, reach.ceil_div(32))
+  Survey { across, within, near, reach: reach.round_up(16) }
+}
+
+// Makes each range cover those that are up to count strides before and after it.
+simd fn Ranges.widened(self, stride: Size, count: Size) -> Ranges {
+  var wider = copy self
+  size = @least.size
+  for n in 1..=count {
+    gap = min(n * stride, size)
+    include(
+      @least[gap..],
+      @greatest[gap..],
+      edit wider.least[..size - gap],
+      edit wider.greatest[..size - gap],
+    )
+    include(
+      @least[..size - gap],
+      @greatest[..size - gap],
+      edit wider.least[gap..],
+      edit wider.greatest[gap..],
+    )
+  }
+
+  wider
+}
+
+inline fn include(least: [Id], greatest: [Id], edit all_least: [Id], edit all_greatest: [Id]) {
+  require greatest.size == least.size, all_least.size == least.size, all_greatest.size == least.size
+
+  for block in 0..least.size {
+    all_least[block] = min(all_least[block], least[block])
+    all_greatest[block] = max(all_greatest[block], greatest[block])
+  }
+}
+
+// Lists the blocks that may have some of a chamber, or only the exposed ones, and returns whether
+// that's all of them. Blocks that are close in the list tend to be close on the map.
+pub inline fn Survey.list_blocks(
+  self,
+  chambers: Chambers,
+  chamber: Id,
+  is_exposed_only: Bool,
+  edit found: List<Size>,
+) -> Bool {
+  extent = chambers.extent_of(chamber)
+  found.grow_to(extent.area() + 1, 0)
+  var count: Size = 0, all_count: Size = 0
+  for left in extent.left..extent.right + 1 by strip_width {
+    for band in extent.top..=extent.bottom {
+      for column in left..min(left + strip_width, extent.right + 1) {
+        block = (band + 1) * @across + column + 1
+        may_have = (@within.least[block] <= chamber) & (chamber <= @within.greatest[block])
+        is_exposed = @near.least[block] < @near.greatest[block]
+        found[count] = block
+        count += Int(may_have & (is_exposed | (not is_exposed_only)))
+        all_count += Int(may_have)
+      }
+    }
+  }
+
+  found.truncate(count)
+  count == all_count
+}
+
+const strip_width = 8
+
+// Returns a chamber's cells in a block.
+pub inline fn Survey.cells_of(
+  self,
+  chambers: Chambers,
+  floor: [u32],
+  chamber: Id,
+  block: Size,
+) -> Block {
+  (least, greatest) = (@within.least[block], @within.greatest[block])
+  if (chamber < least) | (chamber > greatest) { return no_cells }
+  if least == greatest { block_at(floor, block) } else { chambers.cells_of(chamber, block) }
+}
