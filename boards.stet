@@ -23,6 +23,12 @@ pub fn Layout.band_start(self, band: Size) -> Size { (band + 1) * @stride() + 16
 
 pub fn Layout.word_count(self) -> Size { (@band_count() + 2) * @stride() + 32 }
 
+// Returns how many shares to split work into, for threads. On a small map it would take longer to
+// move the data between cores than to do the work on one.
+pub fn Layout.share_count(self) -> Size {
+  if @word_count() < 16_000 { 1 } else { 8 }
+}
+
 pub fn Layout.empty_board(self) -> List<u32> { List.filled(@word_count(), u32(0)) }
 
 pub fn Layout.contains(self, point: Point) -> Bool {

@@ -7,8 +7,8 @@ import ./blocks { Patches }
 import ./chambers { Chambers }
 import ./noise { Noise }
 import ./problem { Problem }
-import ./routes { Finder, Routes }
-import ./search { Ground, Search }
+import ./routes { Routes }
+import ./search { Ground }
 import ./settings { Point }
 import ./survey { Survey }
 import ./terrain { Terrain }
@@ -32,13 +32,13 @@ pub fn connect(
   if chambers.in_order.size == 1 { return }
   layout = terrain.locks.layout
   hard = noise.hard_rock(layout)
-  var finder = Finder { search: Search(layout) }, widener = Widener(layout), passages = Patches()
+  var finders = routes.finders_for(layout), widener = Widener(layout), passages = Patches()
   var reach = first_reach
   while chambers.in_order.size > 1 {
     survey = Survey.of(layout, chambers, reach)
     passable = terrain.locks.passable
     ground = Ground { layout, floor: terrain.floor, passable, hard, chambers, survey }
-    Routes { rock, most_steps } = routes.find(edit finder, ground, main_cell)
+    Routes { rock, most_steps } = routes.find(edit finders, ground, main_cell)
     widener.widen(rock, radius, passable, edit passages)
     terrain.dig_patches(passages)
     chambers.add(edit passages, terrain.floor)

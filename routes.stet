@@ -1,72 +1,122 @@
 // Finds the routes for one round of digging.
-import ./boards { Patch }
+//
+// Every chamber but the main one finds a route, in order, unless an earlier route ends in it. A
+// route doesn't depend on the others, so threads first look ahead through a share of the chambers
+// each, guessing which will need one. A last pass in order then picks the routes that count, and
+// finds any that are missing. So the cave is the same with any number of threads.
+import parallel
+import ./boards { Layout, Patch }
 import ./chambers { Id }
+import ./finder { Finder }
 import ./problem { Problem }
-import ./search { Arrival, Ground, Search, Start }
+import ./search { Arrival, Ground }
 import ./settings { Point }
 
-// A chamber that spans no more blocks than this is searched from all of them.
-const small_area = 16
-
-// A search from more blocks than this is done a batch at a time, so that it stays in the cache.
-const large_start = 192
-const batch_size = 64
+// A chamber that spans more blocks than this waits for the last pass, where all threads work on it.
+const huge_area = 512
 
 pub data Routes { rock: List<Patch> = [], most_steps: Size = 0 }
 
-// Every chamber but the main one finds a route, in order, unless an earlier route ends in it.
-pub fn find(edit finder: Finder, ground: Ground, main_cell: Point) -> Routes fails Problem {
+// The routes that one thread found in advance.
+data Guesses { routes: List<Guess> = [], rock: List<Patch> = [] }
+data Guess { chamber: Id, end_chamber: Id, steps: Size, rock_start: Size, rock_end: Size }
+
+// Returns a finder for each share of the work.
+pub fn finders_for(layout: Layout) -> List<Finder> {
+  List.filled_by(layout.share_count(), _ => Finder(layout))
+}
+
+pub fn find(edit finders: [Finder], ground: Ground, main_cell: Point) -> Routes fails Problem {
   chambers = ground.chambers
+  main = chambers.chamber_at(main_cell)
+  guesses = guess(edit finders, ground, main)
   var routes = Routes {}, is_skipped = List.filled(chambers.id_limit(), false)
-  is_skipped[chambers.chamber_at(main_cell)] = true
+  is_skipped[main] = true
+  var share: Size = 0, next: Size = 0
   for chamber in chambers.in_order {
-    if is_skipped[chamber] { continue }
-    arrival = finder.route(ground, chamber, edit routes.rock)
-      else fail :cut_off(chambers.first_point(chamber), main_cell)
-    is_skipped[chambers.chamber_at(boards.point_at(arrival.position))] = true
-    routes.most_steps = max(routes.most_steps, arrival.steps)
+    while share < guesses.size and next == guesses[share].routes.size {
+      (share, next) = (share + 1, 0)
+    }
+
+    if share < guesses.size and guesses[share].routes[next].chamber == chamber {
+      route = guesses[share].routes[next]
+      next += 1
+      if is_skipped[chamber] { continue }
+      routes.rock.extend(guesses[share].rock[route.rock_start..route.rock_end])
+      routes.most_steps = max(routes.most_steps, route.steps)
+      is_skipped[route.end_chamber] = true
+    } else if not is_skipped[chamber] {
+      found = if is_huge(ground, chamber) {
+        finder.route_together(edit finders, ground, chamber, edit routes.rock)
+      } else {
+        finders[0].route(ground, chamber, edit routes.rock)
+      }
+
+      arrival = found else fail :cut_off(chambers.first_point(chamber), main_cell)
+      routes.most_steps = max(routes.most_steps, arrival.steps)
+      is_skipped[end_chamber_of(ground, arrival)] = true
+    }
   }
 
   routes
 }
 
-// This is scratch space.
-pub data Finder { search: Search, blocks: List<Size> = [] }
+// Returns each share's routes, in the chambers' order.
+fn guess(edit finders: [Finder], ground: Ground, main: Id) -> List<Guesses> {
+  if finders.size == 1 { return [] }
+  bounds = share_out(ground, main, finders.size)
+  var guesses = List.filled(finders.size, Guesses {})
+  parallel.each_index(finders.size, n => {
+    share = ground.chambers.in_order[bounds[n]..bounds[n + 1]]
+    guesses[n] = look_ahead(edit finders[n], ground, share, main)
+  })
 
-// Adds the rock on a chamber's quickest route to other floor. Returns none if it has no route.
-fn Finder.route(edit self, ground: Ground, chamber: Id, edit rock: List<Patch>) -> Arrival? {
-  is_small = ground.chambers.extent_of(chamber).area() <= small_area
-  shortcut = if is_small { none } else { @search_from_exposed(ground, chamber) }
-  arrival = try (shortcut else @search_from_all(ground, chamber))
-  @search.trace_back(ground, arrival, edit rock)
-  arrival
+  guesses
 }
 
-fn Finder.search_from_all(edit self, ground: Ground, chamber: Id) -> Arrival? {
-  _ = ground.survey.list_blocks(ground.chambers, chamber, false, edit @blocks)
-  @search.run(ground, Start { chamber, blocks: @blocks, is_whole: true }, Size.largest())
+fn is_huge(ground: Ground, chamber: Id) -> Bool {
+  ground.chambers.extent_of(chamber).area() > huge_area
 }
 
-// Returns none if the route is beyond the survey's reach.
-fn Finder.search_from_exposed(edit self, ground: Ground, chamber: Id) -> Arrival? {
-  is_whole = ground.survey.list_blocks(ground.chambers, chamber, true, edit @blocks)
-  if @blocks.size <= large_start {
-    limit = if is_whole { Size.largest() } else { ground.survey.reach }
-    return @search.run(ground, Start { chamber, blocks: @blocks, is_whole }, limit)
+fn end_chamber_of(ground: Ground, arrival: Arrival) -> Id {
+  ground.chambers.chamber_at(boards.point_at(arrival.position))
+}
+
+// Returns the bounds of count runs of the chambers, which should take about equally long.
+fn share_out(ground: Ground, main: Id, count: Size) -> List<Size> {
+  var total = 0
+  totals = ground.chambers.in_order.map(chamber => {
+    area = ground.chambers.extent_of(chamber).area()
+    total += if (chamber == main) | (area > huge_area) { 0 } else { area + 4 }
+    total
+  })
+
+  List.filled_by(count + 1, n => if n == 0 {
+    0
+  } else {
+    totals.partition_point(sum => sum * count <= total * n)
+  })
+}
+
+fn look_ahead(edit finder: Finder, ground: Ground, share: [Id], main: Id) -> Guesses {
+  var guesses = Guesses {}, is_skipped = List.filled(ground.chambers.id_limit(), false)
+  is_skipped[main] = true
+  for chamber in share {
+    if is_skipped[chamber] or is_huge(ground, chamber) { continue }
+    rock_start = guesses.rock.size
+
+    // The last pass will come to this chamber too, and fail there.
+    arrival = finder.route(ground, chamber, edit guesses.rock) else break
+    end_chamber = end_chamber_of(ground, arrival)
+    is_skipped[end_chamber] = true
+    guesses.routes.push(Guess {
+      chamber,
+      end_chamber,
+      steps: arrival.steps,
+      rock_start,
+      rock_end: guesses.rock.size,
+    })
   }
 
-  var best: Arrival? = none
-  for blocks in @blocks.chunks(batch_size) {
-    limit = best?.steps else ground.survey.reach
-    if @search.run(ground, Start { chamber, blocks, is_whole: false }, limit) is some(arrival) {
-      best = min(best else arrival, arrival)
-    }
-  }
-
-  // Routes from different batches may tie, so the one to trace comes from a search of all the
-  // blocks that are close enough to the end.
-  Arrival { steps, position } = try best
-  end = boards.point_at(position)
-  @blocks.retain(block => ground.layout.distance_to_block(end, block) <= steps)
-  @search.run(ground, Start { chamber, blocks: @blocks, is_whole: false }, steps)
+  guesses
 }

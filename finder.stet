@@ -1,0 +1,83 @@
+// Finds one chamber's quickest route to other floor, starting from as little of it as possible.
+import parallel
+import ./boards { Layout, Patch }
+import ./chambers { Id }
+import ./search { Arrival, Ground, Search, Start }
+
+// A chamber that spans no more blocks than this is searched from all of them.
+const small_area = 16
+
+// A huge chamber is searched from this many blocks at a time, so that the work stays in the cache.
+const batch_size = 64
+
+// This is scratch space, for one thread at a time.
+pub type Finder { search: Search, blocks: List<Size> = [] }
+
+pub fn Finder.new(layout: Layout) -> Finder { Finder { search: Search(layout) } }
+
+// Adds the rock on a chamber's route. Returns none if locked rock shuts off all other floor.
+pub fn Finder.route(edit self, ground: Ground, chamber: Id, edit rock: List<Patch>) -> Arrival? {
+  is_small = ground.chambers.extent_of(chamber).area() <= small_area
+  is_whole = ground.survey.list_blocks(ground.chambers, chamber, not is_small, edit @blocks)
+  @route_from_blocks(ground, chamber, is_whole, edit rock)
+}
+
+// Does the same for a huge chamber, with all of the finders at once.
+pub fn route_together(
+  edit finders: [Finder],
+  ground: Ground,
+  chamber: Id,
+  edit rock: List<Patch>,
+) -> Arrival? {
+  var exposed = List<Size>()
+  _ = ground.survey.list_blocks(ground.chambers, chamber, true, edit exposed)
+  count = finders.size
+  var arrivals = List<Arrival?>.filled(count, none)
+  parallel.each_index(count, n => {
+    share = exposed[exposed.size * n / count..exposed.size * (n + 1) / count]
+    arrivals[n] = finders[n].best_arrival(ground, chamber, share)
+  })
+
+  // Routes from different batches may tie, so the one to trace comes from a search of all the
+  // blocks that are close enough to the end.
+  edit finder = finders[0]
+  finder.blocks.clear()
+  if arrivals.filter_map(arrival => arrival).min() is some(best) {
+    end = boards.point_at(best.position)
+    finder.blocks =
+      exposed.filter(block => ground.layout.distance_to_block(end, block) <= best.steps)
+  }
+
+  finder.route_from_blocks(ground, chamber, false, edit rock)
+}
+
+fn Finder.best_arrival(edit self, ground: Ground, chamber: Id, exposed: [Size]) -> Arrival? {
+  var best: Arrival? = none
+  for blocks in exposed.chunks(batch_size) {
+    limit = best?.steps else ground.survey.reach
+    if @search.run(ground, Start { chamber, blocks, is_whole: false }, limit) is some(arrival) {
+      best = min(best else arrival, arrival)
+    }
+  }
+
+  best
+}
+
+// The blocks have to include the start of any quickest route that's within the survey's reach.
+fn Finder.route_from_blocks(
+  edit self,
+  ground: Ground,
+  chamber: Id,
+  is_whole: Bool,
+  edit rock: List<Patch>,
+) -> Arrival? {
+  limit = if is_whole { Size.largest() } else { ground.survey.reach }
+  if @search.run(ground, Start { chamber, blocks: @blocks, is_whole }, limit) is some(arrival) {
+    @search.trace_back(ground, arrival, edit rock)
+    return arrival
+  }
+
+  if is_whole { return none }
+  _ = ground.survey.list_blocks(ground.chambers, chamber, false, edit @blocks)
+  @route_from_blocks(ground, chamber, true, edit rock)
+}
