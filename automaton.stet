@@ -1,7 +1,7 @@
 // Applies a rule to all cells at once.
 //
 // A count is kept as four words, one for each of its binary digits, so each logic instruction works
-// on the 32 cells of a word. The loop over words is vectorized, which makes that 256 with AVX2.
+// on the 32 cells of a word. A vector holds 8 words with AVX2, and 16 with AVX-512.
 import ./rules { Rule }
 
 // A count for each cell of a word.
@@ -16,26 +16,48 @@ data Stack { above: u32, middle: u32, below: u32 }
 data Outcomes { of_rock: [u32; 9], of_floor: [u32; 9] }
 
 // Writes the floor that the rule makes into next, for every word of the map. It takes no notice of
-// the outer wall, and leaves meaningless cells in the words around the map.
+// the outer wall, and leaves the words around the map alone.
 pub simd fn step(rule: Rule, stride: Size, floor: [u32], edit next: [u32]) {
-  require next.size == floor.size
-  claim every word in stride + 1..floor.size - stride - 1 {
+  require next.size == floor.size, stride % 16 == 0, floor.size % 16 == 0
+  claim every word in stride + 16..floor.size - stride - 16 {
     is_next_word(rule, floor, stride, word, next[word])
   }
 
   outcomes = outcomes_of(rule)
-  for word in stride + 1..floor.size - stride - 1 {
-    left = stack_at(floor, word - 1, stride)
-    center = stack_at(floor, word, stride)
-    right = stack_at(floor, word + 1, stride)
-    counts = count_neighbors(left, center, right)
-    cells = decide(outcomes, center.middle, counts)
-    prove every bit in 0..32 { follows_rule(rule, left, center, right, cells, bit) } by {
-      outcome_is_the_rules(outcomes, rule, has_bit(center.middle, bit), count_at(counts, bit), bit)
+  for start in stride + 16..floor.size - stride - 16 by 16 {
+    above = floor[start - stride - 1..start - stride + 17]
+    middle = floor[start - 1..start + 17]
+    below = floor[start + stride - 1..start + stride + 17]
+    var block = [u32(0); 16]
+    for x in 0..16 {
+      left = Stack { above: above[x], middle: middle[x], below: below[x] }
+      center = Stack { above: above[x + 1], middle: middle[x + 1], below: below[x + 1] }
+      right = Stack { above: above[x + 2], middle: middle[x + 2], below: below[x + 2] }
+      block[x] = next_word(rule, outcomes, left, center, right)
     }
 
-    next[word] = cells
+    edit words = next[start..start + 16]
+    for x in 0..16 { words[x] = block[x] }
   }
+}
+
+inline fn next_word(
+  rule: Rule,
+  outcomes: Outcomes,
+  left: Stack,
+  center: Stack,
+  right: Stack,
+) -> u32 {
+  proved require stands_for(outcomes, rule)
+  claim every bit in 0..32 { follows_rule(rule, left, center, right, result, bit) }
+
+  counts = count_neighbors(left, center, right)
+  cells = decide(outcomes, center.middle, counts)
+  prove every bit in 0..32 { follows_rule(rule, left, center, right, cells, bit) } by {
+    outcome_is_the_rules(outcomes, rule, has_bit(center.middle, bit), count_at(counts, bit), bit)
+  }
+
+  cells
 }
 
 inline fn outcomes_of(rule: Rule) -> Outcomes {
@@ -49,12 +71,6 @@ inline fn outcomes_of(rule: Rule) -> Outcomes {
   }
 
   outcomes
-}
-
-inline fn stack_at(board: [u32], word: Size, stride: Size) -> Stack {
-  require stride <= word, word + stride < board.size
-
-  Stack { above: board[word - stride], middle: board[word], below: board[word + stride] }
 }
 
 // Counts the set cells around each cell of the center's middle word.
