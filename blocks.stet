@@ -128,6 +128,8 @@ pub inline fn Patches.push(edit self, block: Size, cells: Block) {
   @cells.push(cells)
 }
 
+pub inline fn Patches.set_cells(edit self, index: Size, cells: Block) { @cells[index] = cells }
+
 pub inline fn Patches.clear(edit self) {
   @blocks.clear()
   @cells.clear()

@@ -88,14 +88,22 @@ pub simd fn Chambers.of(layout: Layout, floor: [u32]) -> Chambers {
 }
 
 // Adds cells that were dug, and joins the chambers that they touch. They have to be in floor
-// already. This uses up the patches.
-pub simd fn Chambers.add(edit self, edit patches: Patches, floor: [u32]) {
+// already.
+pub simd fn Chambers.add(edit self, patches: Patches, floor: [u32]) {
   first_new = @pieces.size
-  pieces.split(edit patches, (block, cells) => {
-    piece = @merge_into_block(block, cells)
-    @join_back(piece, block, cells, floor)
-    @join_forward(piece, block, cells, floor)
-  })
+  var batch = Patches()
+  for start in 0..patches.count() by blocks_at_once {
+    for index in start..min(start + blocks_at_once, patches.count()) {
+      batch.push(patches.blocks[index], patches.cells[index])
+    }
+
+    @prefetch(batch.blocks)
+    pieces.split(edit batch, (block, cells) => {
+      piece = @merge_into_block(block, cells)
+      @join_back(piece, block, cells, floor)
+      @join_forward(piece, block, cells, floor)
+    })
+  }
 
   @settle(first_new)
 }
@@ -113,6 +121,21 @@ pub inline fn Chambers.remove_where(
   }
 
   @in_order.retain(chamber => not is_removed(chamber))
+}
+
+// Starts to load the first few pieces of some blocks. Going down one block's list at a time would
+// wait for memory at each piece.
+pub inline fn Chambers.prefetch(self, some_blocks: [Size]) {
+  if @pieces.size < 2000 { return }
+  for block in some_blocks {
+    var piece = @first_in_block[block]
+    for _ in 0..4 {
+      @cells.prefetch(piece)
+      @parents.prefetch(piece)
+      @bounds.prefetch(piece)
+      piece = @pieces[piece].next_in_block
+    }
+  }
 }
 
 // Every Id is less than this.
@@ -189,20 +212,34 @@ inline fn Chambers.bounds_of(self, block: Size, cells: Block) -> Bounds {
   }
 }
 
-// Adds connected cells to a piece that they touch, or else makes them a new one, and returns it.
+// Merges connected cells with the pieces of their block that they touch, or else makes them a new
+// piece, and returns it.
 inline fn Chambers.merge_into_block(edit self, block: Size, cells: Block) -> Id {
   reach = blocks.union(cells, blocks.spread(cells))
-  var merged = no_piece, piece = @first_in_block[block]
-  while piece != no_piece {
-    if has_cells(blocks.intersection(reach, @cells[piece])) {
-      if merged == no_piece { merged = piece } else { @join(merged, piece) }
-    }
-
-    piece = @pieces[piece].next_in_block
+  var merged = @first_in_block[block]
+  while merged != no_piece and not has_cells(blocks.intersection(reach, @cells[merged])) {
+    merged = @pieces[merged].next_in_block
   }
 
   if merged == no_piece { return @add_piece(block, cells) }
-  @cells[merged] = blocks.union(@cells[merged], cells)
+
+  // The other pieces leave the block's list, which keeps it short.
+  var all_cells = blocks.union(cells, @cells[merged]), last = merged
+  var piece = @pieces[merged].next_in_block
+  while piece != no_piece {
+    next = @pieces[piece].next_in_block
+    if has_cells(blocks.intersection(reach, @cells[piece])) {
+      all_cells = blocks.union(all_cells, @cells[piece])
+      @pieces[last].next_in_block = next
+      @join(merged, piece)
+    } else {
+      last = piece
+    }
+
+    piece = next
+  }
+
+  @cells[merged] = all_cells
   chamber = @root_of(merged)
   @bounds[chamber] = @bounds[chamber].including(@bounds_of(block, cells))
   merged

@@ -41,7 +41,8 @@ pub fn connect(
     Routes { rock, most_steps } = routes.find(edit finders, ground, main_cell)
     widener.widen(rock, radius, passable, edit passages)
     terrain.dig_patches(passages)
-    chambers.add(edit passages, terrain.floor)
+    chambers.add(passages, terrain.floor)
+    passages.clear()
     reach = min(most_steps, greatest_reach)
   }
 }

@@ -5,34 +5,43 @@ import ./blocks { Block, Patches, difference, has_cells, no_cells, union }
 // Each step of a flood waits for the one before, so this many are run side by side.
 const group_size = 4
 
-// Calls found with the block and the cells of each piece. This uses up the patches.
+// Calls found with the block and the cells of each piece. This uses up the patches, none of which
+// can be empty. Each flood stays with a block until it's done, so a block's pieces come close
+// together.
 pub inline fn split(edit patches: Patches, found: fn(Size, Block)) {
-  var next: Size = 0
-  while next < patches.count() {
-    count = min(group_size, patches.count() - next)
+  count = patches.count()
+
+  // A flood that has run out of work is given this.
+  patches.push(0, no_cells)
+  var indexes = [count; group_size], next = min(group_size, count), left = count
+  for n in 0..group_size { indexes[n] = min(n, count) }
+  while left > 0 {
     var open = [no_cells; group_size]
-    for n in 0..group_size { open[n] = patches.cells[next + min(n, count - 1)] }
+    for n in 0..group_size { open[n] = patches.cells[indexes[n]] }
     pieces = first_pieces(open)
     for n in 0..group_size {
-      if n >= count { break }
-      block = patches.blocks[next + n]
-      found(block, pieces[n])
+      index = indexes[n]
+      if index == count { continue }
       rest = difference(open[n], pieces[n])
-      if has_cells(rest) { patches.push(block, rest) }
+      patches.set_cells(index, rest)
+      is_done = Int(not has_cells(rest))
+      indexes[n] = index + is_done * (min(next, count) - index)
+      next += is_done
+      left -= is_done
+      found(patches.blocks[index], pieces[n])
     }
-
-    next += count
   }
 
   patches.clear()
 }
 
-// Returns the piece that has each block's first cell. None of the blocks can be empty.
+// Returns the piece that has each block's first cell, or no cells if it's empty.
 inline fn first_pieces(open: [Block; group_size]) -> [Block; group_size] {
   var pieces = [no_cells; group_size]
   for n in 0..group_size {
-    (first_x, first_y) = blocks.first_cell(open[n])
-    (column, cell) = (u32(first_x), u32(1) << first_y)
+    rows = blocks.rows(open[n])
+    cell = rows & (0 -% rows)
+    column = u32(blocks.columns(blocks.in_rows(open[n], cell)).trailing_zeros())
     for x in 0..16 {
       pieces[n][x] = if u32(x) == column { cell } else { 0 }
     }

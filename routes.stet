@@ -64,10 +64,10 @@ pub fn find(edit finders: [Finder], ground: Ground, main_cell: Point) -> Routes 
 // Returns each share's routes, in the chambers' order.
 fn guess(edit finders: [Finder], ground: Ground, main: Id) -> List<Guesses> {
   if finders.size == 1 { return [] }
-  bounds = share_out(ground, main, finders.size)
-  var guesses = List.filled(finders.size, Guesses {})
-  parallel.each_index(finders.size, n => {
-    share = ground.chambers.in_order[bounds[n]..bounds[n + 1]]
+  (all, count) = (ground.chambers.in_order[..], finders.size)
+  var guesses = List.filled(count, Guesses {})
+  parallel.each_index(count, n => {
+    share = all[all.size * n / count..all.size * (n + 1) / count]
     guesses[n] = look_ahead(edit finders[n], ground, share, main)
   })
 
@@ -80,22 +80,6 @@ fn is_huge(ground: Ground, chamber: Id) -> Bool {
 
 fn end_chamber_of(ground: Ground, arrival: Arrival) -> Id {
   ground.chambers.chamber_at(boards.point_at(arrival.position))
-}
-
-// Returns the bounds of count runs of the chambers, which should take about equally long.
-fn share_out(ground: Ground, main: Id, count: Size) -> List<Size> {
-  var total = 0
-  totals = ground.chambers.in_order.map(chamber => {
-    area = ground.chambers.extent_of(chamber).area()
-    total += if (chamber == main) | (area > huge_area) { 0 } else { area + 4 }
-    total
-  })
-
-  List.filled_by(count + 1, n => if n == 0 {
-    0
-  } else {
-    totals.partition_point(sum => sum * count <= total * n)
-  })
 }
 
 fn look_ahead(edit finder: Finder, ground: Ground, share: [Id], main: Id) -> Guesses {
