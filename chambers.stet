@@ -87,18 +87,15 @@ pub simd fn Chambers.of(layout: Layout, floor: [u32]) -> Chambers {
   chambers
 }
 
-// Adds cells that were dug, and joins the chambers that they touch. They have to be in floor
-// already.
-pub simd fn Chambers.add(edit self, patches: Patches, floor: [u32]) {
+// Adds the cells that were dug, and joins the chambers that they touch. They have to be in floor
+// already, and in exactly the blocks that are listed.
+pub simd fn Chambers.add(edit self, dug_blocks: [Size], dug: [u32], floor: [u32]) {
   first_new = @pieces.size
-  var batch = Patches()
-  for start in 0..patches.count() by blocks_at_once {
-    for index in start..min(start + blocks_at_once, patches.count()) {
-      batch.push(patches.blocks[index], patches.cells[index])
-    }
-
-    @prefetch(batch.blocks)
-    pieces.split(edit batch, (block, cells) => {
+  var patches = Patches()
+  for batch in dug_blocks.chunks(blocks_at_once) {
+    for block in batch { patches.push(block, block_at(dug, block)) }
+    @prefetch(batch)
+    pieces.split(edit patches, (block, cells) => {
       piece = @merge_into_block(block, cells)
       @join_back(piece, block, cells, floor)
       @join_forward(piece, block, cells, floor)

@@ -1,6 +1,6 @@
 // Finds one chamber's quickest route to other floor, starting from as little of it as possible.
 import parallel
-import ./boards { Layout, Patch }
+import ./boards { Layout }
 import ./chambers { Id }
 import ./search { Arrival, Ground, Search, Start }
 
@@ -16,7 +16,7 @@ pub type Finder { search: Search, blocks: List<Size> = [] }
 pub fn Finder.new(layout: Layout) -> Finder { Finder { search: Search(layout) } }
 
 // Adds the rock on a chamber's route. Returns none if locked rock shuts off all other floor.
-pub fn Finder.route(edit self, ground: Ground, chamber: Id, edit rock: List<Patch>) -> Arrival? {
+pub fn Finder.route(edit self, ground: Ground, chamber: Id, edit rock: List<Size>) -> Arrival? {
   is_small = ground.chambers.extent_of(chamber).area() <= small_area
   is_whole = ground.survey.list_blocks(ground.chambers, chamber, not is_small, edit @blocks)
   @route_from_blocks(ground, chamber, is_whole, edit rock)
@@ -27,7 +27,7 @@ pub fn route_together(
   edit finders: [Finder],
   ground: Ground,
   chamber: Id,
-  edit rock: List<Patch>,
+  edit rock: List<Size>,
 ) -> Arrival? {
   var exposed = List<Size>()
   _ = ground.survey.list_blocks(ground.chambers, chamber, true, edit exposed)
@@ -69,7 +69,7 @@ fn Finder.route_from_blocks(
   ground: Ground,
   chamber: Id,
   is_whole: Bool,
-  edit rock: List<Patch>,
+  edit rock: List<Size>,
 ) -> Arrival? {
   limit = if is_whole { Size.largest() } else { ground.survey.reach }
   if @search.run(ground, Start { chamber, blocks: @blocks, is_whole }, limit) is some(arrival) {

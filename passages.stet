@@ -3,16 +3,15 @@
 // The work goes in rounds. In each, every chamber but the main one finds the quickest route to any
 // other floor, unless a route has already reached it. Then all the routes are dug. Each round joins
 // every one of those chambers to another, so it at least halves their number.
-import ./blocks { Patches }
 import ./chambers { Chambers }
 import ./noise { Noise }
 import ./problem { Problem }
-import ./routes { Routes }
+import ./routes
 import ./search { Ground }
 import ./settings { Point }
 import ./survey { Survey }
 import ./terrain { Terrain }
-import ./widening { Widener }
+import ./widening { Passages }
 
 // A round's routes are seldom longer than the last round's longest, so its survey looks that far.
 // A longer route is still found, by a slower search.
@@ -32,16 +31,15 @@ pub fn connect(
   if chambers.in_order.size == 1 { return }
   layout = terrain.locks.layout
   hard = noise.hard_rock(layout)
-  var finders = routes.finders_for(layout), widener = Widener(layout), passages = Patches()
-  var reach = first_reach
+  var finders = routes.finders_for(layout), passages = Passages(layout), reach = first_reach
   while chambers.in_order.size > 1 {
     survey = Survey.of(layout, chambers, reach)
     passable = terrain.locks.passable
     ground = Ground { layout, floor: terrain.floor, passable, hard, chambers, survey }
-    Routes { rock, most_steps } = routes.find(edit finders, ground, main_cell)
-    widener.widen(rock, radius, passable, edit passages)
-    terrain.dig_patches(passages)
-    chambers.add(passages, terrain.floor)
+    most_steps = routes.find(edit finders, ground, main_cell, edit passages)
+    passages.widen(radius, passable)
+    terrain.dig_blocks(passages.blocks(), passages.cells)
+    chambers.add(passages.blocks(), passages.cells, terrain.floor)
     passages.clear()
     reach = min(most_steps, greatest_reach)
   }

@@ -5,20 +5,19 @@
 // each, guessing which will need one. A last pass in order then picks the routes that count, and
 // finds any that are missing. So the cave is the same with any number of threads.
 import parallel
-import ./boards { Layout, Patch }
+import ./boards { Layout }
 import ./chambers { Id }
 import ./finder { Finder }
 import ./problem { Problem }
 import ./search { Arrival, Ground }
 import ./settings { Point }
+import ./widening { Passages }
 
 // A chamber that spans more blocks than this waits for the last pass, where all threads work on it.
 const huge_area = 512
 
-pub data Routes { rock: List<Patch> = [], most_steps: Size = 0 }
-
 // The routes that one thread found in advance.
-data Guesses { routes: List<Guess> = [], rock: List<Patch> = [] }
+data Guesses { routes: List<Guess> = [], rock: List<Size> = [] }
 data Guess { chamber: Id, end_chamber: Id, steps: Size, rock_start: Size, rock_end: Size }
 
 // Returns a finder for each share of the work.
@@ -26,11 +25,19 @@ pub fn finders_for(layout: Layout) -> List<Finder> {
   List.filled_by(layout.share_count(), _ => Finder(layout))
 }
 
-pub fn find(edit finders: [Finder], ground: Ground, main_cell: Point) -> Routes fails Problem {
+// Adds the routes to passages, and returns the most steps that any took.
+pub fn find(
+  edit finders: [Finder],
+  ground: Ground,
+  main_cell: Point,
+  edit passages: Passages,
+) -> Size fails Problem {
   chambers = ground.chambers
   main = chambers.chamber_at(main_cell)
   guesses = guess(edit finders, ground, main)
-  var routes = Routes {}, is_skipped = List.filled(chambers.id_limit(), false)
+  var most_steps: Size = 0
+  var rock = List<Size>()
+  var is_skipped = List.filled(chambers.id_limit(), false)
   is_skipped[main] = true
   var share: Size = 0, next: Size = 0
   for chamber in chambers.in_order {
@@ -42,23 +49,25 @@ pub fn find(edit finders: [Finder], ground: Ground, main_cell: Point) -> Routes 
       route = guesses[share].routes[next]
       next += 1
       if is_skipped[chamber] { continue }
-      routes.rock.extend(guesses[share].rock[route.rock_start..route.rock_end])
-      routes.most_steps = max(routes.most_steps, route.steps)
+      passages.add_route(guesses[share].rock[route.rock_start..route.rock_end])
+      most_steps = max(most_steps, route.steps)
       is_skipped[route.end_chamber] = true
     } else if not is_skipped[chamber] {
       found = if is_huge(ground, chamber) {
-        finder.route_together(edit finders, ground, chamber, edit routes.rock)
+        finder.route_together(edit finders, ground, chamber, edit rock)
       } else {
-        finders[0].route(ground, chamber, edit routes.rock)
+        finders[0].route(ground, chamber, edit rock)
       }
 
       arrival = found else fail :cut_off(chambers.first_point(chamber), main_cell)
-      routes.most_steps = max(routes.most_steps, arrival.steps)
+      passages.add_route(rock)
+      rock.clear()
+      most_steps = max(most_steps, arrival.steps)
       is_skipped[end_chamber_of(ground, arrival)] = true
     }
   }
 
-  routes
+  most_steps
 }
 
 // Returns each share's routes, in the chambers' order.

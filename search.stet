@@ -9,7 +9,7 @@
 import ./blocks {
   Block, block_at, columns, difference, has_cells, in_rows, intersection, no_cells, union,
 }
-import ./boards { Layout, Patch }
+import ./boards { Layout }
 import ./chambers { Chambers, Id }
 import ./survey { Survey }
 
@@ -281,8 +281,9 @@ inline fn Slot.cells_on_their_way(self) -> Block {
   cells
 }
 
-// Adds the cells of rock that lead to the floor that the search came to.
-pub fn Search.trace_back(self, ground: Ground, arrival: Arrival, edit route: List<Patch>) {
+// Adds the cells of rock that lead to the floor that the search came to, each as 32 times its word
+// plus its bit.
+pub fn Search.trace_back(self, ground: Ground, arrival: Arrival, edit route: List<Size>) {
   end = boards.point_at(arrival.position)
   first = route.size
   var block = ground.layout.patch_at(end).word / 16, x = end.x % 16, y = end.y % 32
@@ -292,7 +293,7 @@ pub fn Search.trace_back(self, ground: Ground, arrival: Arrival, edit route: Lis
     while (0 <= x) & (x < 16) & (0 <= y) & (y < 32) {
       cell = u32(1) << y
       if floor[x] & cell == 0 {
-        route.push(Patch { word: block * 16 + x, cells: cell })
+        route.push((block * 16 + x) * 32 + y)
       } else if route.size > first {
         return
       }

@@ -2,7 +2,7 @@
 import ./automaton
 import ./locks { Locks }
 import ./settings { Point, Stage }
-import ./blocks { Block, Patches, block_at }
+import ./blocks { Block, block_at }
 
 pub type Terrain { pub readonly locks: Locks, pub readonly floor: List<u32> }
   claim @floor.size == @locks.floor.size
@@ -36,10 +36,10 @@ pub inline fn Terrain.fill(edit self, block: Size, cells: Block) {
   for x in 0..16 { words[x] &= ~cells[x] | locked[x] }
 }
 
-// Turns the patches into floor, where that's allowed.
-pub simd fn Terrain.dig_patches(edit self, patches: Patches) {
-  for index, block in patches.blocks {
-    cells = blocks.intersection(patches.cells[index], block_at(@locks.passable, block))
+// Turns a board's cells in some of its blocks into floor, where that's allowed.
+pub simd fn Terrain.dig_blocks(edit self, some_blocks: [Size], board: [u32]) {
+  for block in some_blocks {
+    cells = blocks.intersection(block_at(board, block), block_at(@locks.passable, block))
     edit words = @floor[block * 16..block * 16 + 16]
     for x in 0..16 { words[x] |= cells[x] }
   }

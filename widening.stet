@@ -1,75 +1,106 @@
-// Widens routes into passages.
-import ./blocks { Block, Patches, block_at, difference, has_cells, intersection, no_cells, union }
-import ./boards { Layout, Patch }
+// Collects a round's routes, and widens them into passages.
+import ./blocks { Patches, block_at, columns, difference, has_cells, in_rows, no_cells, union }
+import ./boards { Layout }
 
-// This is scratch space, which is empty between calls.
-pub type Widener {
+pub type Passages {
   across: Size,
-  // The cells that have been reached, and the blocks that have any.
-  reached: List<u32>,
-  touched: List<Size> = [],
-  is_touched: List<Bool>,
-  front: Patches = Patches(),
-  next: Patches = Patches(),
+  pub readonly cells: List<u32>,
+  // The blocks that have any of those cells.
+  used: BlockSet,
+  // These two are scratch space.
+  growing: BlockSet,
+  added: Patches = Patches(),
 }
 
-pub fn Widener.new(layout: Layout) -> Widener {
-  Widener {
+pub fn Passages.new(layout: Layout) -> Passages {
+  Passages {
     across: layout.stride() / 16,
-    reached: layout.empty_board(),
-    is_touched: List.filled(layout.word_count() / 16, false),
+    cells: layout.empty_board(),
+    used: BlockSet(layout),
+    growing: BlockSet(layout),
   }
 }
 
-// Adds the cells within radius steps of the routes to passages. The steps go around locked rock and
-// not through it, or widening could open a pocket on the far side of a room's wall.
-pub simd fn Widener.widen(
-  edit self,
-  routes: [Patch],
-  radius: Size,
-  passable: [u32],
-  edit passages: Patches,
-) {
-  for cell in routes {
-    @reached[cell.word] |= cell.cells
-    @touch(cell.word / 16)
-  }
+pub inline fn Passages.blocks(self) -> [Size] { @used.blocks() }
 
-  for block in @touched { @next.push(block, block_at(@reached, block)) }
-  for _ in 0..radius {
-    if @next.count() == 0 { break }
-    swap(edit @front, edit @next)
-    @next.clear()
-    for index in 0..@front.count() {
-      (block, cells) = (@front.blocks[index], @front.cells[index])
-      @reach(block, blocks.spread(cells), passable)
-      @reach(block - @across, blocks.from_below(no_cells, cells), passable)
-      @reach(block - 1, blocks.from_right(no_cells, cells), passable)
-      @reach(block + 1, blocks.from_left(no_cells, cells), passable)
-      @reach(block + @across, blocks.from_above(no_cells, cells), passable)
+// Each cell is given as 32 times its word, plus its bit.
+pub fn Passages.add_route(edit self, route: [Size]) {
+  for cell in route {
+    @cells[cell / 32] |= u32(1) << (cell % 32)
+    @used.add_if(true, cell / (32 * 16))
+  }
+}
+
+// Adds the cells within radius steps. The steps go around locked rock and not through it, or
+// widening could open a pocket on the far side of a room's wall.
+pub simd fn Passages.widen(edit self, radius: Size, passable: [u32]) {
+  if radius == 0 { return }
+  for block in @used.blocks() { @growing.add_around(block, block_at(@cells, block), @across) }
+  for step in 1..=radius {
+    if @growing.blocks().is_empty() { break }
+    for block in @growing.blocks() {
+      before = block_at(@cells, block)
+      vertical = union(
+        blocks.from_above(before, block_at(@cells, block - @across)),
+        blocks.from_below(before, block_at(@cells, block + @across)),
+      )
+
+      sideways = union(
+        blocks.from_left(before, block_at(@cells, block - 1)),
+        blocks.from_right(before, block_at(@cells, block + 1)),
+      )
+
+      added = blocks.intersection(
+        difference(union(vertical, sideways), before),
+        block_at(passable, block),
+      )
+      if has_cells(added) { @added.push(block, added) }
     }
-  }
 
-  for block in @touched {
-    passages.push(block, block_at(@reached, block))
-    blocks.set_block(edit @reached, block, no_cells)
-    @is_touched[block] = false
-  }
+    @growing.clear()
+    for index, block in @added.blocks {
+      added = @added.cells[index]
+      blocks.set_block(edit @cells, block, union(block_at(@cells, block), added))
+      @used.add_if(true, block)
+      if step < radius { @growing.add_around(block, added, @across) }
+    }
 
-  @touched.clear()
-  @next.clear()
+    @added.clear()
+  }
 }
 
-inline fn Widener.touch(edit self, block: Size) {
-  if not replace(edit @is_touched[block], true) { @touched.push(block) }
+pub simd fn Passages.clear(edit self) {
+  for block in @used.blocks() { blocks.set_block(edit @cells, block, no_cells) }
+  @used.clear()
 }
 
-inline fn Widener.reach(edit self, block: Size, cells: Block, passable: [u32]) {
-  if not has_cells(cells) { return }
-  before = block_at(@reached, block)
-  added = difference(intersection(cells, block_at(passable, block)), before)
-  if not has_cells(added) { return }
-  blocks.set_block(edit @reached, block, union(before, added))
-  @touch(block)
-  @next.push(block, added)
+// Whether a block is new to the set is too random to predict, so it's added without a branch.
+type BlockSet { list: List<Size>, size: Size = 0, has: List<Bool> }
+
+fn BlockSet.new(layout: Layout) -> BlockSet {
+  count = layout.word_count() / 16
+  BlockSet { list: List.filled(count + 1, 0), has: List.filled(count, false) }
+}
+
+inline fn BlockSet.blocks(self) -> [Size] { @list[..@size] }
+
+inline fn BlockSet.add_if(edit self, is_wanted: Bool, block: Size) {
+  had = @has[block]
+  @has[block] = had | is_wanted
+  @list[@size] = block
+  @size += Int(is_wanted & (not had))
+}
+
+// Adds a block, and each one that's a step from these cells of it.
+inline fn BlockSet.add_around(edit self, block: Size, cells: blocks.Block, across: Size) {
+  @add_if(true, block)
+  @add_if(has_cells(in_rows(cells, 1)), block - across)
+  @add_if(columns(cells) & 1 != 0, block - 1)
+  @add_if(columns(cells) >> 15 != 0, block + 1)
+  @add_if(has_cells(in_rows(cells, 1 << 31)), block + across)
+}
+
+fn BlockSet.clear(edit self) {
+  for block in @list[..@size] { @has[block] = false }
+  @size = 0
 }
