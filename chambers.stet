@@ -24,7 +24,7 @@ data Piece { block: u32, next_in_block: Id }
 data Bounds {
   // The position of its first cell in reading order.
   first_cell: Size,
-  // These count blocks, from the map's left edge or its top.
+  // The outermost cells on the other three sides.
   left: u32,
   right: u32,
   bottom: u32,
@@ -39,10 +39,12 @@ inline fn Bounds.including(self, other: Bounds) -> Bounds {
   }
 }
 
-// The first and last columns of blocks, and the first and last bands, that a chamber is in.
+// The first and last columns and rows that a chamber is in.
 pub data Extent { left: Size, right: Size, top: Size, bottom: Size }
 
-pub inline fn Extent.area(self) -> Size { (@right - @left + 1) * (@bottom - @top + 1) }
+pub inline fn Extent.block_count(self) -> Size {
+  (@right / 16 - @left / 16 + 1) * (@bottom / 32 - @top / 32 + 1)
+}
 
 pub type Chambers {
   layout: Layout,
@@ -144,7 +146,7 @@ pub fn Chambers.first_point(self, chamber: Id) -> Point {
 
 pub inline fn Chambers.extent_of(self, chamber: Id) -> Extent {
   Bounds { first_cell, left, right, bottom } = @bounds[chamber]
-  Extent { left, right, top: boards.point_at(first_cell).y / 32, bottom }
+  Extent { left, right, top: boards.point_at(first_cell).y, bottom }
 }
 
 // The cell has to be floor.
@@ -201,11 +203,12 @@ inline fn Chambers.unlink(edit self, piece: Id) {
 inline fn Chambers.bounds_of(self, block: Size, cells: Block) -> Bounds {
   corner = @layout.corner_of(block)
   (x, y) = blocks.first_cell(cells)
+  (xs, ys) = (columns(cells), blocks.rows(cells))
   Bounds {
     first_cell: boards.position_of(corner.x + x, corner.y + y),
-    left: u32(corner.x / 16),
-    right: u32(corner.x / 16),
-    bottom: u32(corner.y / 32),
+    left: u32(corner.x + xs.trailing_zeros()),
+    right: u32(corner.x + xs.bit_width() - 1),
+    bottom: u32(corner.y + ys.bit_width() - 1),
   }
 }
 

@@ -3,6 +3,7 @@ import parallel
 import ./boards { Layout }
 import ./chambers { Id }
 import ./search { Arrival, Ground, Search, Start }
+import ./window { Shortcut }
 
 // A chamber that spans no more blocks than this is searched from all of them.
 const small_area = 16
@@ -11,13 +12,17 @@ const small_area = 16
 const batch_size = 64
 
 // This is scratch space, for one thread at a time.
-pub type Finder { search: Search, blocks: List<Size> = [] }
+pub type Finder { search: Search, shortcut: Shortcut = Shortcut(), blocks: List<Size> = [] }
 
 pub fn Finder.new(layout: Layout) -> Finder { Finder { search: Search(layout) } }
 
 // Adds the rock on a chamber's route. Returns none if locked rock shuts off all other floor.
 pub fn Finder.route(edit self, ground: Ground, chamber: Id, edit rock: List<Size>) -> Arrival? {
-  is_small = ground.chambers.extent_of(chamber).area() <= small_area
+  extent = ground.chambers.extent_of(chamber)
+  first = ground.chambers.first_point(chamber)
+  if @shortcut.route(ground, first, extent, edit rock) is some(arrival) { return arrival }
+
+  is_small = extent.block_count() <= small_area
   is_whole = ground.survey.list_blocks(ground.chambers, chamber, not is_small, edit @blocks)
   @route_from_blocks(ground, chamber, is_whole, edit rock)
 }

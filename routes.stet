@@ -84,7 +84,7 @@ fn guess(edit finders: [Finder], ground: Ground, main: Id) -> List<Guesses> {
 }
 
 fn is_huge(ground: Ground, chamber: Id) -> Bool {
-  ground.chambers.extent_of(chamber).area() > huge_area
+  ground.chambers.extent_of(chamber).block_count() > huge_area
 }
 
 fn end_chamber_of(ground: Ground, arrival: Arrival) -> Id {

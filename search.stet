@@ -14,7 +14,7 @@ import ./chambers { Chambers, Id }
 import ./survey { Survey }
 
 // Hard rock takes this many more steps to dig than soft rock, which takes one.
-const hard_delay = 4
+pub const hard_delay = 4
 
 // Slots that the front has left are dropped this often.
 const steps_between_sweeps = 32

@@ -74,11 +74,12 @@ pub inline fn Survey.list_blocks(
   edit found: List<Size>,
 ) -> Bool {
   extent = chambers.extent_of(chamber)
-  found.grow_to(extent.area() + 1, 0)
+  found.grow_to(extent.block_count() + 1, 0)
   var count: Size = 0, all_count: Size = 0
-  for left in extent.left..extent.right + 1 by strip_width {
-    for band in extent.top..=extent.bottom {
-      for column in left..min(left + strip_width, extent.right + 1) {
+  end = extent.right / 16 + 1
+  for left in extent.left / 16..end by strip_width {
+    for band in extent.top / 32..=extent.bottom / 32 {
+      for column in left..min(left + strip_width, end) {
         block = (band + 1) * @across + column + 1
         may_have = (@within.least[block] <= chamber) & (chamber <= @within.greatest[block])
         is_exposed = @near.least[block] < @near.greatest[block]
