@@ -6,6 +6,9 @@ pub type Block = [u32; 16]
 
 pub const no_cells: Block = [0; 16]
 
+pub const top_row: u32 = 1
+pub const bottom_row: u32 = 1 << 31
+
 pub inline fn union(a: Block, b: Block) -> Block {
   var cells = no_cells
   for x in 0..16 { cells[x] = a[x] | b[x] }

@@ -11,11 +11,8 @@ fn chambers_in(drawing: Str) -> List<(Point, Int)> {
   }
 
   chambers = Chambers.of(layout, board)
-  chambers.in_order.map(chamber => {
-    var size = 0
-    for block in 0..board.size / 16 { size += blocks.cell_count(chambers.cells_of(chamber, block)) }
-    (chambers.first_point(chamber), size)
-  })
+  tallies = chambers.tally(layout.empty_board())
+  List.filled_by(chambers.count(), n => (chambers.first_point(Id(n)), tallies[n].cells))
 }
 
 test "a diagonal doesn't join two chambers, and nor do the ends of two bands" {

@@ -28,11 +28,11 @@ pub fn connect(
 ) fails Problem {
   claim terrain.locks == old terrain.locks
 
-  if chambers.in_order.size == 1 { return }
+  if chambers.count() == 1 { return }
   layout = terrain.locks.layout
   hard = noise.hard_rock(layout)
   var finders = routes.finders_for(layout), passages = Passages(layout), reach = first_reach
-  while chambers.in_order.size > 1 {
+  while chambers.count() > 1 {
     survey = Survey.of(layout, chambers, reach)
     passable = terrain.locks.passable
     ground = Ground { layout, floor: terrain.floor, passable, hard, chambers, survey }

@@ -1,25 +1,22 @@
 // Fills the chambers that are too small to be worth a passage.
-import ./blocks { cell_count }
-import ./chambers { Chambers }
+import ./chambers { Chambers, Id }
 import ./settings { Point }
 import ./terrain { Terrain }
 
 // Fills each chamber that has fewer than min_size cells, unless some of them are locked. Returns
 // the first cell of the largest chamber that's left, or of the first in a tie.
-pub simd fn fill(edit terrain: Terrain, edit chambers: Chambers, min_size: Size) -> Point? {
+pub fn fill(edit terrain: Terrain, edit chambers: Chambers, min_size: Size) -> Point? {
   claim terrain.locks == old terrain.locks
 
-  var sizes = List.filled(chambers.id_limit(), 0), is_locked = List.filled(sizes.size, false)
-  chambers.each_piece((chamber, block, cells) => {
-    sizes[chamber] += cell_count(cells)
-    is_locked[chamber] |= terrain.has_locked_floor(block, cells)
-  })
+  tallies = chambers.tally(terrain.locks.floor)
+  is_pocket = tallies.map(tally => (tally.cells < min_size) & (not tally.is_locked))
+  var largest: Point? = none, largest_size = 0
+  for chamber, tally in tallies {
+    if tally.cells > largest_size and not is_pocket[chamber] {
+      (largest, largest_size) = (chambers.first_point(Id(chamber)), tally.cells)
+    }
+  }
 
-  chambers.remove_where(
-    chamber => (sizes[chamber] < min_size) & (not is_locked[chamber]),
-    (block, cells) => terrain.fill(block, cells),
-  )
-
-  largest = try chambers.in_order.min_by(chamber => -sizes[chamber])
-  chambers.first_point(largest)
+  for patches in chambers.remove(is_pocket) { terrain.fill(patches) }
+  largest
 }

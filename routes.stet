@@ -37,10 +37,11 @@ pub fn find(
   guesses = guess(edit finders, ground, main)
   var most_steps: Size = 0
   var rock = List<Size>()
-  var is_skipped = List.filled(chambers.id_limit(), false)
+  var is_skipped = List.filled(chambers.count(), false)
   is_skipped[main] = true
   var share: Size = 0, next: Size = 0
-  for chamber in chambers.in_order {
+  for number in 0..chambers.count() {
+    chamber = Id(number)
     while share < guesses.size and next == guesses[share].routes.size {
       (share, next) = (share + 1, 0)
     }
@@ -73,11 +74,10 @@ pub fn find(
 // Returns each share's routes, in the chambers' order.
 fn guess(edit finders: [Finder], ground: Ground, main: Id) -> List<Guesses> {
   if finders.size == 1 { return [] }
-  (all, count) = (ground.chambers.in_order[..], finders.size)
+  (all, count) = (ground.chambers.count(), finders.size)
   var guesses = List.filled(count, Guesses {})
   parallel.each_index(count, n => {
-    share = all[all.size * n / count..all.size * (n + 1) / count]
-    guesses[n] = look_ahead(edit finders[n], ground, share, main)
+    guesses[n] = look_ahead(edit finders[n], ground, all * n / count, all * (n + 1) / count, main)
   })
 
   guesses
@@ -91,10 +91,11 @@ fn end_chamber_of(ground: Ground, arrival: Arrival) -> Id {
   ground.chambers.chamber_at(boards.point_at(arrival.position))
 }
 
-fn look_ahead(edit finder: Finder, ground: Ground, share: [Id], main: Id) -> Guesses {
-  var guesses = Guesses {}, is_skipped = List.filled(ground.chambers.id_limit(), false)
+fn look_ahead(edit finder: Finder, ground: Ground, start: Size, end: Size, main: Id) -> Guesses {
+  var guesses = Guesses {}, is_skipped = List.filled(ground.chambers.count(), false)
   is_skipped[main] = true
-  for chamber in share {
+  for number in start..end {
+    chamber = Id(number)
     if is_skipped[chamber] or is_huge(ground, chamber) { continue }
     rock_start = guesses.rock.size
 

@@ -222,9 +222,9 @@ inline fn Search.follow(edit self, ground: Ground, slot: Size, cells: Block) {
 // Returns a bit for each side that has any of the cells along it.
 inline fn sides_touched(cells: Block) -> u32 {
   xs = columns(cells)
-  u32(Int(has_cells(in_rows(cells, 1))))
+  u32(Int(has_cells(in_rows(cells, blocks.top_row))))
     | ((xs >> 15) << 1)
-    | (u32(Int(has_cells(in_rows(cells, 1 << 31)))) << 2)
+    | (u32(Int(has_cells(in_rows(cells, blocks.bottom_row)))) << 2)
     | ((xs & 1) << 3)
 }
 

@@ -20,10 +20,7 @@ pub type Survey {
 pub fn Survey.of(layout: Layout, chambers: Chambers, reach: Size) -> Survey {
   block_count = layout.word_count() / 16
   var least = List.filled(block_count, Id.max_value()), greatest = List.filled(block_count, Id(0))
-  chambers.each_place((chamber, block) => {
-    least[block] = min(least[block], chamber)
-    greatest[block] = max(greatest[block], chamber)
-  })
+  chambers.find_ranges(edit least, edit greatest)
 
   // A route moves at most one cell in a step.
   across = layout.stride() / 16

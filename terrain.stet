@@ -2,7 +2,7 @@
 import ./automaton
 import ./locks { Locks }
 import ./settings { Point, Stage }
-import ./blocks { Block, block_at }
+import ./blocks { Patches, block_at }
 
 pub type Terrain { pub readonly locks: Locks, pub readonly floor: List<u32> }
   claim @floor.size == @locks.floor.size
@@ -25,15 +25,13 @@ pub proof fn obeys_locks(terrain: Terrain) {
 // Returns solid rock, apart from the locked floor.
 pub fn Terrain.new(take locks: Locks) -> Terrain { Terrain { floor: locks.floor, locks } }
 
-pub inline fn Terrain.has_locked_floor(self, block: Size, cells: Block) -> Bool {
-  blocks.has_cells(blocks.intersection(block_at(@locks.floor, block), cells))
-}
-
-// Turns some of a block's cells into rock, where that's allowed.
-pub inline fn Terrain.fill(edit self, block: Size, cells: Block) {
-  locked = block_at(@locks.floor, block)
-  edit words = @floor[block * 16..block * 16 + 16]
-  for x in 0..16 { words[x] &= ~cells[x] | locked[x] }
+// Turns the patches into rock, where that's allowed.
+pub simd fn Terrain.fill(edit self, patches: Patches) {
+  for index, block in patches.blocks {
+    cells = blocks.difference(patches.cells[index], block_at(@locks.floor, block))
+    edit words = @floor[block * 16..block * 16 + 16]
+    for x in 0..16 { words[x] &= ~cells[x] }
+  }
 }
 
 // Turns a board's cells in some of its blocks into floor, where that's allowed.

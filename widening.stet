@@ -94,10 +94,10 @@ inline fn BlockSet.add_if(edit self, is_wanted: Bool, block: Size) {
 // Adds a block, and each one that's a step from these cells of it.
 inline fn BlockSet.add_around(edit self, block: Size, cells: blocks.Block, across: Size) {
   @add_if(true, block)
-  @add_if(has_cells(in_rows(cells, 1)), block - across)
+  @add_if(has_cells(in_rows(cells, blocks.top_row)), block - across)
   @add_if(columns(cells) & 1 != 0, block - 1)
   @add_if(columns(cells) >> 15 != 0, block + 1)
-  @add_if(has_cells(in_rows(cells, 1 << 31)), block + across)
+  @add_if(has_cells(in_rows(cells, blocks.bottom_row)), block + across)
 }
 
 fn BlockSet.clear(edit self) {
