@@ -7,7 +7,7 @@ import parallel
 import ./blocks { Block, Patches }
 import ./boards { Layout }
 import ./settings { Point }
-import ./strips { Bounds, Strip, Tally }
+import ./strips { Bounds, Part, Strip, Tally }
 
 // The chambers are numbered in the reading order of their first cells, afresh after each change.
 pub type Id = strips.Id
@@ -153,8 +153,9 @@ fn Chambers.join_parts(edit self) {
 
   // Each part's parent is earlier, so it has been replaced by its chamber by the time it's needed.
   @bounds.clear()
+  @bounds.reserve_exact(parents.size)
   for n, strip in @strips {
-    for index, bounds in strip.parts {
+    for index, Part { bounds, .. } in strip.parts {
       part = @first_parts[n] + index
       if parents[part] == part {
         parents[part] = Id(@bounds.size)

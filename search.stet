@@ -56,14 +56,14 @@ data Slot {
 
 // The sides are numbered in the order that a route prefers them: up, right, down and left.
 data Links {
-  block: Size,
+  block: u32,
   // The slot on each side, or else the empty slot.
-  neighbors: [Size; 4],
+  neighbors: [u32; 4],
   is_active: Bool,
 }
 
 // This slot stands for every block that has none, and never has a front.
-const empty_slot: Size = 0
+const empty_slot: u32 = 0
 
 const blank_slot = Slot {
   front: [no_cells; 2],
@@ -87,7 +87,7 @@ fn cells_along(sides: Size) -> Block {
 pub type Search {
   // The distance from a block to the one on each side.
   offsets: [Int; 4],
-  slot_of_block: List<Size>,
+  slot_of_block: List<u32>,
   // The chamber that's being searched from, if some of it is outside the start.
   partial_chamber: Id? = none,
   // Only the slots that have links are in use.
@@ -235,16 +235,16 @@ inline fn Search.add_slot(edit self, ground: Ground, block: Size, front: Block, 
     @alarmed.grow_by(8, 0)
   }
 
-  var neighbors: [Size; 4] = [empty_slot; 4], inactive: Size = 0
+  var neighbors: [u32; 4] = [empty_slot; 4], inactive: Size = 0
   for side in 0..4 {
     neighbor = @slot_of_block[block + @offsets[side]]
     neighbors[side] = neighbor
-    @links[neighbor].neighbors[(side + 2) % 4] = slot
+    @links[neighbor].neighbors[(side + 2) % 4] = u32(slot)
     inactive |= Int(not @links[neighbor].is_active) << side
   }
 
-  @slot_of_block[block] = slot
-  @links.push(Links { block, neighbors, is_active: true })
+  @slot_of_block[block] = u32(slot)
+  @links.push(Links { block: u32(block), neighbors, is_active: true })
   @active.push(slot)
   edit added = @slots[slot]
   added.front[0] = front

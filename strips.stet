@@ -40,6 +40,9 @@ pub inline fn Bounds.including(self, other: Bounds) -> Bounds {
   }
 }
 
+// While cells are being added, a part may have several of these, each with any piece of it.
+pub data Part { piece: Id, bounds: Bounds }
+
 pub data Tally { cells: Int = 0, is_locked: Bool = false }
 
 pub type Strip {
@@ -50,17 +53,14 @@ pub type Strip {
   // and one below, and begins at block list_base.
   first_in_block: List<Id>,
   list_base: Size,
-  // These five have an item for each piece.
+  // These four have an item for each piece.
   pieces: List<Piece> = [Piece { block: 0, next_in_block: no_piece }],
   cells: List<Block> = [no_cells],
   // An earlier piece of the same part, or else the piece itself, which is then the part's root.
   parents: List<Id> = [no_piece],
-  // These are only kept up for the roots.
-  bounds: List<Bounds> = [Bounds { first_cell: 0, left: 0, right: 0, bottom: 0 }],
   part_of: List<Id> = [],
   // The parts are numbered in the reading order of their first cells.
-  roots: List<Id> = [],
-  pub readonly parts: List<Bounds> = [],
+  pub readonly parts: List<Part> = [],
   // The part at each place where floor crosses the strip's top or bottom, from left to right.
   pub readonly parts_going_up: List<Id> = [],
   pub readonly parts_going_down: List<Id> = [],
@@ -76,6 +76,8 @@ pub simd fn Strip.of(layout: Layout, floor: [u32], first_block: Size, end_block:
     list_base: first_block - across,
   }
 
+  // Most caves have two or three pieces to a block.
+  strip.reserve(4 * (end_block - first_block))
   var patches = Patches()
   for start in first_block..end_block by blocks_at_once {
     for block in start..min(start + blocks_at_once, end_block) {
@@ -84,13 +86,17 @@ pub simd fn Strip.of(layout: Layout, floor: [u32], first_block: Size, end_block:
     }
 
     first_new = strip.pieces.size
-    pieces.split(edit patches, (block, cells) => { _ = strip.add_piece(block, cells) })
+    pieces.split(edit patches, (block, cells) => {
+      piece = strip.add_piece(block, cells)
+      strip.parts.push(Part { piece, bounds: strip.bounds_of(block, cells) })
+    })
+
     for piece in first_new..strip.pieces.size {
       strip.join_back(Id(piece), strip.pieces[piece].block, strip.cells[piece], floor)
     }
   }
 
-  strip.number_parts(1)
+  strip.number_parts()
   strip.list_crossings(floor)
   strip
 }
@@ -99,19 +105,19 @@ pub simd fn Strip.of(layout: Layout, floor: [u32], first_block: Size, end_block:
 // to be in floor already, and in exactly the blocks that are listed.
 pub simd fn Strip.add(edit self, dug_blocks: [Size], dug: [u32], floor: [u32]) {
   own_blocks = dug_blocks.filter(block => (@first_block <= block) & (block < @end_block))
-  first_new = @pieces.size
   var patches = Patches()
   for batch in own_blocks.chunks(blocks_at_once) {
     for block in batch { patches.push(block, block_at(dug, block)) }
     @prefetch(batch)
     pieces.split(edit patches, (block, cells) => {
       piece = @merge_into_block(block, cells)
+      @parts.push(Part { piece, bounds: @bounds_of(block, cells) })
       @join_back(piece, block, cells, floor)
       @join_forward(piece, block, cells, floor)
     })
   }
 
-  if not own_blocks.is_empty() { @number_parts(first_new) }
+  if not own_blocks.is_empty() { @number_parts() }
   @list_crossings(floor)
 }
 
@@ -145,16 +151,16 @@ pub simd fn Strip.remove(edit self, is_removed: [Bool]) -> Patches {
     @pieces[count] = Piece { block, next_in_block }
     @cells[count] = cells
     @parents[count] = new_ids[@parents[piece]]
-    @bounds[count] = @bounds[piece]
     count += 1
   }
 
   @pieces.truncate(count)
   @cells.truncate(count)
   @parents.truncate(count)
-  @bounds.truncate(count)
-  @roots = @roots.map(root => new_ids[root]).filter(root => root != no_piece)
-  @number_roots()
+  for edit part in @parts { part.piece = new_ids[part.piece] }
+  @parts.retain(part => part.piece != no_piece)
+  @parts.shrink_to_fit()
+  @label_pieces()
   removed
 }
 
@@ -187,10 +193,16 @@ inline fn Strip.prefetch(self, some_blocks: [Size]) {
     for _ in 0..4 {
       @cells.prefetch(piece)
       @parents.prefetch(piece)
-      @bounds.prefetch(piece)
       piece = @pieces[piece].next_in_block
     }
   }
+}
+
+fn Strip.reserve(edit self, count: Size) {
+  @pieces.reserve_exact(count)
+  @cells.reserve_exact(count)
+  @parents.reserve_exact(count)
+  @parts.reserve_exact(count)
 }
 
 inline fn Strip.add_piece(edit self, block: Size, cells: Block) -> Id {
@@ -198,7 +210,6 @@ inline fn Strip.add_piece(edit self, block: Size, cells: Block) -> Id {
   next_in_block = replace(edit @first_in_block[block - @list_base], piece)
   @pieces.push(Piece { block: u32(block), next_in_block })
   @cells.push(cells)
-  @bounds.push(@bounds_of(block, cells))
   @parents.push(piece)
   piece
 }
@@ -243,8 +254,6 @@ inline fn Strip.merge_into_block(edit self, block: Size, cells: Block) -> Id {
   }
 
   @cells[merged] = all_cells
-  root = @root_of(merged)
-  @bounds[root] = @bounds[root].including(@bounds_of(block, cells))
   merged
 }
 
@@ -278,10 +287,7 @@ inline fn Strip.piece_at(self, word: Size, cell: u32) -> Id {
 inline fn Strip.join(edit self, piece: Id, other: Id) {
   if other == no_piece { return }
   (a, b) = (@root_of(piece), @root_of(other))
-  if a == b { return }
-  (earlier, later) = (min(a, b), max(a, b))
-  @parents[later] = earlier
-  @bounds[earlier] = @bounds[earlier].including(@bounds[later])
+  @parents[max(a, b)] = min(a, b)
 }
 
 inline fn Strip.root_of(edit self, start: Id) -> Id {
@@ -295,22 +301,36 @@ inline fn Strip.root_of(edit self, start: Id) -> Id {
   piece
 }
 
-// Lists the parts again, after some joins and the pieces from first_new on.
-fn Strip.number_parts(edit self, first_new: Size) {
+// Combines the items of parts that have been joined, and puts them in order.
+fn Strip.number_parts(edit self) {
   edit parents = @parents[..]
   for piece in 0..parents.size { parents[piece] = parents[parents[piece]] }
-  for piece in first_new..parents.size { @roots.push(Id(piece)) }
-  @roots.retain(piece => parents[piece] == piece)
-  @roots.sort_by_int(root => @bounds[root].first_cell)
-  @number_roots()
+
+  // Until the pieces are labeled, part_of says where each root's item is, if it has one yet.
+  @part_of.clear()
+  @part_of.grow_to(parents.size, Id.max_value())
+  edit places = @part_of[..]
+  edit parts = @parts[..]
+  var count: Size = 0
+  for index in 0..parts.size {
+    (root, bounds) = (parents[parts[index].piece], parts[index].bounds)
+    place = min(places[root], Id(count))
+    places[root] = place
+    parts[count].bounds = bounds
+    parts[place] = Part { piece: root, bounds: parts[place].bounds.including(bounds) }
+    count += Int(place == count)
+  }
+
+  @parts.truncate(count)
+  @parts.sort_by_int(part => part.bounds.first_cell)
+  @label_pieces()
 }
 
-// Each piece's parent has to be its root.
-fn Strip.number_roots(edit self) {
-  @parts = @roots.map(root => @bounds[root])
-  @part_of.grow_to(@pieces.size, 0)
+// Each piece's parent has to be its root, and so does each part's piece.
+fn Strip.label_pieces(edit self) {
   edit part_of = @part_of[..]
-  for part, root in @roots { part_of[root] = Id(part) }
+  part_of[no_piece] = 0
+  for number, part in @parts { part_of[part.piece] = Id(number) }
   for piece, root in @parents { part_of[piece] = part_of[root] }
 }
 
