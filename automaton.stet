@@ -15,12 +15,26 @@ data Stack { above: u32, middle: u32, below: u32 }
 // be floor, and otherwise zero.
 data Outcomes { of_rock: [u32; 9], of_floor: [u32; 9] }
 
-// Writes the floor that the rule makes into next, for every word of the map. It takes no notice of
-// the outer wall, and leaves the words around the map alone.
-pub simd fn step(rule: Rule, stride: Size, floor: [u32], edit next: [u32]) {
-  require next.size == floor.size, stride % 16 == 0, floor.size % 16 == 0
+// Writes the floor that the rule makes into next, for every word of the map, except that locked
+// cells keep their state. It leaves the words around the map alone.
+pub simd fn step(
+  rule: Rule,
+  stride: Size,
+  floor: [u32],
+  locked: [u32],
+  passable: [u32],
+  edit next: [u32],
+) {
+  require next.size == floor.size, locked.size == floor.size, passable.size == floor.size
+  require stride % 16 == 0, floor.size % 16 == 0
   claim every word in stride + 16..floor.size - stride - 16 {
-    is_next_word(rule, floor, stride, word, next[word])
+    is_next_word(rule, floor, stride, word, next[word], passable[word] & ~locked[word])
+  }
+
+  claim every word in 0..floor.size {
+    if obeys(old next[word], locked[word], passable[word]) {
+      obeys(next[word], locked[word], passable[word])
+    }
   }
 
   outcomes = outcomes_of(rule)
@@ -28,12 +42,14 @@ pub simd fn step(rule: Rule, stride: Size, floor: [u32], edit next: [u32]) {
     above = floor[start - stride - 1..start - stride + 17]
     middle = floor[start - 1..start + 17]
     below = floor[start + stride - 1..start + stride + 17]
+    (may_be_floor, must_be_floor) = (passable[start..start + 16], locked[start..start + 16])
     var block = [u32(0); 16]
     for x in 0..16 {
       left = Stack { above: above[x], middle: middle[x], below: below[x] }
       center = Stack { above: above[x + 1], middle: middle[x + 1], below: below[x + 1] }
       right = Stack { above: above[x + 2], middle: middle[x + 2], below: below[x + 2] }
-      block[x] = next_word(rule, outcomes, left, center, right)
+      block[x] =
+        (next_word(rule, outcomes, left, center, right) & may_be_floor[x]) | must_be_floor[x]
     }
 
     edit words = next[start..start + 16]
@@ -177,7 +193,20 @@ spec fn makes_floor(rule: Rule, is_floor: Bool, rocks: Int) -> Bool {
   not has_bit(if is_floor { rule.birth } else { rule.survival }, rocks)
 }
 
-spec fn is_next_word(rule: Rule, floor: [u32], stride: Int, word: Int, next: u32) -> Bool {
+// Whether a word has all of its locked floor, and no floor where it can't.
+pub spec fn obeys(floor: u32, locked: u32, passable: u32) -> Bool {
+  locked & ~floor == 0 and floor & ~passable == 0
+}
+
+// Whether each of the free cells of next is what the rule makes of that cell of the floor's word.
+spec fn is_next_word(
+  rule: Rule,
+  floor: [u32],
+  stride: Int,
+  word: Int,
+  next: u32,
+  free: u32,
+) -> Bool {
   require 0 <= stride < word, word + stride + 1 < floor.size
 
   left = Stack {
@@ -193,7 +222,9 @@ spec fn is_next_word(rule: Rule, floor: [u32], stride: Int, word: Int, next: u32
     below: floor[word + 1 + stride],
   }
 
-  every bit in 0..32 { follows_rule(rule, left, center, right, next, bit) }
+  every bit in 0..32 {
+    if has_bit(free, bit) { follows_rule(rule, left, center, right, next, bit) }
+  }
 }
 
 spec fn count_at(counts: WordCounts, bit: Int) -> Int {

@@ -54,20 +54,18 @@ pub simd fn Terrain.dig(edit self, cells: [u32]) {
 pub fn Terrain.grow(edit self, schedule: [Stage]) {
   claim @locks == old @locks
 
-  var next = @locks.layout.empty_board()
+  var next = copy @floor
   for stage in schedule {
     for _ in 0..stage.steps {
-      automaton.step(stage.rule, @locks.layout.stride(), @floor, edit next)
-      @replace_floor(next)
+      automaton.step(
+        stage.rule,
+        @locks.layout.stride(),
+        @floor,
+        @locks.floor,
+        @locks.passable,
+        edit next,
+      )
+      swap(edit @floor, edit next)
     }
-  }
-}
-
-// Makes a board's cells floor and all others rock, where that's allowed.
-simd fn Terrain.replace_floor(edit self, cells: [u32]) {
-  require cells.size == @floor.size
-
-  for word in 0..cells.size {
-    @floor[word] = (cells[word] & @locks.passable[word]) | @locks.floor[word]
   }
 }
