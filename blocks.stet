@@ -126,6 +126,11 @@ pub fn Patches.new() -> Patches { Patches {} }
 
 pub inline fn Patches.count(self) -> Size { @blocks.size }
 
+pub fn Patches.reserve(edit self, count: Size) {
+  @blocks.reserve_exact(count)
+  @cells.reserve_exact(count)
+}
+
 pub inline fn Patches.push(edit self, block: Size, cells: Block) {
   @blocks.push(block)
   @cells.push(cells)

@@ -79,6 +79,7 @@ pub simd fn Strip.of(layout: Layout, floor: [u32], first_block: Size, end_block:
   // Most caves have two or three pieces to a block.
   strip.reserve(4 * (end_block - first_block))
   var patches = Patches()
+  patches.reserve(blocks_at_once + 1)
   for start in first_block..end_block by blocks_at_once {
     for block in start..min(start + blocks_at_once, end_block) {
       cells = block_at(floor, block)
@@ -105,7 +106,9 @@ pub simd fn Strip.of(layout: Layout, floor: [u32], first_block: Size, end_block:
 // to be in floor already, and in exactly the blocks that are listed.
 pub simd fn Strip.add(edit self, dug_blocks: [Size], dug: [u32], floor: [u32]) {
   own_blocks = dug_blocks.filter(block => (@first_block <= block) & (block < @end_block))
+  @parts.reserve_exact(2 * own_blocks.size)
   var patches = Patches()
+  patches.reserve(blocks_at_once + 1)
   for batch in own_blocks.chunks(blocks_at_once) {
     for block in batch { patches.push(block, block_at(dug, block)) }
     @prefetch(batch)

@@ -38,6 +38,7 @@ pub simd fn Passages.widen(edit self, radius: Size, passable: [u32]) {
   for block in @used.blocks() { @growing.add_around(block, block_at(@cells, block), @across) }
   for step in 1..=radius {
     if @growing.blocks().is_empty() { break }
+    @added.reserve(@growing.size)
     for block in @growing.blocks() {
       before = block_at(@cells, block)
       vertical = union(
