@@ -39,12 +39,27 @@ pub simd fn step(
 
   outcomes = outcomes_of(rule)
   for start in stride + 16..floor.size - stride - 16 by 16 {
+    invariant every word in stride + 16..start {
+      is_next_word(rule, floor, stride, word, next[word], passable[word] & ~locked[word])
+    }
+
     above = floor[start - stride - 1..start - stride + 17]
     middle = floor[start - 1..start + 17]
     below = floor[start + stride - 1..start + stride + 17]
     (may_be_floor, must_be_floor) = (passable[start..start + 16], locked[start..start + 16])
     var block = [u32(0); 16]
     for x in 0..16 {
+      invariant every k in 0..x {
+        is_next_word(
+          rule,
+          floor,
+          stride,
+          start + k,
+          block[k],
+          passable[start + k] & ~locked[start + k],
+        )
+      }
+
       left = Stack { above: above[x], middle: middle[x], below: below[x] }
       center = Stack { above: above[x + 1], middle: middle[x + 1], below: below[x + 1] }
       right = Stack { above: above[x + 2], middle: middle[x + 2], below: below[x + 2] }
@@ -52,8 +67,7 @@ pub simd fn step(
         (next_word(rule, outcomes, left, center, right) & may_be_floor[x]) | must_be_floor[x]
     }
 
-    edit words = next[start..start + 16]
-    for x in 0..16 { words[x] = block[x] }
+    next[start..start + 16].copy_from(block)
   }
 }
 
@@ -258,6 +272,6 @@ proof fn outcome_is_the_rules(
   floors: Int,
   bit: Int,
 ) {
-  require stands_for(outcomes, rule), 0 <= floors <= 8, 0 <= bit < 64
+  require stands_for(outcomes, rule), 0 <= floors <= 8, 0 <= bit < 32
   claim outcome_at(outcomes, is_floor, floors, bit) == makes_floor(rule, is_floor, 8 - floors)
 }

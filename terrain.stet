@@ -1,8 +1,8 @@
 // A cave while it's being made. All changes to its cells are made here.
-import ./automaton
+import ./automaton { obeys }
+import ./blocks { Patches, block_at }
 import ./locks { Locks }
 import ./settings { Point, Stage }
-import ./blocks { Patches, block_at }
 
 pub type Terrain { pub readonly locks: Locks, pub readonly floor: List<u32> }
   claim @floor.size == @locks.floor.size
@@ -51,12 +51,22 @@ pub simd fn Terrain.dig(edit self, cells: [u32]) {
   for word in 0..cells.size { @floor[word] |= cells[word] & @locks.passable[word] }
 }
 
+spec fn Terrain.allows(self, board: [u32]) -> Bool {
+  board.size == @locks.floor.size and every word in 0..board.size {
+    obeys(board[word], @locks.floor[word], @locks.passable[word])
+  }
+}
+
 pub fn Terrain.grow(edit self, schedule: [Stage]) {
   claim @locks == old @locks
 
   var next = copy @floor
   for stage in schedule {
+    invariant @allows(@floor) and @allows(next)
+
     for _ in 0..stage.steps {
+      invariant @allows(@floor) and @allows(next)
+
       automaton.step(
         stage.rule,
         @locks.layout.stride(),
