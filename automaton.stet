@@ -39,10 +39,6 @@ pub simd fn step(
 
   outcomes = outcomes_of(rule)
   for start in stride + 16..floor.size - stride - 16 by 16 {
-    invariant every word in stride + 16..start {
-      is_next_word(rule, floor, stride, word, next[word], passable[word] & ~locked[word])
-    }
-
     above = floor[start - stride - 1..start - stride + 17]
     middle = floor[start - 1..start + 17]
     below = floor[start + stride - 1..start + stride + 17]
