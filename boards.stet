@@ -13,7 +13,7 @@ pub data Patch { word: Size, cells: u32 }
 // word is next to the following band's first, but the outer wall keeps both of those empty.
 pub data Layout { width: Side, height: Side }
 
-// The number of words in a band.
+// The number of words in a band, which is a whole number of blocks (see blocks.stet).
 pub fn Layout.stride(self) -> Size { (@width + 15) / 16 * 16 }
 
 pub fn Layout.band_count(self) -> Size { (@height + 31) / 32 }

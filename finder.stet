@@ -69,6 +69,7 @@ fn Finder.best_arrival(edit self, ground: Ground, chamber: Id, exposed: [Size]) 
 }
 
 // The blocks have to include the start of any quickest route that's within the survey's reach.
+// If there's no such route, this searches from the whole chamber.
 fn Finder.route_from_blocks(
   edit self,
   ground: Ground,
@@ -76,13 +77,16 @@ fn Finder.route_from_blocks(
   is_whole: Bool,
   edit rock: List<Size>,
 ) -> Arrival? {
-  limit = if is_whole { Size.largest() } else { ground.survey.reach }
-  if @search.run(ground, Start { chamber, blocks: @blocks, is_whole }, limit) is some(arrival) {
-    @search.trace_back(ground, arrival, edit rock)
-    return arrival
+  var found: Arrival? = none
+  if not is_whole {
+    found = @search.run(ground, Start { chamber, blocks: @blocks, is_whole }, ground.survey.reach)
+    if found is none {
+      _ = ground.survey.list_blocks(ground.chambers, chamber, false, edit @blocks)
+    }
   }
 
-  if is_whole { return none }
-  _ = ground.survey.list_blocks(ground.chambers, chamber, false, edit @blocks)
-  @route_from_blocks(ground, chamber, true, edit rock)
+  start = Start { chamber, blocks: @blocks, is_whole: true }
+  arrival = try (found else @search.run(ground, start, Size.largest()))
+  @search.trace_back(ground, arrival, edit rock)
+  arrival
 }

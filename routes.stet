@@ -16,9 +16,15 @@ import ./widening { Passages }
 // A chamber that spans more blocks than this waits for the last pass, where all threads work on it.
 const huge_area = 512
 
-// The routes that one thread found in advance.
-data Guesses { routes: List<Guess> = [], rock: List<Size> = [] }
-data Guess { chamber: Id, end_chamber: Id, steps: Size, rock_start: Size, rock_end: Size }
+data Route { chamber: Id, end_chamber: Id, steps: Size }
+
+fn Route.of(ground: Ground, chamber: Id, arrival: Arrival) -> Route {
+  end_chamber = ground.chambers.chamber_at(boards.point_at(arrival.position))
+  Route { chamber, end_chamber, steps: arrival.steps }
+}
+
+// The routes that one thread found in advance, in order, each with the end of its run of the rock.
+data Guesses { routes: List<(Route, Size)> = [], rock: List<Size> = [] }
 
 // Returns a finder for each share of the work.
 pub fn finders_for(layout: Layout) -> List<Finder> {
@@ -32,46 +38,37 @@ pub fn find(
   main_cell: Point,
   edit passages: Passages,
 ) -> Size fails Problem {
-  chambers = ground.chambers
-  main = chambers.chamber_at(main_cell)
-  guesses = guess(edit finders, ground, main)
-  var most_steps: Size = 0
-  var rock = List<Size>()
-  var is_skipped = List.filled(chambers.count(), false)
-  is_skipped[main] = true
-  var share: Size = 0, next: Size = 0
-  for number in 0..chambers.count() {
-    chamber = Id(number)
-    while share < guesses.size and next == guesses[share].routes.size {
-      (share, next) = (share + 1, 0)
-    }
-
-    if share < guesses.size and guesses[share].routes[next].chamber == chamber {
-      route = guesses[share].routes[next]
-      next += 1
-      if is_skipped[chamber] { continue }
-      passages.add_route(guesses[share].rock[route.rock_start..route.rock_end])
-      most_steps = max(most_steps, route.steps)
-      is_skipped[route.end_chamber] = true
-    } else if not is_skipped[chamber] {
-      found = if is_huge(ground, chamber) {
-        finder.route_together(edit finders, ground, chamber, edit rock)
-      } else {
-        finders[0].route(ground, chamber, edit rock)
+  main = ground.chambers.chamber_at(main_cell)
+  var pass = LastPass { main_cell, is_skipped: only(main, ground) }
+  for guesses in guess(edit finders, ground, main) {
+    var rock_start: Size = 0
+    for (route, rock_end) in guesses.routes {
+      pass.find_missing(edit finders, ground, route.chamber, edit passages)
+      if not pass.is_skipped[route.chamber] {
+        passages.add_route(guesses.rock[rock_start..rock_end])
+        pass.note(route)
       }
 
-      arrival = found else fail :cut_off(chambers.first_point(chamber), main_cell)
-      passages.add_route(rock)
-      rock.clear()
-      most_steps = max(most_steps, arrival.steps)
-      is_skipped[end_chamber_of(ground, arrival)] = true
+      pass.next += 1
+      rock_start = rock_end
     }
   }
 
-  most_steps
+  pass.find_missing(edit finders, ground, ground.chambers.count(), edit passages)
+  pass.most_steps
 }
 
-// Returns each share's routes, in the chambers' order.
+// Returns a flag for each chamber, with just this one's set.
+fn only(chamber: Id, ground: Ground) -> List<Bool> {
+  var flags = List.filled(ground.chambers.count(), false)
+  flags[chamber] = true
+  flags
+}
+
+fn is_huge(ground: Ground, chamber: Id) -> Bool {
+  ground.chambers.extent_of(chamber).block_count() > huge_area
+}
+
 fn guess(edit finders: [Finder], ground: Ground, main: Id) -> List<Guesses> {
   if finders.size == 1 { return [] }
   (all, count) = (ground.chambers.count(), finders.size)
@@ -83,34 +80,57 @@ fn guess(edit finders: [Finder], ground: Ground, main: Id) -> List<Guesses> {
   guesses
 }
 
-fn is_huge(ground: Ground, chamber: Id) -> Bool {
-  ground.chambers.extent_of(chamber).block_count() > huge_area
-}
-
-fn end_chamber_of(ground: Ground, arrival: Arrival) -> Id {
-  ground.chambers.chamber_at(boards.point_at(arrival.position))
-}
-
 fn look_ahead(edit finder: Finder, ground: Ground, start: Size, end: Size, main: Id) -> Guesses {
-  var guesses = Guesses {}, is_skipped = List.filled(ground.chambers.count(), false)
-  is_skipped[main] = true
+  var guesses = Guesses {}, is_skipped = only(main, ground)
   for number in start..end {
     chamber = Id(number)
     if is_skipped[chamber] or is_huge(ground, chamber) { continue }
-    rock_start = guesses.rock.size
 
-    // The last pass will come to this chamber too, and fail there.
+    // If there's no route, the last pass will find that too, and report it.
     arrival = finder.route(ground, chamber, edit guesses.rock) else break
-    end_chamber = end_chamber_of(ground, arrival)
-    is_skipped[end_chamber] = true
-    guesses.routes.push(Guess {
-      chamber,
-      end_chamber,
-      steps: arrival.steps,
-      rock_start,
-      rock_end: guesses.rock.size,
-    })
+    route = Route.of(ground, chamber, arrival)
+    is_skipped[route.end_chamber] = true
+    guesses.routes.push((route, guesses.rock.size))
   }
 
   guesses
+}
+
+type LastPass {
+  main_cell: Point,
+  is_skipped: List<Bool>,
+  // The first chamber that's still to be dealt with.
+  next: Size = 0,
+  most_steps: Size = 0,
+  // This is scratch space.
+  rock: List<Size> = [],
+}
+
+fn LastPass.note(edit self, route: Route) {
+  @is_skipped[route.end_chamber] = true
+  @most_steps = max(@most_steps, route.steps)
+}
+
+// Deals with the chambers before end, for which nothing was found in advance.
+inline fn LastPass.find_missing(
+  edit self,
+  edit finders: [Finder],
+  ground: Ground,
+  end: Size,
+  edit passages: Passages,
+) fails Problem {
+  for number in replace(edit @next, end)..end {
+    chamber = Id(number)
+    if @is_skipped[chamber] { continue }
+    @rock.clear()
+    found = if is_huge(ground, chamber) {
+      finder.route_together(edit finders, ground, chamber, edit @rock)
+    } else {
+      finders[0].route(ground, chamber, edit @rock)
+    }
+
+    arrival = found else fail :cut_off(ground.chambers.first_point(chamber), @main_cell)
+    passages.add_route(@rock)
+    @note(Route.of(ground, chamber, arrival))
+  }
 }

@@ -5,6 +5,9 @@ import ./blocks { Block, block_at, no_cells }
 import ./boards { Layout }
 import ./chambers { Chambers, Id }
 
+// A chamber's blocks are listed from top to bottom, this many columns of them at a time.
+const columns_at_once = 8
+
 // The least and the greatest chamber for each block. With no floor, least is above greatest.
 data Ranges { least: List<Id>, greatest: List<Id> }
 
@@ -74,9 +77,9 @@ pub inline fn Survey.list_blocks(
   found.grow_to(extent.block_count() + 1, 0)
   var count: Size = 0, all_count: Size = 0
   end = extent.right / 16 + 1
-  for left in extent.left / 16..end by strip_width {
+  for left in extent.left / 16..end by columns_at_once {
     for band in extent.top / 32..=extent.bottom / 32 {
-      for column in left..min(left + strip_width, end) {
+      for column in left..min(left + columns_at_once, end) {
         block = (band + 1) * @across + column + 1
         may_have = (@within.least[block] <= chamber) & (chamber <= @within.greatest[block])
         is_exposed = @near.least[block] < @near.greatest[block]
@@ -90,8 +93,6 @@ pub inline fn Survey.list_blocks(
   found.truncate(count)
   count == all_count
 }
-
-const strip_width = 8
 
 // Returns a chamber's cells in a block.
 pub inline fn Survey.cells_of(

@@ -58,6 +58,8 @@ pub simd fn Shortcut.route(
   @history.grow_to((most_steps + 1) * width, 0)
   (steps, reached) = try spread(chamber, passable, hard, other_floor, edit @history)
   (end_x, end_y) = try first_in_both(reached, other_floor)
+
+  // Tracing back looks at the cells on all sides of the end.
   if not (0 < end_x < width - 1 and 0 < end_y < height - 1) { return none }
   trace_back(@history, hard_columns, end_x, end_y, steps, (x, y) => {
     row = top % 32 + y
