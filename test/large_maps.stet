@@ -7,13 +7,26 @@ import ../tests/plain
 // Smaller maps may have no floor, and larger ones would make the thin maps too long.
 type MapSide = Int where 64 <= it <= 65_536
 
+const hall = """
+  #######
+  #.....#
+  .......
+  #######
+  """
+
 fn cases(side: MapSide) -> List<(Text, Settings)> {
   usual = Settings { width: side, height: side }
   far_apart: List<Room> = [Room.draw(1, 1, "."), Room.draw(side - 2, side - 2, ".")]
+  pillars: List<Stage> = [
+    Stage { rule: Rule.pillars(), steps: 3 },
+    Stage { rule: Rule.smooth(), steps: 4 },
+  ]
+  halls = List.filled_by(16, n => Room.draw(side * (n % 4) / 4 + 2, side * (n / 4) / 4 + 2, hall))
   [
     ("default", usual),
     ("100 steps", Settings { ..usual, schedule: [Stage { rule: Rule.caverns(), steps: 100 }] }),
     ("55% rock", Settings { ..usual, rock_percent: 55 }),
+    ("pillars and rooms", Settings { ..usual, rock_percent: 60, schedule: pillars, rooms: halls }),
     ("65% rock", Settings { ..usual, rock_percent: 65 }),
     ("raw noise", Settings { ..usual, schedule: [], min_chamber_size: 0, passage_radius: 0 }),
     ("one tunnel", Settings { ..usual, rock_percent: 100, rooms: far_apart }),
