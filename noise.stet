@@ -1,6 +1,5 @@
 // Random numbers that depend only on the seed and a position, so that any number of them can be
 // worked out side by side. A change here changes the cave of every seed that a game has saved.
-import cpu/simd512
 import ./settings { Percent }
 import ./boards { Layout }
 
@@ -46,17 +45,18 @@ pub fn Noise.floor(self, layout: Layout, rock_percent: Percent) -> List<u32> {
 simd fn Noise.fill_band(self, band: Size, threshold: u64, edit words: [u32]) {
   require threshold <= 128, band < 1 << 28, words.size <= 1 << 28
 
-  simd512.enable()
   thresholds = threshold * low_bits
-  for x in 0..words.size {
-    var cells: u64 = 0
+  for square in 0..words.size / 8 {
+    var columns = [u64(0); 8]
     for quarter in 0..4 {
-      // A byte keeps its top bit unless the subtraction has to borrow it.
-      compared = (@at(x, band * 4 + quarter) | high_bits) -% thresholds
-      cells |= (compared & high_bits) >> (7 - quarter)
+      for x in 0..8 {
+        // A byte keeps its top bit unless the subtraction has to borrow it.
+        compared = (@at(square * 8 + x, band * 4 + quarter) | high_bits) -% thresholds
+        columns[x] |= (compared & high_bits) >> (7 - quarter)
+      }
     }
 
-    words[x] = as_word(cells)
+    for x in 0..8 { words[square * 8 + x] = as_word(columns[x]) }
   }
 }
 
