@@ -9,14 +9,14 @@
 1. I can walk from the entrance to every floor cell, or else I get no cave and am told why.
 2. A cell that I locked is exactly as I drew it.
 3. The outer wall is solid, so nobody walks off the map.
-4. The same seed and settings give the same cave, cell for cell, as the plain version does.
+4. The same seed and settings give the same cave, cell for cell, as the plain version does, on any processor and any number of cores.
 5. The entrance and the exit are two different floor cells, and no cell is a longer walk from the entrance than the exit.
 6. I'm not refused a cave whose chambers could have been joined.
 
 ## Other rules
 - The rules count locked cells and the outer wall as neighbors, like any others.
 - `rock_percent` is rounded to the nearest 128th.
-- A side is from 3 to 2^28 - 1 cells, so that the number of cells fits a Size. Memory runs out long before both sides reach that.
+- A side is from 3 to 2^28 - 1 cells, so that the number of cells fits a Size. Memory runs out long before both sides reach that. The searches number their blocks and pieces with 32 bits, so a map that needed over 250 GB could panic even on a machine that had it.
 - A cell's noise depends only on the seed and its position, so resizing a map keeps the noise that was there.
 - A room may lock rock in the outer wall, and its unlocked cells may hang over the map's edge.
 - If several locks are bad, the first one in the order of the rooms is reported.

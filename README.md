@@ -70,26 +70,32 @@ The rule `B5678/S45678` says that floor becomes rock if 5 to 8 of its eight neig
 | `:too_little_floor` | Fewer than two floor cells were left. Try less rock, or another seed. |
 
 ## Speed
-Cells are bits in tiles of 8 by 8. The rules count neighbors for 256 cells at a time with AVX2, and the searches move a tile's cells at once. These times are for all of `generate`, on one core of a Xeon server.
+Cells are bits, and the rules and the searches move 512 of them at a time with AVX-512, or 256 with AVX2. A map of more than about half a million cells also uses several cores, which never changes the cave. To keep it to one, set `STET_CORES=1`.
+
+These times are for all of `generate`, on four cores of an AMD EPYC server with AVX-512.
 
 | Map | This package | Plain version |
 |-|-:|-:|
-| 128 × 128 | 0.2 ms | 2.4 ms |
-| 1024 × 1024 | 6 ms | 170 ms |
-| 4096 × 4096 | 82 ms | 2.7 s |
-| 4096 × 4096, with 100 steps | 160 ms | 7.7 s |
-| 4096 × 4096, with 55% rock and so many passages | 470 ms | 37 s |
+| 128 × 128 | 0.07 ms | 1.4 ms |
+| 1024 × 1024 | 1.7 ms | 100 ms |
+| 4096 × 4096 | 24 ms | 2 s |
+| 4096 × 4096, with 100 steps | 25 ms | 4.8 s |
+| 4096 × 4096, with 55% rock and so many passages | 55 ms | 34 s |
 
-With the defaults it needs about 2 bytes a cell while it runs, and a map that needs many passages can take 10. The finished cave takes a bit a cell. To time your own machine, run `stet build test/large_maps.stet -o tmp/bench && tmp/bench 1024`.
+bench/levels.stet makes a game's batch of 2,108 levels, from 256 to 4096 cells on a side, and reads all of their 370 million cells. That takes 0.7 to 1 s, and peaks at about 55 MB. It takes about a third longer without AVX-512, or with one core. Reading is quickest a row at a time, where the compiler can vectorize your calls of `is_floor`.
+
+With the defaults it needs about 1.5 bytes a cell while it runs, and a map that needs many passages takes about 2.5. Noise that no rule has smoothed can take 15, and a map that's only a few cells high or wide takes more, since cells are kept in blocks of 16 by 32. The finished cave takes a bit a cell.
+
+To time your own machine, run `stet build bench/levels.stet -o tmp/levels && tmp/levels`, or for the table, `stet build test/large_maps.stet -o tmp/bench && tmp/bench 1024`.
 
 ## What's proved, and what's tested
 **Proved,** for every seed and all settings:
 - In any cave that you get, each locked cell is as you drew it, the outer wall is all rock, and the size is the one that you asked for. Reading a drawing into locks is only tested.
-- The vector step gives every cell of a tile what the rule says for its eight neighbors. Running those steps over the map in your schedule's order is only tested.
+- The vector step gives every unlocked cell what the rule says for the eight cells around it in the board of bits. That those are its neighbors on the map, and that the steps run in your schedule's order, is only tested.
 
 **Checked on every call:** the walk that finds the exit has to reach all floor. If a bug left some out, `generate` would panic and not return that cave.
 
-**Only tested,** on generated designs and on maps of two million cells:
+**Only tested,** on generated designs, on maps that are drawn to trip the search's shortcuts, and on maps of two million cells:
 - The cave, its entrance, its exit and any refusal are the same as those of the plain version in tests/plain.stet.
 
 **Only tested,** on generated designs, by a separate walk:
