@@ -9,19 +9,35 @@ pub const no_cells: Block = [0; 16]
 pub const top_row: u32 = 1
 pub const bottom_row: u32 = 1 << 31
 
+pub spec fn has_cell(block: Block, x: Int, y: Int) -> Bool {
+  0 <= x < 16 and 0 <= y < 32 and has_bit(block[x], y)
+}
+
+pub spec fn is_empty(block: Block) -> Bool {
+  every x in 0..16 {
+    every y in 0..32 { not has_cell(block, x, y) }
+  }
+}
+
 pub inline fn union(a: Block, b: Block) -> Block {
+  claim every x in 0..16 { result[x] == a[x] | b[x] }
+
   var cells = no_cells
   for x in 0..16 { cells[x] = a[x] | b[x] }
   cells
 }
 
 pub inline fn intersection(a: Block, b: Block) -> Block {
+  claim every x in 0..16 { result[x] == a[x] & b[x] }
+
   var cells = no_cells
   for x in 0..16 { cells[x] = a[x] & b[x] }
   cells
 }
 
 pub inline fn difference(a: Block, b: Block) -> Block {
+  claim every x in 0..16 { result[x] == a[x] & ~b[x] }
+
   var cells = no_cells
   for x in 0..16 { cells[x] = a[x] & ~b[x] }
   cells
@@ -29,6 +45,8 @@ pub inline fn difference(a: Block, b: Block) -> Block {
 
 // Returns the cells that are in these rows, given as a bit for each.
 pub inline fn in_rows(block: Block, rows: u32) -> Block {
+  claim every x in 0..16 { result[x] == block[x] & rows }
+
   var cells = no_cells
   for x in 0..16 { cells[x] = block[x] & rows }
   cells
@@ -36,6 +54,8 @@ pub inline fn in_rows(block: Block, rows: u32) -> Block {
 
 // Returns a bit for each column that has any of the cells.
 pub inline fn columns(block: Block) -> u32 {
+  claim every x in 0..32 { has_bit(result, x) == (x < 16 and block[x] != 0) }
+
   var found: u32 = 0
   for x in 0..16 {
     found |= if block[x] != 0 { u32(1) << x } else { 0 }
@@ -46,33 +66,51 @@ pub inline fn columns(block: Block) -> u32 {
 
 // Returns a bit for each row that has any of the cells.
 pub inline fn rows(block: Block) -> u32 {
+  claim every y in 0..32 {
+    has_bit(result, y) == any x in 0..16 { has_cell(block, x, y) }
+  }
+
   var found: u32 = 0
   for x in 0..16 { found |= block[x] }
   found
 }
 
-pub inline fn has_cells(block: Block) -> Bool { columns(block) != 0 }
+pub inline fn has_cells(block: Block) -> Bool {
+  claim result == not is_empty(block)
+
+  columns(block) != 0
+}
 
 // Returns the x and y of the first cell in reading order.
 pub inline fn first_cell(block: Block) -> (Int, Int) {
+  claim if not is_empty(block) { has_cell(block, result.0, result.1) }
+
   y = rows(block).trailing_zeros()
   (columns(in_rows(block, u32(1) << y)).trailing_zeros(), y)
 }
 
 // These four give each cell the value of its neighbor on one side, which may be in the next block.
 pub inline fn from_above(block: Block, above: Block) -> Block {
+  claim every x in 0..16 { result[x] == (block[x] <<% 1) | (above[x] >> 31) }
+
   var cells = no_cells
   for x in 0..16 { cells[x] = (block[x] <<% 1) | (above[x] >> 31) }
   cells
 }
 
 pub inline fn from_below(block: Block, below: Block) -> Block {
+  claim every x in 0..16 { result[x] == (block[x] >> 1) | (below[x] <<% 31) }
+
   var cells = no_cells
   for x in 0..16 { cells[x] = (block[x] >> 1) | (below[x] <<% 31) }
   cells
 }
 
 pub inline fn from_left(block: Block, left: Block) -> Block {
+  claim every x in 0..16 {
+    result[x] == if x == 0 { left[15] } else { block[x - 1] }
+  }
+
   var cells = no_cells
   for x in 0..16 {
     cells[x] = if x == 0 { left[15] } else { block[x - 1] }
@@ -82,6 +120,10 @@ pub inline fn from_left(block: Block, left: Block) -> Block {
 }
 
 pub inline fn from_right(block: Block, right: Block) -> Block {
+  claim every x in 0..16 {
+    result[x] == if x == 15 { right[0] } else { block[x + 1] }
+  }
+
   var cells = no_cells
   for x in 0..16 {
     cells[x] = if x == 15 { right[0] } else { block[x + 1] }
@@ -92,6 +134,8 @@ pub inline fn from_right(block: Block, right: Block) -> Block {
 
 // Returns the block that's made of a board's words from 16 * index on.
 pub inline fn block_at(board: [u32], index: Size) -> Block {
+  claim index * 16 + 16 <= board.size and every x in 0..16 { result[x] == board[index * 16 + x] }
+
   words = board[index * 16..index * 16 + 16]
   var cells = no_cells
   for x in 0..16 { cells[x] = words[x] }

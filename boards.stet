@@ -65,6 +65,8 @@ pub inline fn point_at(position: Size) -> Point {
 }
 
 pub fn Layout.has(self, board: [u32], point: Point) -> Bool {
+  claim result == @holds(board, point.x, point.y)
+
   if not @contains(point) { return false }
   patch = @patch_at(point)
   board[patch.word] & patch.cells != 0
@@ -73,12 +75,17 @@ pub fn Layout.has(self, board: [u32], point: Point) -> Bool {
 // Returns a board of all the cells but the outer wall.
 pub fn Layout.interior(self) -> List<u32> {
   claim result.size == @word_count()
-  claim every point: Point {
-    if @is_outer_wall(point) { not @has(result, point) }
+  claim every y in 0..32 * @band_count() {
+    every x in 0..@stride() { @bit_at(result, x, y) == @is_inside_wall(x, y) }
   }
 
   var board = @empty_board()
   for band in 0..@band_count() {
+    invariant every word in @band_start(band)..board.size { board[word] == 0 }
+    invariant every y in 0..32 * band {
+      every x in 0..@stride() { @bit_at(board, x, y) == @is_inside_wall(x, y) }
+    }
+
     start = @band_start(band)
     board[start + 1..start + @width - 1].fill(inner_rows(band, @height))
   }
@@ -96,4 +103,32 @@ fn inner_rows(band: Size, height: Side) -> u32 {
   }
 
   cells
+}
+
+// The claims about boards are written in terms of these definitions.
+
+pub spec fn Layout.is_inside_wall(self, x: Int, y: Int) -> Bool {
+  0 < x < @width - 1 and 0 < y < @height - 1
+}
+
+pub spec fn Layout.word_of(self, x: Int, y: Int) -> Int { (y / 32 + 1) * @stride() + 16 + x }
+
+// A cell's bit. This also reads the spare cells that fill out the map's last blocks.
+pub spec fn Layout.bit_at(self, board: [u32], x: Int, y: Int) -> Bool {
+  word = @word_of(x, y)
+  0 <= word < board.size and has_bit(board[word], y % 32)
+}
+
+// This is `has`, for a proof's numbers.
+pub spec fn Layout.holds(self, board: [u32], x: Int, y: Int) -> Bool {
+  0 <= x < @width and 0 <= y < @height and @bit_at(board, x, y)
+}
+
+// Whether a board has nothing in the outer wall, or in the spare cells beyond it.
+pub spec fn Layout.is_walled(self, board: [u32]) -> Bool {
+  board.size == @word_count() and every y in 0..32 * @band_count() {
+    every x in 0..@stride() {
+      if @bit_at(board, x, y) { @is_inside_wall(x, y) }
+    }
+  }
 }

@@ -7,6 +7,7 @@ import ./doors { Doors }
 import ./locks { Locks }
 import ./noise { Noise }
 import ./passages
+import ./paths { Maze }
 import ./pockets
 import ./problem
 import ./rooms
@@ -62,6 +63,25 @@ pub fn generate(seed: u64, settings: Settings) -> Cave fails Problem {
     }
   }
 
+  // The entrance and the exit are two different floor cells.
+  claim if succeeds {
+    result.is_floor(result.entrance.x, result.entrance.y)
+      and result.is_floor(result.exit.x, result.exit.y)
+      and result.entrance != result.exit
+  }
+
+  // Every floor cell can be reached from the entrance, in no more steps than the exit.
+  claim if succeeds {
+    every point: Point {
+      if result.is_floor(point.x, point.y) { result.can_reach(point, result.exit_distance) }
+    }
+  }
+
+  // There's no shorter way to the exit.
+  claim if succeeds {
+    every steps in 0..result.exit_distance { not result.can_reach(result.exit, steps) }
+  }
+
   layout = Layout { width: settings.width, height: settings.height }
   noise = Noise(seed)
   var terrain = Terrain(Locks(layout, settings.rooms))
@@ -72,9 +92,14 @@ pub fn generate(seed: u64, settings: Settings) -> Cave fails Problem {
     pockets.fill(edit terrain, edit chambers, settings.min_chamber_size) else fail :too_little_floor
   passages.connect(edit terrain, chambers, largest, noise, settings.passage_radius)
 
+  proof obeys_locks(terrain)
   Doors { entrance, exit, distance } = doors.place(layout, terrain.floor, noise)
   if distance == 0 { fail :too_little_floor }
-  proof obeys_locks(terrain)
+  spec maze = Maze { layout, floor: terrain.floor, start: entrance }
+  prove every steps in 0..distance { not maze.is_within(exit.x, exit.y, steps) } by {
+    paths.stays_within(maze, exit.x, exit.y, steps, distance - 1)
+  }
+
   Cave { layout, floor: terrain.floor, entrance, exit, exit_distance: distance }
 }
 
@@ -84,6 +109,11 @@ pub fn Cave.height(self) -> Side { @layout.height }
 
 // Everything beyond the map counts as rock.
 pub fn Cave.is_floor(self, x: Int, y: Int) -> Bool { @layout.has(@floor, Point { x, y }) }
+
+// Whether a player can walk from the entrance to a cell, in this many steps or fewer.
+pub spec fn Cave.can_reach(self, point: Point, steps: Int) -> Bool {
+  Maze { layout: @layout, floor: @floor, start: @entrance }.is_within(point.x, point.y, steps)
+}
 
 pub fn Cave.floor_count(self) -> Int { @floor.sum(word => word.count_ones()) }
 

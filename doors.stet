@@ -1,5 +1,6 @@
 // Places the entrance and the exit.
 import ./noise { Noise }
+import ./paths { Maze }
 import ./settings { Point }
 import ./boards { Layout }
 import ./walk
@@ -9,6 +10,12 @@ pub data Doors { entrance: Point, exit: Point, distance: Size }
 // The floor has to be one chamber. The exit is the longest walk from the entrance, and the first in
 // reading order if there's a tie.
 pub fn place(layout: Layout, floor: [u32], noise: Noise) -> Doors {
+  proved require layout.is_walled(floor)
+  spec maze = Maze { layout, floor, start: result.entrance }
+  claim maze.is_floor(result.entrance.x, result.entrance.y)
+  claim maze.is_all_within(result.distance)
+    and maze.is_at(result.exit.x, result.exit.y, result.distance)
+
   entrance = nearest_to_corner(layout, floor, noise.corner())
 
   // The walk goes everywhere that a player can, so this checks every cave at little cost.
@@ -20,6 +27,8 @@ pub fn place(layout: Layout, floor: [u32], noise: Noise) -> Doors {
 // The corners are numbered in reading order. Distance is across plus down, through rock or not, and
 // a tie goes to the row that's nearer to the corner.
 fn nearest_to_corner(layout: Layout, floor: [u32], corner: Size) -> Point {
+  claim layout.holds(floor, result.x, result.y)
+
   var nearest: Point? = none, distance = layout.width + layout.height
   for dy in 0..layout.height {
     if dy >= distance { break }

@@ -1,7 +1,6 @@
 // The cells that nothing may change: those of the rooms, and the outer wall.
 import ./problem { Problem }
 import ./rooms { Lock, Room }
-import ./settings { Point }
 import ./boards { Layout, Patch }
 
 pub type Locks {
@@ -13,6 +12,7 @@ pub type Locks {
 }
   claim @floor.size == @layout.word_count() and @passable.size == @layout.word_count()
   claim every word in 0..@floor.size { @floor[word] & ~@passable[word] == 0 }
+  claim @layout.is_walled(@passable)
 
 pub spec fn Locks.has(self, lock: Lock) -> Bool {
   match lock.cell {
@@ -21,14 +21,8 @@ pub spec fn Locks.has(self, lock: Lock) -> Bool {
   }
 }
 
-pub spec fn Locks.has_outer_wall(self) -> Bool {
-  every point: Point {
-    if @layout.is_outer_wall(point) { not @layout.has(@passable, point) }
-  }
-}
-
 pub fn Locks.new(layout: Layout, rooms: [Room]) -> Locks fails Problem {
-  claim if succeeds { result.layout == layout and result.has_outer_wall() }
+  claim if succeeds { result.layout == layout }
   claim if succeeds {
     every room in rooms {
       every lock in room.locks { result.has(lock) }
@@ -49,8 +43,6 @@ fn Locks.add(edit self, lock: Lock) fails Problem {
   claim every other: Lock {
     if (old self).has(other) { @has(other) }
   }
-
-  claim if (old self).has_outer_wall() { @has_outer_wall() }
 
   if not @layout.contains(lock.at) { fail :lock_outside_map(lock.at) }
   Patch { word, cells } = @layout.patch_at(lock.at)

@@ -13,6 +13,7 @@ pub type Terrain { pub readonly locks: Locks, pub readonly floor: List<u32> }
 // The type's claim, a cell at a time.
 pub proof fn obeys_locks(terrain: Terrain) {
   spec locks = terrain.locks
+  claim locks.layout.is_walled(terrain.floor)
   claim every point: Point {
     if locks.layout.has(locks.floor, point) { locks.layout.has(terrain.floor, point) }
   }

@@ -1,0 +1,142 @@
+// Says where a player can walk, for the claims about a cave. None of this is compiled.
+import ./boards { Layout }
+import ./settings { Point }
+
+// Some floor, and the cell that the player starts from.
+pub spec data Maze { layout: Layout, floor: List<u32>, start: Point }
+
+pub spec fn Maze.is_floor(self, x: Int, y: Int) -> Bool { @layout.holds(@floor, x, y) }
+
+// Whether a player can get to a cell in this many steps or fewer. A step goes up, down, left or
+// right, from floor to floor.
+pub spec fn Maze.is_within(self, x: Int, y: Int, steps: Int) -> Bool {
+  decreases steps + 1
+
+  if steps < 0 or not @is_floor(x, y) { return false }
+  (x == @start.x and y == @start.y)
+    or @is_within(x, y - 1, steps - 1)
+    or @is_within(x, y + 1, steps - 1)
+    or @is_within(x - 1, y, steps - 1)
+    or @is_within(x + 1, y, steps - 1)
+}
+
+// Whether the shortest walk to a cell takes exactly this many steps.
+pub spec fn Maze.is_at(self, x: Int, y: Int, steps: Int) -> Bool {
+  @is_within(x, y, steps) and not @is_within(x, y, steps - 1)
+}
+
+pub spec fn Maze.is_all_within(self, steps: Int) -> Bool {
+  every y in 0..@layout.height {
+    every x in 0..@layout.width {
+      if @is_floor(x, y) { @is_within(x, y, steps) }
+    }
+  }
+}
+
+pub proof fn stays_within(maze: Maze, x: Int, y: Int, steps: Int, more: Int) {
+  require steps <= more
+  claim if maze.is_within(x, y, steps) { maze.is_within(x, y, more) }
+  decreases steps + 1
+
+  if steps > 0 {
+    stays_within(maze, x, y - 1, steps - 1, more - 1)
+    stays_within(maze, x, y + 1, steps - 1, more - 1)
+    stays_within(maze, x - 1, y, steps - 1, more - 1)
+    stays_within(maze, x + 1, y, steps - 1, more - 1)
+  }
+}
+
+// Returns the cell before this one on a shortest walk.
+pub proof fn step_back(maze: Maze, x: Int, y: Int, steps: Int) {
+  require maze.is_at(x, y, steps), steps > 0
+  claim maze.is_at(x, y - 1, steps - 1)
+    or maze.is_at(x, y + 1, steps - 1)
+    or maze.is_at(x - 1, y, steps - 1)
+    or maze.is_at(x + 1, y, steps - 1)
+}
+
+// On a checkerboard, every step leads to the other color.
+pub proof fn colors_alternate(maze: Maze, x: Int, y: Int, steps: Int) {
+  require maze.is_at(x, y, steps)
+  claim (x + y + maze.start.x + maze.start.y + steps) % 2 == 0
+  decreases steps + 1
+
+  if steps > 0 {
+    step_back(maze, x, y, steps)
+    if maze.is_at(x, y - 1, steps - 1) { colors_alternate(maze, x, y - 1, steps - 1) }
+    if maze.is_at(x, y + 1, steps - 1) { colors_alternate(maze, x, y + 1, steps - 1) }
+    if maze.is_at(x - 1, y, steps - 1) { colors_alternate(maze, x - 1, y, steps - 1) }
+    if maze.is_at(x + 1, y, steps - 1) { colors_alternate(maze, x + 1, y, steps - 1) }
+  }
+}
+
+// The cell that a shortest walk to this one was in, some steps earlier.
+pub spec fn Maze.earlier(self, x: Int, y: Int, steps: Int, back: Int) -> (Int, Int) {
+  decreases back
+
+  if back <= 0 { return (x, y) }
+  if @is_at(x, y - 1, steps - 1) { return @earlier(x, y - 1, steps - 1, back - 1) }
+  if @is_at(x, y + 1, steps - 1) { return @earlier(x, y + 1, steps - 1, back - 1) }
+  if @is_at(x - 1, y, steps - 1) { return @earlier(x - 1, y, steps - 1, back - 1) }
+  @earlier(x + 1, y, steps - 1, back - 1)
+}
+
+pub proof fn earlier_is_near(maze: Maze, x: Int, y: Int, steps: Int, back: Int) {
+  require maze.is_at(x, y, steps), 0 <= back <= steps
+
+  spec cell = maze.earlier(x, y, steps, back)
+  claim maze.is_at(cell.0, cell.1, steps - back)
+  claim x - back <= cell.0 <= x + back and y - back <= cell.1 <= y + back
+
+  decreases back
+
+  if back > 0 {
+    step_back(maze, x, y, steps)
+    if maze.is_at(x, y - 1, steps - 1) { earlier_is_near(maze, x, y - 1, steps - 1, back - 1) }
+    if maze.is_at(x, y + 1, steps - 1) { earlier_is_near(maze, x, y + 1, steps - 1, back - 1) }
+    if maze.is_at(x - 1, y, steps - 1) { earlier_is_near(maze, x - 1, y, steps - 1, back - 1) }
+    if maze.is_at(x + 1, y, steps - 1) { earlier_is_near(maze, x + 1, y, steps - 1, back - 1) }
+  }
+}
+
+pub spec fn Maze.has_none_at(self, steps: Int) -> Bool {
+  every y in 0..@layout.height {
+    every x in 0..@layout.width { not @is_at(x, y, steps) }
+  }
+}
+
+// Whether there's floor that no number of steps leads to.
+pub spec fn Maze.is_split(self) -> Bool {
+  every steps: Size { not @is_all_within(steps) }
+}
+
+// Once a step finds nothing new, no later one does.
+proof fn nothing_is_farther(maze: Maze, last: Int, x: Int, y: Int, steps: Int) {
+  require last >= 0, maze.has_none_at(last + 1), maze.is_within(x, y, steps)
+  claim maze.is_within(x, y, last)
+  decreases steps + 1
+
+  if steps <= last {
+    stays_within(maze, x, y, steps, last)
+  } else if maze.is_within(x, y, steps - 1) {
+    nothing_is_farther(maze, last, x, y, steps - 1)
+  } else {
+    earlier_is_near(maze, x, y, steps, steps - last - 1)
+  }
+}
+
+pub proof fn last_step_decides(maze: Maze, last: Int) {
+  require last >= 0, maze.has_none_at(last + 1)
+  claim if maze.is_all_within(last + 1) { maze.is_all_within(last) } else { maze.is_split() }
+
+  prove every steps: Size {
+    every y in 0..maze.layout.height {
+      every x in 0..maze.layout.width {
+        if maze.is_within(x, y, steps) { maze.is_within(x, y, last + 1) }
+      }
+    }
+  } by {
+    nothing_is_farther(maze, last, x, y, steps)
+    stays_within(maze, x, y, last, last + 1)
+  }
+}
