@@ -82,6 +82,16 @@ pub fn generate(seed: u64, settings: Settings) -> Cave fails Problem {
     every steps in 0..result.exit_distance { not result.can_reach(result.exit, steps) }
   }
 
+  // Rooms are only refused for a fault that they have, at the cell that's named.
+  claim if fails problem {
+    problem is :too_little_floor | :cut_off(_, _)
+      or locks.is_fault_of(
+        problem,
+        Layout { width: settings.width, height: settings.height },
+        settings.rooms,
+      )
+  }
+
   layout = Layout { width: settings.width, height: settings.height }
   noise = Noise(seed)
   var terrain = Terrain(Locks(layout, settings.rooms))

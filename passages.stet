@@ -27,6 +27,7 @@ pub fn connect(
   radius: Size,
 ) fails Problem {
   claim terrain.locks == old terrain.locks
+  claim if fails problem { problem is :cut_off(_, _) }
 
   if chambers.count() == 1 { return }
   layout = terrain.locks.layout

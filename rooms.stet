@@ -20,6 +20,30 @@ InvalidDrawing is Shown {
 // Reads a drawing whose top left corner goes at (left, top). A # is locked rock and a dot is locked
 // floor. A ? or a space is left to the cave, as is whatever lies past the end of a line.
 pub fn Room.draw(left: Size, top: Size, drawing: Str) -> Room fails InvalidDrawing {
+  spec lines = drawing.lines()
+
+  // Each # and each dot locks its own cell, and nothing else is locked.
+  claim if succeeds {
+    every row, line in lines {
+      every column, symbol in line.bytes {
+        if symbol is '#' | '.' {
+          any lock in result.locks { is_lock_for(lock, left + column, top + row, symbol) }
+        }
+      }
+    }
+  }
+
+  claim if succeeds {
+    every lock in result.locks {
+      symbol_at(lines, lock.at.x - left, lock.at.y - top) == symbol_of(lock.cell)
+    }
+  }
+
+  // A drawing is refused exactly when it has another symbol.
+  claim fails == any line in lines {
+    any symbol in line.bytes { symbol is not '#' | '.' | '?' | ' ' }
+  }
+
   var locks = List<Lock>()
   for row, line in drawing.lines() {
     for column, symbol in line.bytes {
@@ -34,4 +58,16 @@ pub fn Room.draw(left: Size, top: Size, drawing: Str) -> Room fails InvalidDrawi
   }
 
   Room { locks }
+}
+
+spec fn symbol_of(cell: Cell) -> u8 {
+  if cell is :rock { '#' } else { '.' }
+}
+
+spec fn symbol_at(lines: [Str], column: Int, row: Int) -> u8? {
+  (try lines.get(row)).bytes.get(column)
+}
+
+spec fn is_lock_for(lock: Lock, x: Int, y: Int, symbol: u8) -> Bool {
+  lock.at.x == x and lock.at.y == y and symbol_of(lock.cell) == symbol
 }
