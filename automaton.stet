@@ -2,6 +2,8 @@
 //
 // A count is kept as four words, one for each of its binary digits, so each logic instruction works
 // on the 32 cells of a word. A vector holds 8 words with AVX2, and 16 with AVX-512.
+import ./boards { Layout }
+import ./growth { makes_floor }
 import ./rules { Rule }
 
 // A count for each cell of a word.
@@ -199,17 +201,13 @@ spec fn follows_rule(
   has_bit(next, bit) == makes_floor(rule, has_bit(center.middle, bit), rocks)
 }
 
-spec fn makes_floor(rule: Rule, is_floor: Bool, rocks: Int) -> Bool {
-  not has_bit(if is_floor { rule.birth } else { rule.survival }, rocks)
-}
-
 // Whether a word has all of its locked floor, and no floor where it can't.
 pub spec fn obeys(floor: u32, locked: u32, passable: u32) -> Bool {
   locked & ~floor == 0 and floor & ~passable == 0
 }
 
 // Whether each of the free cells of next is what the rule makes of that cell of the floor's word.
-spec fn is_next_word(
+pub spec fn is_next_word(
   rule: Rule,
   floor: [u32],
   stride: Int,
@@ -235,6 +233,58 @@ spec fn is_next_word(
   every bit in 0..32 {
     if has_bit(free, bit) { follows_rule(rule, left, center, right, next, bit) }
   }
+}
+
+// The rocks among a cell's eight neighbors on the map.
+pub spec fn rocks_beside(layout: Layout, floor: [u32], x: Int, y: Int) -> Int {
+  8
+    - Int(layout.holds(floor, x - 1, y - 1))
+    - Int(layout.holds(floor, x, y - 1))
+    - Int(layout.holds(floor, x + 1, y - 1))
+    - Int(layout.holds(floor, x - 1, y))
+    - Int(layout.holds(floor, x + 1, y))
+    - Int(layout.holds(floor, x - 1, y + 1))
+    - Int(layout.holds(floor, x, y + 1))
+    - Int(layout.holds(floor, x + 1, y + 1))
+}
+
+// The bits around a cell's bit are its neighbors on the map.
+pub proof fn cell_follows_rule(
+  rule: Rule,
+  layout: Layout,
+  floor: [u32],
+  next: u32,
+  free: u32,
+  x: Int,
+  y: Int,
+) {
+  spec stride = layout.stride()
+  spec word = layout.word_of(x, y)
+
+  require floor.size == layout.word_count(), layout.is_inside_wall(x, y), has_bit(free, y % 32)
+  require is_next_word(rule, floor, stride, word, next, free)
+
+  claim has_bit(next, y % 32)
+    == makes_floor(rule, layout.holds(floor, x, y), rocks_beside(layout, floor, x, y))
+
+  stack_is_a_column(layout, floor, x - 1, y)
+  stack_is_a_column(layout, floor, x, y)
+  stack_is_a_column(layout, floor, x + 1, y)
+}
+
+proof fn stack_is_a_column(layout: Layout, floor: [u32], x: Int, y: Int) {
+  require floor.size == layout.word_count(), 0 <= x < layout.width, 0 < y < layout.height - 1
+
+  spec word = layout.word_of(x, y)
+  spec stack = Stack {
+    above: floor[word - layout.stride()],
+    middle: floor[word],
+    below: floor[word + layout.stride()],
+  }
+
+  claim rock_at(stack, y % 32 - 1) == 1 - Int(layout.holds(floor, x, y - 1))
+  claim rock_at(stack, y % 32) == 1 - Int(layout.holds(floor, x, y))
+  claim rock_at(stack, y % 32 + 1) == 1 - Int(layout.holds(floor, x, y + 1))
 }
 
 spec fn count_at(counts: WordCounts, bit: Int) -> Int {

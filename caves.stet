@@ -4,7 +4,7 @@ pub module
 
 import ./chambers { Chambers }
 import ./doors { Doors }
-import ./locks { Locks }
+import ./locks
 import ./noise { Noise }
 import ./passages
 import ./paths { Maze }
@@ -92,11 +92,9 @@ pub fn generate(seed: u64, settings: Settings) -> Cave fails Problem {
       )
   }
 
-  layout = Layout { width: settings.width, height: settings.height }
   noise = Noise(seed)
-  var terrain = Terrain(Locks(layout, settings.rooms))
-  terrain.dig(noise.floor(layout, settings.rock_percent))
-  terrain.grow(settings.schedule)
+  var terrain = Terrain.grown(noise, settings)
+  layout = terrain.locks.layout
   var chambers = Chambers.of(layout, terrain.floor)
   largest =
     pockets.fill(edit terrain, edit chambers, settings.min_chamber_size) else fail :too_little_floor

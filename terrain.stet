@@ -1,8 +1,13 @@
 // A cave while it's being made. All changes to its cells are made here.
 import ./automaton { obeys }
 import ./blocks { Patches, block_at }
+import ./boards { Layout }
+import ./growth { is_floor_after, repeated, steps_of }
 import ./locks { Locks }
-import ./settings { Point, Stage }
+import ./noise { Noise }
+import ./problem { Problem }
+import ./rules { Rule }
+import ./settings { Point, Settings }
 
 pub type Terrain { pub readonly locks: Locks, pub readonly floor: List<u32> }
   claim @floor.size == @locks.floor.size
@@ -24,7 +29,30 @@ pub proof fn obeys_locks(terrain: Terrain) {
 }
 
 // Returns solid rock, apart from the locked floor.
-pub fn Terrain.new(take locks: Locks) -> Terrain { Terrain { floor: locks.floor, locks } }
+fn Terrain.new(take locks: Locks) -> Terrain { Terrain { floor: locks.floor, locks } }
+
+// Returns what the schedule makes of the noise, around the rooms.
+pub fn Terrain.grown(noise: Noise, settings: Settings) -> Terrain fails Problem {
+  spec layout = Layout { width: settings.width, height: settings.height }
+  claim if succeeds {
+    result.locks.layout == layout
+      and is_grown(layout, result.floor, noise, settings, steps_of(settings.schedule))
+  }
+
+  claim if succeeds {
+    every room in settings.rooms {
+      every lock in room.locks { result.locks.has(lock) }
+    }
+  }
+
+  claim if fails problem { locks.is_fault_of(problem, layout, settings.rooms) }
+
+  var terrain =
+    Terrain(Locks(Layout { width: settings.width, height: settings.height }, settings.rooms))
+  terrain.dig(noise.floor(terrain.locks.layout, settings.rock_percent))
+  terrain.grow(settings, proof_only(noise))
+  terrain
+}
 
 // Turns the patches into rock, where that's allowed.
 pub simd fn Terrain.fill(edit self, patches: Patches) {
@@ -45,28 +73,34 @@ pub simd fn Terrain.dig_blocks(edit self, some_blocks: [Size], board: [u32]) {
 }
 
 // Turns a board's cells into floor, where that's allowed.
-pub simd fn Terrain.dig(edit self, cells: [u32]) {
+simd fn Terrain.dig(edit self, cells: [u32]) {
   require cells.size == @floor.size
   claim @locks == old @locks
+  claim every word in 0..cells.size {
+    @floor[word] == (old @floor)[word] | (cells[word] & @locks.passable[word])
+  }
 
   for word in 0..cells.size { @floor[word] |= cells[word] & @locks.passable[word] }
 }
 
-spec fn Terrain.allows(self, board: [u32]) -> Bool {
-  board.size == @locks.floor.size and every word in 0..board.size {
-    obeys(board[word], @locks.floor[word], @locks.passable[word])
-  }
-}
-
-pub fn Terrain.grow(edit self, schedule: [Stage]) {
+fn Terrain.grow(edit self, settings: Settings, noise: ProofOnly<Noise>) {
+  spec layout = (old @locks).layout
+  proved require are_locks_for(@locks, settings) and is_grown(layout, @floor, noise, settings, [])
   claim @locks == old @locks
+    and is_grown(layout, @floor, noise, settings, steps_of(settings.schedule))
 
   var next = copy @floor
-  for stage in schedule {
-    invariant @allows(@floor) and @allows(next)
+  for done, stage in settings.schedule {
+    spec earlier = steps_of(settings.schedule[..done])
 
-    for _ in 0..stage.steps {
-      invariant @allows(@floor) and @allows(next)
+    invariant allows(@locks, @floor) and allows(@locks, next)
+    invariant is_grown(layout, @floor, noise, settings, earlier)
+
+    for count in 0..stage.steps {
+      spec steps = earlier + repeated(stage.rule, count)
+
+      invariant allows(@locks, @floor) and allows(@locks, next)
+      invariant is_grown(layout, @floor, noise, settings, steps)
 
       automaton.step(
         stage.rule,
@@ -76,7 +110,87 @@ pub fn Terrain.grow(edit self, schedule: [Stage]) {
         @locks.passable,
         edit next,
       )
+      proof board_grows(@locks, @floor, next, noise, settings, steps, stage.rule)
+      prove steps + [stage.rule] == earlier + repeated(stage.rule, count + 1)
       swap(edit @floor, edit next)
+    }
+  }
+}
+
+spec fn allows(locks: Locks, board: [u32]) -> Bool {
+  board.size == locks.floor.size
+    and every word in 0..board.size { obeys(board[word], locks.floor[word], locks.passable[word]) }
+}
+
+spec fn are_locks_for(locks: Locks, settings: Settings) -> Bool {
+  locks.layout == Layout { width: settings.width, height: settings.height }
+    and locks.are_just(settings.rooms)
+}
+
+// Whether a board is the floor after some steps.
+spec fn is_grown(
+  layout: Layout,
+  board: [u32],
+  noise: Noise,
+  settings: Settings,
+  steps: [Rule],
+) -> Bool {
+  every y in 0..layout.height {
+    every x in 0..layout.width {
+      layout.holds(board, x, y) == is_floor_after(noise, settings, steps, x, y)
+    }
+  }
+}
+
+proof fn board_grows(
+  locks: Locks,
+  floor: [u32],
+  next: [u32],
+  noise: Noise,
+  settings: Settings,
+  steps: [Rule],
+  rule: Rule,
+) {
+  spec layout = locks.layout
+  spec stride = layout.stride()
+
+  require are_locks_for(locks, settings), allows(locks, floor), allows(locks, next)
+  require is_grown(layout, floor, noise, settings, steps)
+  require every word in stride + 16..floor.size - stride - 16 {
+    automaton.is_next_word(
+      rule,
+      floor,
+      stride,
+      word,
+      next[word],
+      locks.passable[word] & ~locks.floor[word],
+    )
+  }
+
+  claim is_grown(layout, next, noise, settings, steps + [rule])
+
+  prove every y in 0..layout.height {
+    every x in 0..layout.width {
+      layout.holds(next, x, y) == is_floor_after(noise, settings, steps + [rule], x, y)
+    }
+  } by {
+    word = layout.word_of(x, y)
+    prove stride + 16 <= word < floor.size - stride - 16
+    if layout.holds(locks.passable, x, y) and not layout.holds(locks.floor, x, y) {
+      automaton.cell_follows_rule(
+        rule,
+        layout,
+        floor,
+        next[word],
+        locks.passable[word] & ~locks.floor[word],
+        x,
+        y,
+      )
+      prove automaton.rocks_beside(layout, floor, x, y)
+        == growth.rocks_after(noise, settings, steps, x, y)
+      prove (steps + [rule])[..steps.size] == steps
+    } else {
+      prove layout.holds(next, x, y) == layout.holds(locks.floor, x, y)
     }
   }
 }
