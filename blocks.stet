@@ -186,3 +186,26 @@ pub inline fn Patches.clear(edit self) {
   @blocks.clear()
   @cells.clear()
 }
+
+// A number that grows whenever a block gains a cell, for showing that floods end.
+pub spec fn weight(block: Block) -> Int {
+  opaque
+
+  claim 0 <= result <= 16 * u32.max_value()
+
+  block.sum()
+}
+
+pub spec fn is_inside(block: Block, other: Block) -> Bool {
+  every x in 0..16 { block[x] & ~other[x] == 0 }
+}
+
+pub proof fn weight_grows(block: Block, other: Block) {
+  require is_inside(block, other)
+  claim weight(block) <= weight(other)
+  claim if weight(block) == weight(other) {
+    every x in 0..16 { block[x] == other[x] }
+  }
+
+  prove every x in 0..16 { block[x] <= other[x] }
+}

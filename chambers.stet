@@ -142,6 +142,8 @@ fn Chambers.number_parts(edit self) -> Size {
 
 // The parts are in reading order, so a chamber's earliest part has its first cell.
 fn Chambers.join_parts(edit self) {
+  claim terminates
+
   var parents = List.filled_by(@number_parts(), part => Id(part))
   for n in 1..@strips.size {
     for crossing, upper_part in @strips[n - 1].parts_going_down {
@@ -172,8 +174,13 @@ fn Chambers.join_parts(edit self) {
 }
 
 fn root_of(edit parents: [Id], start: Size) -> Size {
+  proved require every part, parent in parents { parent <= part }
+  claim every part, parent in parents { parent <= part }
+
   var part = start
   while parents[part] != part {
+    decreases part
+
     parents[part] = parents[parents[part]]
     part = parents[part]
   }

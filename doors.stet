@@ -12,6 +12,7 @@ pub data Doors { entrance: Point, exit: Point, distance: Size }
 pub fn place(layout: Layout, floor: [u32], noise: Noise) -> Doors {
   proved require layout.is_walled(floor)
   spec maze = Maze { layout, floor, start: result.entrance }
+  claim terminates
   claim maze.is_floor(result.entrance.x, result.entrance.y)
   claim maze.is_all_within(result.distance)
     and maze.is_at(result.exit.x, result.exit.y, result.distance)

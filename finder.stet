@@ -18,6 +18,8 @@ pub fn Finder.new(layout: Layout) -> Finder { Finder { search: Search(layout) } 
 
 // Adds the rock on a chamber's route. Returns none if locked rock shuts off all other floor.
 pub fn Finder.route(edit self, ground: Ground, chamber: Id, edit rock: List<Size>) -> Arrival? {
+  claim terminates
+
   extent = ground.chambers.extent_of(chamber)
   first = ground.chambers.first_point(chamber)
   if @shortcut.route(ground, first, extent, edit rock) is some(arrival) { return arrival }
@@ -57,6 +59,8 @@ pub fn route_together(
 }
 
 fn Finder.best_arrival(edit self, ground: Ground, chamber: Id, exposed: [Size]) -> Arrival? {
+  claim terminates
+
   var best: Arrival? = none
   for blocks in exposed.chunks(batch_size) {
     limit = best?.steps else ground.survey.reach
@@ -77,6 +81,8 @@ fn Finder.route_from_blocks(
   is_whole: Bool,
   edit rock: List<Size>,
 ) -> Arrival? {
+  claim terminates
+
   var found: Arrival? = none
   if not is_whole {
     found = @search.run(ground, Start { chamber, blocks: @blocks, is_whole }, ground.survey.reach)

@@ -34,6 +34,7 @@ pub fn connect(
   hard = noise.hard_rock(layout)
   var finders = routes.finders_for(layout), passages = Passages(layout), reach = first_reach
   while chambers.count() > 1 {
+    count = chambers.count()
     survey = Survey.of(layout, chambers, reach)
     passable = terrain.locks.passable
     ground = Ground { layout, floor: terrain.floor, passable, hard, chambers, survey }
@@ -41,6 +42,9 @@ pub fn connect(
     passages.widen(radius, passable)
     terrain.dig_blocks(passages.blocks(), passages.cells)
     chambers.add(passages.blocks(), passages.cells, terrain.floor)
+
+    // Without this, a bug in a search could leave the game waiting forever.
+    if chambers.count() >= count { panic("a round of digging joined no chambers") }
     passages.clear()
     reach = min(most_steps, greatest_reach)
   }

@@ -140,3 +140,67 @@ pub proof fn last_step_decides(maze: Maze, last: Int) {
     stays_within(maze, x, y, last, last + 1)
   }
 }
+
+// The number of cells that are within some steps.
+spec fn Maze.count_within(self, steps: Int) -> Int {
+  range_list(0, @layout.width * @layout.height).count(cell => @has_within(cell, steps))
+}
+
+// The cells are numbered in reading order.
+spec fn Maze.has_within(self, cell: Int, steps: Int) -> Bool {
+  @is_within(cell % @layout.width, cell / @layout.width, steps)
+}
+
+// A shortest walk never comes to a cell twice.
+pub proof fn walks_are_short(maze: Maze, steps: Int) {
+  require not maze.has_none_at(steps)
+  claim steps < maze.layout.width * maze.layout.height
+
+  prove every y in 0..maze.layout.height {
+    every x in 0..maze.layout.width {
+      if maze.is_at(x, y, steps) { steps < maze.count_within(steps) }
+    }
+  } by {
+    each_step_adds_a_cell(maze, x, y, steps)
+  }
+}
+
+proof fn each_step_adds_a_cell(maze: Maze, x: Int, y: Int, steps: Int) {
+  require maze.is_at(x, y, steps)
+  claim steps < maze.count_within(steps)
+  decreases steps + 1
+
+  (width, area) = (maze.layout.width, maze.layout.width * maze.layout.height)
+  prove every cell in 0..area {
+    if maze.has_within(cell, steps - 1) { maze.has_within(cell, steps) }
+  } by {
+    stays_within(maze, cell % width, cell / width, steps - 1, steps)
+  }
+
+  added = y * width + x
+  prove 0 <= added < area and added % width == x and added / width == y
+  cells = range_list(0, area)
+  prove cells[added] == added
+  prove maze.has_within(added, steps) and not maze.has_within(added, steps - 1)
+  prove maze.count_within(steps - 1) >= 0
+  count_grows(
+    cells,
+    added,
+    cell => maze.has_within(cell, steps - 1),
+    cell => maze.has_within(cell, steps),
+  )
+  if steps > 0 {
+    earlier_is_near(maze, x, y, steps, 1)
+    (last_x, last_y) = maze.earlier(x, y, steps, 1)
+    each_step_adds_a_cell(maze, last_x, last_y, steps - 1)
+  }
+}
+
+proof fn count_grows(cells: [Int], at: Int, had: fn(Int) -> Bool, has: fn(Int) -> Bool) {
+  require every cell in cells {
+    if had(cell) { has(cell) }
+  }
+
+  claim cells.count(had) + Int(0 <= at < cells.size and has(cells[at]) and not had(cells[at]))
+    <= cells.count(has)
+}

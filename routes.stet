@@ -81,6 +81,8 @@ fn guess(edit finders: [Finder], ground: Ground, main: Id) -> List<Guesses> {
 }
 
 fn look_ahead(edit finder: Finder, ground: Ground, start: Size, end: Size, main: Id) -> Guesses {
+  claim terminates
+
   var guesses = Guesses {}, is_skipped = only(main, ground)
   for number in start..end {
     chamber = Id(number)

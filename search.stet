@@ -287,10 +287,19 @@ pub fn Search.trace_back(self, ground: Ground, arrival: Arrival, edit route: Lis
   end = boards.point_at(arrival.position)
   first = route.size
   var block = ground.layout.patch_at(end).word / 16, x = end.x % 16, y = end.y % 32
+
+  // A route has no more cells than steps. If a bug led this in a circle, the count would panic.
+  var cells_left: Size = arrival.steps + 1
   loop {
+    invariant 0 <= x < 16 and 0 <= y < 32
+    decreases cells_left
+
     came_from = @slots[@slot_of_block[block]].came_from
     floor = ground.floor[block * 16..block * 16 + 16]
     while (0 <= x) & (x < 16) & (0 <= y) & (y < 32) {
+      decreases cells_left
+
+      cells_left -= 1
       cell = u32(1) << y
       if floor[x] & cell == 0 {
         route.push((block * 16 + x) * 32 + y)

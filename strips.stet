@@ -65,8 +65,15 @@ pub type Strip {
   pub readonly parts_going_up: List<Id> = [],
   pub readonly parts_going_down: List<Id> = [],
 }
+  // Every link leads to an earlier piece, so there are no cycles.
+  claim every piece, parent in @parents { parent <= piece }
+  claim every piece in 1..@pieces.size { @pieces[piece].next_in_block < piece }
+  claim every first in @first_in_block { first < @pieces.size }
+  claim @pieces.size > 0 and @parents.size == @pieces.size
 
 pub simd fn Strip.of(layout: Layout, floor: [u32], first_block: Size, end_block: Size) -> Strip {
+  claim terminates
+
   across = layout.stride() / 16
   var strip = Strip {
     layout,
@@ -126,6 +133,8 @@ pub simd fn Strip.add(edit self, dug_blocks: [Size], dug: [u32], floor: [u32]) {
 
 // Counts each part's cells, and says whether any are locked. This is only right before any digging.
 pub simd fn Strip.tally(self, locked: [u32]) -> List<Tally> {
+  claim terminates
+
   var tallies = List.filled(@parts.size, Tally {})
   for piece in 1..@pieces.size {
     cells = @cells[piece]
@@ -140,9 +149,17 @@ pub simd fn Strip.tally(self, locked: [u32]) -> List<Tally> {
 // Forgets some parts, and returns their pieces. This too has to come before any digging. It leaves
 // the lists of crossings out of date until the next call of add.
 pub simd fn Strip.remove(edit self, is_removed: [Bool]) -> Patches {
+  claim terminates
+
   var removed = Patches(), count: Size = 1, new_ids = List.filled(@pieces.size, no_piece)
   @first_in_block.fill(no_piece)
   for piece in 1..@pieces.size {
+    invariant 1 <= count <= piece and @pieces.size == new_ids.size and @parents.size == new_ids.size
+    invariant every id in new_ids { id < count }
+    invariant every first in @first_in_block { first < count }
+    invariant every kept in 0..count { @parents[kept] <= kept }
+    invariant every kept in 1..count { @pieces[kept].next_in_block < kept }
+
     (block, cells) = (@pieces[piece].block, @cells[piece])
     if is_removed[@part_of[piece]] {
       removed.push(block, cells)
@@ -174,6 +191,8 @@ pub inline fn Strip.part_at(self, word: Size, cell: u32) -> Id { @part_of[@piece
 pub inline fn Strip.cells_where(self, block: Size, is_wanted: fn(Id) -> Bool) -> Block {
   var cells = no_cells, piece = @first_in_block[block - @list_base]
   while piece != no_piece {
+    decreases piece
+
     // This reads the empty piece in place of an unwanted one, to save a branch.
     cells = blocks.union(cells, @cells[piece * Id(Int(is_wanted(@part_of[piece])))])
     piece = @pieces[piece].next_in_block
@@ -232,9 +251,13 @@ inline fn Strip.bounds_of(self, block: Size, cells: Block) -> Bounds {
 // Merges connected cells with the pieces of their block that they touch, or else makes them a new
 // piece, and returns it.
 inline fn Strip.merge_into_block(edit self, block: Size, cells: Block) -> Id {
+  claim terminates
+
   reach = blocks.union(cells, blocks.spread(cells))
   var merged = @first_in_block[block - @list_base]
   while merged != no_piece and not has_cells(blocks.intersection(reach, @cells[merged])) {
+    decreases merged
+
     merged = @pieces[merged].next_in_block
   }
 
@@ -244,6 +267,9 @@ inline fn Strip.merge_into_block(edit self, block: Size, cells: Block) -> Id {
   var all_cells = blocks.union(cells, @cells[merged]), last = merged
   var piece = @pieces[merged].next_in_block
   while piece != no_piece {
+    invariant piece < last
+    decreases piece
+
     next = @pieces[piece].next_in_block
     if has_cells(blocks.intersection(reach, @cells[piece])) {
       all_cells = blocks.union(all_cells, @cells[piece])
@@ -270,6 +296,8 @@ inline fn Strip.join_back(edit self, piece: Id, block: Size, cells: Block, floor
 
 // Does the same for the right and below.
 inline fn Strip.join_forward(edit self, piece: Id, block: Size, cells: Block, floor: [u32]) {
+  claim terminates
+
   (right, below) = (block * 16 + 16, block + @layout.stride() / 16)
   each_run(cells[15] & floor[right], y => @join(piece, @piece_at(right, u32(1) << y)))
   touching = columns(in_rows(cells, bottom_row)) & columns(in_rows(block_at(floor, below), top_row))
@@ -281,6 +309,8 @@ inline fn Strip.join_forward(edit self, piece: Id, block: Size, cells: Block, fl
 inline fn Strip.piece_at(self, word: Size, cell: u32) -> Id {
   var piece = @first_in_block[word / 16 - @list_base]
   while piece != no_piece and @cells[piece][word % 16] & cell == 0 {
+    decreases piece
+
     piece = @pieces[piece].next_in_block
   }
 
@@ -296,6 +326,8 @@ inline fn Strip.join(edit self, piece: Id, other: Id) {
 inline fn Strip.root_of(edit self, start: Id) -> Id {
   var piece = @parents[start]
   while @parents[piece] != piece {
+    decreases piece
+
     @parents[piece] = @parents[@parents[piece]]
     piece = @parents[piece]
   }

@@ -56,14 +56,20 @@ pub simd fn farthest(layout: Layout, floor: [u32], start: Point) -> Farthest? {
   proof cell_has_a_bit(maze, start.x, start.y)
   var walk = Walk.over(layout, floor, start), distance: Size = 0
   var nearby = Nearby.around(walk, walk.square_at(start))
+  prove maze.is_at(start.x, start.y, 0)
+  prove not maze.has_none_at(0)
   loop {
-    invariant walk.maze == maze and distance % 2 == 0
+    invariant walk.maze == maze and distance % 2 == 0 and not maze.has_none_at(distance)
     invariant walk.has_taken(distance, nearby.listed()) and nearby.suits(walk)
+    decreases layout.width * layout.height - distance
 
+    proof paths.walks_are_short(maze, distance)
     nearby.follow_front(walk, proof_only(distance))
     spec leg_start = distance
     for pair in 0..leg_steps / 2 {
-      invariant walk.maze == maze and distance == leg_start + 2 * pair
+      invariant walk.maze == maze
+        and distance == leg_start + 2 * pair
+        and not maze.has_none_at(distance)
       invariant walk.has_taken(distance, nearby.listed()) and nearby.suits(walk)
 
       squares = nearby.squares()
@@ -166,6 +172,7 @@ inline fn Walk.step(edit self, nearby: [Size], from: Color, distance: ProofOnly<
   proved require covers(@maze, nearby, distance + 1)
   claim @maze == old @maze and @is_shrunk_from(old self)
   claim if result { @has_taken(distance + 1, nearby) } else { @has_ended(distance, nearby) }
+  claim result == not @maze.has_none_at(distance + 1)
 
   to = 1 - from
   across = @across

@@ -34,6 +34,8 @@ pub fn Passages.add_route(edit self, route: [Size]) {
 // Adds the cells within radius steps. The steps go around locked rock and not through it, or
 // widening could open a pocket on the far side of a room's wall.
 pub simd fn Passages.widen(edit self, radius: Size, passable: [u32]) {
+  claim terminates
+
   if radius == 0 { return }
   for block in @used.blocks() { @growing.add_around(block, block_at(@cells, block), @across) }
   for step in 1..=radius {

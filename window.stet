@@ -168,7 +168,7 @@ inline fn flood(floor: Window, x: Int, y: Int) -> Window {
     }
   }
 
-  loop {
+  for _ in 0..width * height {
     (left, right) = (from_the_left(cells), from_the_right(cells))
     var added = [u64(0); 8]
     for v in 0..vector_count {
@@ -182,6 +182,8 @@ inline fn flood(floor: Window, x: Int, y: Int) -> Window {
 
     if columns_of(added) == 0 { return cells }
   }
+
+  panic("each pass but the last adds a cell")
 }
 
 // These two give each cell the value of its neighbor on one side.

@@ -517,6 +517,8 @@ proof fn step_is_taken(before: Walk, after: Walk, nearby: [Size], steps: Int) {
   claim after.has_taken(steps + 1, nearby) and after.is_shrunk_from(before)
   claim if every at in nearby { is_empty(after.squares[at].front[1 - steps.floor_mod(2)]) } {
     after.has_ended(steps, nearby)
+  } else {
+    not after.maze.has_none_at(steps + 1)
   }
 
   maze = before.maze
@@ -533,6 +535,30 @@ proof fn step_is_taken(before: Walk, after: Walk, nearby: [Size], steps: Int) {
     } by {
       if maze.is_at(x, y, steps + 1) { front_has_cell(after, steps + 1, x, y) }
     }
+  }
+
+  if maze.has_none_at(steps + 1) {
+    prove every at in nearby { is_empty(after.squares[at].front[1 - steps.floor_mod(2)]) } by {
+      front_is_empty(
+        maze,
+        at,
+        1 - steps.floor_mod(2),
+        after.squares[at].front[1 - steps.floor_mod(2)],
+        steps + 1,
+      )
+    }
+  }
+}
+
+proof fn front_is_empty(maze: Maze, at: Int, color: Int, front: Block, steps: Int) {
+  require is_front(maze, at, color, front, steps), maze.has_none_at(steps)
+  claim is_empty(front)
+
+  prove every pair in 0..16 {
+    every row in 0..32 { not has_cell(front, pair, row) }
+  } by {
+    (x, y) = (x_of(maze, at, color, pair, row), y_of(maze, at, row))
+    if maze.is_at(x, y, steps) { prove maze.is_floor(x, y) }
   }
 }
 
