@@ -39,6 +39,7 @@ pub type Cave {
   // The fewest steps up, down, left and right that lead from the entrance to the exit.
   pub readonly exit_distance: Size,
 }
+  claim @floor.size == @layout.word_count()
 
 pub fn generate(seed: u64, settings: Settings) -> Cave fails Problem {
   claim if succeeds {
@@ -116,7 +117,11 @@ pub fn Cave.width(self) -> Side { @layout.width }
 pub fn Cave.height(self) -> Side { @layout.height }
 
 // Everything beyond the map counts as rock.
-pub fn Cave.is_floor(self, x: Int, y: Int) -> Bool { @layout.has(@floor, Point { x, y }) }
+pub fn Cave.is_floor(self, x: Int, y: Int) -> Bool {
+  claim never panics
+
+  @layout.has(@floor, Point { x, y })
+}
 
 // Whether a player can walk from the entrance to a cell, in this many steps or fewer.
 pub spec fn Cave.can_reach(self, point: Point, steps: Int) -> Bool {

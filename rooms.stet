@@ -22,6 +22,8 @@ InvalidDrawing is Shown {
 pub fn Room.draw(left: Size, top: Size, drawing: Str) -> Room fails InvalidDrawing {
   spec lines = drawing.lines()
 
+  claim never panics
+
   // Each # and each dot locks its own cell, and nothing else is locked.
   claim if succeeds {
     every row, line in lines {

@@ -15,6 +15,8 @@ InvalidRule is Shown {
 
 // Reads the notation of Life-like automata, with rock as the living cell.
 pub fn Rule.parse(text: Str) -> Rule fails InvalidRule {
+  claim never panics
+
   (before, after) = text.cut('/')
   birth = parse_counts(before, "B") else fail InvalidRule { text }
   survival = parse_counts(after else "", "S") else fail InvalidRule { text }

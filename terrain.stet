@@ -35,6 +35,7 @@ fn Terrain.new(take locks: Locks) -> Terrain { Terrain { floor: locks.floor, loc
 pub fn Terrain.grown(noise: Noise, settings: Settings) -> Terrain fails Problem {
   spec layout = Layout { width: settings.width, height: settings.height }
   claim terminates
+  claim never panics
   claim if succeeds {
     result.locks.layout == layout
       and is_grown(layout, result.floor, noise, settings, steps_of(settings.schedule))

@@ -52,6 +52,7 @@ pub simd fn farthest(layout: Layout, floor: [u32], start: Point) -> Farthest? {
   spec maze = Maze { layout, floor, start }
   proved require is_walkable(maze)
   claim is_answer(maze, result)
+  claim never panics
 
   proof cell_has_a_bit(maze, start.x, start.y)
   var walk = Walk.over(layout, floor, start), distance: Size = 0
@@ -247,18 +248,23 @@ inline fn beside_front(
 
 simd fn Walk.finish(self, nearby: [Size], distance: Size) -> Farthest? {
   proved require @has_ended(distance, nearby) and are_inner(@maze, nearby)
+  proved require not @maze.has_none_at(distance) and covers(@maze, nearby, distance)
   claim is_answer(@maze, result)
+  claim never panics
 
   proof ending_is_final(self, distance, nearby)
   if @squares.any(square => square.is_unfinished()) { return none }
 
   color = distance % 2
+  proof last_front_is_listed(self, distance, nearby)
   var cells = List<Point>()
-  for at in nearby {
+  for index, at in nearby {
     invariant every cell in cells { @maze.is_at(cell.x, cell.y, distance) }
+    invariant cells.size > 0 or every k in 0..index { is_empty(@squares[nearby[k]].front[color]) }
 
     front = @squares[at].front[color]
     if not has_cells(front) { continue }
+    prove blocks.rows(front) != 0
     (pair, y) = blocks.first_cell(front)
     x = 2 * pair + Int((@left_rows[color] >> y) & 1 == 0)
     cell = Point { x: (at - 1) % @across * 32 + x, y: ((at - 1) / @across - 1) * 32 + y }
@@ -305,7 +311,7 @@ inline fn Nearby.squares(self) -> [Size] { @list[..@size] }
 inline fn Nearby.follow_front(edit self, walk: Walk, distance: ProofOnly<Size>) {
   proved require distance % 2 == 0 and walk.has_taken(distance, @listed()) and @suits(walk)
   claim walk.has_taken(distance, @listed()) and @suits(walk)
-  claim every steps in distance + 1..=distance + leg_steps { covers(walk.maze, @listed(), steps) }
+  claim every steps in distance..=distance + leg_steps { covers(walk.maze, @listed(), steps) }
 
   spec before = self
   @list.grow_to(9 * @size + 1, 0)

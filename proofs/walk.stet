@@ -573,6 +573,31 @@ proof fn front_has_cell(walk: Walk, steps: Int, x: Int, y: Int) {
   bit_means(walk, steps, at, steps % 2, x % 32 / 2, y % 32, x, y)
 }
 
+// The front of the last step is still in the listed squares.
+proof fn last_front_is_listed(walk: Walk, steps: Int, nearby: [Size]) {
+  require walk.has_ended(steps, nearby),
+    not walk.maze.has_none_at(steps),
+    covers(walk.maze, nearby, steps)
+  claim any at in nearby {
+    0 <= at < walk.squares.size and not is_empty(walk.squares[at].front[steps % 2])
+  }
+
+  maze = walk.maze
+  prove every y in 0..maze.layout.height {
+    every x in 0..maze.layout.width {
+      if maze.is_at(x, y, steps) {
+        any at in nearby {
+          0 <= at < walk.squares.size and not is_empty(walk.squares[at].front[steps % 2])
+        }
+      }
+    }
+  } by {
+    cell_has_a_bit(maze, x, y)
+    paths.colors_alternate(maze, x, y, steps)
+    prove has_cell(walk.squares[square_of(maze, x, y)].front[steps % 2], x % 32 / 2, y % 32)
+  }
+}
+
 proof fn unreached_has_cell(walk: Walk, steps: Int, x: Int, y: Int) {
   require walk.has_reached(steps), walk.maze.is_floor(x, y), not walk.maze.is_within(x, y, steps)
 
@@ -776,7 +801,7 @@ proof fn leg_is_covered(
   }
 
   claim walk.has_taken(steps, listed) and is_suited(walk, listed, is_candidate)
-  claim every later in steps + 1..=steps + leg_steps { covers(walk.maze, listed, later) }
+  claim every later in steps..=steps + leg_steps { covers(walk.maze, listed, later) }
 
   maze = walk.maze
   prove every at in kept { is_listed(listed, at) }
@@ -788,7 +813,7 @@ proof fn leg_is_covered(
     }
   }
 
-  prove every later in steps + 1..=steps + leg_steps {
+  prove every later in steps..=steps + leg_steps {
     every y in 0..maze.layout.height {
       every x in 0..maze.layout.width {
         if maze.is_at(x, y, later) { is_listed(listed, square_of(maze, x, y)) }
@@ -817,15 +842,18 @@ proof fn cell_is_covered(
     }
   }
 
-  require steps < later <= steps + leg_steps, walk.maze.is_at(x, y, later)
+  require steps <= later <= steps + leg_steps, walk.maze.is_at(x, y, later)
   claim is_listed(listed, square_of(walk.maze, x, y))
 
   maze = walk.maze
   paths.earlier_is_near(maze, x, y, later, later - steps)
   (from_x, from_y) = maze.earlier(x, y, later, later - steps)
   front_has_cell(walk, steps, from_x, from_y)
-  paths.stays_within(maze, x, y, steps, later - 1)
-  unreached_has_cell(walk, steps, x, y)
+  if later > steps {
+    paths.stays_within(maze, x, y, steps, later - 1)
+    unreached_has_cell(walk, steps, x, y)
+  }
+
   near_cell_is_no_candidate(
     maze,
     walk.squares[square_of(maze, from_x, from_y)].front[0],
