@@ -204,3 +204,42 @@ proof fn count_grows(cells: [Int], at: Int, had: fn(Int) -> Bool, has: fn(Int) -
   claim cells.count(had) + Int(0 <= at < cells.size and has(cells[at]) and not had(cells[at]))
     <= cells.count(has)
 }
+
+// The rest checks is_within against another way to say it, as a list of the cells that are visited.
+
+pub spec fn Maze.is_walk(self, cells: [(Int, Int)]) -> Bool {
+  cells.size > 0
+    and cells[0] == (@start.x, @start.y)
+    and (every cell in cells { @is_floor(cell.0, cell.1) })
+    and every n in 1..cells.size {
+      (cells[n].0 - cells[n - 1].0).abs() + (cells[n].1 - cells[n - 1].1).abs() == 1
+    }
+}
+
+// No walk is overlooked.
+pub proof fn every_walk_counts(maze: Maze, cells: [(Int, Int)]) {
+  require maze.is_walk(cells)
+  claim every n, cell in cells { maze.is_within(cell.0, cell.1, n) }
+
+  prove every n in 0..cells.size { maze.is_within(cells[n].0, cells[n].1, n) }
+}
+
+// Nothing is within reach unless there's a walk to it.
+pub proof fn there_is_a_walk(maze: Maze, x: Int, y: Int, steps: Int) {
+  require maze.is_within(x, y, steps)
+
+  spec cells = maze.walk_to(x, y, steps)
+  claim maze.is_walk(cells) and cells.size <= steps + 1 and cells[cells.size - 1] == (x, y)
+}
+
+spec fn Maze.walk_to(self, x: Int, y: Int, steps: Int) -> [(Int, Int)] {
+  require @is_within(x, y, steps)
+  claim @is_walk(result) and result.size <= steps + 1 and result[result.size - 1] == (x, y)
+  decreases steps + 1
+
+  if x == @start.x and y == @start.y { return [(x, y)] }
+  if @is_within(x, y - 1, steps - 1) { return @walk_to(x, y - 1, steps - 1) + [(x, y)] }
+  if @is_within(x, y + 1, steps - 1) { return @walk_to(x, y + 1, steps - 1) + [(x, y)] }
+  if @is_within(x - 1, y, steps - 1) { return @walk_to(x - 1, y, steps - 1) + [(x, y)] }
+  @walk_to(x + 1, y, steps - 1) + [(x, y)]
+}
