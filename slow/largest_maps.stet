@@ -1,0 +1,55 @@
+// Makes maps with the longest allowed side, and with more than 2^32 cells, where a number that's
+// too narrow would show. They're too large for the plain version. This needs about 8 GB, so it
+// isn't among the scripts in test/. Run it by
+// `stet build slow/largest_maps.stet -o tmp/largest && tmp/largest`.
+import caves { Cave, Point, Room, Settings }
+
+const longest = (1 << 28) - 1
+
+// This has more than 2^32 cells.
+const huge = 66_000
+
+// Two cells in the bottom right corner, with only a straight passage between them.
+fn has_last_passage(width: caves.Side, height: caves.Side) -> Bool {
+  is_wide = width >= height
+  last = Point { x: width - 2, y: height - 2 }
+  first = if is_wide {
+    Point { ..last, x: last.x - 100 }
+  } else {
+    Point { ..last, y: last.y - 100 }
+  }
+
+  var rooms: List<Room> = [Room.draw(first.x, first.y, "."), Room.draw(last.x, last.y, ".")]
+  if is_wide {
+    rooms.push(Room.draw(first.x - 1, first.y - 1, "#".repeat(102) + "\n#"))
+  }
+
+  cave = caves.generate(1, Settings { width, height, rock_percent: 100, schedule: [], rooms })
+  cave.floor_count() == 101 and cave.exit_distance == 100 and has_doors_at(cave, first, last)
+}
+
+fn has_doors_at(cave: Cave, a: Point, b: Point) -> Bool {
+  (cave.entrance == a and cave.exit == b) or (cave.entrance == b and cave.exit == a)
+}
+
+// A cave that's returned is proved to connect, so this only asks that it's roomy.
+fn has_roomy_cave(side: caves.Side) -> Bool {
+  cave = caves.generate(1, Settings { width: side, height: side })
+  side * side / 2 < cave.floor_count() < side * side * 2 / 3 and cave.exit_distance > side * 3 / 2
+}
+
+fn report(name: Str, is_right: Bool) -> Bool {
+  Console.print("{name}: {if is_right { "right" } else { "wrong" }}")
+  is_right
+}
+
+fn main() -> u8 {
+  are_right = [
+    report("tall", has_last_passage(3, longest)),
+    report("wide", has_last_passage(longest, 3)),
+    report("square", has_last_passage(huge, huge)),
+    report("square, with the defaults", has_roomy_cave(huge)),
+  ]
+
+  if are_right.has(false) { 1 } else { 0 }
+}
