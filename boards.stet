@@ -82,9 +82,6 @@ pub fn Layout.interior(self) -> List<u32> {
   var board = @empty_board()
   for band in 0..@band_count() {
     invariant every word in @band_start(band)..board.size { board[word] == 0 }
-    invariant every y in 0..32 * band {
-      every x in 0..@stride() { @bit_at(board, x, y) == @is_inside_wall(x, y) }
-    }
 
     start = @band_start(band)
     board[start + 1..start + @width - 1].fill(inner_rows(band, @height))

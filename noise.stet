@@ -58,8 +58,6 @@ simd fn Noise.fill_band(self, band: Size, threshold: u64, edit words: [u32]) {
   claim every x in 0..words.size / 8 * 8 { @is_word_of_floor(words[x], x, band, threshold) }
 
   for square in 0..words.size / 8 {
-    invariant every x in 0..square * 8 { @is_word_of_floor(words[x], x, band, threshold) }
-
     var columns = [u64(0); 8]
     for quarter in 0..4 {
       invariant every x in 0..8 {
@@ -67,10 +65,6 @@ simd fn Noise.fill_band(self, band: Size, threshold: u64, edit words: [u32]) {
       }
 
       for x in 0..8 {
-        invariant every k in 0..8 {
-          @has_rolls(columns[k], square * 8 + k, band, quarter + Int(k < x), threshold)
-        }
-
         columns[x] |= passing_rolls(@at(square * 8 + x, band * 4 + quarter), threshold, quarter)
       }
     }
@@ -176,9 +170,4 @@ spec fn Noise.is_word_of_floor(self, word: u32, x: Int, band: Int, threshold: In
 proof fn rolls_make_a_word(noise: Noise, bytes: u64, x: Int, band: Int, threshold: Int) {
   require noise.has_rolls(bytes, x, band, 4, threshold)
   claim noise.is_word_of_floor(as_word(bytes), x, band, threshold)
-
-  prove every k in 0..64 { k % 8 < 4 or not has_bit(bytes, k) }
-  prove every y in 0..32 {
-    has_bit(bytes, 8 * (y % 8) + y / 8) == (noise.roll(x, 32 * band + y) >= threshold)
-  }
 }

@@ -62,7 +62,6 @@ pub proof fn colors_alternate(maze: Maze, x: Int, y: Int, steps: Int) {
   decreases steps + 1
 
   if steps > 0 {
-    step_back(maze, x, y, steps)
     if maze.is_at(x, y - 1, steps - 1) { colors_alternate(maze, x, y - 1, steps - 1) }
     if maze.is_at(x, y + 1, steps - 1) { colors_alternate(maze, x, y + 1, steps - 1) }
     if maze.is_at(x - 1, y, steps - 1) { colors_alternate(maze, x - 1, y, steps - 1) }
@@ -91,7 +90,6 @@ pub proof fn earlier_is_near(maze: Maze, x: Int, y: Int, steps: Int, back: Int) 
   decreases back
 
   if back > 0 {
-    step_back(maze, x, y, steps)
     if maze.is_at(x, y - 1, steps - 1) { earlier_is_near(maze, x, y - 1, steps - 1, back - 1) }
     if maze.is_at(x, y + 1, steps - 1) { earlier_is_near(maze, x, y + 1, steps - 1, back - 1) }
     if maze.is_at(x - 1, y, steps - 1) { earlier_is_near(maze, x - 1, y, steps - 1, back - 1) }
@@ -137,7 +135,6 @@ pub proof fn last_step_decides(maze: Maze, last: Int) {
     }
   } by {
     nothing_is_farther(maze, last, x, y, steps)
-    stays_within(maze, x, y, last, last + 1)
   }
 }
 
@@ -180,9 +177,6 @@ proof fn each_step_adds_a_cell(maze: Maze, x: Int, y: Int, steps: Int) {
   added = y * width + x
   prove 0 <= added < area and added % width == x and added / width == y
   cells = range_list(0, area)
-  prove cells[added] == added
-  prove maze.has_within(added, steps) and not maze.has_within(added, steps - 1)
-  prove maze.count_within(steps - 1) >= 0
   count_grows(
     cells,
     added,
@@ -190,7 +184,6 @@ proof fn each_step_adds_a_cell(maze: Maze, x: Int, y: Int, steps: Int) {
     cell => maze.has_within(cell, steps),
   )
   if steps > 0 {
-    earlier_is_near(maze, x, y, steps, 1)
     (last_x, last_y) = maze.earlier(x, y, steps, 1)
     each_step_adds_a_cell(maze, last_x, last_y, steps - 1)
   }
@@ -220,8 +213,6 @@ pub spec fn Maze.is_walk(self, cells: [(Int, Int)]) -> Bool {
 pub proof fn every_walk_counts(maze: Maze, cells: [(Int, Int)]) {
   require maze.is_walk(cells)
   claim every n, cell in cells { maze.is_within(cell.0, cell.1, n) }
-
-  prove every n in 0..cells.size { maze.is_within(cells[n].0, cells[n].1, n) }
 }
 
 // Nothing is within reach unless there's a walk to it.

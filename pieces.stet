@@ -78,7 +78,6 @@ inline fn first_pieces(open: [Block; group_size]) -> [Block; group_size] {
     spec earlier = pieces
     var added = no_cells
     for n in 0..group_size {
-      invariant every k in n..group_size { pieces[k] == earlier[k] }
       invariant every k in 0..n {
         is_inside(earlier[k], pieces[k]) and is_inside(pieces[k], open[k])
       }

@@ -291,7 +291,6 @@ pub fn Search.trace_back(self, ground: Ground, arrival: Arrival, edit route: Lis
   // A route has no more cells than steps. If a bug led this in a circle, the count would panic.
   var cells_left: Size = arrival.steps + 1
   loop {
-    invariant 0 <= x < 16 and 0 <= y < 32
     decreases cells_left
 
     came_from = @slots[@slot_of_block[block]].came_from

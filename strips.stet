@@ -154,11 +154,8 @@ pub simd fn Strip.remove(edit self, is_removed: [Bool]) -> Patches {
   var removed = Patches(), count: Size = 1, new_ids = List.filled(@pieces.size, no_piece)
   @first_in_block.fill(no_piece)
   for piece in 1..@pieces.size {
-    invariant 1 <= count <= piece and @pieces.size == new_ids.size and @parents.size == new_ids.size
     invariant every id in new_ids { id < count }
     invariant every first in @first_in_block { first < count }
-    invariant every kept in 0..count { @parents[kept] <= kept }
-    invariant every kept in 1..count { @pieces[kept].next_in_block < kept }
 
     (block, cells) = (@pieces[piece].block, @cells[piece])
     if is_removed[@part_of[piece]] {

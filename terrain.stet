@@ -96,12 +96,13 @@ fn Terrain.grow(edit self, settings: Settings, noise: ProofOnly<Noise>) {
     spec earlier = steps_of(settings.schedule[..done])
 
     invariant allows(@locks, @floor) and allows(@locks, next)
+
+    // The floor is what the stages so far make of the noise.
     invariant is_grown(layout, @floor, noise, settings, earlier)
 
     for count in 0..stage.steps {
       spec steps = earlier + repeated(stage.rule, count)
 
-      invariant allows(@locks, @floor) and allows(@locks, next)
       invariant is_grown(layout, @floor, noise, settings, steps)
 
       automaton.step(
@@ -113,7 +114,6 @@ fn Terrain.grow(edit self, settings: Settings, noise: ProofOnly<Noise>) {
         edit next,
       )
       proof board_grows(@locks, @floor, next, noise, settings, steps, stage.rule)
-      prove steps + [stage.rule] == earlier + repeated(stage.rule, count + 1)
       swap(edit @floor, edit next)
     }
   }
@@ -190,9 +190,6 @@ proof fn board_grows(
       )
       prove automaton.rocks_beside(layout, floor, x, y)
         == growth.rocks_after(noise, settings, steps, x, y)
-      prove (steps + [rule])[..steps.size] == steps
-    } else {
-      prove layout.holds(next, x, y) == layout.holds(locks.floor, x, y)
     }
   }
 }

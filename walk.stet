@@ -54,13 +54,11 @@ pub simd fn farthest(layout: Layout, floor: [u32], start: Point) -> Farthest? {
   claim is_answer(maze, result)
   claim never panics
 
-  proof cell_has_a_bit(maze, start.x, start.y)
   var walk = Walk.over(layout, floor, start), distance: Size = 0
   var nearby = Nearby.around(walk, walk.square_at(start))
   prove maze.is_at(start.x, start.y, 0)
-  prove not maze.has_none_at(0)
   loop {
-    invariant walk.maze == maze and distance % 2 == 0 and not maze.has_none_at(distance)
+    // The squares say which cells are within this distance, and the list has all of the front.
     invariant walk.has_taken(distance, nearby.listed()) and nearby.suits(walk)
     decreases layout.width * layout.height - distance
 
@@ -128,12 +126,9 @@ inline fn Walk.over(layout: Layout, floor: [u32], start: Point) -> Walk {
       proof blocks_have_the_floor(maze, band, half, left, right)
       proof square_is_filled(before, walk, band, half, left, right)
     }
-
-    proof band_is_filled(walk, band)
   }
 
   spec filled = walk
-  proof cell_has_a_bit(maze, start.x, start.y)
   edit square = walk.squares[walk.square_at(start)]
   square.front[0][start.x % 32 / 2] = u32(1) << (start.y % 32)
   square.unreached[0] = difference(square.unreached[0], square.front[0])
@@ -182,7 +177,6 @@ inline fn Walk.step(edit self, nearby: [Size], from: Color, distance: ProofOnly<
   edit squares = @squares[..]
   var all_reached = no_cells
   for index, at in nearby {
-    invariant squares.size == before.squares.size
     invariant every other in 0..squares.size {
       if is_listed(nearby[..index], other) {
         is_stepped(before.maze, other, distance, before.squares[other], squares[other])
@@ -207,7 +201,6 @@ inline fn Walk.step(edit self, nearby: [Size], from: Color, distance: ProofOnly<
     squares[at].unreached[to] = difference(squares[at].unreached[to], reached)
     squares[at].front[to] = reached
     proof square_is_stepped(before.maze, at, distance, before.squares[at], squares[at])
-    prove nearby[..index + 1] == nearby[..index] + [at]
     all_reached = union(all_reached, reached)
   }
 
@@ -264,7 +257,6 @@ simd fn Walk.finish(self, nearby: [Size], distance: Size) -> Farthest? {
 
     front = @squares[at].front[color]
     if not has_cells(front) { continue }
-    prove blocks.rows(front) != 0
     (pair, y) = blocks.first_cell(front)
     x = 2 * pair + Int((@left_rows[color] >> y) & 1 == 0)
     cell = Point { x: (at - 1) % @across * 32 + x, y: ((at - 1) / @across - 1) * 32 + y }
@@ -323,14 +315,9 @@ inline fn Nearby.follow_front(edit self, walk: Walk, distance: ProofOnly<Size>) 
   spec (kept, first_candidates) = (list[..front_count], is_candidate)
   var size = front_count
   for index in 0..front_count {
-    invariant front_count <= size <= front_count + 8 * index
     invariant is_extended(kept, first_candidates, list[..size], is_candidate)
-    invariant every k in 0..index {
-      is_surrounded(walk.squares[kept[k]].front[0], kept[k], walk.across, is_candidate)
-    }
 
     at = list[index]
-    prove at == kept[index]
     size =
       add_neighbors(walk.squares[at].front[0], at, walk.across, edit is_candidate, edit list, size)
   }
@@ -349,6 +336,8 @@ inline fn keep_front(walk: Walk, edit is_candidate: [u8], edit list: [Size], siz
   var front_count: Size = 0
   for index in 0..size {
     invariant front_count <= index and every k in index..size { list[k] == before[k] }
+
+    // What's kept so far is the squares with a front, among those that have been looked at.
     invariant is_front_of(
       walk,
       before[..index],
@@ -358,13 +347,10 @@ inline fn keep_front(walk: Walk, edit is_candidate: [u8], edit list: [Size], siz
     )
 
     at = list[index]
-    prove not is_listed(before[..index], at) and before[..index + 1] == before[..index] + [at]
-    spec kept = list[..front_count]
     is_in_front = has_cells(walk.squares[at].front[0])
     is_candidate[at] = u8(Int(walk.squares[at].is_unfinished() & (not is_in_front)))
     list[front_count] = at
     front_count += Int(is_in_front)
-    prove list[..front_count] == if is_in_front { kept + [at] } else { kept }
   }
 
   front_count
@@ -417,7 +403,6 @@ inline fn add_if(
   added = is_candidate[at] & u8(Int(is_near))
   is_candidate[at] ^= added
   list[size] = at
-  prove list[..size + added] == (old list)[..size] + if added == 1 { [at] } else { [] }
   size + added
 }
 

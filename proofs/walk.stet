@@ -80,11 +80,6 @@ proof fn cell_has_a_bit(maze: Maze, x: Int, y: Int) {
     and y_of(maze, at, y % 32) == y
 }
 
-proof fn square_has_its_cells(maze: Maze, at: Int, x: Int, y: Int) {
-  require 0 <= x, 0 <= y, left_of(maze, at) == x / 32 * 32, top_of(maze, at) == y / 32 * 32
-  claim square_of(maze, x, y) == at
-}
-
 // What the bits say.
 
 spec fn Square.has_unreached(self) -> Bool {
@@ -269,8 +264,6 @@ proof fn square_is_stepped(maze: Maze, at: Int, steps: Int, before: Square, afte
         == (maze.is_floor(x, y) and not maze.is_within(x, y, steps + 1))
     }
   } by {
-    prove has_cell(after.unreached[to], pair, row)
-      == (has_cell(before.unreached[to], pair, row) and not has_cell(after.front[to], pair, row))
     paths.stays_within(maze, x_of(maze, at, to, pair, row), y_of(maze, at, row), steps, steps + 1)
   }
 }
@@ -352,8 +345,6 @@ proof fn reaches_cell(walk: Walk, steps: Int, at: Int, from: Color, pair: Int, r
         bit_means(walk, steps, at + 1, from, 0, row, x + 1, y)
       }
     }
-
-    if maze.is_at(x, y, steps + 1) { paths.step_back(maze, x, y, steps + 1) }
   }
 }
 
@@ -406,10 +397,7 @@ proof fn step_misses(maze: Maze, nearby: [Size], at: Int, color: Int, steps: Int
     }
   } by {
     (x, y) = (x_of(maze, at, color, pair, row), y_of(maze, at, row))
-    if maze.is_at(x, y, steps + 1) {
-      paths.colors_alternate(maze, x, y, steps + 1)
-      square_has_its_cells(maze, at, x, y)
-    }
+    if maze.is_at(x, y, steps + 1) { paths.colors_alternate(maze, x, y, steps + 1) }
   }
 }
 
@@ -458,7 +446,6 @@ proof fn unreached_shrinks(
   prove every pair in 0..16 {
     every row in 0..32 { not has_cell(after, pair, row) }
   } by {
-    prove not has_cell(before, pair, row)
     paths.stays_within(
       maze,
       x_of(maze, at, color, pair, row),
@@ -553,13 +540,6 @@ proof fn step_is_taken(before: Walk, after: Walk, nearby: [Size], steps: Int) {
 proof fn front_is_empty(maze: Maze, at: Int, color: Int, front: Block, steps: Int) {
   require is_front(maze, at, color, front, steps), maze.has_none_at(steps)
   claim is_empty(front)
-
-  prove every pair in 0..16 {
-    every row in 0..32 { not has_cell(front, pair, row) }
-  } by {
-    (x, y) = (x_of(maze, at, color, pair, row), y_of(maze, at, row))
-    if maze.is_at(x, y, steps) { prove maze.is_floor(x, y) }
-  }
 }
 
 proof fn front_has_cell(walk: Walk, steps: Int, x: Int, y: Int) {
@@ -570,7 +550,6 @@ proof fn front_has_cell(walk: Walk, steps: Int, x: Int, y: Int) {
 
   cell_has_a_bit(walk.maze, x, y)
   paths.colors_alternate(walk.maze, x, y, steps)
-  bit_means(walk, steps, at, steps % 2, x % 32 / 2, y % 32, x, y)
 }
 
 // The front of the last step is still in the listed squares.
@@ -620,11 +599,7 @@ proof fn square_is_finished(walk: Walk, steps: Int, at: Int) {
     }
   } by {
     (x, y) = (x_of(walk.maze, at, color, pair, row), y_of(walk.maze, at, row))
-    bit_means(walk, steps, at, color, pair, row, x, y)
-    if walk.maze.is_floor(x, y) {
-      square_has_its_cells(walk.maze, at, x, y)
-      cell_has_a_bit(walk.maze, x, y)
-    }
+    if walk.maze.is_floor(x, y) { cell_has_a_bit(walk.maze, x, y) }
   }
 }
 
@@ -805,13 +780,6 @@ proof fn leg_is_covered(
 
   maze = walk.maze
   prove every at in kept { is_listed(listed, at) }
-  prove is_suited(walk, listed, is_candidate)
-  prove every at in 0..walk.squares.size {
-    if not is_empty(walk.squares[at].front[0]) {
-      is_listed(listed, at)
-        and is_surrounded(walk.squares[at].front[0], at, walk.across, is_candidate)
-    }
-  }
 
   prove every later in steps..=steps + leg_steps {
     every y in 0..maze.layout.height {
@@ -883,14 +851,6 @@ proof fn near_cell_is_no_candidate(
     is_surrounded(front, from, across_of(maze), is_candidate)
 
   claim to == from or (0 <= to < is_candidate.size and is_candidate[to] == 0)
-
-  (dx, dy) = (x / 32 - from_x / 32, y / 32 - from_y / 32)
-  prove to
-      == from
-        + dx
-        + if dy == 0 { 0 } else if dy > 0 { across_of(maze) } else { -across_of(maze) } by {
-    cases dy
-  }
 }
 
 // Filling in the squares.
@@ -969,12 +929,6 @@ proof fn square_is_filled(
   prove every color in 0..2 {
     is_beyond(maze, at, color, after.squares[at].unreached[color], -1)
   }
-
-  prove every other in 0..after.squares.size {
-    if left_of(maze, other) == 32 * column and top_of(maze, other) == 32 * band { other == at }
-  } by {
-    square_has_its_cells(maze, other, 32 * column, 32 * band)
-  }
 }
 
 spec fn is_packed(block: Block, left: Block, right: Block, left_rows: u32) -> Bool {
@@ -985,11 +939,6 @@ spec fn is_packed(block: Block, left: Block, right: Block, left_rows: u32) -> Bo
         == if x < 16 { has_cell(left, x, y) } else { has_cell(right, x - 16, y) }
     }
   }
-}
-
-proof fn band_is_filled(walk: Walk, band: Int) {
-  require walk.is_filled_to(band, (walk.maze.layout.width + 31) / 32)
-  claim walk.is_filled_to(band + 1, 0)
 }
 
 proof fn start_is_marked(filled: Walk, walk: Walk) {
@@ -1020,11 +969,6 @@ proof fn start_is_marked(filled: Walk, walk: Walk) {
   }
 
   cell_has_a_bit(maze, maze.start.x, maze.start.y)
-  prove every at in 0..walk.squares.size {
-    every color in 0..2 {
-      is_beyond(maze, at, color, filled.squares[at].unreached[color], -1)
-    }
-  }
 
   prove every at in 0..walk.squares.size {
     every color in 0..2 {
@@ -1038,10 +982,6 @@ proof fn start_is_marked(filled: Walk, walk: Walk) {
         }
       }
     }
-  } by {
-    if x_of(maze, at, color, pair, row) == maze.start.x and y_of(maze, at, row) == maze.start.y {
-      square_has_its_cells(maze, at, maze.start.x, maze.start.y)
-    }
   }
 
   prove every at in 0..walk.squares.size {
@@ -1049,7 +989,6 @@ proof fn start_is_marked(filled: Walk, walk: Walk) {
       is_beyond(maze, at, color, walk.squares[at].unreached[color], 0)
     }
   } by {
-    prove is_beyond(maze, at, color, filled.squares[at].unreached[color], -1)
     prove every pair in 0..16 {
       every row in 0..32 {
         (x, y) = (x_of(maze, at, color, pair, row), y_of(maze, at, row))
