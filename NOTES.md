@@ -12,6 +12,7 @@
 4. The same seed and settings give the same cave, cell for cell, as the plain version does, on any processor and any number of cores.
 5. The entrance and the exit are two different floor cells, and no cell is a longer walk from the entrance than the exit.
 6. I'm not refused a cave whose chambers could have been joined.
+7. A seed that I saved gives the same cave in later versions of the package.
 
 ## Other rules
 - The rules count locked cells and the outer wall as neighbors, like any others.

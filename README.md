@@ -89,17 +89,26 @@ With the defaults it needs about 1.5 bytes a cell while it runs, and a map that 
 To time your own machine, run `stet build bench/levels.stet -o tmp/levels && tmp/levels`, or for the table, `stet build test/large_maps.stet -o tmp/bench && tmp/bench 1024`.
 
 ## What's proved, and what's tested
-**Proved,** for every seed and all settings:
-- In any cave that you get, each locked cell is as you drew it, the outer wall is all rock, and the size is the one that you asked for. Reading a drawing into locks is only tested.
-- The vector step gives every unlocked cell what the rule says for the eight cells around it in the board of bits. That those are its neighbors on the map, and that the steps run in your schedule's order, is only tested.
+**Proved** of any cave that you get, for every seed and all settings:
+- You can walk from the entrance to every floor cell. paths.stet says what a walk is.
+- The entrance and the exit are two different floor cells. The shortest walk between them takes `exit_distance` steps, and no cell is farther from the entrance.
+- Each locked cell is as you drew it, the outer wall is all rock, and the size is the one that you asked for.
 
-**Checked on every call:** the walk that finds the exit has to reach all floor. If a bug left some out, `generate` would panic and not return that cave.
+The digging isn't proved to connect the cave. That's **checked on every call,** by the walk that finds the exit, and it's that walk which is proved right. If a bug left some floor out, `generate` would panic and not return the cave.
 
-**Only tested,** on generated designs, on maps that are drawn to trip the search's shortcuts, and on maps of two million cells:
-- The cave, its entrance, its exit and any refusal are the same as those of the plain version in tests/plain.stet.
+**Proved** of the steps on the way:
+- `Room.draw` locks each `#` and each dot at its place and nothing else, and only refuses a drawing that has an unknown symbol. No other cells are locked but the outer wall.
+- If you're told that a lock is outside the map, opens the outer wall or disagrees with another, that's true of the cell that's named.
+- Before pockets are filled and passages are dug, every cell is what your schedule makes of the seed's noise, in order, from its eight neighbors on the map. growth.stet says that a cell at a time. The hash that the noise comes from is only tested, and so is the way that `generate` goes on from there.
+- `Room.draw`, `Rule.parse`, `is_floor`, the noise, the schedule and the exit's walk never panic, unless memory runs out.
+- The schedule, the floods, the searches for routes, the widening and the exit's walk all end. Three loops have a limit that's checked as they run, so that a bug would panic and not hang: the rounds of digging, the flood of a small chamber, and tracing a route back.
 
-**Only tested,** on generated designs, by a separate walk:
-- All floor is reachable, and no cell is a longer walk from the entrance than the exit.
-- `:cut_off` is only reported when no passage could join the two cells, and the default settings give a roomy cave.
+**Only tested:**
+- The cave, its entrance, its exit and any refusal are the same as those of the plain version in tests/plain.stet. That covers which pockets are filled, where passages go, and which cells are picked for the entrance and for an exit that ties. It's tried on generated designs, on drawn maps and on maps of two million cells.
+- Each of the search's shortcuts finds the same route as a slow model, on 30,000 scenes that are full of ties (test/searches.stet).
+- `:cut_off` is only reported when no passage could join the two cells, `:too_little_floor` only when the plain version agrees, and the default settings give a roomy cave. The proofs would allow either refusal every time.
+- 78 saved seeds and settings give the caves that they always have. That's tried with AVX-512 if the processor has it, with AVX2 and with no vectors, each on 1, 2, 3 and 8 cores (test/saved_seeds.sh). No test runs on another family of processors.
+- `floor_count`, `drawing`, and what `Rule.parse` reads.
+- The longest allowed side works in both directions, and so does a map of more than 2^32 cells. That takes 8 GB, so slow/largest_maps.stet is run by hand.
 
-It isn't proved that `generate` never panics, or that it always ends.
+It isn't proved that tracking chambers, digging or choosing the entrance never panics. Their indexes and their 32-bit numbers are checked as they run, so one that didn't fit would panic and not wrap. Nor is there one claim that all of `generate` ends, since the prover can't show that of parallel loops that might panic.
