@@ -105,7 +105,7 @@ The digging isn't proved to connect the cave. That's **checked on every call,** 
 
 **Only tested:**
 - The cave, its entrance, its exit and any refusal are the same as those of the plain version in tests/plain.stet. That covers which pockets are filled, where passages go, and which cells are picked for the entrance and for an exit that ties. It's tried on generated designs, on drawn maps and on maps of two million cells.
-- Each of the search's shortcuts finds the same route as a slow model, on 30,000 scenes that are full of ties (test/searches.stet).
+- Each of the search's shortcuts finds the same route as a slow model, on 30,000 scenes that are full of ties (test/searches.sh).
 - `:cut_off` is only reported when no passage could join the two cells, `:too_little_floor` only when the plain version agrees, and the default settings give a roomy cave. The proofs would allow either refusal every time.
 - 78 saved seeds and settings give the caves that they always have. That's tried with AVX-512 if the processor has it, with AVX2 and with no vectors, each on 1, 2, 3 and 8 cores (test/saved_seeds.sh). No test runs on another family of processors.
 - `floor_count`, `drawing`, and what `Rule.parse` reads.

@@ -4,13 +4,13 @@
 // A shortcut's slip seldom changes a whole cave, since it takes a tie or a route of just the wrong
 // length. So these scenes have few chambers, often only one kind of rock, and any reach.
 import random { Rng }
-import ../boards { Layout }
-import ../chambers { Chambers, Id }
-import ../finder { Finder }
-import ../search { Arrival, Ground }
-import ../settings { Point }
-import ../survey { Survey }
-import ../window { Shortcut }
+import ../../boards { Layout }
+import ../../chambers { Chambers, Id }
+import ../../finder { Finder }
+import ../../search { Arrival, Ground }
+import ../../settings { Point }
+import ../../survey { Survey }
+import ../../window { Shortcut }
 
 type Cell = floor | soft | hard | locked
 
