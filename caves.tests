@@ -71,6 +71,13 @@ test "a room that doesn't fit is refused" {
   expect hall_with([Room.draw(7, 5, "#??\n???")]) succeeds
 }
 
+fn hall_with_centered(row: Str) -> Cave { hall_with([Room.draw((8 - row.size) / 2, 2, row)]) }
+
+test "a centered room may be wider than the map, but its locks may not" {
+  expect not hall_with_centered("????##????").is_floor(3, 2)
+  expect hall_with_centered("##########") fails :lock_outside_map(Point { x: -1, y: 2 })
+}
+
 test "rooms may overlap only where they agree" {
   wall = Room.draw(2, 2, "##")
   gap = Room.draw(3, 2, ".")
