@@ -19,7 +19,7 @@
 - `rock_percent` is rounded to the nearest 128th.
 - A side is from 3 to 2^28 - 1 cells, so that the number of cells fits a Size. Memory runs out long before both sides reach that. The searches number their blocks and pieces with 32 bits, so a map that needed over 250 GB could panic even on a machine that had it.
 - A cell's noise depends only on the seed and its position, so resizing a map keeps the noise that was there.
-- A room may lock rock in the outer wall, and its unlocked cells may hang over the map's edge.
+- A room may lock rock in the outer wall, and its unlocked cells may hang over any edge of the map, so its left and top may be negative.
 - If several locks are bad, the first one in the order of the rooms is reported.
 - Pockets are filled once, before any digging. A pocket that locked rock seals off is filled like any other.
 - A passage is the quickest route to other floor, where a random half of the rock takes five times as long to dig. Widening goes around locked rock, so a passage can be narrower there.

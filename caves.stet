@@ -17,6 +17,7 @@ import ./terrain { Terrain, obeys_locks }
 import ./boards { Layout }
 
 pub type Cell = rooms.Cell
+pub type Coordinate = rooms.Coordinate
 pub type Counts = rules.Counts
 pub type InvalidDrawing = rooms.InvalidDrawing
 pub type InvalidRule = rules.InvalidRule

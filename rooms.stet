@@ -8,6 +8,10 @@ pub data Lock { at: Point, cell: Cell }
 // The cells needn't form any particular shape, so an editor can list them directly.
 pub data Room { locks: List<Lock> }
 
+// A drawing may start outside the map, on any side. These limits only keep its cells' positions
+// within an Int.
+pub type Coordinate = Int where -(1 << 62) <= it <= 1 << 62
+
 // The line and the column count from 1, within the drawing.
 pub data InvalidDrawing { line: Int, column: Int }
 
@@ -19,7 +23,7 @@ InvalidDrawing is Shown {
 
 // Reads a drawing whose top left corner goes at (left, top). A # is locked rock and a dot is locked
 // floor. A ? or a space is left to the cave, as is whatever lies past the end of a line.
-pub fn Room.draw(left: Size, top: Size, drawing: Str) -> Room fails InvalidDrawing {
+pub fn Room.draw(left: Coordinate, top: Coordinate, drawing: Str) -> Room fails InvalidDrawing {
   spec lines = drawing.lines()
 
   claim never panics
