@@ -39,8 +39,26 @@ fn near_but_walled_off() -> Settings {
   Settings { width: 420, height: 400, rock_percent: 100, rooms }
 }
 
+// Locked walls fold the map into one lane, which is many times as long as the map's sides. There's
+// floor at the lane's start, and at one other cell.
+fn switchbacks(x: Int, y: Int, passage_radius: Size) -> Settings {
+  var rooms: List<Room> = [rectangle(1, 1, 1, 1), rectangle(x, y, x, y)]
+  for wall in 1..50 {
+    rooms.push(rectangle(2 - wall % 2, 3 * wall, 148 - wall % 2, 3 * wall, :rock))
+  }
+
+  Settings { width: 150, height: 151, rock_percent: 100, rooms, passage_radius }
+}
+
 fn main() -> u8 {
-  for (name, settings) in [("combs", combs()), ("near but walled off", near_but_walled_off())] {
+  maps = [
+    ("combs", combs()),
+    ("near but walled off", near_but_walled_off()),
+    ("a route through all the switchbacks", switchbacks(1, 149, 0)),
+    ("widening through all the switchbacks", switchbacks(5, 1, Size.largest())),
+  ]
+
+  for (name, settings) in maps {
     for seed in 0..3 {
       if not are_same(caves.generate(u64(seed), settings), plain.generate(u64(seed), settings)) {
         Log.line("{name}, seed {seed}: the caves differ")

@@ -207,6 +207,7 @@ fn Grid.trace_back(self, seed: u64, times: Map<Int, Int>, end: Int) -> List<Int>
 fn Grid.dig(edit self, routes: [Int], radius: Int) {
   var cells = Set.of(routes), front = copy routes
   for _ in 0..radius {
+    if front.is_empty() { break }
     for cell in replace(edit front, []) {
       for neighbor in @neighbors(cell) {
         if cells.has(neighbor) or not @is_passable(neighbor) { continue }
