@@ -1,5 +1,5 @@
-// Compares the package with the plain version on maps that are drawn to trip the search's
-// shortcuts, in ways that random maps seldom do. They're solid rock apart from the locked floor.
+// Compares the package with the plain version on maps that are drawn to trip its shortcuts, or to
+// pass any hidden limit, in ways that random maps seldom do.
 import caves { Cell, Lock, Point, Room, Settings }
 import ../tests/comparison { are_same }
 import ../tests/plain
@@ -50,12 +50,19 @@ fn switchbacks(x: Int, y: Int, passage_radius: Size) -> Settings {
   Settings { width: 150, height: 151, rock_percent: 100, rooms, passage_radius }
 }
 
+// Left of the wall is a pocket of over half a million cells, which has to be filled.
+fn vast_pocket() -> Settings {
+  rooms: List<Room> = [rectangle(790, 1, 790, 698, :rock), rectangle(795, 5, 795, 5)]
+  Settings { width: 800, height: 700, rock_percent: 0, rooms, min_chamber_size: 800 * 700 }
+}
+
 fn main() -> u8 {
   maps = [
     ("combs", combs()),
     ("near but walled off", near_but_walled_off()),
     ("a route through all the switchbacks", switchbacks(1, 149, 0)),
     ("widening through all the switchbacks", switchbacks(5, 1, Size.largest())),
+    ("a vast pocket", vast_pocket()),
   ]
 
   for (name, settings) in maps {

@@ -1,10 +1,9 @@
 // Compares the package with the plain version on random designs that are too large for a test's
 // own build. They have the long routes and the huge chambers that take the search's other paths.
 // An argument sets the number of designs.
-import caves { Lock, Point, Problem, Room, Rule, Settings, Stage }
+import caves { Lock, Point, Room, Rule, Settings, Stage }
 import random { Rng }
-import ../tests/comparison { are_same }
-import ../tests/plain
+import ../tests/comparison { agree }
 
 fn any_settings(edit rng: Rng) -> Settings {
   area = [5_000, 60_000, 60_000, 600_000][rng.below(4)]
@@ -46,20 +45,6 @@ fn any_rooms(edit rng: Rng, width: Int, height: Int) -> List<Room> {
   }
 
   rooms
-}
-
-fn problem_with(seed: u64, settings: Settings) -> Problem? {
-  _ = caves.generate(seed, settings) catch problem { return problem }
-  none
-}
-
-fn agree(seed: u64, settings: Settings) -> Bool {
-  expected = plain.generate(seed, settings) catch problem {
-    return problem_with(seed, settings) == problem
-  }
-
-  cave = caves.generate(seed, settings) catch _ { return false }
-  are_same(cave, expected)
 }
 
 fn main() -> u8 {

@@ -1,5 +1,5 @@
 // The scripts in test/ share this.
-import caves { Cave }
+import caves { Cave, Problem, Settings }
 import ./plain
 
 pub fn are_same(cave: Cave, expected: plain.Cave) -> Bool {
@@ -13,4 +13,19 @@ pub fn are_same(cave: Cave, expected: plain.Cave) -> Bool {
     and cave.exit == expected.exit
     and cave.exit_distance == expected.exit_distance
     and cave.floor_count() == expected.grid.floor.count(is_floor => is_floor)
+}
+
+fn problem_with(seed: u64, settings: Settings) -> Problem? {
+  _ = caves.generate(seed, settings) catch problem { return problem }
+  none
+}
+
+// Whether the package and the plain version give the same cave, or the same refusal.
+pub fn agree(seed: u64, settings: Settings) -> Bool {
+  expected = plain.generate(seed, settings) catch problem {
+    return problem_with(seed, settings) == problem
+  }
+
+  cave = caves.generate(seed, settings) catch _ { return false }
+  are_same(cave, expected)
 }
