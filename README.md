@@ -96,17 +96,19 @@ To time your own machine, run `stet build bench/levels.stet -o tmp/levels && tmp
 
 The digging isn't proved to connect the cave. That's **checked on every call,** by the walk that finds the exit, and it's that walk which is proved right. If a bug left some floor out, `generate` would panic and not return the cave.
 
+A `:cut_off` is **checked on every call** too. Before it's reported, a proved flood confirms that neither cell is locked rock, and that no passage could join them (barriers.stet). If a bug made a search give up, `generate` would panic and not blame your rooms.
+
 **Proved** of the steps on the way:
 - `Room.draw` locks each `#` and each dot at its place and nothing else, and only refuses a drawing that has an unknown symbol. No other cells are locked but the outer wall.
 - If you're told that a lock is outside the map, opens the outer wall or disagrees with another, that's true of the cell that's named.
 - Before pockets are filled and passages are dug, every cell is what your schedule makes of the seed's noise, in order, from its eight neighbors on the map. growth.stet says that a cell at a time. The hash that the noise comes from is only tested, and so is the way that `generate` goes on from there.
 - `Room.draw`, `Rule.parse`, `is_floor`, the noise, the schedule and the exit's walk never panic, unless memory runs out.
-- The schedule, the floods, the searches for routes, the widening and the exit's walk all end. Three loops have a limit that's checked as they run, so that a bug would panic and not hang: the rounds of digging, the flood of a small chamber, and tracing a route back.
+- The schedule, the floods, the searches for routes, the widening and the exit's walk all end. Four loops have a limit that's checked as they run, so that a bug would panic and not hang: the rounds of digging, the flood of a small chamber, tracing a route back, and the flood that confirms a `:cut_off`.
 
 **Only tested:**
-- The cave, its entrance, its exit and any refusal are the same as those of the plain version in tests/plain.stet. That covers which pockets are filled, where passages go, and which cells are picked for the entrance and for an exit that ties. It's tried on generated designs, on drawn maps and on maps of two million cells.
+- The cave, its entrance, its exit and any refusal are the same as those of the plain version in tests/plain.stet. That covers which pockets are filled, where passages go, and which cells are picked for the entrance and for an exit that ties. It's tried on generated designs, on patterns of locks with any rules, on drawn maps and on maps of two million cells.
 - Each of the search's shortcuts finds the same route as a slow model, on 30,000 scenes that are full of ties (test/searches.sh).
-- `:cut_off` is only reported when no passage could join the two cells, `:too_little_floor` only when the plain version agrees, and the default settings give a roomy cave. The proofs would allow either refusal every time.
+- The two cells of a `:cut_off` are floor that had to be joined, `:too_little_floor` is only reported when the plain version agrees, and the default settings give a roomy cave at 80 by 40. The proofs would allow `:too_little_floor` every time.
 - 78 saved seeds and settings give the caves that they always have. That's tried with AVX-512 if the processor has it, with AVX2 and with no vectors, each on 1, 2, 3 and 8 cores (test/saved_seeds.sh). No test runs on another family of processors.
 - `floor_count`, `drawing`, and what `Rule.parse` reads.
 - The longest allowed side works in both directions, and so does a map of more than 2^32 cells. That takes 8 GB, so slow/largest_maps.stet is run by hand.

@@ -2,6 +2,7 @@
 
 pub module
 
+import ./barriers
 import ./chambers { Chambers }
 import ./doors { Doors }
 import ./locks
@@ -84,15 +85,15 @@ pub fn generate(seed: u64, settings: Settings) -> Cave fails Problem {
     every steps in 0..result.exit_distance { not result.can_reach(result.exit, steps) }
   }
 
+  spec map = Layout { width: settings.width, height: settings.height }
+
   // Rooms are only refused for a fault that they have, at the cell that's named.
   claim if fails problem {
-    problem is :too_little_floor | :cut_off(_, _)
-      or locks.is_fault_of(
-        problem,
-        Layout { width: settings.width, height: settings.height },
-        settings.rooms,
-      )
+    problem is :too_little_floor | :cut_off(_, _) or locks.is_fault_of(problem, map, settings.rooms)
   }
+
+  // Two cells are only said to be cut off if no passage could join them.
+  claim if fails :cut_off(a, b) { barriers.are_cut_off(map, settings.rooms, a, b) }
 
   noise = Noise(seed)
   var terrain = Terrain.grown(noise, settings)
@@ -100,7 +101,14 @@ pub fn generate(seed: u64, settings: Settings) -> Cave fails Problem {
   var chambers = Chambers.of(layout, terrain.floor)
   largest =
     pockets.fill(edit terrain, edit chambers, settings.min_chamber_size) else fail :too_little_floor
-  passages.connect(edit terrain, chambers, largest, noise, settings.passage_radius)
+  passages.connect(edit terrain, chambers, largest, noise, settings.passage_radius) catch problem {
+    if problem is :cut_off(a, b)
+        and not barriers.separate(terrain.locks, a, b, proof_only(settings.rooms)) {
+      panic("a search missed a route")
+    }
+
+    fail problem
+  }
 
   proof obeys_locks(terrain)
   Doors { entrance, exit, distance } = doors.place(layout, terrain.floor, noise)

@@ -38,6 +38,7 @@ pub fn Terrain.grown(noise: Noise, settings: Settings) -> Terrain fails Problem 
   claim never panics
   claim if succeeds {
     result.locks.layout == layout
+      and result.locks.are_just(settings.rooms)
       and is_grown(layout, result.floor, noise, settings, steps_of(settings.schedule))
   }
 
