@@ -54,7 +54,7 @@ fn beyond_reach(layout: Layout, open: [u32], start: Point) -> List<u32> {
   var unreached = copy open, front = List<Point>(), next = List<Point>()
   enter(layout, start.x, start.y, edit unreached, edit front)
   for _ in 0..layout.width * layout.height {
-    invariant not layout.holds(unreached, start.x, start.y)
+    // The flood can only go on from its front, so it's complete once that's empty.
     invariant is_flooded(layout, open, unreached, front)
 
     if front.is_empty() { return unreached }

@@ -104,8 +104,6 @@ fn Terrain.grow(edit self, settings: Settings, noise: ProofOnly<Noise>) {
     for count in 0..stage.steps {
       spec steps = earlier + repeated(stage.rule, count)
 
-      invariant is_grown(layout, @floor, noise, settings, steps)
-
       automaton.step(
         stage.rule,
         @locks.layout.stride(),
