@@ -99,7 +99,7 @@ The digging isn't proved to connect the cave. That's **checked on every call,** 
 A `:cut_off` is **checked on every call** too. Before it's reported, a proved flood confirms that neither cell is locked rock, and that no passage could join them (barriers.stet). If a bug made a search give up, `generate` would panic and not blame your rooms.
 
 **Proved** of the steps on the way:
-- `Room.draw` locks each `#` and each dot at its place and nothing else, and only refuses a drawing that has an unknown symbol. No other cells are locked but the outer wall.
+- `Room.draw` locks each `#` and each dot at its place and nothing else, and only refuses a drawing that has an unknown symbol, at the line and column that it names. No other cells are locked but the outer wall.
 - If you're told that a lock is outside the map, opens the outer wall or disagrees with another, that's true of the cell that's named.
 - Before pockets are filled and passages are dug, every cell is what your schedule makes of the seed's noise, in order, from its eight neighbors on the map. growth.stet says that a cell at a time. The hash that the noise comes from is only tested, and so is the way that `generate` goes on from there.
 - `Room.draw`, `Rule.parse`, `is_floor`, the noise, the schedule and the exit's walk never panic, unless memory runs out.

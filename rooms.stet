@@ -50,6 +50,12 @@ pub fn Room.draw(left: Coordinate, top: Coordinate, drawing: Str) -> Room fails 
     any symbol in line.bytes { symbol is not '#' | '.' | '?' | ' ' }
   }
 
+  // The refusal points at such a symbol.
+  claim if fails invalid {
+    symbol_at(lines, invalid.column - 1, invalid.line - 1) is some(symbol)
+      and symbol is not '#' | '.' | '?' | ' '
+  }
+
   var locks = List<Lock>()
   for row, line in drawing.lines() {
     for column, symbol in line.bytes {
