@@ -2,7 +2,9 @@
 
 ## Open questions
 - SPEC.md doesn't say whether a diagonal step counts. Here it doesn't, so a cave can be played with four directions or with eight.
-- SPEC.md doesn't say what to do with a chamber that locked rock seals off, if it's no pocket and none of its floor is locked. It could be filled, but that might silently lose much of a cave, so it's refused.
+- SPEC.md doesn't say what to do with a chamber that locked rock seals off, if it's no pocket and none of its floor is locked. It could be filled, but that might silently lose much of a cave, so it's refused. A closed ring of rock around 6 by 6 unlocked cells is refused for about one seed in seven.
+- SPEC.md doesn't say whether the largest chamber can be a pocket. Here it can, so a small map may lose all its floor and be refused. With the defaults, that's 8% of seeds at 16 by 12, and every seed at 5 by 5. The largest chamber could be kept instead.
+- SPEC.md doesn't say whether each of a room's doors has to lead somewhere. Here digging stops once all floor connects, so a second door often faces rock. Each door could get a passage, but that would change saved seeds' caves.
 - SPEC.md gives no size. The package is meant for anything from one screen to some thousands of cells on a side.
 
 ## What must always hold
@@ -23,7 +25,6 @@
 - If several locks are bad, the first one in the order of the rooms is reported.
 - Pockets are filled once, before any digging. A pocket that locked rock seals off is filled like any other.
 - A passage is the quickest route to other floor, where a random half of the rock takes five times as long to dig. Widening goes around locked rock, so a passage can be narrower there.
-- Digging stops once all floor connects, so a room's second door may lead nowhere.
 - The seed picks a corner, and the entrance is the floor cell nearest to it. If several cells tie for the exit, it's the first in reading order.
 - The entrance or the exit may be on a room's floor.
 - There's no least distance to the exit. A game that needs one can test `exit_distance`, and try another seed.

@@ -58,6 +58,8 @@ For a larger demo, run `stet build demo/main.stet -o tmp/demo && tmp/demo 7`, wi
 | `min_chamber_size` | 12 | A chamber with fewer cells is filled, unless it has locked floor. |
 | `passage_radius` | 1 | How many cells are dug on each side of a passage's middle line. |
 
+A side has to be at least 3, `rock_percent` from 0 to 100, and the steps, the chamber size and the radius at least 0. A number outside its type's range panics where you pass it, so check one that a player typed, as with `caves.Side.of(n)`.
+
 The rule `B5678/S45678` says that floor becomes rock if 5 to 8 of its eight neighbors are rock, that rock stays if 4 to 8 are, and that every other cell becomes floor. `Rule.smooth()`, `pillars()`, `caverns()` and `erode()` are built in.
 
 ## When there's no cave
@@ -67,7 +69,7 @@ The rule `B5678/S45678` says that floor becomes rock if 5 to 8 of its eight neig
 | `:floor_on_outer_wall(at)` | A room would open the outer wall. |
 | `:locks_disagree(at)` | Two rooms overlap, one with rock and one with floor. |
 | `:cut_off(a, b)` | Locked rock separates two floor cells, as when a room has no door. |
-| `:too_little_floor` | Fewer than two floor cells were left. Try less rock, or another seed. |
+| `:too_little_floor` | Fewer than two floor cells were left. Try less rock, a smaller `min_chamber_size`, or another seed. |
 
 ## Speed
 Cells are bits, and the rules and the searches move 512 of them at a time with AVX-512, or 256 with AVX2. A map of more than about half a million cells also uses several cores, which never changes the cave. To keep it to one, set `STET_CORES=1`.
@@ -84,7 +86,9 @@ These times are for all of `generate`, on four cores of an AMD EPYC server with 
 
 bench/levels.stet makes a game's batch of 2,108 levels, from 256 to 4096 cells on a side, and reads all of their 370 million cells. That takes 0.7 to 1 s, and peaks at about 55 MB. It takes about a third longer without AVX-512, or with one core. Reading is quickest a row at a time, where the compiler can vectorize your calls of `is_floor`.
 
-With the defaults it needs about 1.5 bytes a cell while it runs, and a map that needs many passages takes about 2.5. Noise that no rule has smoothed can take 15, and a map that's only a few cells high or wide takes more, since cells are kept in blocks of 16 by 32. The finished cave takes a bit a cell.
+With the defaults it needs about 1.5 bytes a cell while it runs, and a map that needs many passages takes about 2.5. A few rooms far apart in solid rock take about 6. Noise that no rule has smoothed takes 15, or about 30 if it's mostly rock, and a rule that leaves specks of floor can take more than that. A map that's only a few cells high or wide takes more too, since cells are kept in blocks of 16 by 32. The finished cave takes a bit a cell.
+
+Each chamber searches for its own route, so it's slow if locked walls keep many of them far from any other floor. With 2,000 walled lanes that open into solid rock, and a chamber at the end of each, 4096 × 4096 takes 18 s. With 64 lanes it takes 0.4 s.
 
 To time your own machine, run `stet build bench/levels.stet -o tmp/levels && tmp/levels`, or for the table, `stet build test/large_maps.stet -o tmp/bench && tmp/bench 1024`.
 
@@ -103,7 +107,7 @@ A `:cut_off` is **checked on every call** too. Before it's reported, a proved fl
 - If you're told that a lock is outside the map, opens the outer wall or disagrees with another, that's true of the cell that's named.
 - Before pockets are filled and passages are dug, every cell is what your schedule makes of the seed's noise, in order, from its eight neighbors on the map. growth.stet says that a cell at a time. The hash that the noise comes from is only tested, and so is the way that `generate` goes on from there.
 - `Room.draw`, `Rule.parse`, `is_floor`, the noise, the schedule and the exit's walk never panic, unless memory runs out.
-- The schedule, the floods, the searches for routes, the widening and the exit's walk all end. Four loops have a limit that's checked as they run, so that a bug would panic and not hang: the rounds of digging, the flood of a small chamber, tracing a route back, and the flood that confirms a `:cut_off`.
+- The schedule, the floods, each search for a route, the widening and the exit's walk all end. Four loops have a limit that's checked as they run, so that a bug would panic and not hang: the rounds of digging, the flood of a small chamber, tracing a route back, and the flood that confirms a `:cut_off`.
 
 **Only tested:**
 - The cave, its entrance, its exit and any refusal are the same as those of the plain version in tests/plain.stet. That covers which pockets are filled, where passages go, and which cells are picked for the entrance and for an exit that ties. It's tried on generated designs, on patterns of locks with any rules, on drawn maps and on maps of two million cells.
@@ -113,4 +117,4 @@ A `:cut_off` is **checked on every call** too. Before it's reported, a proved fl
 - `floor_count`, `drawing`, and what `Rule.parse` reads.
 - The longest allowed side works in both directions, and so does a map of more than 2^32 cells. That takes 8 GB, so slow/largest_maps.stet is run by hand.
 
-It isn't proved that tracking chambers, digging or choosing the entrance never panics. Their indexes and their 32-bit numbers are checked as they run, so one that didn't fit would panic and not wrap. Nor is there one claim that all of `generate` ends, since the prover can't show that of parallel loops that might panic.
+It isn't proved that tracking chambers, digging or choosing the entrance never panics. Their indexes and their 32-bit numbers are checked as they run, so one that didn't fit would panic and not wrap. Nor is there one claim that all of `generate` ends, since the prover can't show that of parallel loops that might panic. The code that shares work among cores has no such claim, and nor does the joining of dug cells to their chambers (`Strip.add`).

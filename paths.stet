@@ -46,7 +46,7 @@ pub proof fn stays_within(maze: Maze, x: Int, y: Int, steps: Int, more: Int) {
   }
 }
 
-// Returns the cell before this one on a shortest walk.
+// A shortest walk comes from a neighbor that's one step nearer.
 pub proof fn step_back(maze: Maze, x: Int, y: Int, steps: Int) {
   require maze.is_at(x, y, steps), steps > 0
   claim maze.is_at(x, y - 1, steps - 1)
