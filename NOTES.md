@@ -1,12 +1,5 @@
 # Notes
 
-## Open questions
-- SPEC.md doesn't say whether a diagonal step counts. Here it doesn't, so a cave can be played with four directions or with eight.
-- SPEC.md doesn't say what to do with a chamber that locked rock seals off, if it's no pocket and none of its floor is locked. It could be filled, but that might silently lose much of a cave, so it's refused. A closed ring of rock around 6 by 6 unlocked cells is refused for about one seed in seven.
-- SPEC.md doesn't say whether the largest chamber can be a pocket. Here it can, so a small map may lose all its floor and be refused. With the defaults, that's 8% of seeds at 16 by 12, and every seed at 5 by 5. The largest chamber could be kept instead.
-- SPEC.md doesn't say whether each of a room's doors has to lead somewhere. Here digging stops once all floor connects, so a second door often faces rock. Each door could get a passage, but that would change saved seeds' caves.
-- SPEC.md gives no size. The package is meant for anything from one screen to some thousands of cells on a side.
-
 ## What must always hold
 1. I can walk from the entrance to every floor cell, or else I get no cave and am told why.
 2. A cell that I locked is exactly as I drew it.
@@ -15,8 +8,12 @@
 5. The entrance and the exit are two different floor cells, and no cell is a longer walk from the entrance than the exit.
 6. I'm not refused a cave whose chambers could have been joined.
 7. A seed that I saved gives the same cave in later versions of the package.
+8. With `fill_sealed` on, I'm only told `:cut_off` when floor that I locked is sealed off from the kept part.
+9. A seed and settings that give a cave with `fill_sealed` off give the very same cave with it on.
 
 ## Other rules
+- A diagonal step doesn't count, so a cave can be played with four directions or with eight.
+- The package is for maps from one screen to some thousands of cells on a side. Thousands of locked lanes may be slow.
 - The rules count locked cells and the outer wall as neighbors, like any others.
 - `rock_percent` is rounded to the nearest 128th.
 - A side is from 3 to 2^28 - 1 cells, so that the number of cells fits a Size. Memory runs out long before both sides reach that. The searches number their blocks and pieces with 32 bits, so a map that needed over 250 GB could panic even on a machine that had it.
@@ -24,6 +21,13 @@
 - A room may lock rock in the outer wall, and its unlocked cells may hang over any edge of the map, so its left and top may be negative.
 - If several locks are bad, the first one in the order of the rooms is reported.
 - Pockets are filled once, before any digging. A pocket that locked rock seals off is filled like any other.
+- The largest chamber can be a pocket, so a small map may lose all its floor and be refused.
+- With `fill_sealed` off, which is the default, a cave is refused if locked rock separates two of the chambers that are left.
+- Locked rock and the outer wall divide the other cells into parts. Two cells are in the same part if a passage could join them.
+- With `fill_sealed` on, one part is kept, after pockets are filled and before any digging. Of the parts that still have floor, it's the one with the most cells, rock and floor alike. In a tie, it's the one whose first cell comes first in reading order.
+- If another part has locked floor, that's a `:cut_off`, which names the first such locked cell in reading order, and then the kept part's first floor cell.
+- Otherwise the other parts' floor is filled as if it were pockets. So the main chamber is the largest one that's left, and a kept part with just one floor cell gets `:too_little_floor`.
+- A dot in a room's wall is locked floor like any other. It can be reached, and it may face rock.
 - A passage is the quickest route to other floor, where a random half of the rock takes five times as long to dig. Widening goes around locked rock, so a passage can be narrower there.
 - The seed picks a corner, and the entrance is the floor cell nearest to it. If several cells tie for the exit, it's the first in reading order.
 - The entrance or the exit may be on a room's floor.
