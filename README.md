@@ -60,6 +60,10 @@ For a larger demo, run `stet build demo/main.stet -o tmp/demo && tmp/demo 7`, wi
 
 A side has to be at least 3, `rock_percent` from 0 to 100, and the steps, the chamber size and the radius at least 0. A number outside its type's range panics where you pass it, so check one that a player typed, as with `caves.Side.of(n)`.
 
+**A small map needs a smaller `min_chamber_size`.** Even the largest chamber is filled if it's under that size. With the defaults, 8% of seeds at 16 by 12 get `:too_little_floor`, and every seed at 5 by 5.
+
+A dot in a room's wall is locked floor like any other. It can be reached, but it may face rock, since digging stops once all floor connects.
+
 The rule `B5678/S45678` says that floor becomes rock if 5 to 8 of its eight neighbors are rock, that rock stays if 4 to 8 are, and that every other cell becomes floor. `Rule.smooth()`, `pillars()`, `caverns()` and `erode()` are built in.
 
 ## When there's no cave

@@ -98,6 +98,12 @@ test "a pocket is filled if it's under the size, unless it has locked floor" {
   expect cave.floor_count() == 4 and cave.is_floor(2, 2)
 }
 
+test "the largest chamber can be a pocket" {
+  settings = Settings { width: 5, height: 5, rock_percent: 0, schedule: [] }
+  expect generate(1, settings) fails :too_little_floor
+  expect generate(1, Settings { ..settings, min_chamber_size: 9 }).floor_count() == 9
+}
+
 // The noise is all rock, so the only floor is the rooms' and the passages'.
 fn rock_with(take rooms: List<Room>, passage_radius: Size = 0) -> Cave {
   generate(1, Settings { width: 12, height: 7, rock_percent: 100, rooms, passage_radius })
@@ -137,6 +143,11 @@ test "a passage goes around a room to reach its door" {
     ###...######
     ############
     """
+}
+
+test "a dot in a room's wall may face rock" {
+  cave = rock_with([Room.draw(3, 2, "###\n...\n###"), Room.draw(1, 3, ".")])
+  expect cave.outline().lines()[3] == "#.....######"
 }
 
 test "widening doesn't reach through a locked wall" {
