@@ -4,6 +4,7 @@
 // This only runs once generation has failed, so it goes a cell at a time.
 import ./boards { Layout }
 import ./locks { Locks, is_drawn }
+import ./problem { Problem }
 import ./rooms { Room }
 import ./settings { Point }
 
@@ -30,8 +31,18 @@ spec fn can_dig(layout: Layout, rooms: [Room], start: Point, x: Int, y: Int, ste
     or can_dig(layout, rooms, start, x + 1, y, steps - 1)
 }
 
+// Panics if the problem is a :cut_off that isn't true.
+pub fn confirm(problem: Problem, locks: Locks, rooms: ProofOnly<List<Room>>) {
+  proved require locks.are_just(rooms)
+  claim if problem is :cut_off(a, b) { are_cut_off(locks.layout, rooms, a, b) }
+
+  if problem is :cut_off(a, b) and not separate(locks, a, b, rooms) {
+    panic("floor that could be joined was said to be cut off")
+  }
+}
+
 // Returns whether the locks cut a off from b.
-pub fn separate(locks: Locks, a: Point, b: Point, rooms: ProofOnly<List<Room>>) -> Bool {
+fn separate(locks: Locks, a: Point, b: Point, rooms: ProofOnly<List<Room>>) -> Bool {
   proved require locks.are_just(rooms)
   claim terminates
   claim if result { are_cut_off(locks.layout, rooms, a, b) }

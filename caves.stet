@@ -13,6 +13,7 @@ import ./pockets
 import ./problem
 import ./rooms
 import ./rules
+import ./sealed
 import ./settings as model
 import ./terrain { Terrain, obeys_locks }
 import ./boards { Layout }
@@ -99,14 +100,24 @@ pub fn generate(seed: u64, settings: Settings) -> Cave fails Problem {
   var terrain = Terrain.grown(noise, settings)
   layout = terrain.locks.layout
   var chambers = Chambers.of(layout, terrain.floor)
-  largest =
+  var main_cell =
     pockets.fill(edit terrain, edit chambers, settings.min_chamber_size) else fail :too_little_floor
-  passages.connect(edit terrain, chambers, largest, noise, settings.passage_radius) catch problem {
-    if problem is :cut_off(a, b)
-        and not barriers.separate(terrain.locks, a, b, proof_only(settings.rooms)) {
-      panic("a search missed a route")
+  if settings.fill_sealed {
+    main_cell = sealed.fill(edit terrain, edit chambers, settings.rooms) catch problem {
+      barriers.confirm(problem, terrain.locks, proof_only(settings.rooms))
+      fail problem
     }
+  }
 
+  passages.connect(
+    edit terrain,
+    chambers,
+    main_cell,
+    noise,
+    settings.passage_radius,
+  ) catch problem {
+    if settings.fill_sealed { panic("a search missed a route within the kept part") }
+    barriers.confirm(problem, terrain.locks, proof_only(settings.rooms))
     fail problem
   }
 

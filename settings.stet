@@ -30,4 +30,7 @@ pub data Settings {
   min_chamber_size: Size = 12,
   // How many cells are dug out on each side of a passage's middle line.
   passage_radius: Size = 1,
+  // Whether to fill the floor that locked rock seals off, and not refuse the cave for it. Locked
+  // floor that's sealed off is refused either way.
+  fill_sealed: Bool = false,
 }
