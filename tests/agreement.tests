@@ -47,9 +47,16 @@ test "each count by itself, for floor and for rock" {
 
 test "designs with rooms" (seed: u64) { expect_agreement(seed, designs.from_seed(seed)) }
 
+test "divided designs, with fill_sealed and without" (seed: u64) {
+  expect_agreement(seed, designs.divided(seed))
+  expect_agreement(seed, Settings { ..designs.divided(seed), fill_sealed: false })
+}
+
 type Coordinate = Int where -1 <= it <= 5
 
 test "any locks, even ones that have to be refused" (cells: List<(Coordinate, Coordinate, Cell)>) {
   locks = cells.map(((x, y, cell)) => Lock { at: Point { x, y }, cell })
-  expect_agreement(1, Settings { width: 5, height: 5, rooms: [Room { locks }] })
+  settings = Settings { width: 5, height: 5, rooms: [Room { locks }] }
+  expect_agreement(1, settings)
+  expect_agreement(1, Settings { ..settings, fill_sealed: true })
 }

@@ -18,6 +18,29 @@ pub fn from_seed(seed: u64) -> Settings {
   }
 }
 
+// The same, with fill_sealed on, and with straight or diagonal walls right across the map. The
+// rooms are left as they are, so one may open a wall.
+pub fn divided(seed: u64) -> Settings {
+  var rng = random.new(~seed), settings = Settings { ..from_seed(seed), fill_sealed: true }
+  taken = Set.of(settings.rooms.flat_map(room => room.locks.map(lock => lock.at)))
+  for _ in 0..rng.between(1, 3) {
+    through = Point { x: rng.below(settings.width), y: rng.below(settings.height) }
+    (dx, dy) = [(1, 0), (0, 1), (1, 1), (-1, 1)][rng.below(4)]
+    var locks = List<Lock>()
+    for y in 0..settings.height {
+      for x in 0..settings.width {
+        at = Point { x, y }
+        is_on_wall = (x - through.x) * dy == (y - through.y) * dx
+        if is_on_wall and not taken.has(at) { locks.push(Lock { at, cell: :rock }) }
+      }
+    }
+
+    settings.rooms.push(Room { locks })
+  }
+
+  settings
+}
+
 fn any_stage(edit rng: Rng) -> Stage {
   odd_rule = Rule { birth: u16(rng.below(512)), survival: u16(rng.below(512)) }
   rules = [Rule.smooth(), Rule.smooth(), Rule.pillars(), Rule.caverns(), Rule.erode(), odd_rule]

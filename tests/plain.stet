@@ -47,6 +47,7 @@ pub fn generate(seed: u64, settings: Settings) -> Cave fails Problem {
   }
 
   grid.fill_pockets(settings.min_chamber_size)
+  if settings.fill_sealed { grid.fill_sealed() }
   grid.connect(seed, settings.passage_radius)
   place_doors(grid, seed)
 }
@@ -101,29 +102,33 @@ fn Grid.neighbors(self, cell: Int) -> [Int; 4] {
   [cell - @width, cell + 1, cell + @width, cell - 1]
 }
 
-// Lists the cells of each chamber. A chamber's first cell in reading order comes first in its list,
-// and the chambers are in the order of those cells.
-fn Grid.chambers(self) -> List<List<Int>> {
-  var chambers = List<List<Int>>(), is_seen = List.filled(@floor.size, false)
+fn Grid.chambers(self) -> List<List<Int>> { @groups(cell => @floor[cell]) }
+
+fn Grid.parts(self) -> List<List<Int>> { @groups(cell => @is_passable(cell)) }
+
+// Lists each group of open cells that connect. A group's first cell in reading order comes first in
+// its list, and the groups are in the order of those cells.
+fn Grid.groups(self, is_open: fn(Int) -> Bool) -> List<List<Int>> {
+  var groups = List<List<Int>>(), is_seen = List.filled(@floor.size, false)
   for first in 0..@floor.size {
-    if not @floor[first] or is_seen[first] { continue }
-    var chamber: List<Int> = [first], done = 0
+    if not is_open(first) or is_seen[first] { continue }
+    var group: List<Int> = [first], done = 0
     is_seen[first] = true
-    while done < chamber.size {
-      for neighbor in @neighbors(chamber[done]) {
-        if @floor[neighbor] and not is_seen[neighbor] {
+    while done < group.size {
+      for neighbor in @neighbors(group[done]) {
+        if is_open(neighbor) and not is_seen[neighbor] {
           is_seen[neighbor] = true
-          chamber.push(neighbor)
+          group.push(neighbor)
         }
       }
 
       done += 1
     }
 
-    chambers.push(chamber)
+    groups.push(group)
   }
 
-  chambers
+  groups
 }
 
 fn Grid.fill_pockets(edit self, min_size: Int) {
@@ -132,6 +137,18 @@ fn Grid.fill_pockets(edit self, min_size: Int) {
       for cell in chamber { @set(cell, false) }
     }
   }
+}
+
+fn Grid.fill_sealed(edit self) fails Problem {
+  with_floor = @parts().filter(part => part.any(cell => @floor[cell]))
+  kept = with_floor.min_by(part => (-part.size, part[0])) else fail :too_little_floor
+  others = with_floor.filter(part => part[0] != kept[0]).flat_map(part => copy part)
+  if others.filter(cell => @locks[cell] is some(:floor)).min() is some(locked) {
+    first_floor = kept.filter(cell => @floor[cell]).min() else panic("the kept part has floor")
+    fail :cut_off(@point(locked), @point(first_floor))
+  }
+
+  for cell in others { @set(cell, false) }
 }
 
 fn Grid.connect(edit self, seed: u64, radius: Int) fails Problem {

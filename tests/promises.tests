@@ -1,5 +1,5 @@
 // Checks the rules in NOTES.md from a player's side, with no help from the plain version.
-import caves { Cave, Point, Problem, Settings }
+import caves { Cave, Lock, Point, Problem, Settings }
 import ./designs
 
 // Returns the number of steps to each cell that can be reached.
@@ -48,14 +48,14 @@ fn expect_fair_refusal(problem: Problem, settings: Settings) {
     })
 
     expect not rock.has(from) and not rock.has(to) and not reach.has(to)
+    if settings.fill_sealed { expect locks.has(Lock { at: from, cell: :floor }) }
   } else {
     expect problem is :too_little_floor and locks.count(lock => lock.cell is :floor) < 2
   }
 }
 
 // Returns whether there was a cave.
-fn expect_promises_kept(seed: u64) -> Bool {
-  settings = designs.from_seed(seed)
+fn expect_promises_kept(seed: u64, settings: Settings) -> Bool {
   cave = caves.generate(seed, settings) catch problem {
     expect_fair_refusal(problem, settings)
     return false
@@ -66,13 +66,36 @@ fn expect_promises_kept(seed: u64) -> Bool {
 }
 
 test "any design gives a playable cave, or a true reason" (seed: u64) {
-  _ = expect_promises_kept(seed)
+  _ = expect_promises_kept(seed, designs.from_seed(seed))
 }
 
 test "most designs give a cave, and some are refused" {
   var count = 0
-  for seed in 0..200 { count += Int(expect_promises_kept(u64(seed))) }
+  for seed in 0..200 {
+    count += Int(expect_promises_kept(u64(seed), designs.from_seed(u64(seed))))
+  }
+
   expect 120 < count < 200
+}
+
+test "with fill_sealed, a divided design gives a playable cave, or a true reason" (seed: u64) {
+  _ = expect_promises_kept(seed, designs.divided(seed))
+}
+
+test "fill_sealed rescues many divided designs, and changes no cave that didn't need it" {
+  var rescued = 0, unchanged = 0
+  for seed in u64(0)..200 {
+    settings = designs.divided(seed)
+    unfilled = caves.generate(seed, Settings { ..settings, fill_sealed: false }) catch _ {
+      rescued += Int(expect_promises_kept(seed, settings))
+      continue
+    }
+
+    expect caves.generate(seed, settings).drawing() == unfilled.drawing()
+    unchanged += 1
+  }
+
+  expect rescued == 81 and unchanged == 32
 }
 
 test "the default settings give a roomy cave with a distant exit" {
