@@ -3,7 +3,7 @@
 // the number of designs.
 import caves { Cell, Lock, Point, Room, Rule, Settings, Stage }
 import random { Rng }
-import ../tests/comparison { agree }
+import ../tests/comparison { agree_both_ways }
 
 type Pattern = blank | grid | diagonals | rings | switchbacks | posts
 
@@ -71,7 +71,7 @@ fn main() -> u8 {
 
   for seed in 0..count {
     var rng = random.new(u64(seed))
-    if not agree(u64(seed), any_settings(edit rng)) {
+    if not agree_both_ways(u64(seed), any_settings(edit rng)) {
       Log.line("design {seed}: the caves differ")
       return 1
     }

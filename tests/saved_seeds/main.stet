@@ -17,6 +17,7 @@ fn designs(width: caves.Side, height: caves.Side) -> List<(Text, Settings)> {
   usual = Settings { width, height }
   shrines = List.filled_by(3, n => Room.draw(2 + n * (width - 12) / 2, height / 2 - 2, shrine))
   ends: List<Room> = [Room.draw(1, 1, "."), Room.draw(width - 2, height - 2, ".")]
+  wall = Room.draw(width / 3, 0, "#\n".repeat(height))
   [
     ("defaults", usual),
     ("open", Settings { ..usual, rock_percent: 40 }),
@@ -34,6 +35,7 @@ fn designs(width: caves.Side, height: caves.Side) -> List<(Text, Settings)> {
     ("rooms", Settings { ..usual, rock_percent: 54, rooms: shrines }),
     ("one tunnel", Settings { ..usual, rock_percent: 100, rooms: ends }),
     ("no door", Settings { ..usual, rooms: [Room.draw(width / 2, height / 2, vault)] }),
+    ("sealed third", Settings { ..usual, rooms: [wall], fill_sealed: true }),
   ]
 }
 

@@ -1,0 +1,49 @@
+// Times fill_sealed on maps whose parts cross many blocks and strips, and compares the caves and
+// the refusals with the plain version's.
+import caves { Coordinate, Room, Settings }
+import ../tests/comparison { agree }
+
+fn hollow_block(left: Coordinate, top: Coordinate, inside: Size) -> Room {
+  edge = "#".repeat(inside + 2) + "\n"
+  Room.draw(left, top, edge + "#{"?".repeat(inside)}#\n".repeat(inside) + edge)
+}
+
+fn square(side: caves.Side, take rooms: List<Room>) -> Settings {
+  Settings { width: side, height: side, rooms, fill_sealed: true }
+}
+
+fn hundred_blocks(inside: Size) -> Settings {
+  square(4096, List.filled_by(100, n => hollow_block(n % 10 * 400 + 50, n / 10 * 400 + 50, inside)))
+}
+
+// Each comes with whether it should give a cave.
+fn cases() -> List<(Text, Settings, Bool)> {
+  halving = Room.draw(500, 0, "#\n".repeat(1001))
+  [
+    ("a hundred small hollow blocks", hundred_blocks(10), true),
+    ("a hundred large hollow blocks", hundred_blocks(350), true),
+    ("a block that holds most of the map", square(1001, [hollow_block(50, 50, 900)]), true),
+    ("equal halves", square(1001, [halving]), true),
+    ("halves that differ by a cell", square(1001, [halving, Room.draw(1, 999, "#")]), true),
+    ("locked floor in the second half", square(1001, [halving, Room.draw(999, 999, ".")]), false),
+  ]
+}
+
+fn gives_cave(settings: Settings) -> Bool {
+  _ = caves.generate(1, settings) catch _ { return false }
+  true
+}
+
+fn main() -> u8 {
+  for (name, settings, should_give_cave) in cases() {
+    start = Clock.monotonic()
+    gave_cave = gives_cave(settings)
+    Console.print("{name}: {(Clock.monotonic() - start).ms()} ms")
+    if gave_cave != should_give_cave or not agree(1, settings) {
+      Log.line("{name}: the outcome is wrong")
+      return 1
+    }
+  }
+
+  0
+}
