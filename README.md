@@ -114,7 +114,7 @@ To time your own machine, run `stet build bench/levels.stet -o tmp/levels && tmp
 
 The digging isn't proved to connect the cave. That's **checked on every call,** by the walk that finds the exit, and it's that walk which is proved right. If a bug left some floor out, `generate` would panic and not return the cave.
 
-A `:cut_off` is **checked on every call** too. Before it's reported, a proved flood confirms that neither cell is locked rock, and that no passage could join them (barriers.stet). If a bug made a search give up, `generate` would panic and not blame your rooms.
+A `:cut_off` is **checked on every call** too. Before it's reported, a proved flood confirms that neither cell is locked rock, and that no passage could join them (barriers.stet). If a bug made a search give up, `generate` would panic and not blame your rooms. With `fill_sealed` on, it's also proved that the first cell is floor that you locked. A search that gave up while digging would then panic too.
 
 **Proved** of the steps on the way:
 - `Room.draw` locks each `#` and each dot at its place and nothing else, and only refuses a drawing that has an unknown symbol, at the line and column that it names. No other cells are locked but the outer wall.
@@ -125,7 +125,8 @@ A `:cut_off` is **checked on every call** too. Before it's reported, a proved fl
 
 **Only tested:**
 - The cave, its entrance, its exit and any refusal are the same as those of the plain version in tests/plain.stet. That covers which pockets are filled, where passages go, and which cells are picked for the entrance and for an exit that ties. It's tried on generated designs, on patterns of locks with any rules, on drawn maps and on maps of two million cells.
-- Each of the search's shortcuts finds the same route as a slow model, on 30,000 scenes that are full of ties (test/searches.sh).
+- With `fill_sealed` on, the same comparison covers which part is kept, what's filled, and that a `:cut_off` names the first sealed lock and the kept part's first floor. It's also only tested that turning it on changes no cave that you'd get without it.
+ finds the same route as a slow model, on 30,000 scenes that are full of ties (test/searches.sh).
 - The two cells of a `:cut_off` are floor that had to be joined, `:too_little_floor` is only reported when the plain version agrees, and the default settings give a roomy cave at 80 by 40. The proofs would allow `:too_little_floor` every time.
 - 84 saved seeds and settings give the caves that they always have. That's tried with AVX-512 if the processor has it, with AVX2 and with no vectors, each on 1, 2, 3 and 8 cores (test/saved_seeds.sh). No test runs on another family of processors.
 - `floor_count`, `drawing`, and what `Rule.parse` reads.

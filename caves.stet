@@ -96,6 +96,11 @@ pub fn generate(seed: u64, settings: Settings) -> Cave fails Problem {
   // Two cells are only said to be cut off if no passage could join them.
   claim if fails :cut_off(a, b) { barriers.are_cut_off(map, settings.rooms, a, b) }
 
+  // With fill_sealed, the first of them is floor that a room locked.
+  claim if fails :cut_off(a, _) {
+    if settings.fill_sealed { locks.is_drawn(settings.rooms, a.x, a.y, :floor) }
+  }
+
   noise = Noise(seed)
   var terrain = Terrain.grown(noise, settings)
   layout = terrain.locks.layout

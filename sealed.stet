@@ -4,6 +4,7 @@
 // there would be if all other rock were dug out, so they're found in the same way. They aren't the
 // parts of a strip, which only Chambers sees.
 import ./chambers { Chambers, Id }
+import ./locks { is_drawn }
 import ./pockets
 import ./problem { Problem }
 import ./rooms { Room }
@@ -14,7 +15,9 @@ import ./terrain { Terrain }
 // Returns the first cell of the largest chamber that's left. There has to be some floor.
 pub fn fill(edit terrain: Terrain, edit chambers: Chambers, rooms: [Room]) -> Point fails Problem {
   claim terrain.locks == old terrain.locks
-  claim if fails problem { problem is :cut_off(_, _) }
+  claim if fails problem {
+    problem is :cut_off(at, _) and is_drawn(rooms, at.x, at.y, :floor)
+  }
 
   parts = Chambers.of(terrain.locks.layout, terrain.locks.passable)
   part_tallies = parts.tally(terrain.locks.floor)
@@ -37,6 +40,8 @@ pub fn fill(edit terrain: Terrain, edit chambers: Chambers, rooms: [Room]) -> Po
 
 // The first is in reading order, whatever order the rooms are in.
 fn first_locked_floor_outside(kept: Id, parts: Chambers, rooms: [Room]) -> Point? {
+  claim if result is some(at) { is_drawn(rooms, at.x, at.y, :floor) }
+
   var first: Point? = none
   for room in rooms {
     for lock in room.locks {
