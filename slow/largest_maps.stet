@@ -10,7 +10,7 @@ const longest = (1 << 28) - 1
 const huge = 66_000
 
 // Two cells in the bottom right corner, with only a straight passage between them.
-fn has_last_passage(width: caves.Side, height: caves.Side) -> Bool {
+fn has_last_passage(width: caves.Side, height: caves.Side, fill_sealed: Bool = false) -> Bool {
   is_wide = width >= height
   last = Point { x: width - 2, y: height - 2 }
   first = if is_wide {
@@ -24,7 +24,8 @@ fn has_last_passage(width: caves.Side, height: caves.Side) -> Bool {
     rooms.push(Room.draw(first.x - 1, first.y - 1, "#".repeat(102) + "\n#"))
   }
 
-  cave = caves.generate(1, Settings { width, height, rock_percent: 100, schedule: [], rooms })
+  settings = Settings { width, height, rock_percent: 100, schedule: [], rooms, fill_sealed }
+  cave = caves.generate(1, settings)
   cave.floor_count() == 101 and cave.exit_distance == 100 and has_doors_at(cave, first, last)
 }
 
@@ -38,6 +39,13 @@ fn has_roomy_cave(side: caves.Side) -> Bool {
   side * side / 2 < cave.floor_count() < side * side * 2 / 3 and cave.exit_distance > side * 3 / 2
 }
 
+// The wall's right has just over 2^32 cells, so a count that wrapped would keep its left.
+fn keeps_larger_part() -> Bool {
+  rooms: List<Room> = [Room.draw(700, 0, "#\n".repeat(huge))]
+  cave = caves.generate(1, Settings { width: huge, height: huge, rooms, fill_sealed: true })
+  cave.entrance.x > 700 and cave.floor_count() > huge * huge / 2
+}
+
 fn report(name: Str, is_right: Bool) -> Bool {
   Console.print("{name}: {if is_right { "right" } else { "wrong" }}")
   is_right
@@ -49,6 +57,9 @@ fn main() -> u8 {
     report("wide", has_last_passage(longest, 3)),
     report("square", has_last_passage(huge, huge)),
     report("square, with the defaults", has_roomy_cave(huge)),
+    report("tall, with fill_sealed", has_last_passage(3, longest, fill_sealed: true)),
+    report("wide, with fill_sealed", has_last_passage(longest, 3, fill_sealed: true)),
+    report("square, with fill_sealed", keeps_larger_part()),
   ]
 
   if are_right.has(false) { 1 } else { 0 }
