@@ -104,6 +104,8 @@ With the defaults it needs about 1.5 bytes a cell while it runs, and a map that 
 
 Each chamber searches for its own route, so it's slow if locked walls keep many of them far from any other floor. With 2,000 walled lanes that open into solid rock, and a chamber at the end of each, 4096 × 4096 takes 18 s. With 64 lanes it takes 0.4 s.
 
+With `fill_sealed` on, 4096 × 4096 with a hundred hollow blocks takes about 30 ms (test/sealed_maps.stet). Finding the parts costs more if there are very many: a locked checkerboard of that size has eight million, and takes 3 to 6 s.
+
 To time your own machine, run `stet build bench/levels.stet -o tmp/levels && tmp/levels`, or for the table, `stet build test/large_maps.stet -o tmp/bench && tmp/bench 1024`.
 
 ## What's proved, and what's tested
