@@ -128,7 +128,7 @@ A `:cut_off` is **checked on every call** too. Before it's reported, a proved fl
 **Only tested:**
 - The cave, its entrance, its exit and any refusal are the same as those of the plain version in tests/plain.stet. That covers which pockets are filled, where passages go, and which cells are picked for the entrance and for an exit that ties. It's tried on generated designs, on patterns of locks with any rules, on drawn maps and on maps of two million cells.
 - With `fill_sealed` on, the same comparison covers which part is kept, what's filled, and that a `:cut_off` names the first sealed lock and the kept part's first floor. It's also only tested that turning it on changes no cave that you'd get without it.
- finds the same route as a slow model, on 30,000 scenes that are full of ties (test/searches.sh).
+- Each of the search's shortcuts finds the same route as a slow model, on 30,000 scenes that are full of ties (test/searches.sh).
 - The two cells of a `:cut_off` are floor that had to be joined, `:too_little_floor` is only reported when the plain version agrees, and the default settings give a roomy cave at 80 by 40. The proofs would allow `:too_little_floor` every time.
 - 84 saved seeds and settings give the caves that they always have. That's tried with AVX-512 if the processor has it, with AVX2 and with no vectors, each on 1, 2, 3 and 8 cores (test/saved_seeds.sh). No test runs on another family of processors.
 - `floor_count`, `drawing`, and what `Rule.parse` reads.
