@@ -73,14 +73,14 @@ The rule `B5678/S45678` says that floor becomes rock if 5 to 8 of its eight neig
 | `:lock_outside_map(at)` | A room doesn't fit. |
 | `:floor_on_outer_wall(at)` | A room would open the outer wall. |
 | `:locks_disagree(at)` | Two rooms overlap, one with rock and one with floor. |
-| `:cut_off(a, b)` | Locked rock separates two floor cells, as when a room has no door, or the noise grows a chamber inside a hollow block. To have such chambers filled, set [`fill_sealed`](#sealed-floor). |
+| `:cut_off(a, b)` | Locked rock separates two floor cells, as when a room has no way in, or the noise grows a chamber inside a hollow block. To have such chambers filled, set [`fill_sealed`](#sealed-floor). |
 | `:too_little_floor` | Fewer than two floor cells were left. Try less rock, a smaller `min_chamber_size`, or another seed. |
 
 ## Sealed floor
 Locked rock can enclose cells that you left to the cave. By default, a seed that grows a chamber in there gets `:cut_off`, in case you forgot a gap in a wall. With `fill_sealed: true`:
 - Locked rock and the outer wall divide the other cells into *parts*. Two cells are in the same part if a passage could join them.
 - After pockets are filled, one part is kept. Of those that still have floor, it's the one with the most cells, rock and floor alike. In a tie, it's the one whose first cell comes first in reading order.
-- If another part has locked floor, as a room with no door does, you still get `:cut_off(a, b)`. Here `a` is the first such locked cell in reading order, and `b` is the kept part's first floor cell.
+- If another part has locked floor, as a room with no way in does, you still get `:cut_off(a, b)`. Here `a` is the first such locked cell in reading order, and `b` is the kept part's first floor cell.
 - Otherwise the floor in the other parts is filled, as if it were pockets.
 
 A seed that gives a cave with the setting off gives the same cave with it on.

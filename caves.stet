@@ -4,7 +4,7 @@ pub module
 
 import ./barriers
 import ./chambers { Chambers }
-import ./doors { Doors }
+import ./ends { Ends }
 import ./locks
 import ./noise { Noise }
 import ./passages
@@ -127,7 +127,7 @@ pub fn generate(seed: u64, settings: Settings) -> Cave fails Problem {
   }
 
   proof obeys_locks(terrain)
-  Doors { entrance, exit, distance } = doors.place(layout, terrain.floor, noise)
+  Ends { entrance, exit, distance } = ends.place(layout, terrain.floor, noise)
   if distance == 0 { fail :too_little_floor }
   spec maze = Maze { layout, floor: terrain.floor, start: entrance }
   prove every steps in 0..distance { not maze.is_within(exit.x, exit.y, steps) } by {

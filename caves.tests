@@ -132,7 +132,7 @@ test "a passage winds around hard rock, and is widened by its radius" {
     """
 }
 
-test "a passage goes around a room to reach its door" {
+test "a passage goes around a room to reach its gap" {
   room = Room.draw(2, 1, "###\n..#\n###")
   expect rock_with([room, Room.draw(5, 2, ".")]).outline() == """
     ############
@@ -155,7 +155,7 @@ test "widening doesn't reach through a locked wall" {
   expect cave.floor_count() == 20
 }
 
-test "a room with no door is refused" {
+test "a room with no gap is refused" {
   rooms: List<Room> = [Room.draw(6, 2, "?#?\n#.#\n?#?"), Room.draw(1, 1, "..")]
   expect rock_with(rooms) fails :cut_off(Point { x: 7, y: 3 }, Point { x: 1, y: 1 })
 }

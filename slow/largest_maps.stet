@@ -26,10 +26,10 @@ fn has_last_passage(width: caves.Side, height: caves.Side, fill_sealed: Bool = f
 
   settings = Settings { width, height, rock_percent: 100, schedule: [], rooms, fill_sealed }
   cave = caves.generate(1, settings)
-  cave.floor_count() == 101 and cave.exit_distance == 100 and has_doors_at(cave, first, last)
+  cave.floor_count() == 101 and cave.exit_distance == 100 and has_ends_at(cave, first, last)
 }
 
-fn has_doors_at(cave: Cave, a: Point, b: Point) -> Bool {
+fn has_ends_at(cave: Cave, a: Point, b: Point) -> Bool {
   (cave.entrance == a and cave.exit == b) or (cave.entrance == b and cave.exit == a)
 }
 

@@ -47,7 +47,7 @@ fn any_stage(edit rng: Rng) -> Stage {
   Stage { rule: rules[rng.below(rules.size)], steps: rng.below(4) }
 }
 
-// Each room is a ring of rock with a few doors or none, around floor or unlocked cells. It's cut
+// Each room is a ring of rock with a few gaps or none, around floor or unlocked cells. It's cut
 // short by the outer wall and by earlier rooms, so the locks are always valid.
 fn any_rooms(edit rng: Rng, width: Int, height: Int) -> List<Room> {
   var rooms = List<Room>(), taken = Set<Point>()

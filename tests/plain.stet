@@ -49,7 +49,7 @@ pub fn generate(seed: u64, settings: Settings) -> Cave fails Problem {
   grid.fill_pockets(settings.min_chamber_size)
   if settings.fill_sealed { grid.fill_sealed() }
   grid.connect(seed, settings.passage_radius)
-  place_doors(grid, seed)
+  place_ends(grid, seed)
 }
 
 fn Grid.lock(edit self, lock: Lock) fails Problem {
@@ -237,7 +237,7 @@ fn Grid.dig(edit self, routes: [Int], radius: Int) {
   for cell in cells { @set(cell, true) }
 }
 
-fn place_doors(take grid: Grid, seed: u64) -> Cave fails Problem {
+fn place_ends(take grid: Grid, seed: u64) -> Cave fails Problem {
   corners = [(0, 0), (grid.width - 1, 0), (0, grid.height - 1), (grid.width - 1, grid.height - 1)]
   (corner_x, corner_y) = corners[Int(random_at(seed, 0, 0x8000_0000) % 4)]
   floor = grid.chambers()[0]

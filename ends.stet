@@ -5,11 +5,11 @@ import ./settings { Point }
 import ./boards { Layout }
 import ./walk
 
-pub data Doors { entrance: Point, exit: Point, distance: Size }
+pub data Ends { entrance: Point, exit: Point, distance: Size }
 
 // The floor has to be one chamber. The exit is the longest walk from the entrance, and the first in
 // reading order if there's a tie.
-pub fn place(layout: Layout, floor: [u32], noise: Noise) -> Doors {
+pub fn place(layout: Layout, floor: [u32], noise: Noise) -> Ends {
   proved require layout.is_walled(floor)
   spec maze = Maze { layout, floor, start: result.entrance }
   claim terminates
@@ -22,7 +22,7 @@ pub fn place(layout: Layout, floor: [u32], noise: Noise) -> Doors {
   // The walk goes everywhere that a player can, so this checks every cave at little cost.
   exit = walk.farthest(layout, floor, entrance)
     else panic("some floor can't be reached from the entrance")
-  Doors { entrance, exit: exit.cell, distance: exit.distance }
+  Ends { entrance, exit: exit.cell, distance: exit.distance }
 }
 
 // The corners are numbered in reading order. Distance is across plus down, through rock or not, and
