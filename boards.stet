@@ -72,6 +72,17 @@ pub fn Layout.has(self, board: [u32], point: Point) -> Bool {
   board[patch.word] & patch.cells != 0
 }
 
+// The cells have to be on the map.
+pub fn Layout.board_of(self, cells: [Point]) -> List<u32> {
+  var board = @empty_board()
+  for cell in cells {
+    patch = @patch_at(cell)
+    board[patch.word] |= patch.cells
+  }
+
+  board
+}
+
 // Returns a board of all the cells but the outer wall.
 pub fn Layout.interior(self) -> List<u32> {
   claim result.size == @word_count()

@@ -41,6 +41,8 @@ pub type Cave {
   pub readonly exit: Point,
   // The fewest steps up, down, left and right that lead from the entrance to the exit.
   pub readonly exit_distance: Size,
+  // Each door once, in reading order.
+  pub readonly doors: List<Point>,
 }
   claim @floor.size == @layout.word_count()
 
@@ -53,7 +55,7 @@ pub fn generate(seed: u64, settings: Settings) -> Cave fails Problem {
   claim if succeeds {
     every room in settings.rooms {
       every lock in room.locks {
-        result.is_floor(lock.at.x, lock.at.y) == (lock.cell is :floor)
+        result.is_floor(lock.at.x, lock.at.y) == (lock.cell is not :rock)
       }
     }
   }
@@ -96,9 +98,9 @@ pub fn generate(seed: u64, settings: Settings) -> Cave fails Problem {
   // Two cells are only said to be cut off if no passage could join them.
   claim if fails :cut_off(a, b) { barriers.are_cut_off(map, settings.rooms, a, b) }
 
-  // With fill_sealed, the first of them is floor that a room locked.
+  // With fill_sealed, the first of them is floor that a room locked, which may be a doorstep.
   claim if fails :cut_off(a, _) {
-    if settings.fill_sealed { locks.is_drawn(settings.rooms, a.x, a.y, :floor) }
+    if settings.fill_sealed { locks.is_locked_floor(map, settings.rooms, a.x, a.y) }
   }
 
   noise = Noise(seed)
@@ -134,14 +136,21 @@ pub fn generate(seed: u64, settings: Settings) -> Cave fails Problem {
     paths.stays_within(maze, exit.x, exit.y, steps, distance - 1)
   }
 
-  Cave { layout, floor: terrain.floor, entrance, exit, exit_distance: distance }
+  Cave {
+    layout,
+    floor: terrain.floor,
+    entrance,
+    exit,
+    exit_distance: distance,
+    doors: terrain.locks.doors,
+  }
 }
 
 pub fn Cave.width(self) -> Side { @layout.width }
 
 pub fn Cave.height(self) -> Side { @layout.height }
 
-// Everything beyond the map counts as rock.
+// A door counts as floor, and everything beyond the map counts as rock.
 pub fn Cave.is_floor(self, x: Int, y: Int) -> Bool {
   claim never panics
 
@@ -155,8 +164,8 @@ pub spec fn Cave.can_reach(self, point: Point, steps: Int) -> Bool {
 
 pub fn Cave.floor_count(self) -> Int { @floor.sum(word => word.count_ones()) }
 
-// Returns a line for each row, with # for rock, a dot for floor, < for the entrance and > for the
-// exit.
+// Returns a line for each row, with # for rock, a dot for floor, + for a door, < for the entrance
+// and > for the exit, even if that's on a door.
 pub fn Cave.drawing(self) -> Text {
   var drawing = ""
   for y in 0..@height() {
@@ -170,5 +179,6 @@ pub fn Cave.drawing(self) -> Text {
 fn Cave.symbol_at(self, point: Point) -> u8 {
   if point == @entrance { return '<' }
   if point == @exit { return '>' }
+  if @doors.has(point) { return '+' }
   if @is_floor(point.x, point.y) { '.' } else { '#' }
 }

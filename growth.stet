@@ -1,5 +1,6 @@
 // Says what the noise and the schedule make of each cell, for the claims. None of this is compiled.
-import ./locks { is_drawn }
+import ./boards { Layout }
+import ./locks { is_drawn, is_locked_floor }
 import ./noise { Noise }
 import ./rules { Rule }
 import ./settings { Settings, Stage }
@@ -30,7 +31,8 @@ pub spec fn is_floor_after(
   decreases (steps.size, 0)
 
   if not (0 < x < settings.width - 1 and 0 < y < settings.height - 1) { return false }
-  if is_drawn(settings.rooms, x, y, :floor) { return true }
+  layout = Layout { width: settings.width, height: settings.height }
+  if is_locked_floor(layout, settings.rooms, x, y) { return true }
   if is_drawn(settings.rooms, x, y, :rock) { return false }
   rule = steps.last() else return noise.starts_as_floor(x, y, settings.rock_percent)
   earlier = steps[..steps.size - 1]

@@ -1,14 +1,17 @@
-// The cells that nothing may change: those of the rooms, and the outer wall.
+// The cells that nothing may change: those of the rooms, their doorsteps, and the outer wall.
 import ./problem { Problem }
 import ./rooms { Cell, Lock, Room }
+import ./settings { Point }
 import ./boards { Layout, Patch }
 
 pub type Locks {
   pub readonly layout: Layout,
-  // The cells that have to be floor.
+  // The cells that have to be floor, which include the doors and their doorsteps.
   pub readonly floor: List<u32>,
   // The cells that may be floor, which leaves out locked rock and the outer wall.
   pub readonly passable: List<u32>,
+  // Each door once, in reading order.
+  pub readonly doors: List<Point> = [],
 }
   claim @floor.size == @layout.word_count() and @passable.size == @layout.word_count()
   claim every word in 0..@floor.size { @floor[word] & ~@passable[word] == 0 }
@@ -23,22 +26,58 @@ spec fn is_among(locks: [Lock], x: Int, y: Int, cell: Cell) -> Bool {
   any lock in locks { lock.at.x == x and lock.at.y == y and lock.cell == cell }
 }
 
+spec fn is_drawn_open(rooms: [Room], x: Int, y: Int) -> Bool {
+  is_drawn(rooms, x, y, :floor) or is_drawn(rooms, x, y, :door)
+}
+
+pub spec fn is_locked_floor(layout: Layout, rooms: [Room], x: Int, y: Int) -> Bool {
+  is_drawn_open(rooms, x, y) or is_doorstep(layout, rooms, x, y)
+}
+
+pub spec fn is_doorstep(layout: Layout, rooms: [Room], x: Int, y: Int) -> Bool {
+  is_beside_door = is_drawn(rooms, x, y - 1, :door)
+    or is_drawn(rooms, x, y + 1, :door)
+    or is_drawn(rooms, x - 1, y, :door)
+    or is_drawn(rooms, x + 1, y, :door)
+  is_beside_door
+    and layout.is_inside_wall(x, y)
+    and not is_drawn(rooms, x, y, :rock)
+    and not is_drawn(rooms, x, y, :door)
+}
+
+pub spec fn is_blocked_door(layout: Layout, rooms: [Room], x: Int, y: Int) -> Bool {
+  is_drawn(rooms, x, y, :door)
+    and not (is_doorstep(layout, rooms, x, y - 1) and is_doorstep(layout, rooms, x, y + 1))
+    and not (is_doorstep(layout, rooms, x - 1, y) and is_doorstep(layout, rooms, x + 1, y))
+}
+
 pub spec fn Locks.has(self, lock: Lock) -> Bool {
   match lock.cell {
     :rock => not @layout.has(@passable, lock.at)
-    :floor => @layout.has(@floor, lock.at)
+    :floor | :door => @layout.has(@floor, lock.at)
   }
 }
 
-// Whether the locked cells are those of the rooms and the outer wall, and no others.
-pub spec fn Locks.are_just(self, rooms: [Room]) -> Bool { @are_those_of(rooms, []) }
+// Whether the locked cells are those of the rooms, their doorsteps and the outer wall, and no
+// others.
+pub spec fn Locks.are_just(self, rooms: [Room]) -> Bool {
+  every y in 0..@layout.height {
+    every x in 0..@layout.width {
+      @layout.holds(@floor, x, y) == is_locked_floor(@layout, rooms, x, y)
+        and @layout.holds(@passable, x, y)
+          == (@layout.is_inside_wall(x, y) and not is_drawn(rooms, x, y, :rock))
+    }
+  }
+}
 
+// The same while the rooms are being added, before there are any doorsteps.
 spec fn Locks.are_those_of(self, rooms: [Room], more: [Lock]) -> Bool {
   every y in 0..@layout.height {
     every x in 0..@layout.width {
       is_floor = is_drawn(rooms, x, y, :floor) or is_among(more, x, y, :floor)
+      is_door = is_drawn(rooms, x, y, :door) or is_among(more, x, y, :door)
       is_rock = is_drawn(rooms, x, y, :rock) or is_among(more, x, y, :rock)
-      @layout.holds(@floor, x, y) == is_floor
+      @layout.holds(@floor, x, y) == (is_floor or is_door)
         and @layout.holds(@passable, x, y) == (@layout.is_inside_wall(x, y) and not is_rock)
     }
   }
@@ -48,12 +87,12 @@ spec fn Locks.are_those_of(self, rooms: [Room], more: [Lock]) -> Bool {
 pub spec fn is_fault_of(problem: Problem, layout: Layout, rooms: [Room]) -> Bool {
   match problem {
     :lock_outside_map(at) => not layout.contains(at)
-      and (is_drawn(rooms, at.x, at.y, :rock) or is_drawn(rooms, at.x, at.y, :floor))
+      and (is_drawn(rooms, at.x, at.y, :rock) or is_drawn_open(rooms, at.x, at.y))
     :floor_on_outer_wall(at) => layout.contains(at)
       and not layout.is_inside_wall(at.x, at.y)
-      and is_drawn(rooms, at.x, at.y, :floor)
-    :locks_disagree(at) =>
-      is_drawn(rooms, at.x, at.y, :rock) and is_drawn(rooms, at.x, at.y, :floor)
+      and is_drawn_open(rooms, at.x, at.y)
+    :locks_disagree(at) => is_drawn(rooms, at.x, at.y, :rock) and is_drawn_open(rooms, at.x, at.y)
+    :door_blocked(at) => is_blocked_door(layout, rooms, at.x, at.y)
     :too_little_floor | :cut_off(_, _) => false
   }
 }
@@ -79,8 +118,16 @@ pub fn Locks.new(layout: Layout, rooms: [Room]) -> Locks fails Problem {
     }
   }
 
+  if locks.has_doors() {
+    locks.doors.sort_by_int(door => boards.position_of(door.x, door.y))
+    locks.doors.dedup()
+    locks.add_doorsteps()
+  }
+
   locks
 }
+
+pub fn Locks.has_doors(self) -> Bool { not @doors.is_empty() }
 
 fn Locks.add(edit self, lock: Lock) fails Problem {
   spec before = old self
@@ -92,7 +139,7 @@ fn Locks.add(edit self, lock: Lock) fails Problem {
       every x in 0..@layout.width {
         is_here = x == at.x and y == at.y
         @layout.holds(@floor, x, y)
-            == (@layout.holds(before.floor, x, y) or (is_here and lock.cell is :floor))
+            == (@layout.holds(before.floor, x, y) or (is_here and lock.cell is not :rock))
           and @layout.holds(@passable, x, y)
             == (@layout.holds(before.passable, x, y) and not (is_here and lock.cell is :rock))
       }
@@ -118,10 +165,32 @@ fn Locks.add(edit self, lock: Lock) fails Problem {
       if @floor[word] & cells != 0 { fail :locks_disagree(lock.at) }
       @passable[word] &= ~cells
     }
-    :floor => {
+    :floor | :door => {
       if @layout.is_outer_wall(lock.at) { fail :floor_on_outer_wall(lock.at) }
       if @passable[word] & cells == 0 { fail :locks_disagree(lock.at) }
       @floor[word] |= cells
+      if lock.cell is :door { @doors.push(lock.at) }
     }
   }
+}
+
+// This waits for all the rooms, since a later one may lock rock or another door beside a door.
+fn Locks.add_doorsteps(edit self) fails Problem {
+  doors = copy @doors
+  door_board = @layout.board_of(doors)
+  for door in doors {
+    above = @add_doorstep(door_board, Point { ..door, y: door.y - 1 })
+    below = @add_doorstep(door_board, Point { ..door, y: door.y + 1 })
+    left = @add_doorstep(door_board, Point { ..door, x: door.x - 1 })
+    right = @add_doorstep(door_board, Point { ..door, x: door.x + 1 })
+    if not ((above and below) or (left and right)) { fail :door_blocked(door) }
+  }
+}
+
+// Locks a cell that's beside a door if it's a doorstep, and returns whether it is.
+fn Locks.add_doorstep(edit self, door_board: [u32], at: Point) -> Bool {
+  if not @layout.has(@passable, at) or @layout.has(door_board, at) { return false }
+  Patch { word, cells } = @layout.patch_at(at)
+  @floor[word] |= cells
+  true
 }

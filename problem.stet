@@ -7,6 +7,7 @@ pub type Problem =
   | locks_disagree(Point)
   | too_little_floor
   | cut_off(Point, Point)
+  | door_blocked(Point)
 
 Problem is Shown {
   fn text(self) -> Text {
@@ -17,6 +18,7 @@ Problem is Shown {
       :too_little_floor =>
         "the rules and the filling of pockets left no room for an entrance and an exit"
       :cut_off(a, b) => "locked rock blocks every passage between the floor at {a} and at {b}"
+      :door_blocked(at) => "the door at {at} is blocked, with no doorsteps on two opposite sides"
     }
   }
 }

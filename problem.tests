@@ -8,4 +8,5 @@ test "each reason says what went wrong, and where" {
   expect "{Problem.too_little_floor}".contains("no room for an entrance and an exit")
   expect "{Problem.cut_off(here, Point { x: 9, y: 1 })}"
     == "locked rock blocks every passage between the floor at (3, 4) and at (9, 1)"
+  expect "{Problem.door_blocked(here)}".starts_with("the door at (3, 4) is blocked")
 }

@@ -1,7 +1,8 @@
 // Hand-drawn rooms, whose cells are locked in place.
 import ./settings { Point }
 
-pub type Cell = rock | floor
+// A door is floor that a game can shut.
+pub type Cell = rock | floor | door
 
 pub data Lock { at: Point, cell: Cell }
 
@@ -17,22 +18,23 @@ pub data InvalidDrawing { line: Int, column: Int }
 
 InvalidDrawing is Shown {
   fn text(self) -> Text {
-    "line {@line}, column {@column} of the room's drawing isn't a #, a dot, a ? or a space"
+    "line {@line}, column {@column} of the room's drawing isn't a #, a dot, a +, a ? or a space"
   }
 }
 
-// Reads a drawing whose top left corner goes at (left, top). A # is locked rock and a dot is locked
-// floor. A ? or a space is left to the cave, as is whatever lies past the end of a line.
+// Reads a drawing whose top left corner goes at (left, top). A # is locked rock, a dot is locked
+// floor and a + is a door. A ? or a space is left to the cave, as is whatever lies past the end of
+// a line.
 pub fn Room.draw(left: Coordinate, top: Coordinate, drawing: Str) -> Room fails InvalidDrawing {
   spec lines = drawing.lines()
 
   claim never panics
 
-  // Each # and each dot locks its own cell, and nothing else is locked.
+  // Each #, dot and + locks its own cell, and nothing else is locked.
   claim if succeeds {
     every row, line in lines {
       every column, symbol in line.bytes {
-        if symbol is '#' | '.' {
+        if symbol is '#' | '.' | '+' {
           any lock in result.locks { is_lock_for(lock, left + column, top + row, symbol) }
         }
       }
@@ -47,13 +49,13 @@ pub fn Room.draw(left: Coordinate, top: Coordinate, drawing: Str) -> Room fails 
 
   // A drawing is refused exactly when it has another symbol.
   claim fails == any line in lines {
-    any symbol in line.bytes { symbol is not '#' | '.' | '?' | ' ' }
+    any symbol in line.bytes { symbol is not '#' | '.' | '+' | '?' | ' ' }
   }
 
   // The refusal points at such a symbol.
   claim if fails invalid {
     symbol_at(lines, invalid.column - 1, invalid.line - 1) is some(symbol)
-      and symbol is not '#' | '.' | '?' | ' '
+      and symbol is not '#' | '.' | '+' | '?' | ' '
   }
 
   var locks = List<Lock>()
@@ -63,6 +65,7 @@ pub fn Room.draw(left: Coordinate, top: Coordinate, drawing: Str) -> Room fails 
       match symbol {
         '#' => locks.push(Lock { at, cell: :rock })
         '.' => locks.push(Lock { at, cell: :floor })
+        '+' => locks.push(Lock { at, cell: :door })
         '?' | ' ' => {}
         else => fail InvalidDrawing { line: row + 1, column: column + 1 }
       }
@@ -73,7 +76,11 @@ pub fn Room.draw(left: Coordinate, top: Coordinate, drawing: Str) -> Room fails 
 }
 
 spec fn symbol_of(cell: Cell) -> u8 {
-  if cell is :rock { '#' } else { '.' }
+  match cell {
+    :rock => '#'
+    :floor => '.'
+    :door => '+'
+  }
 }
 
 spec fn symbol_at(lines: [Str], column: Int, row: Int) -> u8? {

@@ -6,6 +6,7 @@ test "a drawing locks only its rock and its floor" {
   ]
 }
 
+expect Room.draw(3, 4, "?+").locks == [Lock { at: Point { x: 4, y: 4 }, cell: :door }]
 expect Room.draw(0, 0, "").locks.is_empty()
 expect Room.draw(5, 5, "###\n#.x") fails InvalidDrawing { line: 2, column: 3 }
 expect Room.draw(5, 5, "#█") fails InvalidDrawing { line: 1, column: 2 }

@@ -28,6 +28,7 @@ fn expect_agreement(seed: u64, settings: Settings) {
   expect cave.floor_count() == expected.grid.floor.count(is_floor => is_floor)
   expect cave.entrance == expected.entrance and cave.exit == expected.exit
   expect cave.exit_distance == expected.exit_distance
+  expect cave.doors == expected.grid.doors()
 }
 
 test "any noise" (seed: u64, width: Width, height: Height, rock_percent: Percent) {

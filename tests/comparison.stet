@@ -12,6 +12,7 @@ pub fn are_same(cave: Cave, expected: plain.Cave) -> Bool {
   cave.entrance == expected.entrance
     and cave.exit == expected.exit
     and cave.exit_distance == expected.exit_distance
+    and cave.doors == expected.grid.doors()
     and cave.floor_count() == expected.grid.floor.count(is_floor => is_floor)
 }
 

@@ -1,6 +1,7 @@
 // The plain version, which says what cave a seed and settings give. It works a cell at a time, and
 // shares only the types of the settings and the problems with the package. Keep it that way, so
 // that one slip can't change both.
+import arrays
 import ../problem { Problem }
 import ../rooms { Cell, Lock }
 import ../rules { Rule }
@@ -38,6 +39,7 @@ pub fn generate(seed: u64, settings: Settings) -> Cave fails Problem {
     for lock in room.locks { grid.lock(lock) }
   }
 
+  grid.lock_doorsteps()
   for cell in 0..area {
     grid.set(cell, starts_as_floor(seed, grid.point(cell), settings.rock_percent))
   }
@@ -55,10 +57,32 @@ pub fn generate(seed: u64, settings: Settings) -> Cave fails Problem {
 fn Grid.lock(edit self, lock: Lock) fails Problem {
   at = lock.at
   if at.x < 0 or at.y < 0 or at.x >= @width or at.y >= @height { fail :lock_outside_map(at) }
-  if lock.cell is :floor and @is_wall(at) { fail :floor_on_outer_wall(at) }
-  if @locks[@index(at)] is some(earlier) and earlier != lock.cell { fail :locks_disagree(at) }
-  @locks[@index(at)] = lock.cell
-  @floor[@index(at)] = lock.cell is :floor
+  (cell, is_floor) = (@index(at), lock.cell is not :rock)
+  if is_floor and @is_wall(at) { fail :floor_on_outer_wall(at) }
+  if @locks[cell] is not none and @floor[cell] != is_floor { fail :locks_disagree(at) }
+  if not @is_door(cell) { @locks[cell] = lock.cell }
+  @floor[cell] = is_floor
+}
+
+fn Grid.is_door(self, cell: Int) -> Bool { @locks[cell] is some(:door) }
+
+pub fn Grid.doors(self) -> List<Point> {
+  var doors = List<Point>()
+  for cell in 0..@locks.size {
+    if @is_door(cell) { doors.push(@point(cell)) }
+  }
+
+  doors
+}
+
+fn Grid.lock_doorsteps(edit self) fails Problem {
+  for door in @doors() {
+    sides = @neighbors(@index(door))
+    doorsteps = sides.filter(cell => @is_passable(cell) and not @is_door(cell))
+    [up, right, down, left] = arrays.map(sides, cell => doorsteps.has(cell))
+    if not (up and down) and not (left and right) { fail :door_blocked(door) }
+    for cell in doorsteps { @lock(Lock { at: @point(cell), cell: :floor }) }
+  }
 }
 
 fn split_mix(start: u64) -> u64 {
@@ -143,7 +167,7 @@ fn Grid.fill_sealed(edit self) fails Problem {
   with_floor = @parts().filter(part => part.any(cell => @floor[cell]))
   kept = with_floor.min_by(part => (-part.size, part[0])) else fail :too_little_floor
   others = with_floor.filter(part => part[0] != kept[0]).flat_map(part => copy part)
-  if others.filter(cell => @locks[cell] is some(:floor)).min() is some(locked) {
+  if others.filter(cell => @locks[cell] is some(:floor | :door)).min() is some(locked) {
     first_floor = kept.filter(cell => @floor[cell]).min() else panic("the kept part has floor")
     fail :cut_off(@point(locked), @point(first_floor))
   }
