@@ -1,10 +1,7 @@
 // Fills the floor that locked rock seals off, for the setting fill_sealed.
-//
-// Locked rock and the outer wall divide the other cells into parts. Those are the chambers that
-// there would be if all other rock were dug out, so they're found in the same way. They aren't the
-// parts of a strip, which only Chambers sees.
 import ./chambers { Chambers, Id }
 import ./locks { Locks, is_locked_floor }
+import ./parts { Parts }
 import ./pockets
 import ./problem { Problem }
 import ./rooms { Lock, Room }
@@ -20,34 +17,28 @@ pub fn fill(edit terrain: Terrain, edit chambers: Chambers, rooms: [Room]) -> Po
     problem is :cut_off(at, _) and is_locked_floor(terrain.locks.layout, rooms, at.x, at.y)
   }
 
-  parts = Chambers.of(terrain.locks.layout, terrain.locks.passable)
-  part_tallies = parts.tally(terrain.locks.floor)
-  first_cells = List.filled_by(chambers.count(), chamber => chambers.first_point(Id(chamber)))
-  part_of_chamber = first_cells.map(cell => parts.chamber_at(cell))
-
-  // Parts and chambers are both numbered in reading order.
-  first_kept_chamber = part_of_chamber.find_min_by(part => (-part_tallies[part].cells, part))
-    else panic("there's no floor")
-  kept = part_of_chamber[first_kept_chamber]
+  parts = Parts.of(terrain.locks, chambers)
+  first_kept_chamber = parts.first_chamber_of_largest()
+  kept = parts.of_chamber[first_kept_chamber]
   if first_locked_floor_outside(kept, parts, terrain.locks, rooms) is some(locked) {
-    fail :cut_off(locked, first_cells[first_kept_chamber])
+    fail :cut_off(locked, chambers.first_point(first_kept_chamber))
   }
 
   tallies = chambers.tally(terrain.locks.floor)
-  is_sealed = part_of_chamber.map(part => part != kept)
+  is_sealed = parts.of_chamber.map(part => part != kept)
   pockets.fill_chosen(edit terrain, edit chambers, tallies, is_sealed)
     else panic("the kept part has no floor")
 }
 
 // The first is in reading order, whatever order the rooms are in.
-fn first_locked_floor_outside(kept: Id, parts: Chambers, locks: Locks, rooms: [Room]) -> Point? {
+fn first_locked_floor_outside(kept: Id, parts: Parts, locks: Locks, rooms: [Room]) -> Point? {
   proved require locks.are_just(rooms)
   claim if result is some(at) { is_locked_floor(locks.layout, rooms, at.x, at.y) }
 
   var first: Point? = none
   for room in rooms {
     for lock in room.locks {
-      if lock.cell is :rock or parts.chamber_at(lock.at) == kept { continue }
+      if lock.cell is :rock or parts.part_at(lock.at) == kept { continue }
       at = first_cell_locked_by(lock, locks)
       if first is some(earlier) and (earlier.y, earlier.x) < (at.y, at.x) { continue }
       first = at
