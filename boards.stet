@@ -83,6 +83,13 @@ pub fn Layout.board_of(self, cells: [Point]) -> List<u32> {
   board
 }
 
+// Returns the cells of a board that aren't in another.
+pub fn difference(board: [u32], other: [u32]) -> List<u32> {
+  require other.size == board.size
+
+  List.filled_by(board.size, word => board[word] & ~other[word])
+}
+
 // Returns a board of all the cells but the outer wall.
 pub fn Layout.interior(self) -> List<u32> {
   claim result.size == @word_count()

@@ -2,6 +2,7 @@
 
 pub module
 
+import ./areas
 import ./barriers
 import ./chambers { Chambers }
 import ./ends { Ends }
@@ -106,24 +107,7 @@ pub fn generate(seed: u64, settings: Settings) -> Cave fails Problem {
   noise = Noise(seed)
   var terrain = Terrain.grown(noise, settings)
   layout = terrain.locks.layout
-  var chambers = Chambers.of(layout, terrain.floor)
-  var main_cell =
-    pockets.fill(edit terrain, edit chambers, settings.min_chamber_size) else fail :too_little_floor
-  if settings.fill_sealed {
-    main_cell = sealed.fill(edit terrain, edit chambers, settings.rooms) catch problem {
-      barriers.confirm(problem, terrain.locks, proof_only(settings.rooms))
-      fail problem
-    }
-  }
-
-  passages.connect(
-    edit terrain,
-    chambers,
-    main_cell,
-    noise,
-    settings.passage_radius,
-  ) catch problem {
-    if settings.fill_sealed { panic("a search missed a route within the kept part") }
+  join_chambers(edit terrain, noise, settings) catch problem {
     barriers.confirm(problem, terrain.locks, proof_only(settings.rooms))
     fail problem
   }
@@ -143,6 +127,32 @@ pub fn generate(seed: u64, settings: Settings) -> Cave fails Problem {
     exit,
     exit_distance: distance,
     doors: terrain.locks.doors,
+  }
+}
+
+// Fills the pockets, deals with any floor that's sealed off, and digs passages between the rest.
+fn join_chambers(edit terrain: Terrain, noise: Noise, settings: Settings) fails Problem {
+  (layout, has_doors) = (terrain.locks.layout, terrain.locks.has_doors())
+  var chambers = if has_doors {
+    Chambers.of(layout, terrain.with_doors_shut().floor)
+  } else {
+    Chambers.of(layout, terrain.floor)
+  }
+
+  var main_cell =
+    pockets.fill(edit terrain, edit chambers, settings.min_chamber_size) else fail :too_little_floor
+  if settings.fill_sealed {
+    main_cell = sealed.fill(edit terrain, edit chambers, settings.rooms)
+  } else if has_doors {
+    // Each area is dug by itself, so no search would find that another is out of reach.
+    sealed.refuse_any(terrain.locks, chambers, main_cell)
+  }
+
+  radius = settings.passage_radius
+  if has_doors { return areas.connect(edit terrain, chambers, noise, radius) }
+  passages.connect(edit terrain, chambers, [main_cell], noise, radius) catch no_route {
+    if settings.fill_sealed { panic("a search missed a route within the kept part") }
+    fail :cut_off(no_route.from, main_cell)
   }
 }
 

@@ -129,6 +129,16 @@ pub fn Locks.new(layout: Layout, rooms: [Room]) -> Locks fails Problem {
 
 pub fn Locks.has_doors(self) -> Bool { not @doors.is_empty() }
 
+// Returns the same locks, with rock in place of each door.
+pub fn Locks.with_doors_shut(self) -> Locks {
+  doors = @layout.board_of(@doors)
+  Locks {
+    layout: @layout,
+    floor: boards.difference(@floor, doors),
+    passable: boards.difference(@passable, doors),
+  }
+}
+
 fn Locks.add(edit self, lock: Lock) fails Problem {
   spec before = old self
   spec at = lock.at

@@ -1,12 +1,11 @@
-// Digs passages until all floor is one chamber.
+// Digs passages until all floor is joined to a main chamber.
 //
-// The work goes in rounds. In each, every chamber but the main one finds the quickest route to any
+// The work goes in rounds. In each, every chamber but a main one finds the quickest route to any
 // other floor, unless a route has already reached it. Then all the routes are dug. Each round joins
 // every one of those chambers to another, so it at least halves their number.
 import ./chambers { Chambers }
 import ./noise { Noise }
-import ./problem { Problem }
-import ./routes
+import ./routes { NoRoute }
 import ./search { Ground }
 import ./settings { Point }
 import ./survey { Survey }
@@ -18,27 +17,27 @@ import ./widening { Passages }
 const first_reach: Size = 32
 const greatest_reach = 128
 
-// The main chamber is the one that has main_cell.
+// The main chambers are those that have main_cells. Locked rock has to separate each from the
+// others.
 pub fn connect(
   edit terrain: Terrain,
   take chambers: Chambers,
-  main_cell: Point,
+  main_cells: [Point],
   noise: Noise,
   radius: Size,
-) fails Problem {
+) fails NoRoute {
   claim terrain.locks == old terrain.locks
-  claim if fails problem { problem is :cut_off(_, _) }
 
-  if chambers.count() == 1 { return }
+  if chambers.count() == main_cells.size { return }
   layout = terrain.locks.layout
   hard = noise.hard_rock(layout)
   var finders = routes.finders_for(layout), passages = Passages(layout), reach = first_reach
-  while chambers.count() > 1 {
+  while chambers.count() > main_cells.size {
     count = chambers.count()
     survey = Survey.of(layout, chambers, reach)
     passable = terrain.locks.passable
     ground = Ground { layout, floor: terrain.floor, passable, hard, chambers, survey }
-    most_steps = routes.find(edit finders, ground, main_cell, edit passages)
+    most_steps = routes.find(edit finders, ground, main_cells, edit passages)
     passages.widen(radius, passable)
     terrain.dig_blocks(passages.blocks(), passages.cells)
     chambers.add(passages.blocks(), passages.cells, terrain.floor)

@@ -1,6 +1,6 @@
 // Finds the routes for one round of digging.
 //
-// Every chamber but the main one finds a route, in order, unless an earlier route ends in it. A
+// Every chamber but a main one finds a route, in order, unless an earlier route ends in it. A
 // route doesn't depend on the others, so threads first look ahead through a share of the chambers
 // each, guessing which will need one. A last pass in order then picks the routes that count, and
 // finds any that are missing. So the cave is the same with any number of threads.
@@ -8,13 +8,15 @@ import parallel
 import ./boards { Layout }
 import ./chambers { Id }
 import ./finder { Finder }
-import ./problem { Problem }
 import ./search { Arrival, Ground }
 import ./settings { Point }
 import ./widening { Passages }
 
 // A chamber that spans more blocks than this waits for the last pass, where all threads work on it.
 const huge_area = 512
+
+// Locked rock shuts off the chamber that starts at this cell from all other floor.
+pub data NoRoute { from: Point }
 
 data Route { chamber: Id, end_chamber: Id, steps: Size }
 
@@ -35,12 +37,14 @@ pub fn finders_for(layout: Layout) -> List<Finder> {
 pub fn find(
   edit finders: [Finder],
   ground: Ground,
-  main_cell: Point,
+  main_cells: [Point],
   edit passages: Passages,
-) -> Size fails Problem {
-  main = ground.chambers.chamber_at(main_cell)
-  var pass = LastPass { main_cell, is_skipped: only(main, ground) }
-  for guesses in guess(edit finders, ground, main) {
+) -> Size fails NoRoute {
+  var is_main = List.filled(ground.chambers.count(), false)
+  for cell in main_cells { is_main[ground.chambers.chamber_at(cell)] = true }
+  all_guesses = guess(edit finders, ground, is_main)
+  var pass = LastPass { is_skipped: is_main }
+  for guesses in all_guesses {
     var rock_start: Size = 0
     for (route, rock_end) in guesses.routes {
       pass.find_missing(edit finders, ground, route.chamber, edit passages)
@@ -58,32 +62,32 @@ pub fn find(
   pass.most_steps
 }
 
-// Returns a flag for each chamber, with just this one's set.
-fn only(chamber: Id, ground: Ground) -> List<Bool> {
-  var flags = List.filled(ground.chambers.count(), false)
-  flags[chamber] = true
-  flags
-}
-
 fn is_huge(ground: Ground, chamber: Id) -> Bool {
   ground.chambers.extent_of(chamber).block_count() > huge_area
 }
 
-fn guess(edit finders: [Finder], ground: Ground, main: Id) -> List<Guesses> {
+fn guess(edit finders: [Finder], ground: Ground, is_main: [Bool]) -> List<Guesses> {
   if finders.size == 1 { return [] }
   (all, count) = (ground.chambers.count(), finders.size)
   var guesses = List.filled(count, Guesses {})
   parallel.each_index(count, n => {
-    guesses[n] = look_ahead(edit finders[n], ground, all * n / count, all * (n + 1) / count, main)
+    guesses[n] =
+      look_ahead(edit finders[n], ground, all * n / count, all * (n + 1) / count, is_main)
   })
 
   guesses
 }
 
-fn look_ahead(edit finder: Finder, ground: Ground, start: Size, end: Size, main: Id) -> Guesses {
+fn look_ahead(
+  edit finder: Finder,
+  ground: Ground,
+  start: Size,
+  end: Size,
+  is_main: [Bool],
+) -> Guesses {
   claim terminates
 
-  var guesses = Guesses {}, is_skipped = only(main, ground)
+  var guesses = Guesses {}, is_skipped = copy is_main
   for number in start..end {
     chamber = Id(number)
     if is_skipped[chamber] or is_huge(ground, chamber) { continue }
@@ -99,7 +103,6 @@ fn look_ahead(edit finder: Finder, ground: Ground, start: Size, end: Size, main:
 }
 
 type LastPass {
-  main_cell: Point,
   is_skipped: List<Bool>,
   // The first chamber that's still to be dealt with.
   next: Size = 0,
@@ -120,7 +123,7 @@ inline fn LastPass.find_missing(
   ground: Ground,
   end: Size,
   edit passages: Passages,
-) fails Problem {
+) fails NoRoute {
   for number in replace(edit @next, end)..end {
     chamber = Id(number)
     if @is_skipped[chamber] { continue }
@@ -131,7 +134,7 @@ inline fn LastPass.find_missing(
       finders[0].route(ground, chamber, edit @rock)
     }
 
-    arrival = found else fail :cut_off(ground.chambers.first_point(chamber), @main_cell)
+    arrival = found else fail NoRoute { from: ground.chambers.first_point(chamber) }
     passages.add_route(@rock)
     @note(Route.of(ground, chamber, arrival))
   }

@@ -1,4 +1,4 @@
-// Fills the floor that locked rock seals off, for the setting fill_sealed.
+// Fills the floor that locked rock seals off, or refuses the design for it.
 import ./chambers { Chambers, Id }
 import ./locks { Locks, is_locked_floor }
 import ./parts { Parts }
@@ -7,6 +7,17 @@ import ./problem { Problem }
 import ./rooms { Lock, Room }
 import ./settings { Point }
 import ./terrain { Terrain }
+
+// Fails if any floor is in another part than main_cell, and names the first such cell.
+pub fn refuse_any(locks: Locks, chambers: Chambers, main_cell: Point) fails Problem {
+  claim if fails problem { problem is :cut_off(_, _) }
+
+  parts = Parts.of(locks, chambers)
+  main_part = parts.part_at(main_cell)
+  if parts.of_chamber.find_where(part => part != main_part) is some(chamber) {
+    fail :cut_off(chambers.first_point(Id(chamber)), main_cell)
+  }
+}
 
 // Keeps the largest part that has floor, or the first in a tie, and fills the rest like pockets.
 // Returns the first cell of the largest chamber that's left. There has to be some floor.

@@ -57,6 +57,13 @@ pub fn Terrain.grown(noise: Noise, settings: Settings) -> Terrain fails Problem 
   terrain
 }
 
+// Returns a copy that has locked rock in place of each door.
+pub fn Terrain.with_doors_shut(self) -> Terrain {
+  var shut = Terrain(@locks.with_doors_shut())
+  shut.dig(@floor)
+  shut
+}
+
 // Turns the patches into rock, where that's allowed.
 pub simd fn Terrain.fill(edit self, patches: Patches) {
   for index, block in patches.blocks {
@@ -76,7 +83,7 @@ pub simd fn Terrain.dig_blocks(edit self, some_blocks: [Size], board: [u32]) {
 }
 
 // Turns a board's cells into floor, where that's allowed.
-simd fn Terrain.dig(edit self, cells: [u32]) {
+pub simd fn Terrain.dig(edit self, cells: [u32]) {
   require cells.size == @floor.size
   claim @locks == old @locks
   claim every word in 0..cells.size {

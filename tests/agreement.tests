@@ -53,6 +53,8 @@ test "divided designs, with fill_sealed and without" (seed: u64) {
   expect_agreement(seed, Settings { ..designs.divided(seed), fill_sealed: false })
 }
 
+test "designs with doors" (seed: u64) { expect_agreement(seed, designs.with_doors(seed)) }
+
 type Coordinate = Int where -1 <= it <= 5
 
 test "any locks, even ones that have to be refused" (cells: List<(Coordinate, Coordinate, Cell)>) {

@@ -41,6 +41,34 @@ pub fn divided(seed: u64) -> Settings {
   settings
 }
 
+// Turns some of a design's locks into doors, in its walls and on its floors. The design is either
+// of those above, with fill_sealed on or off. No door is blocked, unless by another.
+pub fn with_doors(seed: u64) -> Settings {
+  var rng = random.new(seed ^ 0xd00d)
+  var settings = if rng.chance(0.5) { from_seed(seed) } else { divided(seed) }
+  settings.fill_sealed = rng.chance(0.5)
+  (width, height) = (settings.width, settings.height)
+  locks = settings.rooms.flat_map(room => copy room.locks)
+  rock = Set.of(locks.filter(lock => lock.cell is :rock).map(lock => lock.at))
+  var doors = Set<Point>()
+  for Lock { at, cell } in locks {
+    has_way_through = [(1, 0), (0, 1)].any(((dx, dy)) => [-1, 0, 1].all(step => {
+      (x, y) = (at.x + step * dx, at.y + step * dy)
+      0 < x < width - 1 and 0 < y < height - 1 and (step == 0 or not rock.has(Point { x, y }))
+    }))
+
+    if has_way_through and rng.chance(if cell is :rock { 0.15 } else { 0.03 }) { doors.add(at) }
+  }
+
+  for edit room in settings.rooms {
+    for edit lock in room.locks {
+      if doors.has(lock.at) { lock.cell = :door }
+    }
+  }
+
+  settings
+}
+
 fn any_stage(edit rng: Rng) -> Stage {
   odd_rule = Rule { birth: u16(rng.below(512)), survival: u16(rng.below(512)) }
   rules = [Rule.smooth(), Rule.smooth(), Rule.pillars(), Rule.caverns(), Rule.erode(), odd_rule]

@@ -13,13 +13,13 @@ fn bare_map(take rooms: List<Room>) -> Settings {
 
 fn bare_cave(take rooms: List<Room>) -> Cave { caves.generate(1, bare_map(rooms)) }
 
-test "a door's doorsteps are floor, even in solid rock" {
+test "in solid rock, a door's doorsteps are floor, and are joined around it" {
   cave = caves.generate(1, Settings { ..bare_map([Room.draw(4, 2, "+")]), rock_percent: 100 })
   expect cave.drawing() == """
     #########
-    ####<####
-    ###>+.###
-    ####.####
+    ##....<##
+    ###.+.###
+    ##>..####
     #########
     """
 }
@@ -62,4 +62,42 @@ test "other bad locks are reported first, and then the first blocked door in rea
 test "a sealed doorstep is refused, as a dot would be" {
   settings = Settings { ..bare_map([gate(2), wall(4)]), width: 13, fill_sealed: true }
   expect caves.generate(1, settings) fails :cut_off(Point { x: 1, y: 2 }, Point { x: 5, y: 1 })
+}
+
+test "the way goes around a room, and not through its doors" {
+  settings = Settings {
+    ..bare_map([Room.draw(3, 2, "#####\n+...+\n#####")]),
+    width: 11,
+    height: 7,
+    rock_percent: 100,
+    passage_radius: 0,
+  }
+
+  cave = caves.generate(1, settings)
+  expect cave.exit_distance == 8
+  expect cave.drawing() == """
+    ###########
+    ###########
+    ###########
+    ##.+...+<##
+    ##.#####.##
+    ##>......##
+    ###########
+    """
+}
+
+test "widening doesn't go through a door" {
+  rooms: List<Room> = [gate(5), Room.draw(1, 1, ".")]
+  cave = caves.generate(1, Settings { ..bare_map(rooms), rock_percent: 100, passage_radius: 99 })
+  expect cave.floor_count() == 14 and not cave.is_floor(7, 2)
+}
+
+test "floor in another part is cut off, though floor behind a door isn't" {
+  settings = Settings { ..bare_map([wall(2), gate(8)]), width: 13 }
+  expect caves.generate(1, settings) fails :cut_off(Point { x: 1, y: 1 }, Point { x: 3, y: 1 })
+}
+
+test "a refusal names the chamber that's largest with the doors shut" {
+  settings = Settings { ..bare_map([gate(4), wall(7)]), width: 13 }
+  expect caves.generate(1, settings) fails :cut_off(Point { x: 1, y: 1 }, Point { x: 8, y: 1 })
 }

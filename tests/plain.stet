@@ -78,7 +78,7 @@ pub fn Grid.doors(self) -> List<Point> {
 fn Grid.lock_doorsteps(edit self) fails Problem {
   for door in @doors() {
     sides = @neighbors(@index(door))
-    doorsteps = sides.filter(cell => @is_passable(cell) and not @is_door(cell))
+    doorsteps = sides.filter(cell => @is_in_an_area(cell))
     [up, right, down, left] = arrays.map(sides, cell => doorsteps.has(cell))
     if not (up and down) and not (left and right) { fail :door_blocked(door) }
     for cell in doorsteps { @lock(Lock { at: @point(cell), cell: :floor }) }
@@ -126,15 +126,23 @@ fn Grid.neighbors(self, cell: Int) -> [Int; 4] {
   [cell - @width, cell + 1, cell + @width, cell - 1]
 }
 
-fn Grid.chambers(self) -> List<List<Int>> { @groups(cell => @floor[cell]) }
+fn Grid.all_cells(self) -> List<Int> { List.filled_by(@floor.size, cell => cell) }
 
-fn Grid.parts(self) -> List<List<Int>> { @groups(cell => @is_passable(cell)) }
+fn Grid.chambers(self) -> List<List<Int>> { @chambers_among(@all_cells()) }
 
-// Lists each group of open cells that connect. A group's first cell in reading order comes first in
-// its list, and the groups are in the order of those cells.
-fn Grid.groups(self, is_open: fn(Int) -> Bool) -> List<List<Int>> {
+fn Grid.chambers_among(self, cells: [Int]) -> List<List<Int>> {
+  @groups(cells, cell => @floor[cell] and not @is_door(cell))
+}
+
+fn Grid.areas(self) -> List<List<Int>> { @groups(@all_cells(), cell => @is_in_an_area(cell)) }
+
+fn Grid.parts(self) -> List<List<Int>> { @groups(@all_cells(), cell => @is_passable(cell)) }
+
+// Lists each group of open cells that connect, among some cells that are in reading order. A
+// group's first cell comes first in its list, and the groups are in the order of those cells.
+fn Grid.groups(self, cells: [Int], is_open: fn(Int) -> Bool) -> List<List<Int>> {
   var groups = List<List<Int>>(), is_seen = List.filled(@floor.size, false)
-  for first in 0..@floor.size {
+  for first in cells {
     if not is_open(first) or is_seen[first] { continue }
     var group: List<Int> = [first], done = 0
     is_seen[first] = true
@@ -175,11 +183,33 @@ fn Grid.fill_sealed(edit self) fails Problem {
   for cell in others { @set(cell, false) }
 }
 
+fn first_cell_of_largest(groups: [List<Int>]) -> Int fails Problem {
+  largest = groups.min_by(group => (-group.size, group[0])) else fail :too_little_floor
+  largest[0]
+}
+
+fn Grid.refuse_several_parts(self) fails Problem {
+  main_cell = first_cell_of_largest(@chambers())
+  outside = @parts().filter(part => not part.has(main_cell)).flat_map(part => copy part)
+  if outside.filter(cell => @floor[cell]).min() is some(first) {
+    fail :cut_off(@point(first), @point(main_cell))
+  }
+}
+
 fn Grid.connect(edit self, seed: u64, radius: Int) fails Problem {
-  largest = @chambers().min_by(chamber => (-chamber.size, chamber[0])) else fail :too_little_floor
-  main_cell = largest[0]
+  if @doors().is_empty() { return @connect_among(@all_cells(), seed, radius) }
+
+  // Each area is finished before the next is begun.
+  @refuse_several_parts()
+  for area in @areas() {
+    if area.any(cell => @floor[cell]) { @connect_among(area.sorted(), seed, radius) }
+  }
+}
+
+fn Grid.connect_among(edit self, cells: [Int], seed: u64, radius: Int) fails Problem {
+  main_cell = first_cell_of_largest(@chambers_among(cells))
   loop {
-    chambers = @chambers()
+    chambers = @chambers_among(cells)
     if chambers.size == 1 { return }
 
     var routes = List<Int>(), ends = Set<Int>()
@@ -197,6 +227,8 @@ fn Grid.connect(edit self, seed: u64, radius: Int) fails Problem {
 fn Grid.is_passable(self, cell: Int) -> Bool {
   @locks[cell] is not some(:rock) and not @is_wall(@point(cell))
 }
+
+fn Grid.is_in_an_area(self, cell: Int) -> Bool { @is_passable(cell) and not @is_door(cell) }
 
 // How long it takes to get through a cell of rock.
 fn Grid.digging_time(self, seed: u64, cell: Int) -> Int {
@@ -217,7 +249,7 @@ fn Grid.route(self, seed: u64, chamber: [Int]) -> List<Int>? {
   }
 
   while queue.pop(is_sooner) is some((time, cell)) {
-    if times.has(cell) or not @is_passable(cell) { continue }
+    if times.has(cell) or not @is_in_an_area(cell) { continue }
     times[cell] = time
     if @floor[cell] { return @trace_back(seed, times, cell) }
     for neighbor in @neighbors(cell) {
@@ -251,7 +283,7 @@ fn Grid.dig(edit self, routes: [Int], radius: Int) {
     if front.is_empty() { break }
     for cell in replace(edit front, []) {
       for neighbor in @neighbors(cell) {
-        if cells.has(neighbor) or not @is_passable(neighbor) { continue }
+        if cells.has(neighbor) or not @is_in_an_area(neighbor) { continue }
         cells.add(neighbor)
         front.push(neighbor)
       }
@@ -264,7 +296,7 @@ fn Grid.dig(edit self, routes: [Int], radius: Int) {
 fn place_ends(take grid: Grid, seed: u64) -> Cave fails Problem {
   corners = [(0, 0), (grid.width - 1, 0), (0, grid.height - 1), (grid.width - 1, grid.height - 1)]
   (corner_x, corner_y) = corners[Int(random_at(seed, 0, 0x8000_0000) % 4)]
-  floor = grid.chambers()[0]
+  floor = grid.all_cells().filter(cell => grid.floor[cell])
   if floor.size < 2 { fail :too_little_floor }
   entrance = floor.min_by(cell => {
     (dx, dy) = ((grid.point(cell).x - corner_x).abs(), (grid.point(cell).y - corner_y).abs())

@@ -1,0 +1,37 @@
+// Joins the chambers of a design that has doors.
+//
+// Locked rock, the outer wall and doors divide the other cells into areas. So they're the parts
+// that there would be if the doors were locked rock, and the digging is done on a copy where they
+// are.
+import ./chambers { Chambers, Id }
+import ./noise { Noise }
+import ./parts { Parts }
+import ./passages
+import ./strips { Tally }
+import ./terrain { Terrain }
+
+// Digs until each area's floor is one chamber. The chambers are those with the doors shut.
+pub fn connect(edit terrain: Terrain, take chambers: Chambers, noise: Noise, radius: Size) {
+  claim terrain.locks == old terrain.locks
+
+  var shut = terrain.with_doors_shut()
+  areas = Parts.of(shut.locks, chambers)
+  main_chambers = largest_in_each(areas, chambers.tally(shut.locks.floor))
+  main_cells = main_chambers.map(chamber => chambers.first_point(chamber))
+  passages.connect(edit shut, chambers, main_cells, noise, radius) catch _ {
+    panic("a search missed a route within an area")
+  }
+
+  terrain.dig(shut.floor)
+}
+
+// Returns the largest chamber of each area that has any, or its first in a tie.
+fn largest_in_each(areas: Parts, tallies: [Tally]) -> List<Id> {
+  var largest = Map<Id, Id>()
+  for chamber, area in areas.of_chamber {
+    edit so_far = largest.get_or_insert(area, Id(chamber))
+    if tallies[chamber].cells > tallies[so_far].cells { so_far = Id(chamber) }
+  }
+
+  largest.values()
+}
