@@ -7,22 +7,32 @@ import ./chambers { Chambers, Id }
 import ./noise { Noise }
 import ./parts { Parts }
 import ./passages
+import ./settings { Point }
 import ./strips { Tally }
 import ./terrain { Terrain }
 
-// Digs until each area's floor is one chamber. The chambers are those with the doors shut.
-pub fn connect(edit terrain: Terrain, take chambers: Chambers, noise: Noise, radius: Size) {
+// Digs until each area's floor is one chamber. The chambers are those with the doors shut. Returns
+// the first floor cell of each area that has any, in the order of their numbers.
+pub fn connect(
+  edit terrain: Terrain,
+  take chambers: Chambers,
+  noise: Noise,
+  radius: Size,
+) -> List<Point> {
   claim terrain.locks == old terrain.locks
 
   var shut = terrain.with_doors_shut()
   areas = Parts.of(shut.locks, chambers)
   main_chambers = largest_in_each(areas, chambers.tally(shut.locks.floor))
   main_cells = main_chambers.map(chamber => chambers.first_point(chamber))
-  passages.connect(edit shut, chambers, main_cells, noise, radius) catch _ {
+  var first_cells = passages.connect(edit shut, chambers, main_cells, noise, radius) catch _ {
     panic("a search missed a route within an area")
   }
 
   terrain.dig(shut.floor)
+  largest = areas.of_chamber[areas.first_chamber_of_largest()]
+  first_cells.sort_by(cell => (areas.part_at(cell) != largest, cell.y, cell.x))
+  first_cells
 }
 
 // Returns the largest chamber of each area that has any, or its first in a tie.

@@ -8,6 +8,7 @@ import ./chambers { Chambers }
 import ./ends { Ends }
 import ./locks
 import ./noise { Noise }
+import ./numbering { Numbering }
 import ./passages
 import ./paths { Maze }
 import ./pockets
@@ -44,6 +45,8 @@ pub type Cave {
   pub readonly exit_distance: Size,
   // Each door once, in reading order.
   pub readonly doors: List<Point>,
+  // With no doors, all floor is in area 0, and this isn't needed.
+  numbering: Numbering?,
 }
   claim @floor.size == @layout.word_count()
 
@@ -107,13 +110,21 @@ pub fn generate(seed: u64, settings: Settings) -> Cave fails Problem {
   noise = Noise(seed)
   var terrain = Terrain.grown(noise, settings)
   layout = terrain.locks.layout
-  join_chambers(edit terrain, noise, settings) catch problem {
+  first_cells = join_chambers(edit terrain, noise, settings) catch problem {
     barriers.confirm(problem, terrain.locks, proof_only(settings.rooms))
     fail problem
   }
 
   proof obeys_locks(terrain)
-  Ends { entrance, exit, distance } = ends.place(layout, terrain.floor, noise)
+  numbering: Numbering? = if terrain.locks.has_doors() {
+    Numbering.of(layout, terrain.with_doors_shut().floor, first_cells)
+      else panic("an area's floor isn't one chamber")
+  } else {
+    none
+  }
+
+  area_0 = if numbering is some(numbers) { numbers.floor_of_area_0() } else { terrain.floor[..] }
+  Ends { entrance, exit, distance } = ends.place(layout, terrain.floor, area_0, noise)
   if distance == 0 { fail :too_little_floor }
   spec maze = Maze { layout, floor: terrain.floor, start: entrance }
   prove every steps in 0..distance { not maze.is_within(exit.x, exit.y, steps) } by {
@@ -127,11 +138,14 @@ pub fn generate(seed: u64, settings: Settings) -> Cave fails Problem {
     exit,
     exit_distance: distance,
     doors: terrain.locks.doors,
+    numbering,
   }
 }
 
 // Fills the pockets, deals with any floor that's sealed off, and digs passages between the rest.
-fn join_chambers(edit terrain: Terrain, noise: Noise, settings: Settings) fails Problem {
+// Returns the first floor cell of each area that has any, in the order of their numbers.
+fn join_chambers(edit terrain: Terrain, noise: Noise, settings: Settings) -> List<Point>
+    fails Problem {
   (layout, has_doors) = (terrain.locks.layout, terrain.locks.has_doors())
   var chambers = if has_doors {
     Chambers.of(layout, terrain.with_doors_shut().floor)
@@ -167,6 +181,17 @@ pub fn Cave.is_floor(self, x: Int, y: Int) -> Bool {
   @layout.has(@floor, Point { x, y })
 }
 
+// Returns the number of the area that a floor cell is in. The entrance's is 0, and the others go
+// from 1, in the reading order of their first floor cells. Rock, doors and cells beyond the map
+// have none.
+pub fn Cave.area_at(self, x: Int, y: Int) -> Size? {
+  if @numbering is some(numbering) { return numbering.area_at(Point { x, y }) }
+  if @is_floor(x, y) { 0 } else { none }
+}
+
+// Returns how many areas have floor.
+pub fn Cave.area_count(self) -> Size { @numbering?.area_count else 1 }
+
 // Whether a player can walk from the entrance to a cell, in this many steps or fewer.
 pub spec fn Cave.can_reach(self, point: Point, steps: Int) -> Bool {
   Maze { layout: @layout, floor: @floor, start: @entrance }.is_within(point.x, point.y, steps)
@@ -189,6 +214,6 @@ pub fn Cave.drawing(self) -> Text {
 fn Cave.symbol_at(self, point: Point) -> u8 {
   if point == @entrance { return '<' }
   if point == @exit { return '>' }
-  if @doors.has(point) { return '+' }
-  if @is_floor(point.x, point.y) { '.' } else { '#' }
+  if not @is_floor(point.x, point.y) { return '#' }
+  if @numbering is some(numbering) and numbering.area_at(point) is none { '+' } else { '.' }
 }

@@ -18,17 +18,17 @@ const first_reach: Size = 32
 const greatest_reach = 128
 
 // The main chambers are those that have main_cells. Locked rock has to separate each from the
-// others.
+// others. Returns the first cell of each, once the digging is done.
 pub fn connect(
   edit terrain: Terrain,
   take chambers: Chambers,
   main_cells: [Point],
   noise: Noise,
   radius: Size,
-) fails NoRoute {
+) -> List<Point> fails NoRoute {
   claim terrain.locks == old terrain.locks
 
-  if chambers.count() == main_cells.size { return }
+  if chambers.count() == main_cells.size { return first_cells(chambers, main_cells) }
   layout = terrain.locks.layout
   hard = noise.hard_rock(layout)
   var finders = routes.finders_for(layout), passages = Passages(layout), reach = first_reach
@@ -47,4 +47,10 @@ pub fn connect(
     passages.clear()
     reach = min(most_steps, greatest_reach)
   }
+
+  first_cells(chambers, main_cells)
+}
+
+fn first_cells(chambers: Chambers, main_cells: [Point]) -> List<Point> {
+  main_cells.map(cell => chambers.first_point(chambers.chamber_at(cell)))
 }

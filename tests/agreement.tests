@@ -22,13 +22,16 @@ fn expect_agreement(seed: u64, settings: Settings) {
 
   cave = caves.generate(seed, settings)
   for y in 0..settings.height {
-    for x in 0..settings.width { expect cave.is_floor(x, y) == expected.grid.is_floor(x, y) }
+    for x in 0..settings.width {
+      expect cave.is_floor(x, y) == expected.grid.is_floor(x, y)
+      expect cave.area_at(x, y) == expected.area_at(x, y)
+    }
   }
 
   expect cave.floor_count() == expected.grid.floor.count(is_floor => is_floor)
   expect cave.entrance == expected.entrance and cave.exit == expected.exit
   expect cave.exit_distance == expected.exit_distance
-  expect cave.doors == expected.grid.doors()
+  expect cave.doors == expected.grid.doors() and cave.area_count() == expected.area_count
 }
 
 test "any noise" (seed: u64, width: Width, height: Height, rock_percent: Percent) {

@@ -6,6 +6,7 @@ pub fn are_same(cave: Cave, expected: plain.Cave) -> Bool {
   for y in 0..cave.height() {
     for x in 0..cave.width() {
       if cave.is_floor(x, y) != expected.grid.is_floor(x, y) { return false }
+      if cave.area_at(x, y) != expected.area_at(x, y) { return false }
     }
   }
 
@@ -13,6 +14,7 @@ pub fn are_same(cave: Cave, expected: plain.Cave) -> Bool {
     and cave.exit == expected.exit
     and cave.exit_distance == expected.exit_distance
     and cave.doors == expected.grid.doors()
+    and cave.area_count() == expected.area_count
     and cave.floor_count() == expected.grid.floor.count(is_floor => is_floor)
 }
 

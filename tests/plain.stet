@@ -7,7 +7,16 @@ import ../rooms { Cell, Lock }
 import ../rules { Rule }
 import ../settings { Point, Settings }
 
-pub data Cave { grid: Grid, entrance: Point, exit: Point, exit_distance: Int }
+pub data Cave {
+  grid: Grid,
+  entrance: Point,
+  exit: Point,
+  exit_distance: Int,
+  area_numbers: List<Int?>,
+  area_count: Int,
+}
+
+pub fn Cave.area_at(self, x: Int, y: Int) -> Int? { @area_numbers[@grid.index(Point { x, y })] }
 
 pub data Grid { width: Int, height: Int, floor: List<Bool>, locks: List<Cell?> }
 
@@ -293,12 +302,28 @@ fn Grid.dig(edit self, routes: [Int], radius: Int) {
   for cell in cells { @set(cell, true) }
 }
 
+// The areas are in the order of their numbers.
+fn Grid.floor_of_each_area(self) -> List<List<Int>> fails Problem {
+  var areas = @areas().filter(area => area.any(cell => @floor[cell]))
+  largest = first_cell_of_largest(areas)
+  areas.sort_by(
+    area => (area[0] != largest, area.filter(cell => @floor[cell]).min() else panic("it has floor"))
+  )
+  areas.map(area => area.filter(cell => @floor[cell]))
+}
+
 fn place_ends(take grid: Grid, seed: u64) -> Cave fails Problem {
   corners = [(0, 0), (grid.width - 1, 0), (0, grid.height - 1), (grid.width - 1, grid.height - 1)]
   (corner_x, corner_y) = corners[Int(random_at(seed, 0, 0x8000_0000) % 4)]
   floor = grid.all_cells().filter(cell => grid.floor[cell])
   if floor.size < 2 { fail :too_little_floor }
-  entrance = floor.min_by(cell => {
+  area_floors = grid.floor_of_each_area()
+  var area_numbers = List<Int?>.filled(grid.floor.size, none)
+  for number, cells in area_floors {
+    for cell in cells { area_numbers[cell] = number }
+  }
+
+  entrance = area_floors[0].min_by(cell => {
     (dx, dy) = ((grid.point(cell).x - corner_x).abs(), (grid.point(cell).y - corner_y).abs())
     (dx + dy, dy)
   }) else panic("there's floor")
@@ -320,6 +345,8 @@ fn place_ends(take grid: Grid, seed: u64) -> Cave fails Problem {
     entrance: grid.point(entrance),
     exit: grid.point(exit),
     exit_distance: distances[exit],
+    area_numbers,
+    area_count: area_floors.size,
     grid,
   }
 }
