@@ -2,6 +2,7 @@
 // rules that leave a cave with several chambers.
 import caves { Cell, Lock, Point, Room, Rule, Settings, Stage }
 import random { Rng }
+import ./doorways
 
 pub fn from_seed(seed: u64) -> Settings {
   var rng = random.new(seed)
@@ -41,32 +42,12 @@ pub fn divided(seed: u64) -> Settings {
   settings
 }
 
-// Turns some of a design's locks into doors, in its walls and on its floors. The design is either
-// of those above, with fill_sealed on or off. No door is blocked, unless by another.
+// Either of those, with doors, and with fill_sealed on or off.
 pub fn with_doors(seed: u64) -> Settings {
-  var rng = random.new(seed ^ 0xd00d)
-  var settings = if rng.chance(0.5) { from_seed(seed) } else { divided(seed) }
-  settings.fill_sealed = rng.chance(0.5)
-  (width, height) = (settings.width, settings.height)
-  locks = settings.rooms.flat_map(room => copy room.locks)
-  rock = Set.of(locks.filter(lock => lock.cell is :rock).map(lock => lock.at))
-  var doors = Set<Point>()
-  for Lock { at, cell } in locks {
-    has_way_through = [(1, 0), (0, 1)].any(((dx, dy)) => [-1, 0, 1].all(step => {
-      (x, y) = (at.x + step * dx, at.y + step * dy)
-      0 < x < width - 1 and 0 < y < height - 1 and (step == 0 or not rock.has(Point { x, y }))
-    }))
-
-    if has_way_through and rng.chance(if cell is :rock { 0.15 } else { 0.03 }) { doors.add(at) }
-  }
-
-  for edit room in settings.rooms {
-    for edit lock in room.locks {
-      if doors.has(lock.at) { lock.cell = :door }
-    }
-  }
-
-  settings
+  var rng = random.new(seed +% 1)
+  settings = if rng.chance(0.5) { from_seed(seed) } else { divided(seed) }
+  fill_sealed = rng.chance(0.5)
+  doorways.added_to(Settings { ..settings, fill_sealed }, edit rng)
 }
 
 fn any_stage(edit rng: Rng) -> Stage {

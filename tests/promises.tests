@@ -1,14 +1,37 @@
 // Checks the rules in NOTES.md from a player's side, with no help from the plain version.
-import caves { Cave, Lock, Point, Problem, Settings }
+import caves { Cave, Cell, Point, Problem, Settings }
 import ./designs
+
+fn neighbors(at: Point) -> List<Point> {
+  [(1, 0), (-1, 0), (0, 1), (0, -1)].map(((dx, dy)) => Point { x: at.x + dx, y: at.y + dy })
+}
+
+fn drawn(settings: Settings, cell: Cell) -> Set<Point> {
+  locks = settings.rooms.flat_map(room => room.locks.filter(lock => lock.cell == cell))
+  Set.of(locks.map(lock => lock.at))
+}
+
+// The cells that aren't in any area, apart from the outer wall.
+fn dividers(settings: Settings) -> Set<Point> {
+  drawn(settings, :rock).union(drawn(settings, :door))
+}
+
+fn is_inside_wall(at: Point, settings: Settings) -> Bool {
+  0 < at.x < settings.width - 1 and 0 < at.y < settings.height - 1
+}
+
+fn doorsteps(settings: Settings) -> List<Point> {
+  closed = dividers(settings)
+  beside_doors = drawn(settings, :door).keys().flat_map(neighbors)
+  beside_doors.filter(at => is_inside_wall(at, settings) and not closed.has(at))
+}
 
 // Returns the number of steps to each cell that can be reached.
 fn walk(from: Point, can_enter: fn(Point) -> Bool) -> Map<Point, Int> {
   var steps = Map.of_pairs([(from, 0)]), queue = Deque<(Point, Int)>()
   queue.push_back((from, 0))
   while queue.pop_front() is some((at, count)) {
-    for (dx, dy) in [(1, 0), (-1, 0), (0, 1), (0, -1)] {
-      next = Point { x: at.x + dx, y: at.y + dy }
+    for next in neighbors(at) {
       if steps.has(next) or not can_enter(next) { continue }
       steps[next] = count + 1
       queue.push_back((next, count + 1))
@@ -34,23 +57,47 @@ fn expect_playable(cave: Cave, settings: Settings) {
 
   for room in settings.rooms {
     for lock in room.locks {
-      expect cave.is_floor(lock.at.x, lock.at.y) == (lock.cell is :floor)
+      expect cave.is_floor(lock.at.x, lock.at.y) == (lock.cell is not :rock)
     }
   }
 }
 
-fn expect_fair_refusal(problem: Problem, settings: Settings) {
-  locks = settings.rooms.flat_map(room => copy room.locks)
-  if problem is :cut_off(from, to) {
-    rock = Set.of(locks.filter(lock => lock.cell is :rock).map(lock => lock.at))
-    reach = walk(from, at => {
-      0 < at.x < settings.width - 1 and 0 < at.y < settings.height - 1 and not rock.has(at)
-    })
+fn expect_doors_to_work(cave: Cave, settings: Settings) {
+  (doors, closed) = (drawn(settings, :door), dividers(settings))
+  expect Set.of(cave.doors) == doors and cave.area_at(cave.entrance.x, cave.entrance.y) == 0
+  expect doorsteps(settings).all(at => cave.is_floor(at.x, at.y))
 
+  var floor_by_number = List.filled(cave.area_count(), List<Point>())
+  for y in 0..settings.height {
+    for x in 0..settings.width {
+      at = Point { x, y }
+      expect (cave.area_at(x, y) is not none) == (cave.is_floor(x, y) and not doors.has(at))
+      if cave.area_at(x, y) is some(number) { floor_by_number[number].push(at) }
+    }
+  }
+
+  // With the doors shut, a walk gets to the cells with the same number, and digging gets to no
+  // more.
+  for floor in floor_by_number {
+    walked = walk(floor[0], at => cave.is_floor(at.x, at.y) and not doors.has(at))
+    expect Set.of(walked.keys()) == Set.of(floor)
+    area = walk(floor[0], at => is_inside_wall(at, settings) and not closed.has(at))
+    expect area.count((at, _) => cave.is_floor(at.x, at.y)) == floor.size
+  }
+}
+
+fn expect_fair_refusal(problem: Problem, settings: Settings) {
+  (rock, dots, doors) = (drawn(settings, :rock), drawn(settings, :floor), drawn(settings, :door))
+  if problem is :cut_off(from, to) {
+    reach = walk(from, at => is_inside_wall(at, settings) and not rock.has(at))
     expect not rock.has(from) and not rock.has(to) and not reach.has(to)
-    if settings.fill_sealed { expect locks.has(Lock { at: from, cell: :floor }) }
+    if settings.fill_sealed { expect dots.has(from) or doorsteps(settings).has(from) }
+  } else if problem is :door_blocked(door) {
+    steps = doorsteps(settings)
+    sides = neighbors(door).map(at => steps.has(at))
+    expect doors.has(door) and not (sides[0] and sides[1]) and not (sides[2] and sides[3])
   } else {
-    expect problem is :too_little_floor and locks.count(lock => lock.cell is :floor) < 2
+    expect problem is :too_little_floor and dots.size < 2 and doors.is_empty()
   }
 }
 
@@ -62,6 +109,7 @@ fn expect_promises_kept(seed: u64, settings: Settings) -> Bool {
   }
 
   expect_playable(cave, settings)
+  if not drawn(settings, :door).is_empty() { expect_doors_to_work(cave, settings) }
   true
 }
 
@@ -96,6 +144,27 @@ test "fill_sealed rescues many divided designs, and changes no cave that didn't 
   }
 
   expect rescued == 81 and unchanged == 32
+}
+
+test "a design with doors gives a cave where they work, or a true reason" (seed: u64) {
+  _ = expect_promises_kept(seed, designs.with_doors(seed))
+}
+
+test "many designs with doors have several areas, and fill_sealed changes none of their caves" {
+  var divided_count = 0
+  for seed in u64(0)..200 {
+    settings = designs.with_doors(seed)
+    unfilled = caves.generate(seed, Settings { ..settings, fill_sealed: false }) catch _ {
+      continue
+    }
+
+    filled = caves.generate(seed, Settings { ..settings, fill_sealed: true })
+    expect filled.drawing() == unfilled.drawing()
+    expect_doors_to_work(filled, settings)
+    divided_count += Int(filled.area_count() > 1)
+  }
+
+  expect divided_count == 70
 }
 
 test "the default settings give a roomy cave with a distant exit" {
