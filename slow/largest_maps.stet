@@ -46,6 +46,20 @@ fn keeps_larger_part() -> Bool {
   cave.entrance.x > 700 and cave.floor_count() > huge * huge / 2
 }
 
+// A corridor that ends in the bottom right corner, with a door before its last cell.
+fn has_last_door(width: caves.Side, height: caves.Side) -> Bool {
+  last = Point { x: width - 2, y: height - 2 }
+  room = if width >= height {
+    Room.draw(last.x - 1, last.y - 1, "##\n+")
+  } else {
+    Room.draw(last.x, last.y - 1, "+")
+  }
+
+  cave =
+    caves.generate(1, Settings { width, height, rock_percent: 100, schedule: [], rooms: [room] })
+  cave.floor_count() == 3 and cave.exit == last and cave.area_at(last.x, last.y) == 1
+}
+
 fn report(name: Str, is_right: Bool) -> Bool {
   Console.print("{name}: {if is_right { "right" } else { "wrong" }}")
   is_right
@@ -60,6 +74,9 @@ fn main() -> u8 {
     report("tall, with fill_sealed", has_last_passage(3, longest, fill_sealed: true)),
     report("wide, with fill_sealed", has_last_passage(longest, 3, fill_sealed: true)),
     report("square, with fill_sealed", keeps_larger_part()),
+    report("tall, with a door", has_last_door(3, longest)),
+    report("wide, with a door", has_last_door(longest, 3)),
+    report("square, with a door", has_last_door(huge, huge)),
   ]
 
   if are_right.has(false) { 1 } else { 0 }

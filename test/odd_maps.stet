@@ -1,9 +1,10 @@
 // Compares the package with the plain version on designs that look nothing like a cave. They have
-// any rules, locks in a pattern all over the map, and settings at their limits. An argument sets
-// the number of designs.
+// any rules, locks in a pattern all over the map, and settings at their limits. Every fourth is
+// tried with doors too. An argument sets the number of designs.
 import caves { Cell, Lock, Point, Room, Rule, Settings, Stage }
 import random { Rng }
 import ../tests/comparison { agree_both_ways }
+import ../tests/doorways
 
 type Pattern = blank | grid | diagonals | rings | switchbacks | posts
 
@@ -71,7 +72,9 @@ fn main() -> u8 {
 
   for seed in 0..count {
     var rng = random.new(u64(seed))
-    if not agree_both_ways(u64(seed), any_settings(edit rng)) {
+    var designs: List<Settings> = [any_settings(edit rng)]
+    if seed % 4 == 0 { designs.push(doorways.added_to(designs[0], edit rng)) }
+    if not designs.all(settings => agree_both_ways(u64(seed), settings)) {
       Log.line("design {seed}: the caves differ")
       return 1
     }

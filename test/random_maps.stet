@@ -1,9 +1,10 @@
 // Compares the package with the plain version on random designs that are too large for a test's
 // own build. They have the long routes and the huge chambers that take the search's other paths.
-// An argument sets the number of designs.
+// Every fourth is tried with doors too. An argument sets the number of designs.
 import caves { Lock, Point, Room, Rule, Settings, Stage }
 import random { Rng }
 import ../tests/comparison { agree_both_ways }
+import ../tests/doorways
 
 fn any_settings(edit rng: Rng) -> Settings {
   area = [5_000, 60_000, 60_000, 600_000][rng.below(4)]
@@ -55,7 +56,9 @@ fn main() -> u8 {
 
   for seed in 0..count {
     var rng = random.new(u64(seed))
-    if not agree_both_ways(u64(seed), any_settings(edit rng)) {
+    var designs: List<Settings> = [any_settings(edit rng)]
+    if seed % 4 == 0 { designs.push(doorways.added_to(designs[0], edit rng)) }
+    if not designs.all(settings => agree_both_ways(u64(seed), settings)) {
       Log.line("design {seed}: the caves differ")
       return 1
     }

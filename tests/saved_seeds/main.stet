@@ -18,6 +18,8 @@ fn designs(width: caves.Side, height: caves.Side) -> List<(Text, Settings)> {
   shrines = List.filled_by(3, n => Room.draw(2 + n * (width - 12) / 2, height / 2 - 2, shrine))
   ends: List<Room> = [Room.draw(1, 1, "."), Room.draw(width - 2, height - 2, ".")]
   wall = Room.draw(width / 3, 0, "#\n".repeat(height))
+  gate = Room.draw(width / 3, 0, "#\n#\n+\n" + "#\n".repeat(height - 3))
+  doors: List<Room> = [gate, Room.draw(width / 2, height / 2, "###\n+.+\n###")]
   [
     ("defaults", usual),
     ("open", Settings { ..usual, rock_percent: 40 }),
@@ -36,17 +38,19 @@ fn designs(width: caves.Side, height: caves.Side) -> List<(Text, Settings)> {
     ("one tunnel", Settings { ..usual, rock_percent: 100, rooms: ends }),
     ("no door", Settings { ..usual, rooms: [Room.draw(width / 2, height / 2, vault)] }),
     ("sealed third", Settings { ..usual, rooms: [wall], fill_sealed: true }),
+    ("doors", Settings { ..usual, rock_percent: 54, rooms: doors }),
   ]
 }
 
 fn stage(rule: Rule, steps: Size) -> Stage { Stage { rule, steps } }
 
-// This is FNV-1a, of each cell in reading order.
+// This is FNV-1a, of each cell in reading order. Floor counts as 1, plus any area number.
 fn fingerprint(cave: Cave) -> u64 {
   var hash: u64 = 0xcbf2_9ce4_8422_2325
   for y in 0..cave.height() {
     for x in 0..cave.width() {
-      hash = (hash ^ u64(Int(cave.is_floor(x, y)))) *% 0x100_0000_01b3
+      cell = Int(cave.is_floor(x, y)) + (cave.area_at(x, y) else 0)
+      hash = (hash ^ u64(cell)) *% 0x100_0000_01b3
     }
   }
 
