@@ -74,8 +74,12 @@ pub fn Layout.has(self, board: [u32], point: Point) -> Bool {
 
 // The cells have to be on the map.
 pub fn Layout.board_of(self, cells: [Point]) -> List<u32> {
+  claim @is_board_of(result, cells)
+
   var board = @empty_board()
-  for cell in cells {
+  for done, cell in cells {
+    invariant @is_board_of(board, cells[..done])
+
     patch = @patch_at(cell)
     board[patch.word] |= patch.cells
   }
@@ -86,6 +90,8 @@ pub fn Layout.board_of(self, cells: [Point]) -> List<u32> {
 // Returns the cells of a board that aren't in another.
 pub fn difference(board: [u32], other: [u32]) -> List<u32> {
   require other.size == board.size
+  claim result.size == board.size
+  claim every word in 0..board.size { result[word] == board[word] & ~other[word] }
 
   List.filled_by(board.size, word => board[word] & ~other[word])
 }
@@ -144,6 +150,24 @@ pub spec fn Layout.is_walled(self, board: [u32]) -> Bool {
   board.size == @word_count() and every y in 0..32 * @band_count() {
     every x in 0..@stride() {
       if @bit_at(board, x, y) { @is_inside_wall(x, y) }
+    }
+  }
+}
+
+pub spec fn is_listed(cells: [Point], x: Int, y: Int) -> Bool {
+  any cell in cells { cell.x == x and cell.y == y }
+}
+
+pub spec fn Layout.is_board_of(self, board: [u32], cells: [Point]) -> Bool {
+  board.size == @word_count() and every y in 0..@height {
+    every x in 0..@width { @holds(board, x, y) == is_listed(cells, x, y) }
+  }
+}
+
+pub spec fn Layout.is_subset(self, board: [u32], other: [u32]) -> Bool {
+  every y in 0..@height {
+    every x in 0..@width {
+      if @holds(board, x, y) { @holds(other, x, y) }
     }
   }
 }

@@ -146,6 +146,15 @@ pub fn generate(seed: u64, settings: Settings) -> Cave fails Problem {
 // Returns the first floor cell of each area that has any, in the order of their numbers.
 fn join_chambers(edit terrain: Terrain, noise: Noise, settings: Settings) -> List<Point>
     fails Problem {
+  proved require terrain.locks.are_just(settings.rooms)
+  claim terrain.locks == old terrain.locks
+  claim if fails problem { problem is :too_little_floor | :cut_off(_, _) }
+  claim if fails :cut_off(a, _) {
+    if settings.fill_sealed {
+      locks.is_locked_floor(terrain.locks.layout, settings.rooms, a.x, a.y)
+    }
+  }
+
   (layout, has_doors) = (terrain.locks.layout, terrain.locks.has_doors())
   var chambers = if has_doors {
     Chambers.of(layout, terrain.with_doors_shut().floor)

@@ -10,10 +10,11 @@ pub data Ends { entrance: Point, exit: Point, distance: Size }
 // The floor has to be one chamber, and the entrance goes on the part of it that's area_0. The exit
 // is the longest walk from the entrance, and the first in reading order if there's a tie.
 pub fn place(layout: Layout, floor: [u32], area_0: [u32], noise: Noise) -> Ends {
-  proved require layout.is_walled(floor)
+  proved require layout.is_walled(floor) and layout.is_subset(area_0, floor)
   spec maze = Maze { layout, floor, start: result.entrance }
   claim terminates
   claim maze.is_floor(result.entrance.x, result.entrance.y)
+  claim layout.holds(area_0, result.entrance.x, result.entrance.y)
   claim maze.is_all_within(result.distance)
     and maze.is_at(result.exit.x, result.exit.y, result.distance)
 

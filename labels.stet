@@ -11,6 +11,10 @@ const cells_in_block = 16 * 32
 data BlockLabels { first: u32 = no_label, by_cell: List<u32> = [] }
 
 pub type Labels { pub readonly layout: Layout, blocks: List<BlockLabels> }
+  claim @blocks.size == @layout.word_count() / 16
+  claim every labels in @blocks {
+    labels.by_cell.size == 0 or labels.by_cell.size == cells_in_block
+  }
 
 pub fn Labels.new(layout: Layout) -> Labels {
   Labels { layout, blocks: List.filled(layout.word_count() / 16, BlockLabels {}) }
@@ -18,12 +22,22 @@ pub fn Labels.new(layout: Layout) -> Labels {
 
 // A cell that was never given a label may have any.
 pub inline fn Labels.get(self, cell: Point) -> u32 {
+  claim result == @at(cell.x, cell.y)
+
   (block, index) = place_of(@layout, cell)
   labels = @blocks[block]
   if labels.by_cell.is_empty() { labels.first } else { labels.by_cell[index] }
 }
 
 pub inline fn Labels.set(edit self, cell: Point, label: u32) {
+  spec before = old self
+  claim @layout == before.layout and @at(cell.x, cell.y) == label
+  claim every y in 0..@layout.height {
+    every x in 0..@layout.width {
+      (x == cell.x and y == cell.y) or before.at(x, y) == no_label or @at(x, y) == before.at(x, y)
+    }
+  }
+
   (block, index) = place_of(@layout, cell)
   edit labels = @blocks[block]
   if labels.by_cell.is_empty() {
@@ -39,4 +53,11 @@ pub inline fn Labels.set(edit self, cell: Point, label: u32) {
 inline fn place_of(layout: Layout, cell: Point) -> (Size, Size) {
   word = layout.patch_at(cell).word
   (word / 16, cell.y % 32 * 16 + word % 16)
+}
+
+// This is `get`, for a proof's numbers.
+pub spec fn Labels.at(self, x: Int, y: Int) -> Int {
+  word = @layout.word_of(x, y)
+  labels = @blocks.get(word / 16) else return no_label
+  labels.by_cell.get(y % 32 * 16 + word % 16) else labels.first
 }

@@ -2,7 +2,7 @@
 import ./problem { Problem }
 import ./rooms { Cell, Lock, Room }
 import ./settings { Point }
-import ./boards { Layout, Patch }
+import ./boards { Layout, Patch, is_listed }
 
 pub type Locks {
   pub readonly layout: Layout,
@@ -16,6 +16,7 @@ pub type Locks {
   claim @floor.size == @layout.word_count() and @passable.size == @layout.word_count()
   claim every word in 0..@floor.size { @floor[word] & ~@passable[word] == 0 }
   claim @layout.is_walled(@passable)
+  claim every door in @doors { @layout.is_inside_wall(door.x, door.y) }
 
 // Whether some room locks a cell as this.
 pub spec fn is_drawn(rooms: [Room], x: Int, y: Int, cell: Cell) -> Bool {
@@ -64,6 +65,7 @@ pub spec fn Locks.are_just(self, rooms: [Room]) -> Bool {
   every y in 0..@layout.height {
     every x in 0..@layout.width {
       @layout.holds(@floor, x, y) == is_locked_floor(@layout, rooms, x, y)
+        and is_listed(@doors, x, y) == is_drawn(rooms, x, y, :door)
         and @layout.holds(@passable, x, y)
           == (@layout.is_inside_wall(x, y) and not is_drawn(rooms, x, y, :rock))
     }
@@ -78,6 +80,7 @@ spec fn Locks.are_those_of(self, rooms: [Room], more: [Lock]) -> Bool {
       is_door = is_drawn(rooms, x, y, :door) or is_among(more, x, y, :door)
       is_rock = is_drawn(rooms, x, y, :rock) or is_among(more, x, y, :rock)
       @layout.holds(@floor, x, y) == (is_floor or is_door)
+        and is_listed(@doors, x, y) == is_door
         and @layout.holds(@passable, x, y) == (@layout.is_inside_wall(x, y) and not is_rock)
     }
   }
@@ -110,18 +113,19 @@ pub fn Locks.new(layout: Layout, rooms: [Room]) -> Locks fails Problem {
   var locks = Locks { layout, floor: layout.empty_board(), passable: layout.interior() }
   for done, room in rooms {
     invariant locks.layout == layout and locks.are_those_of(rooms[..done], [])
+    invariant every earlier in rooms[..done] { are_on(layout, earlier.locks) }
 
     for added, lock in room.locks {
       invariant locks.layout == layout and locks.are_those_of(rooms[..done], room.locks[..added])
+      invariant are_on(layout, room.locks[..added])
 
       locks.add(lock)
     }
   }
 
   if locks.has_doors() {
-    locks.doors.sort_by_int(door => boards.position_of(door.x, door.y))
-    locks.doors.dedup()
-    locks.add_doorsteps()
+    locks.doors = in_reading_order(locks.doors)
+    locks.add_doorsteps(proof_only(rooms))
   }
 
   locks
@@ -131,6 +135,9 @@ pub fn Locks.has_doors(self) -> Bool { not @doors.is_empty() }
 
 // Returns the same locks, with rock in place of each door.
 pub fn Locks.with_doors_shut(self) -> Locks {
+  claim result.layout == @layout
+  claim @is_shut(result.floor, @floor) and @is_shut(result.passable, @passable)
+
   doors = @layout.board_of(@doors)
   Locks {
     layout: @layout,
@@ -139,11 +146,24 @@ pub fn Locks.with_doors_shut(self) -> Locks {
   }
 }
 
+// Whether a board has the cells of another, apart from the doors.
+pub spec fn Locks.is_shut(self, shut: [u32], open: [u32]) -> Bool {
+  every y in 0..@layout.height {
+    every x in 0..@layout.width {
+      @layout.holds(shut, x, y) == (@layout.holds(open, x, y) and not is_listed(@doors, x, y))
+    }
+  }
+}
+
 fn Locks.add(edit self, lock: Lock) fails Problem {
   spec before = old self
   spec at = lock.at
   claim @layout == before.layout
   claim if succeeds { @layout.contains(at) and @has(lock) }
+  claim if succeeds {
+    @doors == if lock.cell is :door { before.doors + [at] } else { before.doors }
+  }
+
   claim if succeeds {
     every y in 0..@layout.height {
       every x in 0..@layout.width {
@@ -184,11 +204,45 @@ fn Locks.add(edit self, lock: Lock) fails Problem {
   }
 }
 
+// Sorts some cells, and drops any repeats.
+fn in_reading_order(cells: [Point]) -> List<Point> {
+  claim every cell in cells { is_listed(result, cell.x, cell.y) }
+  claim every cell in result { is_listed(cells, cell.x, cell.y) }
+
+  var places = cells.map(cell => (cell.y, cell.x))
+  places.sort()
+  places.dedup()
+  places.map(((y, x)) => Point { x, y })
+}
+
 // This waits for all the rooms, since a later one may lock rock or another door beside a door.
-fn Locks.add_doorsteps(edit self) fails Problem {
+fn Locks.add_doorsteps(edit self, rooms: ProofOnly<List<Room>>) fails Problem {
+  spec before = old self
+  proved require @are_those_of(rooms, [])
+  proved require every room in rooms { are_on(@layout, room.locks) }
+  claim @layout == before.layout
+  claim if succeeds { @are_just(rooms) }
+  claim if succeeds {
+    every door in @doors { not is_blocked_door(@layout, rooms, door.x, door.y) }
+  }
+
+  claim if fails problem { is_fault_of(problem, @layout, rooms) }
+
   doors = copy @doors
   door_board = @layout.board_of(doors)
-  for door in doors {
+  for done, door in doors {
+    invariant @layout == before.layout and @passable == before.passable and @doors == doors
+    invariant every earlier in doors[..done] {
+      not is_blocked_door(@layout, rooms, earlier.x, earlier.y)
+    }
+
+    invariant every y in 0..@layout.height {
+      every x in 0..@layout.width {
+        is_added = is_doorstep(@layout, rooms, x, y) and is_beside_any(doors[..done], x, y)
+        @layout.holds(@floor, x, y) == (@layout.holds(before.floor, x, y) or is_added)
+      }
+    }
+
     above = @add_doorstep(door_board, Point { ..door, y: door.y - 1 })
     below = @add_doorstep(door_board, Point { ..door, y: door.y + 1 })
     left = @add_doorstep(door_board, Point { ..door, x: door.x - 1 })
@@ -199,8 +253,30 @@ fn Locks.add_doorsteps(edit self) fails Problem {
 
 // Locks a cell that's beside a door if it's a doorstep, and returns whether it is.
 fn Locks.add_doorstep(edit self, door_board: [u32], at: Point) -> Bool {
+  spec before = old self
+  claim @layout == before.layout and @passable == before.passable and @doors == before.doors
+  claim result
+    == (@layout.holds(@passable, at.x, at.y) and not @layout.holds(door_board, at.x, at.y))
+  claim every y in 0..@layout.height {
+    every x in 0..@layout.width {
+      @layout.holds(@floor, x, y)
+        == (@layout.holds(before.floor, x, y) or (result and x == at.x and y == at.y))
+    }
+  }
+
   if not @layout.has(@passable, at) or @layout.has(door_board, at) { return false }
   Patch { word, cells } = @layout.patch_at(at)
   @floor[word] |= cells
   true
+}
+
+spec fn is_beside_any(cells: [Point], x: Int, y: Int) -> Bool {
+  is_listed(cells, x, y - 1)
+    or is_listed(cells, x, y + 1)
+    or is_listed(cells, x - 1, y)
+    or is_listed(cells, x + 1, y)
+}
+
+spec fn are_on(layout: Layout, locks: [Lock]) -> Bool {
+  every lock in locks { layout.contains(lock.at) }
 }

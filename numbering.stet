@@ -2,25 +2,36 @@
 //
 // The other areas are flooded a cell at a time, and what's left is area 0, which is usually most of
 // the map. The walk then checks, in vectors, that it's all one chamber.
-import ./boards { Layout, Patch }
+part proofs/numbering
+
+import ./boards { Layout, Patch, is_listed }
 import ./labels { Labels }
+import ./paths { Maze, Steps }
 import ./settings { Point }
 import ./walk
 
 pub type Numbering {
-  layout: Layout,
+  pub readonly layout: Layout,
   // The floor without the doors.
-  floor: List<u32>,
+  pub readonly floor: List<u32>,
   // The floor that no flood has reached, which ends up as area 0's.
   unreached: List<u32>,
   // The numbers of the rest.
   labels: Labels,
   pub readonly area_count: Size,
 }
+  claim @labels.layout == @layout and @layout.is_walled(@floor) and @unreached.size == @floor.size
+  claim every word in 0..@floor.size { @unreached[word] & ~@floor[word] == 0 }
 
 // The floor leaves out the doors, and chamber n is the one that has starts[n]. Returns none unless
 // each chamber has exactly one of the starts.
 pub fn Numbering.of(layout: Layout, take floor: List<u32>, starts: [Point]) -> Numbering? {
+  proved require layout.is_walled(floor)
+  claim terminates
+  claim if result is some(found) {
+    found.layout == layout and found.floor == old floor and found.is_right()
+  }
+
   var numbering = Numbering {
     layout,
     unreached: floor,
@@ -30,33 +41,62 @@ pub fn Numbering.of(layout: Layout, take floor: List<u32>, starts: [Point]) -> N
   }
 
   for area in 1..starts.size {
+    invariant numbering.layout == layout
+      and numbering.floor == old floor
+      and numbering.area_count == starts.size
+    invariant numbering.has_numbered(starts, area)
+
     if not layout.has(numbering.unreached, starts[area]) { return none }
+    spec before = numbering
     numbering.flood(starts[area], u32(area))
+    proof area_is_numbered(before, numbering, starts, area)
   }
 
   if not layout.has(numbering.unreached, starts[0]) { return none }
-  _ = try walk.farthest(layout, numbering.unreached, starts[0])
+  farthest = try walk.farthest(layout, numbering.unreached, starts[0])
+  proof floods_are_right(numbering, starts, farthest.distance)
   numbering
 }
 
 pub inline fn Numbering.area_at(self, cell: Point) -> Size? {
+  claim never panics
+  claim (result is not none) == @is_floor(cell.x, cell.y)
+  claim if result is some(area) { area == @number(cell.x, cell.y) }
+
   if @layout.has(@unreached, cell) { return 0 }
   if @layout.has(@floor, cell) { @labels.get(cell) } else { none }
 }
 
-pub fn Numbering.floor_of_area_0(self) -> [u32] { @unreached }
+pub fn Numbering.floor_of_area_0(self) -> [u32] {
+  claim every y in 0..@layout.height {
+    every x in 0..@layout.width {
+      if @layout.holds(result, x, y) { @is_floor(x, y) and @number(x, y) == 0 }
+    }
+  }
 
+  @unreached
+}
+
+// Numbers the chamber that has start, which no flood can have reached.
 fn Numbering.flood(edit self, start: Point, area: u32) {
+  spec before = old self
+  proved require area > 0 and @is_unreached(start.x, start.y)
+  claim @is_flooded_from(before, start, area, [])
+
   var front = List<Point>(), next = List<Point>()
+  proof paths.leads_on(before.maze(start), start.x, start.y)
   @enter(start.x, start.y, area, edit front)
   for _ in 0..@layout.width * @layout.height {
+    invariant @is_flooded_from(before, start, area, front)
+
     if front.is_empty() { return }
     next.clear()
-    for cell in front {
-      @enter(cell.x, cell.y - 1, area, edit next)
-      @enter(cell.x, cell.y + 1, area, edit next)
-      @enter(cell.x - 1, cell.y, area, edit next)
-      @enter(cell.x + 1, cell.y, area, edit next)
+    for done, cell in front {
+      invariant @is_flooded_from(before, start, area, front[done..] + next)
+
+      spec (earlier, waiting) = (self, next)
+      @enter_neighbors(cell, area, edit next)
+      proof flood_goes_on(before, earlier, self, start, area, front, done, waiting, next)
     }
 
     swap(edit front, edit next)
@@ -65,8 +105,27 @@ fn Numbering.flood(edit self, start: Point, area: u32) {
   panic("each step but the last reaches a new cell")
 }
 
+inline fn Numbering.enter_neighbors(edit self, cell: Point, area: u32, edit front: List<Point>) {
+  proved require area > 0
+  claim @has_entered_neighbors(old self, cell, area, old front, front)
+
+  @enter(cell.x, cell.y - 1, area, edit front)
+  @enter(cell.x, cell.y + 1, area, edit front)
+  @enter(cell.x - 1, cell.y, area, edit front)
+  @enter(cell.x + 1, cell.y, area, edit front)
+}
+
 // Numbers a cell and moves it to the front, if it's floor that's yet to be reached.
 inline fn Numbering.enter(edit self, x: Int, y: Int, area: u32, edit front: List<Point>) {
+  spec before = old self
+  claim @is_same_map(before)
+  claim front == if before.is_unreached(x, y) { old front + [Point { x, y }] } else { old front }
+  claim every row in 0..@layout.height {
+    every column in 0..@layout.width {
+      @has_entered(before, column, row, area, column == x and row == y)
+    }
+  }
+
   cell = Point { x, y }
   if not @layout.has(@unreached, cell) { return }
   Patch { word, cells } = @layout.patch_at(cell)
@@ -74,3 +133,30 @@ inline fn Numbering.enter(edit self, x: Int, y: Int, area: u32, edit front: List
   @labels.set(cell, area)
   front.push(cell)
 }
+
+// The claims are written in terms of these definitions.
+
+pub spec fn Numbering.is_floor(self, x: Int, y: Int) -> Bool { @layout.holds(@floor, x, y) }
+
+// The cell has to be floor.
+pub spec fn Numbering.number(self, x: Int, y: Int) -> Int {
+  if @is_unreached(x, y) { 0 } else { @labels.at(x, y) }
+}
+
+// Whether a walk joins two cells exactly when they have the same number.
+pub spec fn Numbering.is_right(self) -> Bool {
+  every a: Point {
+    every b: Point {
+      if @is_floor(a.x, a.y) and @is_floor(b.x, b.y) {
+        @number(a.x, a.y) < @area_count
+          and @maze(a).leads_to(b.x, b.y) == (@number(a.x, a.y) == @number(b.x, b.y))
+      }
+    }
+  }
+}
+
+spec fn Numbering.maze(self, start: Point) -> Maze {
+  Maze { layout: @layout, floor: @floor, start }
+}
+
+spec fn Numbering.is_unreached(self, x: Int, y: Int) -> Bool { @layout.holds(@unreached, x, y) }

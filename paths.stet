@@ -198,6 +198,65 @@ proof fn count_grows(cells: [Int], at: Int, had: fn(Int) -> Bool, has: fn(Int) -
     <= cells.count(has)
 }
 
+// Unlike `any steps: Int`, this has no limit.
+pub spec data Steps { count: Int }
+
+// Whether a player can get to a cell at all.
+pub spec fn Maze.leads_to(self, x: Int, y: Int) -> Bool {
+  opaque
+
+  any steps: Steps { @is_within(x, y, steps.count) }
+}
+
+// Any walk can go one step farther.
+pub proof fn leads_on(maze: Maze, x: Int, y: Int) {
+  spec is_next = (x == maze.start.x and y == maze.start.y)
+    or maze.leads_to(x, y - 1)
+    or maze.leads_to(x, y + 1)
+    or maze.leads_to(x - 1, y)
+    or maze.leads_to(x + 1, y)
+  claim if maze.is_floor(x, y) and is_next { maze.leads_to(x, y) }
+
+  if not maze.is_floor(x, y) { return }
+  some_steps_lead(maze, x, y, Steps { count: 0 })
+  prove every steps: Steps {
+    if maze.is_within(x, y - 1, steps.count)
+        or maze.is_within(x, y + 1, steps.count)
+        or maze.is_within(x - 1, y, steps.count)
+        or maze.is_within(x + 1, y, steps.count) {
+      maze.leads_to(x, y)
+    }
+  } by {
+    some_steps_lead(maze, x, y, Steps { count: steps.count + 1 })
+  }
+}
+
+proof fn some_steps_lead(maze: Maze, x: Int, y: Int, steps: Steps) {
+  claim if maze.is_within(x, y, steps.count) { maze.leads_to(x, y) }
+}
+
+// Walks can be reversed and joined, so another player gets to both ends of one, or to neither.
+pub proof fn ends_are_alike(maze: Maze, other: Maze, x: Int, y: Int, steps: Int) {
+  require other.layout == maze.layout, maze.layout.is_subset(maze.floor, other.floor)
+  claim if maze.is_within(x, y, steps) {
+    other.leads_to(x, y) == other.leads_to(maze.start.x, maze.start.y)
+  }
+
+  decreases steps + 1
+
+  if maze.is_within(x, y, steps) {
+    ends_are_alike(maze, other, x, y - 1, steps - 1)
+    ends_are_alike(maze, other, x, y + 1, steps - 1)
+    ends_are_alike(maze, other, x - 1, y, steps - 1)
+    ends_are_alike(maze, other, x + 1, y, steps - 1)
+    leads_on(other, x, y)
+    leads_on(other, x, y - 1)
+    leads_on(other, x, y + 1)
+    leads_on(other, x - 1, y)
+    leads_on(other, x + 1, y)
+  }
+}
+
 // The rest checks is_within against another way to say it, as a list of the cells that are visited.
 
 pub spec fn Maze.is_walk(self, cells: [(Int, Int)]) -> Bool {

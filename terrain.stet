@@ -59,6 +59,8 @@ pub fn Terrain.grown(noise: Noise, settings: Settings) -> Terrain fails Problem 
 
 // Returns a copy that has locked rock in place of each door.
 pub fn Terrain.with_doors_shut(self) -> Terrain {
+  claim @locks.layout.is_walled(result.floor) and @locks.is_shut(result.floor, @floor)
+
   var shut = Terrain(@locks.with_doors_shut())
   shut.dig(@floor)
   shut

@@ -1,0 +1,224 @@
+// Shows that the floods give each chamber a number of its own.
+part of numbering
+
+spec fn Numbering.is_same_map(self, other: Numbering) -> Bool {
+  @layout == other.layout and @floor == other.floor and @area_count == other.area_count
+}
+
+// What became of a cell, given whether the flood tried to enter it.
+spec fn Numbering.has_entered(
+  self,
+  before: Numbering,
+  x: Int,
+  y: Int,
+  area: Int,
+  is_tried: Bool,
+) -> Bool {
+  if before.is_unreached(x, y) {
+    @is_unreached(x, y) == not is_tried and if is_tried { @number(x, y) == area }
+  } else {
+    not @is_unreached(x, y) and if before.number(x, y) != 0 { @number(x, y) == before.number(x, y) }
+  }
+}
+
+spec fn is_beside(cell: Point, x: Int, y: Int) -> Bool {
+  (x == cell.x and (y == cell.y - 1 or y == cell.y + 1))
+    or (y == cell.y and (x == cell.x - 1 or x == cell.x + 1))
+}
+
+spec fn Numbering.has_entered_neighbors(
+  self,
+  before: Numbering,
+  cell: Point,
+  area: Int,
+  old_front: [Point],
+  front: [Point],
+) -> Bool {
+  @is_same_map(before)
+    and (every added in front {
+      is_listed(old_front, added.x, added.y)
+        or (is_beside(cell, added.x, added.y) and before.is_unreached(added.x, added.y))
+    })
+    and every y in 0..@layout.height {
+      every x in 0..@layout.width {
+        @has_entered(before, x, y, area, is_beside(cell, x, y))
+          and is_listed(front, x, y)
+            == (is_listed(old_front, x, y) or (is_beside(cell, x, y) and before.is_unreached(x, y)))
+      }
+    }
+}
+
+spec fn Numbering.is_beside_unreached(self, x: Int, y: Int) -> Bool {
+  @is_unreached(x, y - 1)
+    or @is_unreached(x, y + 1)
+    or @is_unreached(x - 1, y)
+    or @is_unreached(x + 1, y)
+}
+
+// Whether a flood has only numbered cells that start leads to, and can only go on from its front.
+spec fn Numbering.is_flooded_from(
+  self,
+  before: Numbering,
+  start: Point,
+  area: Int,
+  front: [Point],
+) -> Bool {
+  @is_same_map(before)
+    and not @is_unreached(start.x, start.y)
+    and (every cell in front { before.maze(start).leads_to(cell.x, cell.y) })
+    and every y in 0..@layout.height {
+      every x in 0..@layout.width {
+        is_new = before.is_unreached(x, y) and not @is_unreached(x, y)
+        @has_entered(before, x, y, area, is_new)
+          and if is_new {
+            before.maze(start).leads_to(x, y)
+              and (is_listed(front, x, y) or not @is_beside_unreached(x, y))
+          }
+      }
+    }
+}
+
+proof fn flood_goes_on(
+  before: Numbering,
+  earlier: Numbering,
+  now: Numbering,
+  start: Point,
+  area: Int,
+  front: [Point],
+  done: Int,
+  waiting: [Point],
+  next: [Point],
+) {
+  require area > 0,
+    0 <= done < front.size,
+    earlier.is_flooded_from(before, start, area, front[done..] + waiting)
+  require now.has_entered_neighbors(earlier, front[done], area, waiting, next)
+  claim now.is_flooded_from(before, start, area, front[done + 1..] + next)
+
+  (maze, cell) = (before.maze(start), front[done])
+  prove maze.leads_to(cell.x, cell.y)
+  paths.leads_on(maze, cell.x, cell.y - 1)
+  paths.leads_on(maze, cell.x, cell.y + 1)
+  paths.leads_on(maze, cell.x - 1, cell.y)
+  paths.leads_on(maze, cell.x + 1, cell.y)
+  prove every y in 0..maze.layout.height {
+    every x in 0..maze.layout.width {
+      if is_beside(cell, x, y) and earlier.is_unreached(x, y) { maze.leads_to(x, y) }
+    }
+  }
+
+  prove every other in waiting { maze.leads_to(other.x, other.y) }
+  prove every other in next { maze.leads_to(other.x, other.y) }
+  prove every other in front[done + 1..] + next { maze.leads_to(other.x, other.y) }
+}
+
+// Whether the areas from 1 up to end have been flooded, each from its start.
+spec fn Numbering.has_numbered(self, starts: [Point], end: Int) -> Bool {
+  end <= max(starts.size, 1) and @neighbors_agree() and every y in 0..@layout.height {
+    every x in 0..@layout.width {
+      area = @number(x, y)
+      if @is_floor(x, y) and not @is_unreached(x, y) {
+        0 < area < end and @maze(starts[area]).leads_to(x, y)
+      }
+    }
+  }
+}
+
+// Whether floor cells that are side by side have the same number.
+spec fn Numbering.neighbors_agree(self) -> Bool {
+  every y in 0..@layout.height {
+    every x in 0..@layout.width {
+      (if @is_floor(x, y) and @is_floor(x + 1, y) { @number(x, y) == @number(x + 1, y) })
+        and if @is_floor(x, y) and @is_floor(x, y + 1) { @number(x, y) == @number(x, y + 1) }
+    }
+  }
+}
+
+proof fn area_is_numbered(before: Numbering, now: Numbering, starts: [Point], area: Int) {
+  require 0 < area < starts.size, before.has_numbered(starts, area)
+  require now.is_flooded_from(before, starts[area], area, [])
+  claim now.has_numbered(starts, area + 1)
+}
+
+proof fn walks_keep_their_number(numbering: Numbering, start: Point, x: Int, y: Int, steps: Int) {
+  require numbering.neighbors_agree()
+  claim if numbering.maze(start).is_within(x, y, steps) {
+    numbering.number(x, y) == numbering.number(start.x, start.y)
+  }
+
+  decreases steps + 1
+
+  if steps > 0 {
+    walks_keep_their_number(numbering, start, x, y - 1, steps - 1)
+    walks_keep_their_number(numbering, start, x, y + 1, steps - 1)
+    walks_keep_their_number(numbering, start, x - 1, y, steps - 1)
+    walks_keep_their_number(numbering, start, x + 1, y, steps - 1)
+  }
+}
+
+spec fn Numbering.is_finished(self, starts: [Point], distance: Int) -> Bool {
+  starts.size > 0
+    and @has_numbered(starts, starts.size)
+    and Maze { layout: @layout, floor: @unreached, start: starts[0] }.is_all_within(distance)
+}
+
+// A walk gets to a cell exactly when one gets to the start of that cell's area.
+proof fn cell_is_like_its_start(
+  numbering: Numbering,
+  starts: [Point],
+  distance: Int,
+  from: Point,
+  cell: Point,
+) {
+  require numbering.is_finished(starts, distance), numbering.is_floor(cell.x, cell.y)
+
+  spec area = numbering.number(cell.x, cell.y)
+  spec maze = numbering.maze(from)
+  claim 0 <= area < starts.size
+    and maze.leads_to(cell.x, cell.y) == maze.leads_to(starts[area].x, starts[area].y)
+
+  start = starts[area]
+  if numbering.is_unreached(cell.x, cell.y) {
+    paths.ends_are_alike(
+      Maze { layout: numbering.layout, floor: numbering.unreached, start },
+      maze,
+      cell.x,
+      cell.y,
+      distance,
+    )
+  } else {
+    prove every steps: Steps {
+      if numbering.maze(start).is_within(cell.x, cell.y, steps.count) {
+        maze.leads_to(cell.x, cell.y) == maze.leads_to(start.x, start.y)
+      }
+    } by {
+      paths.ends_are_alike(numbering.maze(start), maze, cell.x, cell.y, steps.count)
+    }
+  }
+}
+
+proof fn floods_are_right(numbering: Numbering, starts: [Point], distance: Int) {
+  require numbering.is_finished(starts, distance), numbering.area_count == starts.size
+  claim numbering.is_right()
+
+  prove every a: Point {
+    every b: Point {
+      if numbering.is_floor(a.x, a.y) and numbering.is_floor(b.x, b.y) {
+        numbering.number(a.x, a.y) < starts.size
+          and numbering.maze(a).leads_to(b.x, b.y)
+            == (numbering.number(a.x, a.y) == numbering.number(b.x, b.y))
+      }
+    }
+  } by {
+    paths.leads_on(numbering.maze(a), a.x, a.y)
+    cell_is_like_its_start(numbering, starts, distance, a, a)
+    cell_is_like_its_start(numbering, starts, distance, a, b)
+    prove every steps: Steps {
+      if numbering.maze(a).is_within(b.x, b.y, steps.count) {
+        numbering.number(a.x, a.y) == numbering.number(b.x, b.y)
+      }
+    } by {
+      walks_keep_their_number(numbering, a, b.x, b.y, steps.count)
+    }
+  }
+}
