@@ -94,6 +94,45 @@ pub fn generate(seed: u64, settings: Settings) -> Cave fails Problem {
 
   spec map = Layout { width: settings.width, height: settings.height }
 
+  // The doors are those that were drawn, each once and in reading order, and none is blocked.
+  claim if succeeds {
+    locks.is_in_reading_order(result.doors) and every point: Point {
+      result.doors.has(point) == locks.is_drawn(settings.rooms, point.x, point.y, :door)
+        and not locks.is_blocked_door(map, settings.rooms, point.x, point.y)
+    }
+  }
+
+  // Every doorstep is floor.
+  claim if succeeds {
+    every point: Point {
+      if locks.is_doorstep(map, settings.rooms, point.x, point.y) {
+        result.is_floor(point.x, point.y)
+      }
+    }
+  }
+
+  // Shutting the doors leaves all the other floor, and only that has area numbers.
+  claim if succeeds {
+    every point: Point {
+      is_left = result.is_floor(point.x, point.y) and not result.doors.has(point)
+      map.holds(result.shut_floor(), point.x, point.y) == is_left
+        and (result.area_at(point.x, point.y) is not none) == is_left
+    }
+  }
+
+  // With every door shut, a walk joins two cells exactly when they have the same number.
+  claim if succeeds {
+    every a: Point {
+      every b: Point {
+        if result.area_at(a.x, a.y) is some(area) and result.area_at(b.x, b.y) is some(other) {
+          area < result.area_count() and result.can_walk_with_doors_shut(a, b) == (area == other)
+        }
+      }
+    }
+  }
+
+  claim if succeeds { result.area_at(result.entrance.x, result.entrance.y) == 0 }
+
   // Rooms are only refused for a fault that they have, at the cell that's named.
   claim if fails problem {
     problem is :too_little_floor | :cut_off(_, _) or locks.is_fault_of(problem, map, settings.rooms)
@@ -131,6 +170,7 @@ pub fn generate(seed: u64, settings: Settings) -> Cave fails Problem {
     paths.stays_within(maze, exit.x, exit.y, steps, distance - 1)
   }
 
+  proof paths.all_floor_is_joined(maze, distance)
   Cave {
     layout,
     floor: terrain.floor,
@@ -194,6 +234,8 @@ pub fn Cave.is_floor(self, x: Int, y: Int) -> Bool {
 // from 1, in the reading order of their first floor cells. Rock, doors and cells beyond the map
 // have none.
 pub fn Cave.area_at(self, x: Int, y: Int) -> Size? {
+  claim never panics
+
   if @numbering is some(numbering) { return numbering.area_at(Point { x, y }) }
   if @is_floor(x, y) { 0 } else { none }
 }
@@ -204,6 +246,14 @@ pub fn Cave.area_count(self) -> Size { @numbering?.area_count else 1 }
 // Whether a player can walk from the entrance to a cell, in this many steps or fewer.
 pub spec fn Cave.can_reach(self, point: Point, steps: Int) -> Bool {
   Maze { layout: @layout, floor: @floor, start: @entrance }.is_within(point.x, point.y, steps)
+}
+
+pub spec fn Cave.can_walk_with_doors_shut(self, from: Point, to: Point) -> Bool {
+  Maze { layout: @layout, floor: @shut_floor(), start: from }.leads_to(to.x, to.y)
+}
+
+pub spec fn Cave.shut_floor(self) -> [u32] {
+  if @numbering is some(numbering) { numbering.floor } else { @floor }
 }
 
 pub fn Cave.floor_count(self) -> Int { @floor.sum(word => word.count_ones()) }

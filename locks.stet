@@ -72,7 +72,20 @@ pub spec fn Locks.are_just(self, rooms: [Room]) -> Bool {
   }
 }
 
-// The same while the rooms are being added, before there are any doorsteps.
+// Whether the list of doors has all that were drawn, in order, and none is blocked.
+pub spec fn Locks.has_good_doors(self, rooms: [Room]) -> Bool {
+  is_in_reading_order(@doors) and every at: Point {
+    @doors.has(at) == is_drawn(rooms, at.x, at.y, :door)
+      and not is_blocked_door(@layout, rooms, at.x, at.y)
+  }
+}
+
+// This also rules out repeats.
+pub spec fn is_in_reading_order(cells: [Point]) -> Bool {
+  every n in 1..cells.size { (cells[n - 1].y, cells[n - 1].x) < (cells[n].y, cells[n].x) }
+}
+
+// This is are_just while the rooms are being added, before there are any doorsteps.
 spec fn Locks.are_those_of(self, rooms: [Room], more: [Lock]) -> Bool {
   every y in 0..@layout.height {
     every x in 0..@layout.width {
@@ -108,6 +121,7 @@ pub fn Locks.new(layout: Layout, rooms: [Room]) -> Locks fails Problem {
     }
   }
 
+  claim if succeeds { result.has_good_doors(rooms) }
   claim if fails problem { is_fault_of(problem, layout, rooms) }
 
   var locks = Locks { layout, floor: layout.empty_board(), passable: layout.interior() }
@@ -208,6 +222,7 @@ fn Locks.add(edit self, lock: Lock) fails Problem {
 fn in_reading_order(cells: [Point]) -> List<Point> {
   claim every cell in cells { is_listed(result, cell.x, cell.y) }
   claim every cell in result { is_listed(cells, cell.x, cell.y) }
+  claim is_in_reading_order(result)
 
   var places = cells.map(cell => (cell.y, cell.x))
   places.sort()
@@ -220,7 +235,7 @@ fn Locks.add_doorsteps(edit self, rooms: ProofOnly<List<Room>>) fails Problem {
   spec before = old self
   proved require @are_those_of(rooms, [])
   proved require every room in rooms { are_on(@layout, room.locks) }
-  claim @layout == before.layout
+  claim @layout == before.layout and @doors == before.doors
   claim if succeeds { @are_just(rooms) }
   claim if succeeds {
     every door in @doors { not is_blocked_door(@layout, rooms, door.x, door.y) }

@@ -257,6 +257,22 @@ pub proof fn ends_are_alike(maze: Maze, other: Maze, x: Int, y: Int, steps: Int)
   }
 }
 
+pub proof fn all_floor_is_joined(maze: Maze, steps: Int) {
+  require maze.is_all_within(steps)
+  claim every a: Point {
+    every b: Point {
+      if maze.is_floor(a.x, a.y) and maze.is_floor(b.x, b.y) {
+        Maze { ..maze, start: a }.leads_to(b.x, b.y)
+      }
+    }
+  } by {
+    from_a = Maze { ..maze, start: a }
+    leads_on(from_a, a.x, a.y)
+    ends_are_alike(maze, from_a, a.x, a.y, steps)
+    ends_are_alike(maze, from_a, b.x, b.y, steps)
+  }
+}
+
 // The rest checks is_within against another way to say it, as a list of the cells that are visited.
 
 pub spec fn Maze.is_walk(self, cells: [(Int, Int)]) -> Bool {

@@ -39,6 +39,7 @@ pub fn Terrain.grown(noise: Noise, settings: Settings) -> Terrain fails Problem 
   claim if succeeds {
     result.locks.layout == layout
       and result.locks.are_just(settings.rooms)
+      and result.locks.has_good_doors(settings.rooms)
       and is_grown(layout, result.floor, noise, settings, steps_of(settings.schedule))
   }
 
