@@ -156,7 +156,7 @@ pub fn generate(seed: u64, settings: Settings) -> Cave fails Problem {
 
   proof obeys_locks(terrain)
   numbering: Numbering? = if terrain.locks.has_doors() {
-    Numbering.of(layout, terrain.with_doors_shut().floor, first_cells)
+    Numbering.of(layout, terrain.shut_floor(), first_cells)
       else panic("an area's floor isn't one chamber")
   } else {
     none
@@ -197,7 +197,7 @@ fn join_chambers(edit terrain: Terrain, noise: Noise, settings: Settings) -> Lis
 
   (layout, has_doors) = (terrain.locks.layout, terrain.locks.has_doors())
   var chambers = if has_doors {
-    Chambers.of(layout, terrain.with_doors_shut().floor)
+    Chambers.of(layout, terrain.shut_floor())
   } else {
     Chambers.of(layout, terrain.floor)
   }

@@ -149,23 +149,11 @@ pub fn Locks.has_doors(self) -> Bool { not @doors.is_empty() }
 
 // Returns the same locks, with rock in place of each door.
 pub fn Locks.with_doors_shut(self) -> Locks {
-  claim result.layout == @layout
-  claim @is_shut(result.floor, @floor) and @is_shut(result.passable, @passable)
-
   doors = @layout.board_of(@doors)
   Locks {
     layout: @layout,
     floor: boards.difference(@floor, doors),
     passable: boards.difference(@passable, doors),
-  }
-}
-
-// Whether a board has the cells of another, apart from the doors.
-pub spec fn Locks.is_shut(self, shut: [u32], open: [u32]) -> Bool {
-  every y in 0..@layout.height {
-    every x in 0..@layout.width {
-      @layout.holds(shut, x, y) == (@layout.holds(open, x, y) and not is_listed(@doors, x, y))
-    }
   }
 }
 

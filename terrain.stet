@@ -60,11 +60,22 @@ pub fn Terrain.grown(noise: Noise, settings: Settings) -> Terrain fails Problem 
 
 // Returns a copy that has locked rock in place of each door.
 pub fn Terrain.with_doors_shut(self) -> Terrain {
-  claim @locks.layout.is_walled(result.floor) and @locks.is_shut(result.floor, @floor)
-
   var shut = Terrain(@locks.with_doors_shut())
   shut.dig(@floor)
   shut
+}
+
+// Returns the floor without the doors.
+pub fn Terrain.shut_floor(self) -> List<u32> {
+  spec layout = @locks.layout
+  claim layout.is_walled(result) and every y in 0..layout.height {
+    every x in 0..layout.width {
+      layout.holds(result, x, y)
+        == (layout.holds(@floor, x, y) and not boards.is_listed(@locks.doors, x, y))
+    }
+  }
+
+  boards.difference(@floor, @locks.layout.board_of(@locks.doors))
 }
 
 // Turns the patches into rock, where that's allowed.
