@@ -41,10 +41,11 @@ pub fn Numbering.of(layout: Layout, take floor: List<u32>, starts: [Point]) -> N
   }
 
   for area in 1..starts.size {
+    // The floods so far have each numbered one whole chamber, and changed nothing else.
     invariant numbering.layout == layout
       and numbering.floor == old floor
       and numbering.area_count == starts.size
-    invariant numbering.has_numbered(starts, area)
+      and numbering.has_numbered(starts, area)
 
     if not layout.has(numbering.unreached, starts[area]) { return none }
     spec before = numbering
@@ -92,6 +93,7 @@ fn Numbering.flood(edit self, start: Point, area: u32) {
     if front.is_empty() { return }
     next.clear()
     for done, cell in front {
+      // The flood can still go on from the rest of this front, and from the next.
       invariant @is_flooded_from(before, start, area, front[done..] + next)
 
       spec (earlier, waiting) = (self, next)

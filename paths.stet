@@ -269,6 +269,8 @@ pub proof fn all_floor_is_joined(maze: Maze, steps: Int) {
     from_a = Maze { ..maze, start: a }
     leads_on(from_a, a.x, a.y)
     ends_are_alike(maze, from_a, a.x, a.y, steps)
+
+    // That took a to the maze's start, and this takes it on to b.
     ends_are_alike(maze, from_a, b.x, b.y, steps)
   }
 }

@@ -107,9 +107,7 @@ proof fn flood_goes_on(
     }
   }
 
-  prove every other in waiting { maze.leads_to(other.x, other.y) }
   prove every other in next { maze.leads_to(other.x, other.y) }
-  prove every other in front[done + 1..] + next { maze.leads_to(other.x, other.y) }
 }
 
 // Whether the areas from 1 up to end have been flooded, each from its start.
@@ -192,6 +190,7 @@ proof fn cell_is_like_its_start(
         maze.leads_to(cell.x, cell.y) == maze.leads_to(start.x, start.y)
       }
     } by {
+      // The flood got here by a walk from the start.
       paths.ends_are_alike(numbering.maze(start), maze, cell.x, cell.y, steps.count)
     }
   }
@@ -212,6 +211,8 @@ proof fn floods_are_right(numbering: Numbering, starts: [Point], distance: Int) 
   } by {
     paths.leads_on(numbering.maze(a), a.x, a.y)
     cell_is_like_its_start(numbering, starts, distance, a, a)
+
+    // So a leads to its area's start, and from there to b if that has the same number.
     cell_is_like_its_start(numbering, starts, distance, a, b)
     prove every steps: Steps {
       if numbering.maze(a).is_within(b.x, b.y, steps.count) {
