@@ -44,7 +44,7 @@ fn main() {
 ########################################################
 ```
 
-A `Cave` has `width()`, `height()`, `is_floor(x, y)`, `floor_count()`, `entrance` (`<`), `exit` (`>`) and `exit_distance`. The top left cell is (0, 0), and a step goes up, down, left or right.
+A `Cave` has `width()`, `height()`, `is_floor(x, y)`, `floor_count()`, `entrance` (`<`), `exit` (`>`) and `exit_distance`, and for [doors](#doors) it has `doors` (`+`), `area_at(x, y)` and `area_count()`. The top left cell is (0, 0), and a step goes up, down, left or right.
 
 For a larger demo, run `stet build demo/main.stet -o tmp/demo && tmp/demo 7`, with any seed.
 
@@ -54,7 +54,7 @@ For a larger demo, run `stet build demo/main.stet -o tmp/demo && tmp/demo 7`, wi
 | `width`, `height` | | The size in cells, with the outer wall. |
 | `rock_percent` | 48 | The share of rock in the noise. Around 45 gives open halls, and 55 gives small chambers and tunnels. |
 | `schedule` | 5 steps of `Rule.smooth()` | Stages that run in order, each a rule and a number of steps. |
-| `rooms` | none | Locked cells. In `Room.draw(left, top, drawing)`, `#` is rock, `.` is floor, and `?` or a space is left to the cave. An editor can also build a `Room` from a list of `Lock`s. |
+| `rooms` | none | Locked cells. In `Room.draw(left, top, drawing)`, `#` is rock, `.` is floor, `+` is a [door](#doors), and `?` or a space is left to the cave. An editor can also build a `Room` from a list of `Lock`s. |
 | `min_chamber_size` | 12 | A chamber with fewer cells is filled, unless it has locked floor. |
 | `passage_radius` | 1 | How many cells are dug on each side of a passage's middle line. |
 | `fill_sealed` | `false` | Fills the floor that locked rock seals off, instead of refusing the cave. See [Sealed floor](#sealed-floor). |
@@ -63,22 +63,80 @@ A side has to be at least 3, `rock_percent` from 0 to 100, and the steps, the ch
 
 **A small map needs a smaller `min_chamber_size`.** Even the largest chamber is filled if it's under that size. With the defaults, 8% of seeds at 16 by 12 get `:too_little_floor`, and every seed at 5 by 5.
 
-A dot in a room's wall is locked floor like any other. It can be reached, but it may face rock, since digging stops once all floor connects.
+A dot in a room's wall is locked floor like any other. It can be reached, but it may face rock, since digging stops once all floor connects. For a way in that always leads somewhere, draw a door.
 
 The rule `B5678/S45678` says that floor becomes rock if 5 to 8 of its eight neighbors are rock, that rock stays if 4 to 8 are, and that every other cell becomes floor. `Rule.smooth()`, `pillars()`, `caverns()` and `erode()` are built in.
+
+## Doors
+A `+` in a drawing, or a `Lock` whose cell is `:door`, is floor that your game can shut. This makes a vault, and chooses a cell for its key:
+
+```stet
+import games/caves { Point, Room, Settings }
+import random
+
+const vault = """
+  #########
+  #.......#
+  +.......+
+  #########
+  """
+
+fn main() {
+  seed: u64 = 7
+  cave = caves.generate(seed, Settings { width: 56, height: 14, rooms: [Room.draw(24, 5, vault)] })
+
+  // A player can get to all of area 0 without opening a door.
+  var places = List<Point>()
+  for y in 0..cave.height() {
+    for x in 0..cave.width() {
+      if cave.area_at(x, y) == 0 { places.push(Point { x, y }) }
+    }
+  }
+
+  var rng = random.new(seed)
+  key = places[rng.below(places.size)]
+  Console.print("{cave.drawing()}\nThe key is at {key}.")
+}
+```
+```text
+########################################################
+###############################....###########.#########
+##########.........############.....######......>#######
+#########............##########.......#..........#######
+####<.###.............##########.............#...#######
+###...###.............###########..........#############
+###....................##.......#......#################
+####....................+.......+......#################
+####....................#########.......################
+####....................................################
+####............##......................################
+#####..........#####.............#.....#################
+########################################################
+########################################################
+The key is at (15, 9).
+```
+
+- Each cell above, below, left or right of a door is its *doorstep*, unless it's locked rock, the outer wall or another door. A doorstep is locked floor, as if you had drawn a dot there. A door needs them on two opposite sides.
+- A door counts as floor, for the rules, `is_floor` and `floor_count`, and is refused wherever a dot would be. Where rooms overlap, a door and a dot make a door.
+- Locked rock, the outer wall and doors divide the other cells into *areas*. Each area's chambers are joined with every door shut, so shutting a vault never cuts off the cave around it.
+- The entrance is in area 0, which is the largest area that has floor, counting rock and floor alike, or the first in a tie. That could be the inside of a very large room. In solid rock, the entrance may be its only floor.
+- `area_at(x, y)` numbers the other areas from 1, in the reading order of their first floor cells. It returns `none` for rock, a door or a cell beyond the map. `area_count()` is how many areas have floor. With no doors, all floor is in area 0.
+- Walks go through doors, so the exit may be behind one, or even on one, which the drawing then shows as `>`.
+- `doors` lists each door once, in reading order.
 
 ## When there's no cave
 | `Problem` | Why |
 |-|-|
 | `:lock_outside_map(at)` | A room doesn't fit. |
 | `:floor_on_outer_wall(at)` | A room would open the outer wall. |
-| `:locks_disagree(at)` | Two rooms overlap, one with rock and one with floor. |
+| `:locks_disagree(at)` | Two rooms overlap, one with rock and one with floor or a door. |
+| `:door_blocked(at)` | A door doesn't have doorsteps on two opposite sides. This names the first such door in reading order, if no other lock is bad. |
 | `:cut_off(a, b)` | Locked rock separates two floor cells, as when a room has no way in, or the noise grows a chamber inside a hollow block. To have such chambers filled, set [`fill_sealed`](#sealed-floor). |
 | `:too_little_floor` | Fewer than two floor cells were left. Try less rock, a smaller `min_chamber_size`, or another seed. |
 
 ## Sealed floor
 Locked rock can enclose cells that you left to the cave. By default, a seed that grows a chamber in there gets `:cut_off`, in case you forgot a gap in a wall. With `fill_sealed: true`:
-- Locked rock and the outer wall divide the other cells into *parts*. Two cells are in the same part if a passage could join them.
+- Locked rock and the outer wall divide the other cells into *parts*. Two cells are in the same part if a passage could join them. Doors don't divide parts, so nothing is sealed off just by being behind one.
 - After pockets are filled, one part is kept. Of those that still have floor, it's the one with the most cells, rock and floor alike. In a tie, it's the one whose first cell comes first in reading order.
 - If another part has locked floor, as a room with no way in does, you still get `:cut_off(a, b)`. Here `a` is the first such locked cell in reading order, and `b` is the kept part's first floor cell.
 - Otherwise the floor in the other parts is filled, as if it were pockets.
@@ -106,6 +164,8 @@ Each chamber searches for its own route, so it's slow if locked walls keep many 
 
 With `fill_sealed` on, 4096 × 4096 with a hundred hollow blocks takes about 30 ms (test/sealed_maps.stet). Finding the parts costs more if there are very many: a locked checkerboard of that size has eight million, and takes 3 to 6 s.
 
+With doors, 4096 × 4096 with 256 small vaults takes about 50 ms, and reading every cell's `area_at` takes about 80 ms (test/door_maps.stet). Floor outside area 0 is numbered a cell at a time, so if the vaults hold most of the map, it takes 0.2 s. A checkerboard of doors, with eight million areas, takes 17 s and 3 GB. A few hundred vaults add about a byte a cell while it runs. The finished cave then takes 3.5 bits a cell, and 2 KB more for each block that has two or more areas besides area 0. A design with no doors pays for none of this.
+
 To time your own machine, run `stet build bench/levels.stet -o tmp/levels && tmp/levels`, or for the table, `stet build test/large_maps.stet -o tmp/bench && tmp/bench 1024`.
 
 ## What's proved, and what's tested
@@ -113,25 +173,29 @@ To time your own machine, run `stet build bench/levels.stet -o tmp/levels && tmp
 - You can walk from the entrance to every floor cell. paths.stet says what a walk is.
 - The entrance and the exit are two different floor cells. The shortest walk between them takes `exit_distance` steps, and no cell is farther from the entrance.
 - Each locked cell is as you drew it, the outer wall is all rock, and the size is the one that you asked for.
+- `doors` has just the doors that you drew, each once and in reading order. None is blocked, and every doorstep is floor.
+- A cell has an area number exactly when it's floor and not a door. The numbers are below `area_count()`, and the entrance's is 0.
+- With every door shut, you can walk between two such cells exactly when they have the same number. So a key in area 0 can always be fetched, and a doorstep leads to all the floor that has its number.
 
-The digging isn't proved to connect the cave. That's **checked on every call,** by the walk that finds the exit, and it's that walk which is proved right. If a bug left some floor out, `generate` would panic and not return the cave.
+The digging isn't proved to connect the cave. That's **checked on every call,** by the walk that finds the exit, and it's that walk which is proved right. If a bug left some floor out, `generate` would panic and not return the cave. With doors, it's also checked on every call that the digging left just one chamber for each area that was found, by proved floods that give the numbers (numbering.stet). Finding the areas is only tested, so it isn't proved that all of an area's floor gets one number.
 
-A `:cut_off` is **checked on every call** too. Before it's reported, a proved flood confirms that neither cell is locked rock, and that no passage could join them (barriers.stet). If a bug made a search give up, `generate` would panic and not blame your rooms. With `fill_sealed` on, it's also proved that the first cell is floor that you locked. A search that gave up while digging would then panic too.
+A `:cut_off` is **checked on every call** too. Before it's reported, a proved flood confirms that neither cell is locked rock, and that no passage could join them (barriers.stet). If a bug made a search give up, `generate` would panic and not blame your rooms. With `fill_sealed` on, it's also proved that the first cell is floor that you locked, which may be a doorstep. With it on, or with doors, a search that gave up while digging would panic too.
 
 **Proved** of the steps on the way:
-- `Room.draw` locks each `#` and each dot at its place and nothing else, and only refuses a drawing that has an unknown symbol, at the line and column that it names. No other cells are locked but the outer wall.
-- If you're told that a lock is outside the map, opens the outer wall or disagrees with another, that's true of the cell that's named.
+- `Room.draw` locks each `#`, dot and `+` at its place and nothing else, and only refuses a drawing that has an unknown symbol, at the line and column that it names. No other cells are locked but the doorsteps and the outer wall.
+- If you're told that a lock is outside the map, opens the outer wall or disagrees with another, or that a door is blocked, that's true of the cell that's named.
 - Before pockets are filled and passages are dug, every cell is what your schedule makes of the seed's noise, in order, from its eight neighbors on the map. growth.stet says that a cell at a time. The hash that the noise comes from is only tested, and so is the way that `generate` goes on from there.
-- `Room.draw`, `Rule.parse`, `is_floor`, the noise, the schedule and the exit's walk never panic, unless memory runs out.
-- The schedule, the floods, each search for a route, the widening and the exit's walk all end. Four loops have a limit that's checked as they run, so that a bug would panic and not hang: the rounds of digging, the flood of a small chamber, tracing a route back, and the flood that confirms a `:cut_off`.
+- `Room.draw`, `Rule.parse`, `is_floor`, `area_at`, the noise, the schedule and the exit's walk never panic, unless memory runs out.
+- The schedule, the floods, each search for a route, the widening and the exit's walk all end. Five loops have a limit that's checked as they run, so that a bug would panic and not hang: the rounds of digging, the flood of a small chamber, tracing a route back, the flood that numbers an area, and the flood that confirms a `:cut_off`.
 
 **Only tested:**
 - The cave, its entrance, its exit and any refusal are the same as those of the plain version in tests/plain.stet. That covers which pockets are filled, where passages go, and which cells are picked for the entrance and for an exit that ties. It's tried on generated designs, on patterns of locks with any rules, on drawn maps and on maps of two million cells.
 - With `fill_sealed` on, the same comparison covers which part is kept, what's filled, and that a `:cut_off` names the first sealed lock and the kept part's first floor. It's also only tested that turning it on changes no cave that you'd get without it.
+- With doors, it covers which floor is in each area, which area has the entrance, the order of the other numbers, `area_count()`, and which cells a refusal names (test/door_maps.stet has the largest maps).
 - Each of the search's shortcuts finds the same route as a slow model, on 30,000 scenes that are full of ties (test/searches.sh).
 - The two cells of a `:cut_off` are floor that had to be joined, `:too_little_floor` is only reported when the plain version agrees, and the default settings give a roomy cave at 80 by 40. The proofs would allow `:too_little_floor` every time.
-- 84 saved seeds and settings give the caves that they always have. That's tried with AVX-512 if the processor has it, with AVX2 and with no vectors, each on 1, 2, 3 and 8 cores (test/saved_seeds.sh). No test runs on another family of processors.
+- 90 saved seeds and settings give the caves that they always have. That's tried with AVX-512 if the processor has it, with AVX2 and with no vectors, each on 1, 2, 3 and 8 cores (test/saved_seeds.sh). No test runs on another family of processors.
 - `floor_count`, `drawing`, and what `Rule.parse` reads.
-- The longest allowed side works in both directions, and so does a map of more than 2^32 cells. That takes 8 GB, so slow/largest_maps.stet is run by hand.
+- The longest allowed side works in both directions, and so does a map of more than 2^32 cells. That takes 16 GB, so slow/largest_maps.stet is run by hand.
 
-It isn't proved that tracking chambers, digging or choosing the entrance never panics. Their indexes and their 32-bit numbers are checked as they run, so one that didn't fit would panic and not wrap. Nor is there one claim that all of `generate` ends, since the prover can't show that of parallel loops that might panic. The code that shares work among cores has no such claim, and nor does the joining of dug cells to their chambers (`Strip.add`).
+It isn't proved that tracking chambers, digging, numbering the areas or choosing the entrance never panics. Their indexes and their 32-bit numbers are checked as they run, so one that didn't fit would panic and not wrap. Nor is there one claim that all of `generate` ends, since the prover can't show that of parallel loops that might panic. The code that shares work among cores has no such claim, and nor does the joining of dug cells to their chambers (`Strip.add`).

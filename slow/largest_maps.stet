@@ -1,5 +1,5 @@
 // Makes maps with the longest allowed side, and with more than 2^32 cells, where a number that's
-// too narrow would show. They're too large for the plain version. This needs about 8 GB, so it
+// too narrow would show. They're too large for the plain version. This needs about 16 GB, so it
 // isn't among the scripts in test/. Run it by
 // `stet build slow/largest_maps.stet -o tmp/largest && tmp/largest`.
 import caves { Cave, Point, Room, Settings }
