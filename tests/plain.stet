@@ -1,7 +1,6 @@
 // The plain version, which says what cave a seed and settings give. It works a cell at a time, and
 // shares only the types of the settings and the problems with the package. Keep it that way, so
 // that one slip can't change both.
-import arrays
 import ../problem { Problem }
 import ../rooms { Cell, Lock }
 import ../rules { Rule }
@@ -86,10 +85,10 @@ pub fn Grid.doors(self) -> List<Point> {
 
 fn Grid.lock_doorsteps(edit self) fails Problem {
   for door in @doors() {
-    sides = @neighbors(@index(door))
-    doorsteps = sides.filter(cell => @is_in_an_area(cell))
-    [up, right, down, left] = arrays.map(sides, cell => doorsteps.has(cell))
-    if not (up and down) and not (left and right) { fail :door_blocked(door) }
+    [up, right, down, left] = @neighbors(@index(door))
+    doorsteps = [up, right, down, left].filter(cell => @is_in_an_area(cell))
+    has_pair = [(up, down), (left, right)].any(((a, b)) => doorsteps.has(a) and doorsteps.has(b))
+    if not has_pair { fail :door_blocked(door) }
     for cell in doorsteps { @lock(Lock { at: @point(cell), cell: :floor }) }
   }
 }
