@@ -118,7 +118,7 @@ The key is at (15, 9).
 
 - Each cell above, below, left or right of a door is its *doorstep*, unless it's locked rock, the outer wall or another door. A doorstep is locked floor, as if you had drawn a dot there. A door needs them on two opposite sides.
 - A door counts as floor, for the rules, `is_floor` and `floor_count`, and is refused wherever a dot would be. Where rooms overlap, a door and a dot make a door.
-- Locked rock, the outer wall and doors divide the other cells into *areas*. Each area's chambers are joined with every door shut, so shutting a vault never cuts off the cave around it.
+- Locked rock, the outer wall and doors divide the other cells into *areas*. Each area's chambers are joined with every door shut, so shutting the doors never splits an area's floor.
 - The entrance is in area 0, which is the largest area that has floor, counting rock and floor alike, or the first in a tie. That could be the inside of a very large room. In solid rock, the entrance may be its only floor.
 - `area_at(x, y)` numbers the other areas from 1, in the reading order of their first floor cells. It returns `none` for rock, a door or a cell beyond the map. `area_count()` is how many areas have floor. With no doors, all floor is in area 0.
 - Walks go through doors, so the exit may be behind one, or even on one, which the drawing then shows as `>`.
