@@ -1,5 +1,8 @@
 # Notes
 
+## Open questions
+- Should an `entrance` on locked rock, or in the outer wall, be refused? The ticket says to dig out rock at the entrance, and only lists a door and a cell beyond the map as refused. But digging there would break rule 2 or 3, and moving the entrance would break rule 12. So both get `:bad_entrance`.
+
 ## What must always hold
 1. I can walk from the entrance to every floor cell, or else I get no cave and am told why.
 2. A cell that I locked is exactly as I drew it.
@@ -8,10 +11,12 @@
 5. The entrance and the exit are two different floor cells, and no cell is a longer walk from the entrance than the exit.
 6. I'm not refused a cave whose chambers could have been joined.
 7. A seed that I saved gives the same cave in later versions of the package.
-8. With `fill_sealed` on, I'm only told `:cut_off` when floor that I locked is sealed off from the kept part.
+8. With `fill_sealed` on, I'm only told `:cut_off` when floor that I locked is sealed off from the kept part. An entrance that I gave counts as such floor.
 9. A seed and settings that give a cave with `fill_sealed` off give the very same cave with it on.
 10. With every door shut, I can walk between two floor cells that aren't doors exactly when they have the same area number. So a key in area 0 can always be fetched.
 11. Every doorstep is floor, and with every door shut it still leads to all the floor of its area.
+12. If I give an entrance and get a cave, its entrance is that very cell.
+13. With every door shut, I can walk from the entrance to all of area 0.
 
 ## Other rules
 - A diagonal step doesn't count, so a cave can be played with four directions or with eight.
@@ -31,7 +36,7 @@
 - Otherwise the other parts' floor is filled as if it were pockets. So the main chamber is the largest one that's left, and a kept part with just one floor cell gets `:too_little_floor`.
 - A dot in a room's wall is locked floor like any other. It can be reached, and it may face rock.
 - A passage is the quickest route to other floor, where a random half of the rock takes five times as long to dig. Widening goes around locked rock, so a passage can be narrower there.
-- The seed picks a corner, and the entrance is the floor cell of area 0 that's nearest to it. If several cells tie for the exit, it's the first in reading order.
+- If no `entrance` is given, the seed picks a corner, and the entrance is the floor cell of area 0 that's nearest to it. If several cells tie for the exit, it's the first in reading order.
 - The entrance or the exit may be on a room's floor. The exit may be on a door or behind one, since walks go through doors.
 - There's no least distance to the exit. A game that needs one can test `exit_distance`, and try another seed.
 
@@ -41,5 +46,11 @@
 - A door is blocked unless it has doorsteps on two opposite sides.
 - Locked rock, the outer wall and doors divide the other cells into areas.
 - Chambers are found and joined with every door shut. Each area's largest chamber is its main one, and no passage or widening goes through a door.
-- Area 0 is the largest area that has floor, counting rock and floor alike. In a tie, it's the one whose first cell comes first in reading order. Its only floor may be the entrance.
+- Area 0 is the area of the `entrance`, if one is given. Otherwise it's the largest area that has floor, counting rock and floor alike. In a tie, it's the one whose first cell comes first in reading order. Its only floor may be the entrance.
 - The other areas that have floor are numbered from 1, in the reading order of their first floor cells in the finished cave. Rock, doors and cells beyond the map have no number.
+
+## A given entrance
+- It's locked floor, just as a dot is: for the rules, pockets and passages, and for the part that's kept and the cells that a `:cut_off` names. So with `fill_sealed` on, its part isn't kept just for having it.
+- It may be on a dot or a doorstep. It gets `:bad_entrance` if it's beyond the map, in the outer wall, on locked rock or on a door.
+- A bad lock or a blocked door is reported before `:bad_entrance`, and `:cut_off` or `:too_little_floor` after it.
+- A cave takes about as long with it as without, whichever area it's in.
