@@ -31,7 +31,8 @@ pub fn connect(
 
   terrain.dig(shut.floor)
   largest = areas.of_chamber[areas.first_chamber_of_largest()]
-  first_cells.sort_by(cell => (areas.part_at(cell) != largest, cell.y, cell.x))
+  area_0 = if terrain.locks.entrance is some(at) { areas.part_at(at) } else { largest }
+  first_cells.sort_by(cell => (areas.part_at(cell) != area_0, cell.y, cell.x))
   first_cells
 }
 

@@ -163,7 +163,8 @@ pub fn generate(seed: u64, settings: Settings) -> Cave fails Problem {
   }
 
   area_0 = if numbering is some(numbers) { numbers.floor_of_area_0() } else { terrain.floor[..] }
-  Ends { entrance, exit, distance } = ends.place(layout, terrain.floor, area_0, noise)
+  Ends { entrance, exit, distance } =
+    ends.place(layout, terrain.floor, area_0, settings.entrance, noise)
   if distance == 0 { fail :too_little_floor }
   spec maze = Maze { layout, floor: terrain.floor, start: entrance }
   prove every steps in 0..distance { not maze.is_within(exit.x, exit.y, steps) } by {

@@ -7,9 +7,10 @@ import ./walk
 
 pub data Ends { entrance: Point, exit: Point, distance: Size }
 
-// The floor has to be one chamber, and the entrance goes on the part of it that's area_0. The exit
-// is the longest walk from the entrance, and the first in reading order if there's a tie.
-pub fn place(layout: Layout, floor: [u32], area_0: [u32], noise: Noise) -> Ends {
+// The floor has to be one chamber, and the entrance goes on the part of it that's area_0, at the
+// given cell if there is one. The exit is the longest walk from the entrance, and the first in
+// reading order if there's a tie.
+pub fn place(layout: Layout, floor: [u32], area_0: [u32], given: Point?, noise: Noise) -> Ends {
   proved require layout.is_walled(floor) and layout.is_subset(area_0, floor)
   spec maze = Maze { layout, floor, start: result.entrance }
   claim terminates
@@ -18,7 +19,7 @@ pub fn place(layout: Layout, floor: [u32], area_0: [u32], noise: Noise) -> Ends 
   claim maze.is_all_within(result.distance)
     and maze.is_at(result.exit.x, result.exit.y, result.distance)
 
-  entrance = nearest_to_corner(layout, area_0, noise.corner())
+  entrance = given else nearest_to_corner(layout, area_0, noise.corner())
 
   // The walk goes everywhere that a player can, so this checks every cave at little cost.
   exit = walk.farthest(layout, floor, entrance)

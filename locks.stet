@@ -1,4 +1,5 @@
-// The cells that nothing may change: those of the rooms, their doorsteps, and the outer wall.
+// The cells that nothing may change: those of the rooms, their doorsteps, any entrance that was
+// given, and the outer wall.
 import ./problem { Problem }
 import ./rooms { Cell, Lock, Room }
 import ./settings { Point }
@@ -6,12 +7,13 @@ import ./boards { Layout, Patch, is_listed }
 
 pub type Locks {
   pub readonly layout: Layout,
-  // The cells that have to be floor, which include the doors and their doorsteps.
+  // The cells that have to be floor, which include the doors, their doorsteps and the entrance.
   pub readonly floor: List<u32>,
   // The cells that may be floor, which leaves out locked rock and the outer wall.
   pub readonly passable: List<u32>,
   // Each door once, in reading order.
   pub readonly doors: List<Point> = [],
+  pub readonly entrance: Point? = none,
 }
   claim @floor.size == @layout.word_count() and @passable.size == @layout.word_count()
   claim every word in 0..@floor.size { @floor[word] & ~@passable[word] == 0 }
@@ -109,7 +111,7 @@ pub spec fn is_fault_of(problem: Problem, layout: Layout, rooms: [Room]) -> Bool
       and is_drawn_open(rooms, at.x, at.y)
     :locks_disagree(at) => is_drawn(rooms, at.x, at.y, :rock) and is_drawn_open(rooms, at.x, at.y)
     :door_blocked(at) => is_blocked_door(layout, rooms, at.x, at.y)
-    :too_little_floor | :cut_off(_, _) => false
+    :bad_entrance(_) | :too_little_floor | :cut_off(_, _) => false
   }
 }
 
@@ -145,6 +147,14 @@ pub fn Locks.new(layout: Layout, rooms: [Room]) -> Locks fails Problem {
   locks
 }
 
+// Locks the entrance as floor. Locked rock and the outer wall aren't dug out even for this.
+pub fn Locks.add_entrance(edit self, at: Point) fails Problem {
+  if not @layout.has(@passable, at) or @doors.has(at) { fail :bad_entrance(at) }
+  Patch { word, cells } = @layout.patch_at(at)
+  @floor[word] |= cells
+  @entrance = at
+}
+
 pub fn Locks.has_doors(self) -> Bool { not @doors.is_empty() }
 
 // Returns the same locks, with rock in place of each door.
@@ -154,6 +164,7 @@ pub fn Locks.with_doors_shut(self) -> Locks {
     layout: @layout,
     floor: boards.difference(@floor, doors),
     passable: boards.difference(@passable, doors),
+    entrance: @entrance,
   }
 }
 

@@ -8,6 +8,7 @@ pub type Problem =
   | too_little_floor
   | cut_off(Point, Point)
   | door_blocked(Point)
+  | bad_entrance(Point)
 
 Problem is Shown {
   fn text(self) -> Text {
@@ -19,6 +20,8 @@ Problem is Shown {
         "the rules and the filling of pockets left no room for an entrance and an exit"
       :cut_off(a, b) => "locked rock blocks every passage between the floor at {a} and at {b}"
       :door_blocked(at) => "the door at {at} is blocked, with no doorsteps on two opposite sides"
+      :bad_entrance(at) =>
+        "the entrance at {at} has to be inside the outer wall, and not on locked rock or a door"
     }
   }
 }

@@ -9,4 +9,5 @@ test "each reason says what went wrong, and where" {
   expect "{Problem.cut_off(here, Point { x: 9, y: 1 })}"
     == "locked rock blocks every passage between the floor at (3, 4) and at (9, 1)"
   expect "{Problem.door_blocked(here)}".starts_with("the door at (3, 4) is blocked")
+  expect "{Problem.bad_entrance(here)}".starts_with("the entrance at (3, 4) has to be inside")
 }

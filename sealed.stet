@@ -47,6 +47,7 @@ fn first_locked_floor_outside(kept: Id, parts: Parts, locks: Locks, rooms: [Room
   claim if result is some(at) { is_locked_floor(locks.layout, rooms, at.x, at.y) }
 
   var first: Point? = none
+  if locks.entrance is some(at) and parts.part_at(at) != kept { first = at }
   for room in rooms {
     for lock in room.locks {
       if lock.cell is :rock or parts.part_at(lock.at) == kept { continue }

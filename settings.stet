@@ -33,4 +33,6 @@ pub data Settings {
   // Whether to fill the floor that locked rock seals off, and not refuse the cave for it. Locked
   // floor that's sealed off is refused either way.
   fill_sealed: Bool = false,
+  // Where the entrance goes, which is then locked floor. Without this, the seed picks a corner.
+  entrance: Point? = none,
 }

@@ -51,8 +51,9 @@ pub fn Terrain.grown(noise: Noise, settings: Settings) -> Terrain fails Problem 
 
   claim if fails problem { locks.is_fault_of(problem, layout, settings.rooms) }
 
-  var terrain =
-    Terrain(Locks(Layout { width: settings.width, height: settings.height }, settings.rooms))
+  var locked = Locks(Layout { width: settings.width, height: settings.height }, settings.rooms)
+  if settings.entrance is some(at) { locked.add_entrance(at) }
+  var terrain = Terrain(locked)
   terrain.dig(noise.floor(terrain.locks.layout, settings.rock_percent))
   terrain.grow(settings, proof_only(noise))
   terrain

@@ -1,0 +1,144 @@
+// What a given entrance does to a cave, and where it's refused.
+import caves { Cave, Coordinate, Point, Room, Rule, Settings, Stage }
+
+fn at(x: Int, y: Int) -> Point { Point { x, y } }
+
+fn gate(x: Coordinate) -> Room { Room.draw(x, 1, "#\n+\n#") }
+
+fn wall(x: Coordinate) -> Room { Room.draw(x, 1, "#\n#\n#") }
+
+fn bare_map(entrance: Point, take rooms: List<Room> = []) -> Settings {
+  Settings {
+    width: 9,
+    height: 5,
+    rock_percent: 0,
+    schedule: [],
+    min_chamber_size: 1,
+    rooms,
+    entrance,
+  }
+}
+
+fn bare_cave(entrance: Point, take rooms: List<Room> = []) -> Cave {
+  caves.generate(1, bare_map(entrance, rooms))
+}
+
+fn filled_cave(entrance: Point, take rooms: List<Room>) -> Cave {
+  caves.generate(1, Settings { ..bare_map(entrance, rooms), fill_sealed: true })
+}
+
+fn summary(cave: Cave) -> (Int, Point, Point, Int) {
+  (cave.floor_count(), cave.entrance, cave.exit, cave.exit_distance)
+}
+
+fn level(seed: u64, entrance: Point?) -> Cave {
+  caves.generate(seed, Settings { width: 80, height: 40, entrance })
+}
+
+test "each of three levels starts under the exit of the one before, where there was rock" {
+  expect level(1, none).exit == at(10, 2)
+  expect summary(level(2, at(10, 2))) == (1643, at(10, 2), at(74, 1), 115)
+  expect summary(level(3, at(74, 1))) == (1521, at(74, 1), at(12, 35), 122)
+  expect not level(2, none).is_floor(10, 2) and not level(3, none).is_floor(74, 1)
+}
+
+test "the stairs line up through 500 levels" {
+  var stairs = level(0, none).exit
+  for seed in u64(1)..=500 {
+    cave = level(seed, stairs)
+    expect cave.entrance == stairs and cave.is_floor(stairs.x, stairs.y)
+    stairs = cave.exit
+  }
+}
+
+test "in the open, the corners tie for the exit" {
+  expect summary(bare_cave(at(4, 2))) == (21, at(4, 2), at(1, 1), 4)
+}
+
+test "an entrance in rock is dug out, isn't a pocket, and is joined to other floor" {
+  solid = Settings {
+    ..bare_map(at(1, 2)),
+    rock_percent: 100,
+    min_chamber_size: 12,
+    passage_radius: 0,
+  }
+
+  expect caves.generate(1, solid) fails :too_little_floor
+  cave = caves.generate(1, Settings { ..solid, rooms: [Room.draw(7, 2, ".")] })
+  expect cave.exit_distance == 6
+  expect cave.drawing() == """
+    #########
+    #########
+    #<.....>#
+    #########
+    #########
+    """
+}
+
+test "the rules count the entrance as floor" {
+  schedule: List<Stage> = [Stage { rule: Rule.parse("B012345678/S01234568"), steps: 1 }]
+  cave = caves.generate(1, Settings { ..bare_map(at(4, 2)), rock_percent: 100, schedule })
+  expect cave.exit_distance == 2
+  expect cave.drawing() == """
+    #########
+    ###>..###
+    ###.<.###
+    ###...###
+    #########
+    """
+}
+
+test "the entrance's area is area 0, even if it's the smaller" {
+  cave = bare_cave(at(7, 1), [gate(5)])
+  expect cave.area_at(6, 1) == 0 and cave.area_at(1, 1) == 1 and cave.exit_distance == 8
+  expect cave.drawing() == """
+    #########
+    #>...#.<#
+    #....+..#
+    #....#..#
+    #########
+    """
+}
+
+test "the entrance may be on a doorstep or a dot" {
+  cave = bare_cave(at(6, 2), [gate(5), Room.draw(6, 2, each("?", "."))])
+  expect cave.area_at(6, 1) == 0 and cave.area_at(1, 1) == 1
+  expect summary(cave) == (19, at(6, 2), at(1, 1), 6)
+}
+
+test "the largest area is numbered in reading order, like the others" {
+  cave = caves.generate(1, Settings { ..bare_map(at(11, 1), [gate(3), gate(9)]), width: 13 })
+  expect cave.area_at(10, 1) == 0 and cave.area_at(1, 1) == 1 and cave.area_at(4, 1) == 2
+}
+
+test "an entrance that's sealed off is refused, as a dot would be" {
+  expect bare_cave(at(2, 2), [wall(3)]) fails :cut_off(Point { x: 1, y: 1 }, Point { x: 4, y: 1 })
+  expect filled_cave(at(2, 2), [wall(3)]) fails :cut_off(Point { x: 2, y: 2 }, Point { x: 4, y: 1 })
+  expect summary(filled_cave(at(5, 2), [wall(3)])) == (12, at(5, 2), at(7, 1), 3)
+}
+
+test "of a sealed entrance and a sealed dot, the first in reading order is named" {
+  (entrance, dot) = each((at(2, 1), at(1, 2)), (at(1, 2), at(2, 1)))
+  rooms: List<Room> = [wall(3), Room.draw(dot.x, dot.y, ".")]
+  expect filled_cave(entrance, rooms) fails :cut_off(Point { x: 2, y: 1 }, Point { x: 4, y: 1 })
+}
+
+test "an entrance on a door or beyond the map is refused" {
+  entrance = each(at(5, 2), at(9, 2), at(-1, 0), at(Int.max_value(), Int.min_value()))
+  expect bare_cave(entrance, [gate(5)]) fails :bad_entrance(named) and named == entrance
+}
+
+test "locked rock and the outer wall aren't dug out for an entrance" {
+  entrance = each(at(5, 1), at(0, 2), at(8, 2), at(3, 0), at(3, 4))
+  expect bare_cave(entrance, [gate(5)]) fails :bad_entrance(named) and named == entrance
+}
+
+test "a bad entrance is reported after the rooms' faults, and before the cave's" {
+  beyond = at(9, 2)
+  expect bare_cave(beyond, [gate(1)]) fails :door_blocked(Point { x: 1, y: 2 })
+  expect bare_cave(beyond, [gate(4), wall(4)]) fails :locks_disagree(Point { x: 4, y: 2 })
+  expect bare_cave(beyond, [wall(3)]) fails :bad_entrance(_)
+  expect caves.generate(1, Settings { ..bare_map(beyond), rock_percent: 100 }) fails :bad_entrance(
+    _
+  )
+}
