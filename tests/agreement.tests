@@ -58,6 +58,15 @@ test "divided designs, with fill_sealed and without" (seed: u64) {
 
 test "designs with doors" (seed: u64) { expect_agreement(seed, designs.with_doors(seed)) }
 
+test "designs with an entrance" (seed: u64) { expect_agreement(seed, designs.with_entrance(seed)) }
+
+test "an entrance on each cell in and around a map that has areas and a sealed part" {
+  rooms: List<Room> = [Room.draw(2, 1, "#??#???#\n#??+???+\n#??#???#")]
+  entrance = Point { x: each(-1..=12), y: each(-1..=5) }
+  fill_sealed = each(false, true)
+  expect_agreement(1, Settings { width: 12, height: 5, schedule: [], rooms, fill_sealed, entrance })
+}
+
 type Coordinate = Int where -1 <= it <= 5
 
 test "any locks, even ones that have to be refused" (cells: List<(Coordinate, Coordinate, Cell)>) {
@@ -65,4 +74,5 @@ test "any locks, even ones that have to be refused" (cells: List<(Coordinate, Co
   settings = Settings { width: 5, height: 5, rooms: [Room { locks }] }
   expect_agreement(1, settings)
   expect_agreement(1, Settings { ..settings, fill_sealed: true })
+  expect_agreement(1, Settings { ..settings, entrance: Point { x: 2, y: 2 } })
 }

@@ -50,6 +50,19 @@ pub fn with_doors(seed: u64) -> Settings {
   doorways.added_to(Settings { ..settings, fill_sealed }, edit rng)
 }
 
+// Any of those, with an entrance on any cell of the map, so some have to be refused.
+pub fn with_entrance(seed: u64) -> Settings {
+  var rng = random.new(seed +% 2)
+  settings = match rng.below(4) {
+    0 => from_seed(seed)
+    1 => divided(seed)
+    else => with_doors(seed)
+  }
+
+  entrance = Point { x: rng.below(settings.width), y: rng.below(settings.height) }
+  Settings { ..settings, entrance }
+}
+
 fn any_stage(edit rng: Rng) -> Stage {
   odd_rule = Rule { birth: u16(rng.below(512)), survival: u16(rng.below(512)) }
   rules = [Rule.smooth(), Rule.smooth(), Rule.pillars(), Rule.caverns(), Rule.erode(), odd_rule]

@@ -48,6 +48,7 @@ pub fn generate(seed: u64, settings: Settings) -> Cave fails Problem {
   }
 
   grid.lock_doorsteps()
+  if settings.entrance is some(at) { grid.lock_entrance(at) }
   for cell in 0..area {
     grid.set(cell, starts_as_floor(seed, grid.point(cell), settings.rock_percent))
   }
@@ -59,7 +60,7 @@ pub fn generate(seed: u64, settings: Settings) -> Cave fails Problem {
   grid.fill_pockets(settings.min_chamber_size)
   if settings.fill_sealed { grid.fill_sealed() }
   grid.connect(seed, settings.passage_radius)
-  place_ends(grid, seed)
+  place_ends(grid, seed, settings.entrance.map(at => grid.index(at)))
 }
 
 fn Grid.lock(edit self, lock: Lock) fails Problem {
@@ -91,6 +92,12 @@ fn Grid.lock_doorsteps(edit self) fails Problem {
     if not has_pair { fail :door_blocked(door) }
     for cell in doorsteps { @lock(Lock { at: @point(cell), cell: :floor }) }
   }
+}
+
+// The entrance is a dot, but with a refusal of its own, and it can't be on a door.
+fn Grid.lock_entrance(edit self, at: Point) fails Problem {
+  @lock(Lock { at, cell: :floor }) catch _ { fail :bad_entrance(at) }
+  if @is_door(@index(at)) { fail :bad_entrance(at) }
 }
 
 fn split_mix(start: u64) -> u64 {
@@ -302,31 +309,37 @@ fn Grid.dig(edit self, routes: [Int], radius: Int) {
 }
 
 // The areas are in the order of their numbers.
-fn Grid.floor_of_each_area(self) -> List<List<Int>> fails Problem {
+fn Grid.floor_of_each_area(self, entrance: Int?) -> List<List<Int>> fails Problem {
   var areas = @areas().filter(area => area.any(cell => @floor[cell]))
-  largest = first_cell_of_largest(areas)
+  area_0 = if entrance is some(cell) {
+    areas.filter(area => area.has(cell))[0][0]
+  } else {
+    first_cell_of_largest(areas)
+  }
+
   areas.sort_by(
-    area => (area[0] != largest, area.filter(cell => @floor[cell]).min() else panic("it has floor"))
+    area => (area[0] != area_0, area.filter(cell => @floor[cell]).min() else panic("it has floor"))
   )
   areas.map(area => area.filter(cell => @floor[cell]))
 }
 
-fn place_ends(take grid: Grid, seed: u64) -> Cave fails Problem {
+fn place_ends(take grid: Grid, seed: u64, given_entrance: Int?) -> Cave fails Problem {
   corners = [(0, 0), (grid.width - 1, 0), (0, grid.height - 1), (grid.width - 1, grid.height - 1)]
   (corner_x, corner_y) = corners[Int(random_at(seed, 0, 0x8000_0000) % 4)]
   floor = grid.all_cells().filter(cell => grid.floor[cell])
   if floor.size < 2 { fail :too_little_floor }
-  area_floors = grid.floor_of_each_area()
+  area_floors = grid.floor_of_each_area(given_entrance)
   var area_numbers = List<Int?>.filled(grid.floor.size, none)
   for number, cells in area_floors {
     for cell in cells { area_numbers[cell] = number }
   }
 
-  entrance = area_floors[0].min_by(cell => {
+  nearest_to_corner = area_floors[0].min_by(cell => {
     (dx, dy) = ((grid.point(cell).x - corner_x).abs(), (grid.point(cell).y - corner_y).abs())
     (dx + dy, dy)
   }) else panic("there's floor")
 
+  entrance = given_entrance else nearest_to_corner
   var distances = List.filled(grid.floor.size, -1), queue = Deque<Int>()
   distances[entrance] = 0
   queue.push_back(entrance)

@@ -43,6 +43,7 @@ fn walk(from: Point, can_enter: fn(Point) -> Bool) -> Map<Point, Int> {
 
 fn expect_playable(cave: Cave, settings: Settings) {
   expect cave.is_floor(cave.entrance.x, cave.entrance.y) and cave.entrance != cave.exit
+  if settings.entrance is some(given) { expect cave.entrance == given }
   steps = walk(cave.entrance, at => cave.is_floor(at.x, at.y))
   expect steps.get(cave.exit) == cave.exit_distance
   expect steps.values().max() == cave.exit_distance
@@ -91,13 +92,19 @@ fn expect_fair_refusal(problem: Problem, settings: Settings) {
   if problem is :cut_off(from, to) {
     reach = walk(from, at => is_inside_wall(at, settings) and not rock.has(at))
     expect not rock.has(from) and not rock.has(to) and not reach.has(to)
-    if settings.fill_sealed { expect dots.has(from) or doorsteps(settings).has(from) }
+    if settings.fill_sealed {
+      expect dots.has(from) or doorsteps(settings).has(from) or settings.entrance == from
+    }
   } else if problem is :door_blocked(door) {
     steps = doorsteps(settings)
     sides = neighbors(door).map(at => steps.has(at))
     expect doors.has(door) and not (sides[0] and sides[1]) and not (sides[2] and sides[3])
+  } else if problem is :bad_entrance(at) {
+    expect settings.entrance == at
+    expect not is_inside_wall(at, settings) or rock.has(at) or doors.has(at)
   } else {
     expect problem is :too_little_floor and dots.size < 2 and doors.is_empty()
+    if settings.entrance is some(given) { expect dots.all(dot => dot == given) }
   }
 }
 
@@ -165,6 +172,26 @@ test "many designs with doors have several areas, and fill_sealed changes none o
   }
 
   expect divided_count == 70
+}
+
+test "a design with an entrance gives a cave that starts there, or a true reason" (seed: u64) {
+  _ = expect_promises_kept(seed, designs.with_entrance(seed))
+}
+
+test "an entrance may be in any area, and fill_sealed changes none of those caves" {
+  var count = 0
+  for seed in u64(0)..100 {
+    design = Settings { ..designs.with_doors(seed), fill_sealed: false }
+    usual = caves.generate(seed, design) catch _ { continue }
+    entrance = doorsteps(design).first_where(at => usual.area_at(at.x, at.y) != 0) else continue
+    settings = Settings { ..design, entrance }
+    expect expect_promises_kept(seed, settings)
+    filled = caves.generate(seed, Settings { ..settings, fill_sealed: true })
+    expect filled.drawing() == caves.generate(seed, settings).drawing()
+    count += 1
+  }
+
+  expect count == 37
 }
 
 test "the default settings give a roomy cave with a distant exit" {
