@@ -11,29 +11,39 @@ import ./settings { Point }
 import ./strips { Tally }
 import ./terrain { Terrain }
 
-// Digs until each area's floor is one chamber. The chambers are those with the doors shut. Returns
-// the first floor cell of each area that has any, in the order of their numbers.
+// The areas that have floor.
+pub data Areas {
+  // A floor cell of each, in the order of their numbers. If an entrance was given, it's the first.
+  starts: List<Point>,
+  // The number of the largest.
+  largest: Size = 0,
+}
+
+// Digs until each area's floor is one chamber. The chambers are those with the doors shut.
 pub fn connect(
   edit terrain: Terrain,
   take chambers: Chambers,
   noise: Noise,
   radius: Size,
-) -> List<Point> {
+) -> Areas {
   claim terrain.locks == old terrain.locks
 
   var shut = terrain.with_doors_shut()
   areas = Parts.of(shut.locks, chambers)
   main_chambers = largest_in_each(areas, chambers.tally(shut.locks.floor))
   main_cells = main_chambers.map(chamber => chambers.first_point(chamber))
-  var first_cells = passages.connect(edit shut, chambers, main_cells, noise, radius) catch _ {
+  var starts = passages.connect(edit shut, chambers, main_cells, noise, radius) catch _ {
     panic("a search missed a route within an area")
   }
 
   terrain.dig(shut.floor)
   largest = areas.of_chamber[areas.first_chamber_of_largest()]
   area_0 = if terrain.locks.entrance is some(at) { areas.part_at(at) } else { largest }
-  first_cells.sort_by(cell => (areas.part_at(cell) != area_0, cell.y, cell.x))
-  first_cells
+  starts.sort_by(cell => (areas.part_at(cell) != area_0, cell.y, cell.x))
+  starts[0] = terrain.locks.entrance else return Areas { starts }
+  number = starts.find_where(cell => areas.part_at(cell) == largest)
+    else panic("the largest area has floor")
+  Areas { starts, largest: number }
 }
 
 // Returns the largest chamber of each area that has any, or its first in a tie.

@@ -2,7 +2,7 @@
 
 pub module
 
-import ./areas
+import ./areas { Areas }
 import ./barriers
 import ./chambers { Chambers }
 import ./ends { Ends }
@@ -149,22 +149,27 @@ pub fn generate(seed: u64, settings: Settings) -> Cave fails Problem {
   noise = Noise(seed)
   var terrain = Terrain.grown(noise, settings)
   layout = terrain.locks.layout
-  first_cells = join_chambers(edit terrain, noise, settings) catch problem {
+  joined = join_chambers(edit terrain, noise, settings) catch problem {
     barriers.confirm(problem, terrain.locks, proof_only(settings.rooms))
     fail problem
   }
 
   proof obeys_locks(terrain)
-  numbering: Numbering? = if terrain.locks.has_doors() {
-    Numbering.of(layout, terrain.shut_floor(), first_cells)
+  numbering: Numbering? = if joined is some(Areas { starts, largest }) {
+    Numbering.of(layout, terrain.shut_floor(), starts, largest)
       else panic("an area's floor isn't one chamber")
   } else {
     none
   }
 
-  area_0 = if numbering is some(numbers) { numbers.floor_of_area_0() } else { terrain.floor[..] }
+  largest_area = if numbering is some(numbers) {
+    numbers.floor_of_largest()
+  } else {
+    terrain.floor[..]
+  }
+
   Ends { entrance, exit, distance } =
-    ends.place(layout, terrain.floor, area_0, settings.entrance, noise)
+    ends.place(layout, terrain.floor, largest_area, settings.entrance, noise)
   if distance == 0 { fail :too_little_floor }
   spec maze = Maze { layout, floor: terrain.floor, start: entrance }
   prove every steps in 0..distance { not maze.is_within(exit.x, exit.y, steps) } by {
@@ -184,9 +189,8 @@ pub fn generate(seed: u64, settings: Settings) -> Cave fails Problem {
 }
 
 // Fills the pockets, deals with any floor that's sealed off, and digs passages between the rest.
-// Returns the first floor cell of each area that has any, in the order of their numbers.
-fn join_chambers(edit terrain: Terrain, noise: Noise, settings: Settings) -> List<Point>
-    fails Problem {
+// Returns the areas, if there are any doors.
+fn join_chambers(edit terrain: Terrain, noise: Noise, settings: Settings) -> Areas? fails Problem {
   proved require terrain.locks.are_just(settings.rooms)
   claim terrain.locks == old terrain.locks
   claim if fails problem { problem is :too_little_floor | :cut_off(_, _) }
@@ -214,10 +218,12 @@ fn join_chambers(edit terrain: Terrain, noise: Noise, settings: Settings) -> Lis
 
   radius = settings.passage_radius
   if has_doors { return areas.connect(edit terrain, chambers, noise, radius) }
-  passages.connect(edit terrain, chambers, [main_cell], noise, radius) catch no_route {
+  _ = passages.connect(edit terrain, chambers, [main_cell], noise, radius) catch no_route {
     if settings.fill_sealed { panic("a search missed a route within the kept part") }
     fail :cut_off(no_route.from, main_cell)
   }
+
+  none
 }
 
 pub fn Cave.width(self) -> Side { @layout.width }

@@ -7,19 +7,25 @@ import ./walk
 
 pub data Ends { entrance: Point, exit: Point, distance: Size }
 
-// The floor has to be one chamber, and the entrance goes on the part of it that's area_0, at the
-// given cell if there is one. The exit is the longest walk from the entrance, and the first in
+// The floor has to be one chamber, and the entrance goes on the given cell, or else on the part of
+// the floor that's largest_area. The exit is the longest walk from the entrance, and the first in
 // reading order if there's a tie.
-pub fn place(layout: Layout, floor: [u32], area_0: [u32], given: Point?, noise: Noise) -> Ends {
-  proved require layout.is_walled(floor) and layout.is_subset(area_0, floor)
+pub fn place(
+  layout: Layout,
+  floor: [u32],
+  largest_area: [u32],
+  given: Point?,
+  noise: Noise,
+) -> Ends {
+  proved require layout.is_walled(floor) and layout.is_subset(largest_area, floor)
   spec maze = Maze { layout, floor, start: result.entrance }
   claim terminates
   claim maze.is_floor(result.entrance.x, result.entrance.y)
-  claim layout.holds(area_0, result.entrance.x, result.entrance.y)
+  claim layout.holds(largest_area, result.entrance.x, result.entrance.y)
   claim maze.is_all_within(result.distance)
     and maze.is_at(result.exit.x, result.exit.y, result.distance)
 
-  entrance = given else nearest_to_corner(layout, area_0, noise.corner())
+  entrance = given else nearest_to_corner(layout, largest_area, noise.corner())
 
   // The walk goes everywhere that a player can, so this checks every cave at little cost.
   exit = walk.farthest(layout, floor, entrance)

@@ -3,7 +3,7 @@
 import ./boards { Layout }
 import ./settings { Point }
 
-pub const no_label: u32 = 0
+pub const no_label = u32.max_value()
 
 const cells_in_block = 16 * 32
 

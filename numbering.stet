@@ -1,11 +1,11 @@
 // Gives each floor cell its area's number, in a cave that has doors.
 //
-// The other areas are flooded a cell at a time, and what's left is area 0, which is usually most of
-// the map. The walk then checks, in vectors, that it's all one chamber.
+// The areas are flooded a cell at a time, apart from the largest, which is usually most of the map.
+// That one is what's left, and the walk checks, in vectors, that it's all one chamber.
 part proofs/numbering
 
 import ./boards { Layout, Patch, is_listed }
-import ./labels { Labels }
+import ./labels { Labels, no_label }
 import ./paths { Maze, Steps }
 import ./settings { Point }
 import ./walk
@@ -14,18 +14,25 @@ pub type Numbering {
   pub readonly layout: Layout,
   // The floor without the doors.
   pub readonly floor: List<u32>,
-  // The floor that no flood has reached, which ends up as area 0's.
+  // The floor that no flood has reached, which ends up as the largest area's.
   unreached: List<u32>,
   // The numbers of the rest.
   labels: Labels,
   pub readonly area_count: Size,
+  // The largest area's number. That's 0, unless an entrance was given in another.
+  pub readonly largest: Size,
 }
   claim @labels.layout == @layout and @layout.is_walled(@floor) and @unreached.size == @floor.size
   claim every word in 0..@floor.size { @unreached[word] & ~@floor[word] == 0 }
 
 // The floor leaves out the doors, and chamber n is the one that has starts[n]. Returns none unless
 // each chamber has exactly one of the starts.
-pub fn Numbering.of(layout: Layout, take floor: List<u32>, starts: [Point]) -> Numbering? {
+pub fn Numbering.of(
+  layout: Layout,
+  take floor: List<u32>,
+  starts: [Point],
+  largest: Size,
+) -> Numbering? {
   proved require layout.is_walled(floor)
   claim terminates
   claim if result is some(found) {
@@ -38,23 +45,25 @@ pub fn Numbering.of(layout: Layout, take floor: List<u32>, starts: [Point]) -> N
     floor,
     labels: Labels(layout),
     area_count: starts.size,
+    largest,
   }
 
-  for area in 1..starts.size {
+  for area in 0..starts.size {
     // The floods so far have each numbered one whole chamber, and changed nothing else.
     invariant numbering.layout == layout
       and numbering.floor == old floor
       and numbering.area_count == starts.size
       and numbering.has_numbered(starts, area)
 
+    if area == largest { continue }
     if not layout.has(numbering.unreached, starts[area]) { return none }
     spec before = numbering
     numbering.flood(starts[area], u32(area))
     proof area_is_numbered(before, numbering, starts, area)
   }
 
-  if not layout.has(numbering.unreached, starts[0]) { return none }
-  farthest = try walk.farthest(layout, numbering.unreached, starts[0])
+  if not layout.has(numbering.unreached, starts[largest]) { return none }
+  farthest = try walk.farthest(layout, numbering.unreached, starts[largest])
   proof floods_are_right(numbering, starts, farthest.distance)
   numbering
 }
@@ -64,14 +73,14 @@ pub inline fn Numbering.area_at(self, cell: Point) -> Size? {
   claim (result is not none) == @is_floor(cell.x, cell.y)
   claim if result is some(area) { area == @number(cell.x, cell.y) }
 
-  if @layout.has(@unreached, cell) { return 0 }
+  if @layout.has(@unreached, cell) { return @largest }
   if @layout.has(@floor, cell) { @labels.get(cell) } else { none }
 }
 
-pub fn Numbering.floor_of_area_0(self) -> [u32] {
+pub fn Numbering.floor_of_largest(self) -> [u32] {
   claim every y in 0..@layout.height {
     every x in 0..@layout.width {
-      if @layout.holds(result, x, y) { @is_floor(x, y) and @number(x, y) == 0 }
+      if @layout.holds(result, x, y) { @is_floor(x, y) and @number(x, y) == @largest }
     }
   }
 
@@ -81,7 +90,8 @@ pub fn Numbering.floor_of_area_0(self) -> [u32] {
 // Numbers the chamber that has start, which no flood can have reached.
 fn Numbering.flood(edit self, start: Point, area: u32) {
   spec before = old self
-  proved require area > 0 and @is_unreached(start.x, start.y)
+  require area != no_label
+  proved require @is_unreached(start.x, start.y)
   claim @is_flooded_from(before, start, area, [])
 
   var front = List<Point>(), next = List<Point>()
@@ -108,7 +118,7 @@ fn Numbering.flood(edit self, start: Point, area: u32) {
 }
 
 inline fn Numbering.enter_neighbors(edit self, cell: Point, area: u32, edit front: List<Point>) {
-  proved require area > 0
+  proved require area != no_label
   claim @has_entered_neighbors(old self, cell, area, old front, front)
 
   @enter(cell.x, cell.y - 1, area, edit front)
@@ -142,7 +152,7 @@ pub spec fn Numbering.is_floor(self, x: Int, y: Int) -> Bool { @layout.holds(@fl
 
 // The cell has to be floor.
 pub spec fn Numbering.number(self, x: Int, y: Int) -> Int {
-  if @is_unreached(x, y) { 0 } else { @labels.at(x, y) }
+  if @is_unreached(x, y) { @largest } else { @labels.at(x, y) }
 }
 
 // Whether a walk joins two cells exactly when they have the same number.

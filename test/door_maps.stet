@@ -1,6 +1,6 @@
 // Times maps whose doors and areas are in many blocks and strips, and the reading of all their area
 // numbers, and compares the caves with the plain version's.
-import caves { Cave, Coordinate, Room, Settings }
+import caves { Cave, Coordinate, Point, Room, Settings }
 import ../tests/comparison { are_same }
 import ../tests/plain
 
@@ -21,14 +21,23 @@ fn vaults(side: caves.Side, across: Size, inside: Size, symbol: Str) -> Settings
 }
 
 fn cases() -> List<(Text, Settings)> {
+  in_first_vault = Point { x: 5, y: 5 }
   [
     ("256 vaults", vaults(4096, 16, 7, ".")),
+    (
+      "256 vaults, entered in one",
+      Settings { ..vaults(4096, 16, 7, "."), entrance: in_first_vault },
+    ),
     ("256 hollow vaults that hold most of the map", vaults(4096, 16, 240, "?")),
     ("55% rock", Settings { ..vaults(1001, 16, 30, "?"), rock_percent: 55 }),
     ("solid rock", Settings { ..vaults(1001, 8, 60, "?"), rock_percent: 100 }),
     ("raw noise", Settings { ..vaults(1001, 4, 200, "?"), schedule: [], min_chamber_size: 0 }),
     ("a vault that has the entrance", vaults(1001, 1, 900, "?")),
     ("several vaults to a block", vaults(303, 50, 1, ".")),
+    (
+      "several to a block, entered in one",
+      Settings { ..vaults(303, 40, 2, "."), entrance: in_first_vault },
+    ),
   ]
 }
 
