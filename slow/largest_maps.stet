@@ -46,8 +46,9 @@ fn keeps_larger_part() -> Bool {
   cave.entrance.x > 700 and cave.floor_count() > huge * huge / 2
 }
 
-// A corridor that ends in the bottom right corner, with a door before its last cell.
-fn has_last_door(width: caves.Side, height: caves.Side) -> Bool {
+// A corridor that ends in the bottom right corner, with a door before its last cell. That's the
+// exit, unless it's given as the entrance.
+fn has_last_door(width: caves.Side, height: caves.Side, is_entrance: Bool = false) -> Bool {
   last = Point { x: width - 2, y: height - 2 }
   room = if width >= height {
     Room.draw(last.x - 1, last.y - 1, "##\n+")
@@ -55,9 +56,11 @@ fn has_last_door(width: caves.Side, height: caves.Side) -> Bool {
     Room.draw(last.x, last.y - 1, "+")
   }
 
-  cave =
-    caves.generate(1, Settings { width, height, rock_percent: 100, schedule: [], rooms: [room] })
-  cave.floor_count() == 3 and cave.exit == last and cave.area_at(last.x, last.y) == 1
+  var settings = Settings { width, height, rock_percent: 100, schedule: [], rooms: [room] }
+  if is_entrance { settings.entrance = last }
+  cave = caves.generate(1, settings)
+  (end, area) = if is_entrance { (cave.entrance, 0) } else { (cave.exit, 1) }
+  cave.floor_count() == 3 and end == last and cave.area_at(last.x, last.y) == area
 }
 
 fn report(name: Str, is_right: Bool) -> Bool {
@@ -77,6 +80,9 @@ fn main() -> u8 {
     report("tall, with a door", has_last_door(3, longest)),
     report("wide, with a door", has_last_door(longest, 3)),
     report("square, with a door", has_last_door(huge, huge)),
+    report("tall, with an entrance", has_last_door(3, longest, is_entrance: true)),
+    report("wide, with an entrance", has_last_door(longest, 3, is_entrance: true)),
+    report("square, with an entrance", has_last_door(huge, huge, is_entrance: true)),
   ]
 
   if are_right.has(false) { 1 } else { 0 }

@@ -1,6 +1,6 @@
 // Compares the package with the plain version on designs that look nothing like a cave. They have
 // any rules, locks in a pattern all over the map, and settings at their limits. Every fourth is
-// tried with doors too. An argument sets the number of designs.
+// tried with doors too, and every third with an entrance. An argument sets the number of designs.
 import caves { Cell, Lock, Point, Room, Rule, Settings, Stage }
 import random { Rng }
 import ../tests/comparison { agree_both_ways }
@@ -74,6 +74,10 @@ fn main() -> u8 {
     var rng = random.new(u64(seed))
     var designs: List<Settings> = [any_settings(edit rng)]
     if seed % 4 == 0 { designs.push(doorways.added_to(designs[0], edit rng)) }
+    if seed % 3 == 0 {
+      designs.push(doorways.with_entrance(designs[designs.size - 1], edit rng))
+    }
+
     if not designs.all(settings => agree_both_ways(u64(seed), settings)) {
       Log.line("design {seed}: the caves differ")
       return 1

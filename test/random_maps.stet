@@ -1,6 +1,7 @@
 // Compares the package with the plain version on random designs that are too large for a test's
 // own build. They have the long routes and the huge chambers that take the search's other paths.
-// Every fourth is tried with doors too. An argument sets the number of designs.
+// Every fourth is tried with doors too, and every third with an entrance. An argument sets the
+// number of designs.
 import caves { Lock, Point, Room, Rule, Settings, Stage }
 import random { Rng }
 import ../tests/comparison { agree_both_ways }
@@ -58,6 +59,10 @@ fn main() -> u8 {
     var rng = random.new(u64(seed))
     var designs: List<Settings> = [any_settings(edit rng)]
     if seed % 4 == 0 { designs.push(doorways.added_to(designs[0], edit rng)) }
+    if seed % 3 == 0 {
+      designs.push(doorways.with_entrance(designs[designs.size - 1], edit rng))
+    }
+
     if not designs.all(settings => agree_both_ways(u64(seed), settings)) {
       Log.line("design {seed}: the caves differ")
       return 1

@@ -50,7 +50,7 @@ pub fn with_doors(seed: u64) -> Settings {
   doorways.added_to(Settings { ..settings, fill_sealed }, edit rng)
 }
 
-// Any of those, with an entrance on any cell of the map, so some have to be refused.
+// Any of those, with an entrance.
 pub fn with_entrance(seed: u64) -> Settings {
   var rng = random.new(seed +% 2)
   settings = match rng.below(4) {
@@ -59,8 +59,7 @@ pub fn with_entrance(seed: u64) -> Settings {
     else => with_doors(seed)
   }
 
-  entrance = Point { x: rng.below(settings.width), y: rng.below(settings.height) }
-  Settings { ..settings, entrance }
+  doorways.with_entrance(settings, edit rng)
 }
 
 fn any_stage(edit rng: Rng) -> Stage {

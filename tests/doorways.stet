@@ -1,4 +1,4 @@
-// Adds doors to a random design. The tests and the scripts share this.
+// Adds doors or an entrance to a random design. The tests and the scripts share this.
 import caves { Point, Settings }
 import random { Rng }
 
@@ -23,6 +23,12 @@ pub fn added_to(take settings: Settings, edit rng: Rng) -> Settings {
   }
 
   settings
+}
+
+// The entrance goes on any cell of the map, so some have to be refused.
+pub fn with_entrance(take settings: Settings, edit rng: Rng) -> Settings {
+  entrance = Point { x: rng.below(settings.width), y: rng.below(settings.height) }
+  Settings { ..settings, entrance }
 }
 
 fn has_way_through(at: Point, rock: Set<Point>, settings: Settings) -> Bool {

@@ -13,6 +13,7 @@
 48 x 24, no door: locked rock blocks every passage between the floor at (25, 13) and at (24, 1)
 48 x 24, sealed third: caadaadb8eeda44e, 34 steps from (35, 22) to (24, 1)
 48 x 24, doors: 47683df77b086f7e, 51 steps from (23, 13) to (15, 20)
+48 x 24, entrance: bc50568ed255ebcf, 76 steps from (1, 22) to (39, 20)
 97 x 65, defaults: 93a595f38992214a, 246 steps from (4, 1) to (93, 6)
 97 x 65, open: e2908d09b0762576, 151 steps from (4, 1) to (95, 61)
 97 x 65, tunnels: a5f2f53a1cb99352, 205 steps from (13, 9) to (29, 10)
@@ -28,6 +29,7 @@
 97 x 65, no door: locked rock blocks every passage between the floor at (49, 33) and at (4, 1)
 97 x 65, sealed third: 0a622ad12f780a71, 214 steps from (39, 2) to (93, 6)
 97 x 65, doors: 690c3ce5fb0d6557, 147 steps from (34, 1) to (87, 59)
+97 x 65, entrance: ba8eb27c070709a5, 319 steps from (1, 63) to (93, 6)
 256 x 256, defaults: ce28b0c7eb90738a, 541 steps from (252, 3) to (2, 242)
 256 x 256, open: ccc36583adaab422, 499 steps from (252, 2) to (2, 251)
 256 x 256, tunnels: f35209f5e6360826, 1082 steps from (250, 3) to (185, 60)
@@ -43,6 +45,7 @@
 256 x 256, no door: locked rock blocks every passage between the floor at (129, 129) and at (45, 2)
 256 x 256, sealed third: cbac67082b9ac080, 415 steps from (252, 3) to (96, 252)
 256 x 256, doors: 37f654b716e30c3f, 1040 steps from (250, 3) to (76, 205)
+256 x 256, entrance: ca3307e509b8652a, 793 steps from (1, 254) to (250, 252)
 1000 x 700, defaults: 3daf748de0540bc7, 1769 steps from (3, 697) to (996, 3)
 1000 x 700, open: 837f85a98f41d6ac, 1689 steps from (3, 697) to (996, 1)
 1000 x 700, tunnels: 2db6f5e5465615f5, 3909 steps from (6, 697) to (993, 57)
@@ -58,6 +61,7 @@
 1000 x 700, no door: locked rock blocks every passage between the floor at (501, 351) and at (48, 1)
 1000 x 700, sealed third: 865df95fb6340e70, 1459 steps from (337, 695) to (996, 3)
 1000 x 700, doors: f28508508398b5f4, 5629 steps from (336, 693) to (4, 168)
+1000 x 700, entrance: 44f80edf8b950a7c, 2470 steps from (1, 698) to (997, 680)
 40 x 12000, defaults: b62a1c530887e415, 16451 steps from (29, 11997) to (27, 34)
 40 x 12000, open: 11f3e9206fec42dd, 12863 steps from (35, 11996) to (3, 3)
 40 x 12000, tunnels: d127246b3e317689, 18877 steps from (17, 11997) to (32, 7)
@@ -73,6 +77,7 @@
 40 x 12000, no door: locked rock blocks every passage between the floor at (21, 6001) and at (24, 3516)
 40 x 12000, sealed third: eb197c04b606ce0b, 15799 steps from (29, 11997) to (15, 20)
 40 x 12000, doors: 89a0e50c0a9dc87b, 31449 steps from (17, 11998) to (10, 11990)
+40 x 12000, entrance: 5204b5aa930ca2cf, 29819 steps from (1, 11998) to (26, 11996)
 9000 x 30, defaults: 2c2735b24c38d64f, 11972 steps from (10, 26) to (8997, 25)
 9000 x 30, open: 83e6dd46505423c9, 9611 steps from (7, 27) to (8993, 2)
 9000 x 30, tunnels: b7c60d518be2dd9e, 13039 steps from (10, 26) to (8996, 25)
@@ -88,3 +93,4 @@
 9000 x 30, no door: locked rock blocks every passage between the floor at (4501, 16) and at (7290, 1)
 9000 x 30, sealed third: 047bb91cf903907d, 8016 steps from (3004, 26) to (8997, 25)
 9000 x 30, doors: 84fb07db9e6e9aba, 8756 steps from (3005, 20) to (8991, 14)
+9000 x 30, entrance: 794f2b00cb71d4c2, 11987 steps from (1, 28) to (8997, 25)

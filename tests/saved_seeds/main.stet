@@ -1,6 +1,6 @@
 // Prints a line for each of some fixed seeds and settings, which test/saved_seeds.sh compares with
 // expected.txt. Games save seeds, so those lines must never change. Add new cases at the end.
-import caves { Cave, Room, Rule, Settings, Stage }
+import caves { Cave, Point, Room, Rule, Settings, Stage }
 
 const shrine = """
   ??#####??
@@ -39,6 +39,7 @@ fn designs(width: caves.Side, height: caves.Side) -> List<(Text, Settings)> {
     ("no door", Settings { ..usual, rooms: [Room.draw(width / 2, height / 2, vault)] }),
     ("sealed third", Settings { ..usual, rooms: [wall], fill_sealed: true }),
     ("doors", Settings { ..usual, rock_percent: 54, rooms: doors }),
+    ("entrance", Settings { ..usual, rooms: doors, entrance: Point { x: 1, y: height - 2 } }),
   ]
 }
 
