@@ -19,6 +19,11 @@ pub data Areas {
   largest: Size = 0,
 }
 
+// Whether area 0 is the given entrance's, or else the largest.
+pub spec fn Areas.has_area_0_for(self, entrance: Point?) -> Bool {
+  if entrance is some(at) { @starts.first() == at } else { @largest == 0 }
+}
+
 // Digs until each area's floor is one chamber. The chambers are those with the doors shut.
 pub fn connect(
   edit terrain: Terrain,
@@ -27,6 +32,7 @@ pub fn connect(
   radius: Size,
 ) -> Areas {
   claim terrain.locks == old terrain.locks
+  claim result.has_area_0_for(terrain.locks.entrance)
 
   var shut = terrain.with_doors_shut()
   areas = Parts.of(shut.locks, chambers)

@@ -133,17 +133,35 @@ pub fn generate(seed: u64, settings: Settings) -> Cave fails Problem {
 
   claim if succeeds { result.area_at(result.entrance.x, result.entrance.y) == 0 }
 
+  // With every door shut, the entrance leads to all of area 0.
+  claim if succeeds {
+    every point: Point {
+      if result.area_at(point.x, point.y) == 0 {
+        result.can_walk_with_doors_shut(result.entrance, point)
+      }
+    }
+  }
+
+  // An entrance that was given is never moved, and is only refused where there can't be one.
+  claim if succeeds and settings.entrance is some(given) { result.entrance == given }
+  claim if fails :bad_entrance(at) {
+    settings.entrance == at and not locks.can_be_entrance(map, settings.rooms, at)
+  }
+
   // Rooms are only refused for a fault that they have, at the cell that's named.
   claim if fails problem {
-    problem is :too_little_floor | :cut_off(_, _) or locks.is_fault_of(problem, map, settings.rooms)
+    problem is :bad_entrance(_) | :too_little_floor | :cut_off(_, _)
+      or locks.is_fault_of(problem, map, settings.rooms)
   }
 
   // Two cells are only said to be cut off if no passage could join them.
   claim if fails :cut_off(a, b) { barriers.are_cut_off(map, settings.rooms, a, b) }
 
-  // With fill_sealed, the first of them is floor that a room locked, which may be a doorstep.
+  // With fill_sealed, the first of them is locked floor, which may be a doorstep or the entrance.
   claim if fails :cut_off(a, _) {
-    if settings.fill_sealed { locks.is_locked_floor(map, settings.rooms, a.x, a.y) }
+    if settings.fill_sealed {
+      locks.is_locked_floor(map, settings.rooms, settings.entrance, a.x, a.y)
+    }
   }
 
   noise = Noise(seed)
@@ -193,10 +211,12 @@ pub fn generate(seed: u64, settings: Settings) -> Cave fails Problem {
 fn join_chambers(edit terrain: Terrain, noise: Noise, settings: Settings) -> Areas? fails Problem {
   proved require terrain.locks.are_just(settings.rooms)
   claim terrain.locks == old terrain.locks
+  claim if succeeds { (result is not none) == terrain.locks.has_doors() }
+  claim if succeeds and result is some(found) { found.has_area_0_for(terrain.locks.entrance) }
   claim if fails problem { problem is :too_little_floor | :cut_off(_, _) }
   claim if fails :cut_off(a, _) {
     if settings.fill_sealed {
-      locks.is_locked_floor(terrain.locks.layout, settings.rooms, a.x, a.y)
+      locks.is_locked_floor(terrain.locks.layout, settings.rooms, terrain.locks.entrance, a.x, a.y)
     }
   }
 

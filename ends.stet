@@ -18,10 +18,16 @@ pub fn place(
   noise: Noise,
 ) -> Ends {
   proved require layout.is_walled(floor) and layout.is_subset(largest_area, floor)
+  proved require if given is some(at) { layout.holds(floor, at.x, at.y) }
   spec maze = Maze { layout, floor, start: result.entrance }
   claim terminates
   claim maze.is_floor(result.entrance.x, result.entrance.y)
-  claim layout.holds(largest_area, result.entrance.x, result.entrance.y)
+  claim if given is some(at) {
+    result.entrance == at
+  } else {
+    layout.holds(largest_area, result.entrance.x, result.entrance.y)
+  }
+
   claim maze.is_all_within(result.distance)
     and maze.is_at(result.exit.x, result.exit.y, result.distance)
 

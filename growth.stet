@@ -32,7 +32,7 @@ pub spec fn is_floor_after(
 
   if not (0 < x < settings.width - 1 and 0 < y < settings.height - 1) { return false }
   layout = Layout { width: settings.width, height: settings.height }
-  if is_locked_floor(layout, settings.rooms, x, y) { return true }
+  if is_locked_floor(layout, settings.rooms, settings.entrance, x, y) { return true }
   if is_drawn(settings.rooms, x, y, :rock) { return false }
   rule = steps.last() else return noise.starts_as_floor(x, y, settings.rock_percent)
   earlier = steps[..steps.size - 1]

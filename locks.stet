@@ -33,8 +33,22 @@ spec fn is_drawn_open(rooms: [Room], x: Int, y: Int) -> Bool {
   is_drawn(rooms, x, y, :floor) or is_drawn(rooms, x, y, :door)
 }
 
-pub spec fn is_locked_floor(layout: Layout, rooms: [Room], x: Int, y: Int) -> Bool {
-  is_drawn_open(rooms, x, y) or is_doorstep(layout, rooms, x, y)
+pub spec fn is_locked_floor(
+  layout: Layout,
+  rooms: [Room],
+  entrance: Point?,
+  x: Int,
+  y: Int,
+) -> Bool {
+  is_drawn_open(rooms, x, y)
+    or is_doorstep(layout, rooms, x, y)
+    or (entrance is some(at) and at.x == x and at.y == y)
+}
+
+pub spec fn can_be_entrance(layout: Layout, rooms: [Room], at: Point) -> Bool {
+  layout.is_inside_wall(at.x, at.y)
+    and not is_drawn(rooms, at.x, at.y, :rock)
+    and not is_drawn(rooms, at.x, at.y, :door)
 }
 
 pub spec fn is_doorstep(layout: Layout, rooms: [Room], x: Int, y: Int) -> Bool {
@@ -61,12 +75,12 @@ pub spec fn Locks.has(self, lock: Lock) -> Bool {
   }
 }
 
-// Whether the locked cells are those of the rooms, their doorsteps and the outer wall, and no
-// others.
+// Whether the locked cells are those of the rooms, their doorsteps, the entrance and the outer
+// wall, and no others.
 pub spec fn Locks.are_just(self, rooms: [Room]) -> Bool {
   every y in 0..@layout.height {
     every x in 0..@layout.width {
-      @layout.holds(@floor, x, y) == is_locked_floor(@layout, rooms, x, y)
+      @layout.holds(@floor, x, y) == is_locked_floor(@layout, rooms, @entrance, x, y)
         and is_listed(@doors, x, y) == is_drawn(rooms, x, y, :door)
         and @layout.holds(@passable, x, y)
           == (@layout.is_inside_wall(x, y) and not is_drawn(rooms, x, y, :rock))
@@ -116,7 +130,10 @@ pub spec fn is_fault_of(problem: Problem, layout: Layout, rooms: [Room]) -> Bool
 }
 
 pub fn Locks.new(layout: Layout, rooms: [Room]) -> Locks fails Problem {
-  claim if succeeds { result.layout == layout and result.are_just(rooms) }
+  claim if succeeds {
+    result.layout == layout and result.entrance is none and result.are_just(rooms)
+  }
+
   claim if succeeds {
     every room in rooms {
       every lock in room.locks { layout.contains(lock.at) and result.has(lock) }
@@ -148,7 +165,14 @@ pub fn Locks.new(layout: Layout, rooms: [Room]) -> Locks fails Problem {
 }
 
 // Locks the entrance as floor. Locked rock and the outer wall aren't dug out even for this.
-pub fn Locks.add_entrance(edit self, at: Point) fails Problem {
+pub fn Locks.add_entrance(edit self, at: Point, rooms: ProofOnly<List<Room>>) fails Problem {
+  spec before = old self
+  proved require @entrance is none and @are_just(rooms)
+  claim @layout == before.layout and @passable == before.passable and @doors == before.doors
+  claim succeeds == can_be_entrance(@layout, rooms, at)
+  claim if succeeds { @entrance == at and @are_just(rooms) }
+  claim if fails problem { problem == :bad_entrance(at) }
+
   if not @layout.has(@passable, at) or @doors.has(at) { fail :bad_entrance(at) }
   Patch { word, cells } = @layout.patch_at(at)
   @floor[word] |= cells
@@ -232,7 +256,7 @@ fn in_reading_order(cells: [Point]) -> List<Point> {
 // This waits for all the rooms, since a later one may lock rock or another door beside a door.
 fn Locks.add_doorsteps(edit self, rooms: ProofOnly<List<Room>>) fails Problem {
   spec before = old self
-  proved require @are_those_of(rooms, [])
+  proved require @entrance is none and @are_those_of(rooms, [])
   proved require every room in rooms { are_on(@layout, room.locks) }
   claim @layout == before.layout and @doors == before.doors
   claim if succeeds { @are_just(rooms) }

@@ -26,7 +26,8 @@ pub type Numbering {
   claim every word in 0..@floor.size { @unreached[word] & ~@floor[word] == 0 }
 
 // The floor leaves out the doors, and chamber n is the one that has starts[n]. Returns none unless
-// each chamber has exactly one of the starts.
+// each chamber has exactly one of the starts. Which of them is called the largest only affects
+// speed.
 pub fn Numbering.of(
   layout: Layout,
   take floor: List<u32>,
@@ -36,7 +37,14 @@ pub fn Numbering.of(
   proved require layout.is_walled(floor)
   claim terminates
   claim if result is some(found) {
-    found.layout == layout and found.floor == old floor and found.is_right()
+    found.layout == layout
+      and found.floor == old floor
+      and found.largest == largest
+      and found.is_right()
+  }
+
+  claim if result is some(found) {
+    every area, start in starts { found.number(start.x, start.y) == area }
   }
 
   var numbering = Numbering {
@@ -53,7 +61,16 @@ pub fn Numbering.of(
     invariant numbering.layout == layout
       and numbering.floor == old floor
       and numbering.area_count == starts.size
+      and numbering.largest == largest
       and numbering.has_numbered(starts, area)
+
+    // Their starts have kept their numbers.
+    invariant every earlier, start in starts[..area] {
+      earlier == largest
+        or (earlier != no_label
+          and numbering.is_floor(start.x, start.y)
+          and numbering.number(start.x, start.y) == earlier)
+    }
 
     if area == largest { continue }
     if not layout.has(numbering.unreached, starts[area]) { return none }

@@ -25,7 +25,8 @@ pub fn fill(edit terrain: Terrain, edit chambers: Chambers, rooms: [Room]) -> Po
   proved require terrain.locks.are_just(rooms)
   claim terrain.locks == old terrain.locks
   claim if fails problem {
-    problem is :cut_off(at, _) and is_locked_floor(terrain.locks.layout, rooms, at.x, at.y)
+    problem is :cut_off(at, _)
+      and is_locked_floor(terrain.locks.layout, rooms, terrain.locks.entrance, at.x, at.y)
   }
 
   parts = Parts.of(terrain.locks, chambers)
@@ -44,7 +45,9 @@ pub fn fill(edit terrain: Terrain, edit chambers: Chambers, rooms: [Room]) -> Po
 // The first is in reading order, whatever order the rooms are in.
 fn first_locked_floor_outside(kept: Id, parts: Parts, locks: Locks, rooms: [Room]) -> Point? {
   proved require locks.are_just(rooms)
-  claim if result is some(at) { is_locked_floor(locks.layout, rooms, at.x, at.y) }
+  claim if result is some(at) {
+    is_locked_floor(locks.layout, rooms, locks.entrance, at.x, at.y)
+  }
 
   var first: Point? = none
   if locks.entrance is some(at) and parts.part_at(at) != kept { first = at }

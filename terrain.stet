@@ -38,6 +38,7 @@ pub fn Terrain.grown(noise: Noise, settings: Settings) -> Terrain fails Problem 
   claim never panics
   claim if succeeds {
     result.locks.layout == layout
+      and result.locks.entrance == settings.entrance
       and result.locks.are_just(settings.rooms)
       and result.locks.has_good_doors(settings.rooms)
       and is_grown(layout, result.floor, noise, settings, steps_of(settings.schedule))
@@ -49,10 +50,20 @@ pub fn Terrain.grown(noise: Noise, settings: Settings) -> Terrain fails Problem 
     }
   }
 
-  claim if fails problem { locks.is_fault_of(problem, layout, settings.rooms) }
+  claim if succeeds and settings.entrance is some(at) {
+    locks.can_be_entrance(layout, settings.rooms, at)
+  }
+
+  claim if fails problem {
+    if problem is :bad_entrance(at) {
+      settings.entrance == at and not locks.can_be_entrance(layout, settings.rooms, at)
+    } else {
+      locks.is_fault_of(problem, layout, settings.rooms)
+    }
+  }
 
   var locked = Locks(Layout { width: settings.width, height: settings.height }, settings.rooms)
-  if settings.entrance is some(at) { locked.add_entrance(at) }
+  if settings.entrance is some(at) { locked.add_entrance(at, proof_only(settings.rooms)) }
   var terrain = Terrain(locked)
   terrain.dig(noise.floor(terrain.locks.layout, settings.rock_percent))
   terrain.grow(settings, proof_only(noise))
@@ -147,6 +158,7 @@ spec fn allows(locks: Locks, board: [u32]) -> Bool {
 
 spec fn are_locks_for(locks: Locks, settings: Settings) -> Bool {
   locks.layout == Layout { width: settings.width, height: settings.height }
+    and locks.entrance == settings.entrance
     and locks.are_just(settings.rooms)
 }
 

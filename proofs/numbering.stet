@@ -2,7 +2,10 @@
 part of numbering
 
 spec fn Numbering.is_same_map(self, other: Numbering) -> Bool {
-  @layout == other.layout and @floor == other.floor and @area_count == other.area_count
+  @layout == other.layout
+    and @floor == other.floor
+    and @area_count == other.area_count
+    and @largest == other.largest
 }
 
 // What became of a cell, given whether the flood tried to enter it.
@@ -17,7 +20,8 @@ spec fn Numbering.has_entered(
   if before.is_unreached(x, y) {
     @is_unreached(x, y) == not is_tried and if is_tried { @number(x, y) == area }
   } else {
-    not @is_unreached(x, y) and if before.number(x, y) != 0 { @number(x, y) == before.number(x, y) }
+    not @is_unreached(x, y)
+      and if before.number(x, y) != no_label { @number(x, y) == before.number(x, y) }
   }
 }
 
@@ -89,7 +93,7 @@ proof fn flood_goes_on(
   waiting: [Point],
   next: [Point],
 ) {
-  require area > 0,
+  require area != no_label,
     0 <= done < front.size,
     earlier.is_flooded_from(before, start, area, front[done..] + waiting)
   require now.has_entered_neighbors(earlier, front[done], area, waiting, next)
@@ -110,13 +114,16 @@ proof fn flood_goes_on(
   prove every other in next { maze.leads_to(other.x, other.y) }
 }
 
-// Whether the areas from 1 up to end have been flooded, each from its start.
+// Whether the areas before end have been flooded, each from its start, apart from the largest.
 spec fn Numbering.has_numbered(self, starts: [Point], end: Int) -> Bool {
-  end <= max(starts.size, 1) and @neighbors_agree() and every y in 0..@layout.height {
+  end <= starts.size and @neighbors_agree() and every y in 0..@layout.height {
     every x in 0..@layout.width {
       area = @number(x, y)
       if @is_floor(x, y) and not @is_unreached(x, y) {
-        0 < area < end and @maze(starts[area]).leads_to(x, y)
+        0 <= area < end
+          and area != @largest
+          and area != no_label
+          and @maze(starts[area]).leads_to(x, y)
       }
     }
   }
@@ -133,7 +140,8 @@ spec fn Numbering.neighbors_agree(self) -> Bool {
 }
 
 proof fn area_is_numbered(before: Numbering, now: Numbering, starts: [Point], area: Int) {
-  require 0 < area < starts.size, before.has_numbered(starts, area)
+  require 0 <= area < starts.size, area != before.largest, area != no_label
+  require before.has_numbered(starts, area)
   require now.is_flooded_from(before, starts[area], area, [])
   claim now.has_numbered(starts, area + 1)
 }
@@ -155,9 +163,9 @@ proof fn walks_keep_their_number(numbering: Numbering, start: Point, x: Int, y: 
 }
 
 spec fn Numbering.is_finished(self, starts: [Point], distance: Int) -> Bool {
-  starts.size > 0
+  @largest < starts.size
     and @has_numbered(starts, starts.size)
-    and Maze { layout: @layout, floor: @unreached, start: starts[0] }.is_all_within(distance)
+    and Maze { layout: @layout, floor: @unreached, start: starts[@largest] }.is_all_within(distance)
 }
 
 // A walk gets to a cell exactly when one gets to the start of that cell's area.
