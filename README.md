@@ -58,6 +58,7 @@ For a larger demo, run `stet build demo/main.stet -o tmp/demo && tmp/demo 7`, wi
 | `min_chamber_size` | 12 | A chamber with fewer cells is filled, unless it has locked floor. |
 | `passage_radius` | 1 | How many cells are dug on each side of a passage's middle line. |
 | `fill_sealed` | `false` | Fills the floor that locked rock seals off, instead of refusing the cave. See [Sealed floor](#sealed-floor). |
+| `entrance` | none | The cell where the entrance goes. Without it, the seed picks a corner. See [Stacked levels](#stacked-levels). |
 
 A side has to be at least 3, `rock_percent` from 0 to 100, and the steps, the chamber size and the radius at least 0. A number outside its type's range panics where you pass it, so check one that a player typed, as with `caves.Side.of(n)`.
 
@@ -66,6 +67,62 @@ A side has to be at least 3, `rock_percent` from 0 to 100, and the steps, the ch
 A dot in a room's wall is locked floor like any other. It can be reached, but it may face rock, since digging stops once all floor connects. For a way in that always leads somewhere, draw a door.
 
 The rule `B5678/S45678` says that floor becomes rock if 5 to 8 of its eight neighbors are rock, that rock stays if 4 to 8 are, and that every other cell becomes floor. `Rule.smooth()`, `pillars()`, `caverns()` and `erode()` are built in.
+
+## Stacked levels
+To make the stairs line up, give each level the exit of the one before as its `entrance`:
+
+```stet
+import games/caves { Settings }
+
+fn main() {
+  var settings = Settings { width: 48, height: 10, rock_percent: 42 }
+  for seed in u64(1)..=3 {
+    cave = caves.generate(seed, settings)
+    Console.print("Level {seed}, from {cave.entrance} to {cave.exit}\n{cave.drawing()}")
+    settings.entrance = cave.exit  // The next level starts right under this one's stairs.
+  }
+}
+```
+```text
+Level 1, from (42, 3) to (3, 1)
+################################################
+###>..##########################################
+##.....##..############.......####..############
+##.............#######................###.<#####
+##..............######......................####
+##.....###...............#.................#####
+##....#######............######...........######
+###..#########..........########.........#######
+#################################..#############
+################################################
+Level 2, from (3, 1) to (44, 6)
+################################################
+###<...#########################################
+###......######......##...##....#######...######
+###.......####...................#####.....#####
+###........##.....................###.......####
+###..........................................###
+###..........................##.............>###
+####.......................#######..........####
+########...##########...########################
+################################################
+Level 3, from (44, 6) to (7, 2)
+################################################
+###########.....################....############
+#######>........#####.......#................###
+######..........####..........................##
+######.........####...........................##
+#####..........###.....#####..................##
+####...........##.....#######...........##..<###
+####................##########.........#########
+############..##..#############.......##########
+################################################
+```
+
+- The cell is locked floor, as if you had drawn a dot there. So any rock that the seed put there is dug out, the rules count it as floor, its chamber is never a pocket, and passages join it to the rest. That can change other cells, so save the entrance along with the seed.
+- Its area is area 0, even if another is larger.
+- You get `:bad_entrance` if it's beyond the map, in the outer wall, on rock that a room locks, or on a door. If locked rock seals it off from the rest of the cave, you get `:cut_off`, with `fill_sealed` on or off.
+- So an exit can be refused as the next entrance, if the next level is smaller or has a room there. That can happen even with the same rooms, since an exit may be on a door. A `:bad_entrance` doesn't depend on the seed, so move the room, or try another seed for the level above.
 
 ## Doors
 A `+` in a drawing, or a `Lock` whose cell is `:door`, is floor that your game can shut. This makes a vault, and chooses a cell for its key:
@@ -119,7 +176,7 @@ The key is at (15, 9).
 - Each cell above, below, left or right of a door is its *doorstep*, unless it's locked rock, the outer wall or another door. A doorstep is locked floor, as if you had drawn a dot there. A door needs them on two opposite sides.
 - A door counts as floor, for the rules, `is_floor` and `floor_count`, and is refused wherever a dot would be. Where rooms overlap, a door and a dot make a door.
 - Locked rock, the outer wall and doors divide the other cells into *areas*. Each area's chambers are joined with every door shut, so shutting the doors never splits an area's floor.
-- The entrance is in area 0, which is the largest area that has floor, counting rock and floor alike, or the first in a tie. That could be the inside of a very large room. In solid rock, the entrance may be its only floor.
+- The entrance is in area 0. Unless you [give an entrance](#stacked-levels), that's the largest area that has floor, counting rock and floor alike, or the first in a tie. That could be the inside of a very large room. In solid rock, the entrance may be its only floor.
 - `area_at(x, y)` numbers the other areas from 1, in the reading order of their first floor cells. It returns `none` for rock, a door or a cell beyond the map. `area_count()` is how many areas have floor. With no doors, all floor is in area 0.
 - Walks go through doors, so the exit may be behind one, or even on one, which the drawing then shows as `>`.
 - `doors` lists each door once, in reading order.
@@ -131,6 +188,7 @@ The key is at (15, 9).
 | `:floor_on_outer_wall(at)` | A room would open the outer wall. |
 | `:locks_disagree(at)` | Two rooms overlap, one with rock and one with floor or a door. |
 | `:door_blocked(at)` | A door doesn't have doorsteps on two opposite sides. This names the first such door in reading order, if no other lock is bad. |
+| `:bad_entrance(at)` | The `entrance` is beyond the map, in the outer wall, on locked rock or on a door. The problems above are reported before this one, and those below after it. |
 | `:cut_off(a, b)` | Locked rock separates two floor cells, as when a room has no way in, or the noise grows a chamber inside a hollow block. To have such chambers filled, set [`fill_sealed`](#sealed-floor). |
 | `:too_little_floor` | Fewer than two floor cells were left. Try less rock, a smaller `min_chamber_size`, or another seed. |
 
@@ -138,7 +196,7 @@ The key is at (15, 9).
 Locked rock can enclose cells that you left to the cave. By default, a seed that grows a chamber in there gets `:cut_off`, in case you forgot a gap in a wall. With `fill_sealed: true`:
 - Locked rock and the outer wall divide the other cells into *parts*. Two cells are in the same part if a passage could join them. Doors don't divide parts, so nothing is sealed off just by being behind one.
 - After pockets are filled, one part is kept. Of those that still have floor, it's the one with the most cells, rock and floor alike. In a tie, it's the one whose first cell comes first in reading order.
-- If another part has locked floor, as a room with no way in does, you still get `:cut_off(a, b)`. Here `a` is the first such locked cell in reading order, and `b` is the kept part's first floor cell.
+- If another part has locked floor, such as a room with no way in or the `entrance` that you gave, you still get `:cut_off(a, b)`. Here `a` is the first such locked cell in reading order, and `b` is the kept part's first floor cell.
 - Otherwise the floor in the other parts is filled, as if it were pockets.
 
 A seed that gives a cave with the setting off gives the same cave with it on.
@@ -164,7 +222,9 @@ Each chamber searches for its own route, so it's slow if locked walls keep many 
 
 With `fill_sealed` on, 4096 × 4096 with a hundred hollow blocks takes about 30 ms (test/sealed_maps.stet). Finding the parts costs more if there are very many: a locked checkerboard of that size has eight million, and takes 3 to 6 s.
 
-With doors, 4096 × 4096 with 256 small vaults takes about 50 ms, and reading every cell's `area_at` takes about 80 ms (test/door_maps.stet). Floor outside area 0 is numbered a cell at a time, so if the vaults hold most of the map, it takes 0.2 s. A checkerboard of doors, with eight million areas, takes 17 s and 3 GB. A few hundred vaults add about a byte a cell while it runs. The finished cave then takes 3.5 bits a cell, and 2 KB more for each block that has two or more areas besides area 0. A design with no doors pays for none of this.
+With doors, 4096 × 4096 with 256 small vaults takes about 50 ms, and reading every cell's `area_at` takes about 80 ms (test/door_maps.stet). Floor outside the largest area is numbered a cell at a time, so if the vaults hold most of the map, it takes 0.2 s. A checkerboard of doors, with eight million areas, takes 17 s and 3 GB. A few hundred vaults add about a byte a cell while it runs. The finished cave then takes 3.5 bits a cell, and 2 KB more for each block that has two or more areas besides the largest. A design with no doors pays for none of this.
+
+Giving an `entrance` makes little difference to the time, even if it's inside a small vault.
 
 To time your own machine, run `stet build bench/levels.stet -o tmp/levels && tmp/levels`, or for the table, `stet build test/large_maps.stet -o tmp/bench && tmp/bench 1024`.
 
@@ -172,19 +232,21 @@ To time your own machine, run `stet build bench/levels.stet -o tmp/levels && tmp
 **Proved** of any cave that you get, for every seed and all settings:
 - You can walk from the entrance to every floor cell. paths.stet says what a walk is.
 - The entrance and the exit are two different floor cells. The shortest walk between them takes `exit_distance` steps, and no cell is farther from the entrance.
+- If you gave an `entrance`, the cave's entrance is that very cell.
 - Each locked cell is as you drew it, the outer wall is all rock, and the size is the one that you asked for.
 - `doors` has just the doors that you drew, each once and in reading order. None is blocked, and every doorstep is floor.
 - A cell has an area number exactly when it's floor and not a door. The numbers are below `area_count()`, and the entrance's is 0.
-- With every door shut, you can walk between two such cells exactly when they have the same number. So a key in area 0 can always be fetched, and a doorstep leads to all the floor that has its number.
+- With every door shut, you can walk between two such cells exactly when they have the same number. So the entrance leads to all of area 0, where a key can always be fetched, and a doorstep leads to all the floor that has its number.
 
 The digging isn't proved to connect the cave. That's **checked on every call,** by the walk that finds the exit, and it's that walk which is proved right. If a bug left some floor out, `generate` would panic and not return the cave. With doors, it's also checked on every call that the digging left just one chamber for each area that was found, by proved floods that give the numbers (numbering.stet). Finding the areas is only tested, so it isn't proved that all of an area's floor gets one number.
 
-A `:cut_off` is **checked on every call** too. Before it's reported, a proved flood confirms that neither cell is locked rock, and that no passage could join them (barriers.stet). If a bug made a search give up, `generate` would panic and not blame your rooms. With `fill_sealed` on, it's also proved that the first cell is floor that you locked, which may be a doorstep. With it on, or with doors, a search that gave up while digging would panic too.
+A `:cut_off` is **checked on every call** too. Before it's reported, a proved flood confirms that neither cell is locked rock, and that no passage could join them (barriers.stet). If a bug made a search give up, `generate` would panic and not blame your rooms. With `fill_sealed` on, it's also proved that the first cell is floor that you locked, which may be a doorstep or the entrance that you gave. With it on, or with doors, a search that gave up while digging would panic too.
 
 **Proved** of the steps on the way:
-- `Room.draw` locks each `#`, dot and `+` at its place and nothing else, and only refuses a drawing that has an unknown symbol, at the line and column that it names. No other cells are locked but the doorsteps and the outer wall.
+- `Room.draw` locks each `#`, dot and `+` at its place and nothing else, and only refuses a drawing that has an unknown symbol, at the line and column that it names. No other cells are locked but the doorsteps, an entrance that you gave and the outer wall.
 - If you're told that a lock is outside the map, opens the outer wall or disagrees with another, or that a door is blocked, that's true of the cell that's named.
-- Before pockets are filled and passages are dug, every cell is what your schedule makes of the seed's noise, in order, from its eight neighbors on the map. growth.stet says that a cell at a time. The hash that the noise comes from is only tested, and so is the way that `generate` goes on from there.
+- A `:bad_entrance` names the entrance that you gave, and that cell is beyond the map, in the outer wall, locked rock or a door.
+- Before pockets are filled and passages are dug, every cell is what your schedule makes of the seed's noise, in order, from its eight neighbors on the map. An entrance that you gave is floor throughout. growth.stet says that a cell at a time. The hash that the noise comes from is only tested, and so is the way that `generate` goes on from there.
 - `Room.draw`, `Rule.parse`, `is_floor`, `area_at`, the noise, the schedule and the exit's walk never panic, unless memory runs out.
 - The schedule, the floods, each search for a route, the widening and the exit's walk all end. Five loops have a limit that's checked as they run, so that a bug would panic and not hang: the rounds of digging, the flood of a small chamber, tracing a route back, the flood that numbers an area, and the flood that confirms a `:cut_off`.
 
@@ -192,9 +254,10 @@ A `:cut_off` is **checked on every call** too. Before it's reported, a proved fl
 - The cave, its entrance, its exit and any refusal are the same as those of the plain version in tests/plain.stet. That covers which pockets are filled, where passages go, and which cells are picked for the entrance and for an exit that ties. It's tried on generated designs, on patterns of locks with any rules, on drawn maps and on maps of two million cells.
 - With `fill_sealed` on, the same comparison covers which part is kept, what's filled, and that a `:cut_off` names the first sealed lock and the kept part's first floor. It's also only tested that turning it on changes no cave that you'd get without it.
 - With doors, it covers which floor is in each area, which area has the entrance, the order of the other numbers, `area_count()`, and which cells a refusal names (test/door_maps.stet has the largest maps).
+- With an `entrance`, it covers how that cell's chamber is joined, the order of the other areas' numbers, and which refusal comes first.
 - Each of the search's shortcuts finds the same route as a slow model, on 30,000 scenes that are full of ties (test/searches.sh).
 - The two cells of a `:cut_off` are floor that had to be joined, `:too_little_floor` is only reported when the plain version agrees, and the default settings give a roomy cave at 80 by 40. The proofs would allow `:too_little_floor` every time.
-- 90 saved seeds and settings give the caves that they always have. That's tried with AVX-512 if the processor has it, with AVX2 and with no vectors, each on 1, 2, 3 and 8 cores (test/saved_seeds.sh). No test runs on another family of processors.
+- 96 saved seeds and settings give the caves that they always have. That's tried with AVX-512 if the processor has it, with AVX2 and with no vectors, each on 1, 2, 3 and 8 cores (test/saved_seeds.sh). No test runs on another family of processors.
 - `floor_count`, `drawing`, and what `Rule.parse` reads.
 - The longest allowed side works in both directions, and so does a map of more than 2^32 cells. That takes 16 GB, so slow/largest_maps.stet is run by hand.
 
