@@ -229,26 +229,30 @@ Giving an `entrance` makes little difference to the time, even if it's inside a 
 To time your own machine, run `stet build bench/levels.stet -o tmp/levels && tmp/levels`, or for the table, `stet build test/large_maps.stet -o tmp/bench && tmp/bench 1024`.
 
 ## What's proved, and what's tested
-**Proved** of any cave that you get, for every seed and all settings:
-- You can walk from the entrance to every floor cell. paths.stet says what a walk is.
-- The entrance and the exit are two different floor cells. The shortest walk between them takes `exit_distance` steps, and no cell is farther from the entrance.
-- If you gave an `entrance`, the cave's entrance is that very cell.
+The proofs hold for every seed and all settings. But it's only tested that you get a cave at all, since they would allow `:too_little_floor` every time.
+
+**Proved** of the cave:
 - Each locked cell is as you drew it, the outer wall is all rock, and the size is the one that you asked for.
+- The entrance and the exit are two different floor cells. The shortest walk between them takes `exit_distance` steps, and no cell is farther from the entrance. paths.stet says what a walk is.
+- If you gave an `entrance`, the cave's entrance is that very cell.
 - `doors` has just the doors that you drew, each once and in reading order. None is blocked, and every doorstep is floor.
 - A cell has an area number exactly when it's floor and not a door. The numbers are below `area_count()`, and the entrance's is 0.
-- With every door shut, you can walk between two such cells exactly when they have the same number. So the entrance leads to all of area 0, where a key can always be fetched, and a doorstep leads to all the floor that has its number.
 
-The digging isn't proved to connect the cave. That's **checked on every call,** by the walk that finds the exit, and it's that walk which is proved right. If a bug left some floor out, `generate` would panic and not return the cave. With doors, it's also checked on every call that the digging left just one chamber for each area that was found, by proved floods that give the numbers (numbering.stet). Finding the areas is only tested, so it isn't proved that all of an area's floor gets one number.
+**Checked on every call.** The digging isn't proved, so `generate` checks its own work, and those checks are proved right. If a bug broke one of these rules, it would panic and not give you a wrong answer.
+- You can walk from the entrance to every floor cell.
+- With every door shut, you can walk between two numbered cells exactly when they have the same area number. So a key on any cell numbered 0 can be fetched from the entrance, and a doorstep leads to every cell that has its number. It's only tested that all the floor of an [area](#doors) gets one number.
+- The two cells of a `:cut_off` aren't locked rock, and no passage could join them.
 
-A `:cut_off` is **checked on every call** too. Before it's reported, a proved flood confirms that neither cell is locked rock, and that no passage could join them (barriers.stet). If a bug made a search give up, `generate` would panic and not blame your rooms. With `fill_sealed` on, it's also proved that the first cell is floor that you locked, which may be a doorstep or the entrance that you gave. With it on, or with doors, a search that gave up while digging would panic too.
+**Proved** of a refusal:
+- If you're told that a lock is outside the map, opens the outer wall or disagrees with another, or that a door is blocked, that's true of the cell that's named.
+- A `:bad_entrance` names the entrance that you gave, and that cell is beyond the map, in the outer wall, locked rock or a door.
+- With `fill_sealed` on, the first cell of a `:cut_off` is floor that you locked, which may be a doorstep or the entrance that you gave.
 
 **Proved** of the steps on the way:
 - `Room.draw` locks each `#`, dot and `+` at its place and nothing else, and only refuses a drawing that has an unknown symbol, at the line and column that it names. No other cells are locked but the doorsteps, an entrance that you gave and the outer wall.
-- If you're told that a lock is outside the map, opens the outer wall or disagrees with another, or that a door is blocked, that's true of the cell that's named.
-- A `:bad_entrance` names the entrance that you gave, and that cell is beyond the map, in the outer wall, locked rock or a door.
-- Before pockets are filled and passages are dug, every cell is what your schedule makes of the seed's noise, in order, from its eight neighbors on the map. An entrance that you gave is floor throughout. growth.stet says that a cell at a time. The hash that the noise comes from is only tested, and so is the way that `generate` goes on from there.
+- Before pockets are filled and passages are dug, every cell is what your schedule makes of the seed's noise, in order, from its eight neighbors on the map. An entrance that you gave is floor throughout. growth.stet spells this out for one cell. It's only tested that the noise has the right hash, and that the finished cave differs from this grid just by what's filled and dug.
 - `Room.draw`, `Rule.parse`, `is_floor`, `area_at`, the noise, the schedule and the exit's walk never panic, unless memory runs out.
-- The schedule, the floods, each search for a route, the widening and the exit's walk all end. Five loops have a limit that's checked as they run, so that a bug would panic and not hang: the rounds of digging, the flood of a small chamber, tracing a route back, the flood that numbers an area, and the flood that confirms a `:cut_off`.
+- The schedule, the floods that find connected cells, each search for a route, the widening of passages and the exit's walk never hang. Five loops have a limit that's checked as they run, so that a bug would panic and not go round forever: the rounds of digging, the flood of a small chamber, tracing a route back, the flood that numbers an area, and the flood that confirms a `:cut_off`.
 
 **Only tested:**
 - The cave, its entrance, its exit and any refusal are the same as those of the plain version in tests/plain.stet. That covers which pockets are filled, where passages go, and which cells are picked for the entrance and for an exit that ties. It's tried on generated designs, on patterns of locks with any rules, on drawn maps and on maps of two million cells.
@@ -256,9 +260,9 @@ A `:cut_off` is **checked on every call** too. Before it's reported, a proved fl
 - With doors, it covers which floor is in each area, which area has the entrance, the order of the other numbers, `area_count()`, and which cells a refusal names (test/door_maps.stet has the largest maps).
 - With an `entrance`, it covers how that cell's chamber is joined, the order of the other areas' numbers, and which refusal comes first.
 - Each of the search's shortcuts finds the same route as a slow model, on 30,000 scenes that are full of ties (test/searches.sh).
-- The two cells of a `:cut_off` are floor that had to be joined, `:too_little_floor` is only reported when the plain version agrees, and the default settings give a roomy cave at 80 by 40. The proofs would allow `:too_little_floor` every time.
+- The two cells of a `:cut_off` are floor that had to be joined, `:too_little_floor` is only reported when the plain version agrees, and the default settings give a roomy cave at 80 by 40.
 - 96 saved seeds and settings give the caves that they always have. That's tried with AVX-512 if the processor has it, with AVX2 and with no vectors, each on 1, 2, 3 and 8 cores (test/saved_seeds.sh). No test runs on another family of processors.
 - `floor_count`, `drawing`, and what `Rule.parse` reads.
 - The longest allowed side works in both directions, and so does a map of more than 2^32 cells. That takes 16 GB, so slow/largest_maps.stet is run by hand.
 
-It isn't proved that tracking chambers, digging, numbering the areas or choosing the entrance never panics. Their indexes and their 32-bit numbers are checked as they run, so one that didn't fit would panic and not wrap. Nor is there one claim that all of `generate` ends, since the prover can't show that of parallel loops that might panic. The code that shares work among cores has no such claim, and nor does the joining of dug cells to their chambers (`Strip.add`).
+It isn't proved that `generate` as a whole never panics or hangs. In tracking chambers, digging, numbering the areas and choosing the entrance, indexes and 32-bit numbers are checked as they run, so one that didn't fit would panic and not wrap. The code that shares work among cores isn't proved to end, and nor is the joining of dug cells to their chambers (`Strip.add`).
