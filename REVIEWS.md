@@ -38,3 +38,44 @@ These follow the written rules, but could hurt a game. Other settings are the de
 - README.md's three examples, in a new project after `stet add`. Each prints what's shown.
 - Odd rules and drawings: empty, lower case, repeated digits, CR LF, tabs, non-ASCII text and the farthest coordinates.
 - 24 large caves made in parallel, which are the same as when they're made in turn.
+
+## 2027-01-08, a second review, at 2931846
+One new bug, which stops a game from shipping. The code hasn't changed since the review above, so its bug and its questions are still open.
+
+### A game that calls `generate` can't be released
+**Input.** In a new project (`stet new game tool`, with the sample's src/ files and test/ removed), run `stet add PATH/TO/caves games/caves`, save this as src/main.stet, and run `stet release`. Each of README.md's three examples does the same.
+
+```stet
+import games/caves { Settings }
+
+fn main() { Console.print(caves.generate(1, Settings { width: 80, height: 40 }).drawing()) }
+```
+
+**Right answer.** A released program. SPEC.md asks for "a package that other programs import", and a release is how a Stet program ships. With the package as it was at df3368e, before `entrance` was added, the same steps release README.md's first example, on the same machine and toolchain.
+
+**What it did.** After about 75 s, it built nothing:
+
+```text
+deps/games.caves/locks.stet:173: not proved: no proof was found. The search reached its limit where the function ends at line 179, …
+  It couldn't prove `@are_just(rooms)`.
+…
+The release wasn't built.
+release: FAILED: the claim at deps/games.caves/locks.stet:173 isn't proved.
+```
+
+It failed every time, with `--fresh`, with `--thorough --fresh`, and with the package's proofs/found/ copied into the game. `stet prove` in the game fails too.
+
+It's easy to miss, since these all pass: `stet prove --thorough --fresh` and `stet release` in the package, and `stet build` and `stet prove deps` in the game. So the claim is true, and the built game prints its cave.
+
+### For the owner to decide
+1. **Should a shut door stop a player who moves diagonally?** NOTES.md says that a cave can be played with eight directions, but areas only count four. At 80 by 40 with the defaults, put a vault with rounded corners at (35, 17), whose lines are `?#####?`, `#.....#`, `+.....#`, `#.....#` and `?#####?`. It always gets its own area number. But if your game lets a player step diagonally between two rocks, they can get in with the door shut on 418 of seeds 0 to 499. With seed 1, they step from (35, 17) to (36, 18). With `#` in the corners, no seed lets them in.
+2. **Should a game be able to save an entrance as JSON?** README.md says to save it along with the seed, but `Save is Json` doesn't compile in a game if `Save` has a `Point` or a `Settings`. `Save is Bytes` does compile.
+
+### What else was tried, with no fault found
+- The 96 saved seeds, built as JavaScript and as Wasm. Both give the expected caves.
+- 6,000 random designs against five earlier versions, back to ae97779, before the tuning. Every cave and refusal is the same. They had no doors, `entrance` or `fill_sealed`.
+- 5,734 designs against the plain version, most of them large enough for several cores. They had long corridors side by side, so that huge chambers tie, with walls, doors and entrances, often on the edges of blocks.
+- 5,000 random schedules at 1024 by 1024, each under 0.2 s, and the slowest twelve at 8192 by 8192, each under 8 s.
+- About 35 maps of 4096 by 4096, each under 1 s. They had diagonal corridors and walls, rings, 2,046 switchbacks, a grid of 28,225 areas, or a `passage_radius` of 1,000.
+- 300,000 seeds at 80 by 40 with the defaults, and 100,000 with the settings of each README.md example and of the demo. None was refused.
+- A cave made at build time as a `const`, a `generate` that's stopped by a CPU or memory limit and then called again, and all 262,144 rules printed and parsed back.
