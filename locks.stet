@@ -174,8 +174,7 @@ pub fn Locks.add_entrance(edit self, at: Point, rooms: ProofOnly<List<Room>>) fa
   claim if fails problem { problem == :bad_entrance(at) }
 
   if not @layout.has(@passable, at) or @doors.has(at) { fail :bad_entrance(at) }
-  Patch { word, cells } = @layout.patch_at(at)
-  @floor[word] |= cells
+  @add_floor(at)
   @entrance = at
 }
 
@@ -303,9 +302,24 @@ fn Locks.add_doorstep(edit self, door_board: [u32], at: Point) -> Bool {
   }
 
   if not @layout.has(@passable, at) or @layout.has(door_board, at) { return false }
+  @add_floor(at)
+  true
+}
+
+// Its claim is about cells, which spares its callers' proofs a long search among bits.
+fn Locks.add_floor(edit self, at: Point) {
+  spec before = old self
+  proved require @layout.holds(@passable, at.x, at.y)
+  claim identical(self, Locks { ..before, floor: @floor })
+  claim every y in 0..@layout.height {
+    every x in 0..@layout.width {
+      @layout.holds(@floor, x, y)
+        == (@layout.holds(before.floor, x, y) or (x == at.x and y == at.y))
+    }
+  }
+
   Patch { word, cells } = @layout.patch_at(at)
   @floor[word] |= cells
-  true
 }
 
 spec fn is_beside_any(cells: [Point], x: Int, y: Int) -> Bool {
