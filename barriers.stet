@@ -2,7 +2,7 @@
 // aren't proved, and without this, one that gave up too soon would blame the designer.
 //
 // This only runs once generation has failed, so it goes a cell at a time.
-import ./boards { Layout }
+import ./boards { Layout, is_listed }
 import ./locks { Locks, is_drawn }
 import ./problem { Problem }
 import ./rooms { Room }
@@ -74,16 +74,36 @@ fn beyond_reach(layout: Layout, open: [u32], start: Point) -> List<u32> {
       invariant not layout.holds(unreached, start.x, start.y)
       invariant is_flooded(layout, open, unreached, front[done..] + next)
 
-      enter(layout, cell.x, cell.y - 1, edit unreached, edit next)
-      enter(layout, cell.x, cell.y + 1, edit unreached, edit next)
-      enter(layout, cell.x - 1, cell.y, edit unreached, edit next)
-      enter(layout, cell.x + 1, cell.y, edit unreached, edit next)
+      enter_neighbors(layout, cell, edit unreached, edit next)
     }
 
     swap(edit front, edit next)
   }
 
   panic("each step but the last reaches a new cell")
+}
+
+inline fn enter_neighbors(
+  layout: Layout,
+  cell: Point,
+  edit unreached: [u32],
+  edit front: List<Point>,
+) {
+  spec before = old unreached
+  claim every y in 0..layout.height {
+    every x in 0..layout.width {
+      is_neighbor = (x == cell.x and (y == cell.y - 1 or y == cell.y + 1))
+        or (y == cell.y and (x == cell.x - 1 or x == cell.x + 1))
+      is_entered = is_neighbor and layout.holds(before, x, y)
+      layout.holds(unreached, x, y) == (layout.holds(before, x, y) and not is_entered)
+        and is_listed(front, x, y) == (is_listed(old front, x, y) or is_entered)
+    }
+  }
+
+  enter(layout, cell.x, cell.y - 1, edit unreached, edit front)
+  enter(layout, cell.x, cell.y + 1, edit unreached, edit front)
+  enter(layout, cell.x - 1, cell.y, edit unreached, edit front)
+  enter(layout, cell.x + 1, cell.y, edit unreached, edit front)
 }
 
 // Moves a cell to the front, if it's yet to be reached.

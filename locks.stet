@@ -143,6 +143,27 @@ pub fn Locks.new(layout: Layout, rooms: [Room]) -> Locks fails Problem {
   claim if succeeds { result.has_good_doors(rooms) }
   claim if fails problem { is_fault_of(problem, layout, rooms) }
 
+  var locks = Locks.as_drawn(layout, rooms)
+  if locks.has_doors() {
+    locks.doors = in_reading_order(locks.doors)
+    locks.add_doorsteps(proof_only(rooms))
+  }
+
+  locks
+}
+
+// Returns just the rooms' own locks, with the doors in the order they were drawn.
+fn Locks.as_drawn(layout: Layout, rooms: [Room]) -> Locks fails Problem {
+  claim if succeeds {
+    result.layout == layout and result.entrance is none and result.are_those_of(rooms, [])
+  }
+
+  claim if succeeds {
+    every room in rooms { are_on(layout, room.locks) }
+  }
+
+  claim if fails problem { is_fault_of(problem, layout, rooms) }
+
   var locks = Locks { layout, floor: layout.empty_board(), passable: layout.interior() }
   for done, room in rooms {
     invariant locks.layout == layout and locks.are_those_of(rooms[..done], [])
@@ -154,11 +175,6 @@ pub fn Locks.new(layout: Layout, rooms: [Room]) -> Locks fails Problem {
 
       locks.add(lock)
     }
-  }
-
-  if locks.has_doors() {
-    locks.doors = in_reading_order(locks.doors)
-    locks.add_doorsteps(proof_only(rooms))
   }
 
   locks
