@@ -61,6 +61,7 @@ test "an entrance in rock is dug out, isn't a pocket, and is joined to other flo
     rock_percent: 100,
     min_chamber_size: 12,
     passage_radius: 0,
+    fill_sealed: each(false, true),
   }
 
   expect caves.generate(1, solid) fails :too_little_floor
@@ -141,4 +142,21 @@ test "a bad entrance is reported after the rooms' faults, and before the cave's"
   expect caves.generate(1, Settings { ..bare_map(beyond), rock_percent: 100 }) fails :bad_entrance(
     _
   )
+}
+
+test "an entrance's pocket doesn't make a cave by itself" {
+  settings = Settings { width: 16, height: 12, entrance: at(8, 6), fill_sealed: each(false, true) }
+  expect caves.generate(202, settings) fails :too_little_floor
+  cave = caves.generate(202, Settings { ..settings, min_chamber_size: 2 })
+  expect cave.floor_count() == 2 and cave.exit == at(8, 7)
+}
+
+test "an entrance is lone one cell under min_chamber_size, unless a room locks some of its floor" {
+  settings = Settings { ..bare_map(at(4, 2)), min_chamber_size: 22, fill_sealed: each(false, true) }
+  cave = caves.generate(1, Settings { ..settings, min_chamber_size: 21 })
+  expect summary(cave) == (21, at(4, 2), at(1, 1), 4)
+  expect caves.generate(1, settings) fails :too_little_floor
+
+  dot = each(Room.draw(4, 2, "."), Room.draw(1, 1, "."))
+  expect caves.generate(1, Settings { ..settings, rooms: [dot] }).drawing() == cave.drawing()
 }
