@@ -62,6 +62,21 @@ pub fn with_entrance(seed: u64) -> Settings {
   doorways.with_entrance(settings, edit rng)
 }
 
+// The same, with a min_chamber_size that often makes a pocket of the entrance's chamber.
+pub fn with_large_pockets(seed: u64) -> Settings {
+  var rng = random.new(seed +% 3)
+  settings = with_entrance(seed)
+  min_chamber_size = 2 + rng.below(settings.width * settings.height / 4)
+  Settings { ..settings, min_chamber_size }
+}
+
+// The same, with rooms that only lock rock.
+pub fn with_no_locked_floor(seed: u64) -> Settings {
+  var settings = with_large_pockets(seed)
+  for edit room in settings.rooms { room.locks.retain(lock => lock.cell is :rock) }
+  settings
+}
+
 fn any_stage(edit rng: Rng) -> Stage {
   odd_rule = Rule { birth: u16(rng.below(512)), survival: u16(rng.below(512)) }
   rules = [Rule.smooth(), Rule.smooth(), Rule.pillars(), Rule.caverns(), Rule.erode(), odd_rule]

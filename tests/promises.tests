@@ -194,6 +194,15 @@ test "an entrance may be in any area, and fill_sealed changes none of those cave
   expect count == 37
 }
 
+test "if no room locks floor, a cave has at least min_chamber_size cells" (seed: u64) {
+  settings = Settings { ..designs.with_no_locked_floor(seed), fill_sealed: false }
+  cave = caves.generate(seed, each(settings, Settings { ..settings, entrance: none })) catch _ {
+    return
+  }
+
+  expect cave.floor_count() >= settings.min_chamber_size
+}
+
 test "the default settings give a roomy cave with a distant exit" {
   settings = Settings { width: 80, height: 40 }
   cave = caves.generate(u64(each(0..20)), settings)
