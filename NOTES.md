@@ -10,13 +10,15 @@
 4. The same seed and settings give the same cave, cell for cell, as the plain version does, on any processor and any number of cores.
 5. The entrance and the exit are two different floor cells, and no cell is a longer walk from the entrance than the exit.
 6. I'm not refused a cave whose chambers could have been joined.
-7. A seed that I saved gives the same cave in later versions of the package.
+7. A seed that I saved gives the same cave in later versions of the package. The one exception is a cave whose only floor was a lone entrance's chamber, which is now refused.
 8. With `fill_sealed` on, I'm only told `:cut_off` when floor that I locked is sealed off from the kept part. An entrance that I gave counts as such floor.
 9. A seed and settings that give a cave with `fill_sealed` off give the very same cave with it on.
 10. With every door shut, I can walk between two floor cells that aren't doors exactly when they have the same area number. So a key in area 0 can always be fetched.
 11. Every doorstep is floor, and with every door shut it still leads to all the floor of its area.
 12. If I give an entrance and get a cave, its entrance is that very cell.
 13. With every door shut, I can walk from the entrance to all of area 0.
+14. A new game that adds the package and makes a cave can be released.
+15. If no room locks any floor, a cave that I get has at least `min_chamber_size` floor cells.
 
 ## Other rules
 - A diagonal step doesn't count, so a cave can be played with four directions or with eight.
@@ -51,6 +53,8 @@
 
 ## A given entrance
 - It's locked floor, just as a dot is: for the rules, pockets and passages, and for the part that's kept and the cells that a `:cut_off` names. So with `fill_sealed` on, its part isn't kept just for having it.
+- It's *lone* if, when pockets are filled, its chamber has fewer than `min_chamber_size` cells, and no floor that a room locks. Dots, doors and doorsteps are such floor, even on the entrance's own cell.
+- If a lone entrance's chamber is the only floor left after pockets are filled, that's `:too_little_floor`, with `fill_sealed` on or off.
 - It may be on a dot or a doorstep. It gets `:bad_entrance` if it's beyond the map, in the outer wall, on locked rock or on a door.
 - A bad lock or a blocked door is reported before `:bad_entrance`, and `:cut_off` or `:too_little_floor` after it.
 - A cave takes about as long with it as without, whichever area it's in.

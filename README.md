@@ -120,6 +120,7 @@ Level 3, from (44, 6) to (7, 2)
 ```
 
 - The cell is locked floor, as if you had drawn a dot there. So any rock that the seed put there is dug out, the rules count it as floor, its chamber is never a pocket, and passages join it to the rest. That can change other cells, so save the entrance along with the seed.
+- The entrance is *lone* if its chamber has fewer than `min_chamber_size` cells, and no dot, door or doorstep, even under the entrance itself. If that chamber is the only floor left after pockets are filled, you get `:too_little_floor`.
 - Its area is area 0, even if another is larger.
 - You get `:bad_entrance` if it's beyond the map, in the outer wall, on rock that a room locks, or on a door. If locked rock seals it off from the rest of the cave, you get `:cut_off`, with `fill_sealed` on or off.
 - So an exit can be refused as the next entrance, if the next level is smaller or has a room there. That can happen even with the same rooms, since an exit may be on a door. A `:bad_entrance` doesn't depend on the seed, so move the room, or try another seed for the level above.
@@ -190,7 +191,7 @@ The key is at (15, 9).
 | `:door_blocked(at)` | A door doesn't have doorsteps on two opposite sides. This names the first such door in reading order, if no other lock is bad. |
 | `:bad_entrance(at)` | The `entrance` is beyond the map, in the outer wall, on locked rock or on a door. The problems above are reported before this one, and those below after it. |
 | `:cut_off(a, b)` | Locked rock separates two floor cells, as when a room has no way in, or the noise grows a chamber inside a hollow block. To have such chambers filled, set [`fill_sealed`](#sealed-floor). |
-| `:too_little_floor` | Fewer than two floor cells were left. Try less rock, a smaller `min_chamber_size`, or another seed. |
+| `:too_little_floor` | Fewer than two floor cells were left, or only the chamber of a [lone entrance](#stacked-levels). Try less rock, a smaller `min_chamber_size`, or another seed. |
 
 ## Sealed floor
 Locked rock can enclose cells that you left to the cave. By default, a seed that grows a chamber in there gets `:cut_off`, in case you forgot a gap in a wall. With `fill_sealed: true`:

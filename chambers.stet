@@ -49,7 +49,7 @@ pub fn Chambers.add(edit self, dug_blocks: [Size], dug: [u32], floor: [u32]) {
   @join_parts()
 }
 
-// Counts each chamber's cells, and says whether any are locked. This is only right before any
+// Counts each chamber's cells, and those of them that are locked. This is only right before any
 // digging.
 pub fn Chambers.tally(self, locked: [u32]) -> List<Tally> {
   var tallies = List.filled(@count(), Tally {})
@@ -57,7 +57,7 @@ pub fn Chambers.tally(self, locked: [u32]) -> List<Tally> {
     for part, tally in parts {
       edit total = tallies[@chamber_of_part[@first_parts[n] + part]]
       total.cells += tally.cells
-      total.is_locked |= tally.is_locked
+      total.locked_cells += tally.locked_cells
     }
   }
 

@@ -14,6 +14,8 @@ pub type Locks {
   // Each door once, in reading order.
   pub readonly doors: List<Point> = [],
   pub readonly entrance: Point? = none,
+  // Whether the entrance is on a dot or a doorstep, and so would be locked anyway.
+  pub readonly is_entrance_on_lock: Bool = false,
 }
   claim @floor.size == @layout.word_count() and @passable.size == @layout.word_count()
   claim every word in 0..@floor.size { @floor[word] & ~@passable[word] == 0 }
@@ -187,9 +189,14 @@ pub fn Locks.add_entrance(edit self, at: Point, rooms: ProofOnly<List<Room>>) fa
   claim @layout == before.layout and @passable == before.passable and @doors == before.doors
   claim succeeds == can_be_entrance(@layout, rooms, at)
   claim if succeeds { @entrance == at and @are_just(rooms) }
+  claim if succeeds {
+    @is_entrance_on_lock == is_locked_floor(@layout, rooms, none, at.x, at.y)
+  }
+
   claim if fails problem { problem == :bad_entrance(at) }
 
   if not @layout.has(@passable, at) or @doors.has(at) { fail :bad_entrance(at) }
+  @is_entrance_on_lock = @layout.has(@floor, at)
   @add_floor(at)
   @entrance = at
 }
@@ -204,6 +211,7 @@ pub fn Locks.with_doors_shut(self) -> Locks {
     floor: boards.difference(@floor, doors),
     passable: boards.difference(@passable, doors),
     entrance: @entrance,
+    is_entrance_on_lock: @is_entrance_on_lock,
   }
 }
 

@@ -43,7 +43,7 @@ pub inline fn Bounds.including(self, other: Bounds) -> Bounds {
 // While cells are being added, a part may have several of these, each with any piece of it.
 pub data Part { piece: Id, bounds: Bounds }
 
-pub data Tally { cells: Int = 0, is_locked: Bool = false }
+pub data Tally { cells: Int = 0, locked_cells: Int = 0 }
 
 pub type Strip {
   layout: Layout,
@@ -131,7 +131,8 @@ pub simd fn Strip.add(edit self, dug_blocks: [Size], dug: [u32], floor: [u32]) {
   @list_crossings(floor)
 }
 
-// Counts each part's cells, and says whether any are locked. This is only right before any digging.
+// Counts each part's cells, and those of them that are locked. This is only right before any
+// digging.
 pub simd fn Strip.tally(self, locked: [u32]) -> List<Tally> {
   claim terminates
 
@@ -140,7 +141,8 @@ pub simd fn Strip.tally(self, locked: [u32]) -> List<Tally> {
     cells = @cells[piece]
     edit tally = tallies[@part_of[piece]]
     tally.cells += blocks.cell_count(cells)
-    tally.is_locked |= has_cells(blocks.intersection(cells, block_at(locked, @pieces[piece].block)))
+    locked_cells = blocks.intersection(cells, block_at(locked, @pieces[piece].block))
+    if has_cells(locked_cells) { tally.locked_cells += blocks.cell_count(locked_cells) }
   }
 
   tallies

@@ -60,6 +60,10 @@ test "designs with doors" (seed: u64) { expect_agreement(seed, designs.with_door
 
 test "designs with an entrance" (seed: u64) { expect_agreement(seed, designs.with_entrance(seed)) }
 
+test "designs whose entrance is often lone" (seed: u64) {
+  expect_agreement(seed, each(designs.with_large_pockets(seed), designs.with_no_locked_floor(seed)))
+}
+
 test "an entrance on each cell in and around a map that has areas and a sealed part" {
   rooms: List<Room> = [Room.draw(2, 1, "#??#???#\n#??+???+\n#??#???#")]
   entrance = Point { x: each(-1..=12), y: each(-1..=5) }

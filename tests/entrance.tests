@@ -151,6 +151,11 @@ test "an entrance's pocket doesn't make a cave by itself" {
   expect cave.floor_count() == 2 and cave.exit == at(8, 7)
 }
 
+test "an entrance on a doorstep isn't lone, even if that's its whole chamber" {
+  settings = Settings { ..bare_map(at(6, 2), [gate(5)]), rock_percent: 100, min_chamber_size: 12 }
+  expect summary(caves.generate(1, settings)) == (3, at(6, 2), at(4, 2), 2)
+}
+
 test "an entrance is lone one cell under min_chamber_size, unless a room locks some of its floor" {
   settings = Settings { ..bare_map(at(4, 2)), min_chamber_size: 22, fill_sealed: each(false, true) }
   cave = caves.generate(1, Settings { ..settings, min_chamber_size: 21 })

@@ -48,6 +48,7 @@ pub fn generate(seed: u64, settings: Settings) -> Cave fails Problem {
   }
 
   grid.lock_doorsteps()
+  room_locks = copy grid.locks
   if settings.entrance is some(at) { grid.lock_entrance(at) }
   for cell in 0..area {
     grid.set(cell, starts_as_floor(seed, grid.point(cell), settings.rock_percent))
@@ -58,9 +59,12 @@ pub fn generate(seed: u64, settings: Settings) -> Cave fails Problem {
   }
 
   grid.fill_pockets(settings.min_chamber_size)
+  entrance = settings.entrance.map(at => grid.index(at))
+  lone = grid.lone_chamber(entrance, room_locks, settings.min_chamber_size)
+  if grid.floor.count(is_floor => is_floor) == lone.size { fail :too_little_floor }
   if settings.fill_sealed { grid.fill_sealed() }
   grid.connect(seed, settings.passage_radius)
-  place_ends(grid, seed, settings.entrance.map(at => grid.index(at)))
+  place_ends(grid, seed, entrance)
 }
 
 fn Grid.lock(edit self, lock: Lock) fails Problem {
@@ -184,6 +188,14 @@ fn Grid.fill_pockets(edit self, min_size: Int) {
       for cell in chamber { @set(cell, false) }
     }
   }
+}
+
+// Returns the cells of the entrance's chamber if it's lone, and otherwise no cells.
+fn Grid.lone_chamber(self, entrance: Int?, room_locks: [Cell?], min_size: Int) -> Set<Int> {
+  start = entrance else return Set()
+  chamber = @groups([start], cell => @floor[cell])[0]
+  is_lone = chamber.size < min_size and chamber.all(cell => room_locks[cell] is none)
+  if is_lone { Set.of(chamber) } else { Set() }
 }
 
 fn Grid.fill_sealed(edit self) fails Problem {
