@@ -165,3 +165,63 @@ test "an entrance is lone one cell under min_chamber_size, unless a room locks s
   dot = each(Room.draw(4, 2, "."), Room.draw(1, 1, "."))
   expect caves.generate(1, Settings { ..settings, rooms: [dot] }).drawing() == cave.drawing()
 }
+
+// A wall runs right down the map, and leaves a few more cells on its right than on its left.
+fn walled(width: caves.Side, height: caves.Side, entrance: Point?) -> Settings {
+  rooms: List<Room> = [Room.draw(width / 2 - 1, 1, "#\n".repeat(height - 2))]
+  Settings { width, height, rooms, entrance, fill_sealed: true }
+}
+
+test "a lone entrance that's sealed off doesn't get the cave filled" {
+  settings = Settings { ..walled(80, 40, at(60, 20)), rock_percent: 65 }
+  expect caves.generate(445, settings) fails :cut_off(Point { x: 60, y: 20 }, Point { x: 30, y: 3 })
+  unfilled = Settings { ..settings, fill_sealed: false }
+  expect caves.generate(445, unfilled) fails :cut_off(
+    Point { x: 59, y: 20 },
+    Point { x: 36, y: 14 },
+  )
+}
+
+test "the seeds that aren't refused for a lone entrance give the caves that they always have" {
+  settings = Settings { ..walled(80, 40, at(60, 20)), rock_percent: 65 }
+  var cave_count = 0, cut_off_count = 0, too_little_count = 0, fingerprint: u64 = 0
+  for seed in u64(0)..500 {
+    cave = caves.generate(seed, settings) catch problem {
+      cut_off_count += Int(problem is :cut_off(_, _))
+      too_little_count += Int(problem is :too_little_floor)
+      continue
+    }
+
+    cave_count += 1
+    for symbol in cave.drawing().bytes {
+      fingerprint = (fingerprint ^ u64(symbol)) *% 0x100_0000_01b3
+    }
+  }
+
+  expect (cave_count, cut_off_count, too_little_count) == (426, 69, 5)
+  expect fingerprint == 0x325f_a7c6_900b_8134
+}
+
+test "a lone entrance that's sealed off isn't blamed on the rules, though a dot is" {
+  settings = Settings { ..walled(16, 12, at(12, 5)), fill_sealed: each(false, true) }
+  expect caves.generate(10, settings) fails :cut_off(Point { x: 12, y: 5 }, Point { x: 4, y: 3 })
+
+  var dotted = walled(16, 12, none)
+  dotted.rooms.push(Room.draw(12, 5, "."))
+  expect caves.generate(10, dotted) fails :too_little_floor
+}
+
+test "a lone entrance's chamber doesn't count in choosing the kept part" {
+  settings = Settings { ..bare_map(at(5, 2), [wall(3), Room.draw(2, 2, ".")]), fill_sealed: true }
+  (large_enough, lone) =
+    (Settings { ..settings, min_chamber_size: 12 }, Settings { ..settings, min_chamber_size: 13 })
+  expect caves.generate(1, large_enough) fails :cut_off(Point { x: 2, y: 2 }, Point { x: 4, y: 1 })
+  expect caves.generate(1, lone) fails :cut_off(Point { x: 5, y: 2 }, Point { x: 1, y: 1 })
+}
+
+test "a lone entrance can still be the first floor of a part that's kept for its other floor" {
+  rooms: List<Room> = [wall(3), Room.draw(2, 2, ".????.")]
+  solid = Settings { ..bare_map(at(4, 1), rooms), rock_percent: 100, min_chamber_size: 12 }
+  settings = Settings { ..solid, fill_sealed: true }
+  expect caves.generate(1, settings) fails :cut_off(Point { x: 2, y: 2 }, Point { x: 4, y: 1 })
+}
