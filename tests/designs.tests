@@ -70,11 +70,28 @@ pub fn with_large_pockets(seed: u64) -> Settings {
   Settings { ..settings, min_chamber_size }
 }
 
-// The same, with rooms that only lock rock.
+// The same with rooms that only lock rock, or else a halved map.
 pub fn with_no_locked_floor(seed: u64) -> Settings {
+  var rng = random.new(seed +% 4)
+  if rng.chance(0.5) { return halved(edit rng) }
   var settings = with_large_pockets(seed)
   for edit room in settings.rooms { room.locks.retain(lock => lock.cell is :rock) }
   settings
+}
+
+// A wall runs down near the middle, and there's so much rock that either side may have no chamber.
+fn halved(edit rng: Rng) -> Settings {
+  (width, height) = (rng.between(12, 50), rng.between(8, 30))
+  settings = Settings {
+    width,
+    height,
+    rock_percent: rng.between(45, 62),
+    rooms: [Room.draw(width / 2 + rng.between(-2, 1), 0, "#\n".repeat(height))],
+    min_chamber_size: rng.between(2, 30),
+    fill_sealed: true,
+  }
+
+  doorways.with_entrance(settings, edit rng)
 }
 
 fn any_stage(edit rng: Rng) -> Stage {

@@ -195,12 +195,33 @@ test "an entrance may be in any area, and fill_sealed changes none of those cave
 }
 
 test "if no room locks floor, a cave has at least min_chamber_size cells" (seed: u64) {
-  settings = Settings { ..designs.with_no_locked_floor(seed), fill_sealed: false }
-  cave = caves.generate(seed, each(settings, Settings { ..settings, entrance: none })) catch _ {
-    return
+  design = designs.with_no_locked_floor(seed)
+  settings = Settings {
+    ..design,
+    fill_sealed: each(false, true),
+    entrance: each(design.entrance, none),
   }
 
+  cave = caves.generate(seed, settings) catch _ { return }
   expect cave.floor_count() >= settings.min_chamber_size
+}
+
+fn has_too_little_floor(seed: u64, settings: Settings) -> Bool {
+  _ = caves.generate(seed, settings) catch problem { return problem is :too_little_floor }
+  false
+}
+
+test "if no room locks floor, fill_sealed never fills so much that there's too little" (seed: u64) {
+  design = designs.with_no_locked_floor(seed)
+  expect has_too_little_floor(seed, Settings { ..design, fill_sealed: true })
+    == has_too_little_floor(seed, Settings { ..design, fill_sealed: false })
+}
+
+test "where the entrance is often lone, fill_sealed changes no cave" (seed: u64) {
+  design = each(designs.with_large_pockets(seed), designs.with_no_locked_floor(seed))
+  unfilled = caves.generate(seed, Settings { ..design, fill_sealed: false }) catch _ { return }
+  expect caves.generate(seed, Settings { ..design, fill_sealed: true }).drawing()
+    == unfilled.drawing()
 }
 
 test "the default settings give a roomy cave with a distant exit" {
