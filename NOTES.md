@@ -10,7 +10,7 @@
 4. The same seed and settings give the same cave, cell for cell, as the plain version does, on any processor and any number of cores.
 5. The entrance and the exit are two different floor cells, and no cell is a longer walk from the entrance than the exit.
 6. I'm not refused a cave whose chambers could have been joined.
-7. A seed that I saved gives the same cave in later versions of the package. The one exception is a cave whose only floor was a lone entrance's chamber, which is now refused.
+7. A seed that I saved gives the same cave in later versions of the package. The one exception is a cave that a lone entrance now turns into a refusal, as set out below.
 8. With `fill_sealed` on, I'm only told `:cut_off` when floor that I locked is sealed off from the kept part. An entrance that I gave counts as such floor.
 9. A seed and settings that give a cave with `fill_sealed` off give the very same cave with it on.
 10. With every door shut, I can walk between two floor cells that aren't doors exactly when they have the same area number. So a key in area 0 can always be fetched.
@@ -33,7 +33,7 @@
 - The largest chamber can be a pocket, so a small map may lose all its floor and be refused.
 - With `fill_sealed` off, which is the default, a cave is refused if locked rock separates two of the chambers that are left. In a design with doors, that `:cut_off` names the first floor cell outside the part with the largest chamber, and then that chamber's first cell. Both are taken with the doors shut, after pockets are filled and before any digging, and the first chamber wins a tie.
 - Locked rock and the outer wall divide the other cells into parts. Two cells are in the same part if a passage could join them with the doors open.
-- With `fill_sealed` on, one part is kept, after pockets are filled and before any digging. Of the parts that still have floor, it's the one with the most cells, rock and floor alike. In a tie, it's the one whose first cell comes first in reading order.
+- With `fill_sealed` on, one part is kept, after pockets are filled and before any digging. Of the parts that still have floor, not counting a lone entrance's chamber, it's the one with the most cells, rock and floor alike. In a tie, it's the one whose first cell comes first in reading order.
 - If another part has locked floor, that's a `:cut_off`, which names the first such locked cell in reading order, and then the kept part's first floor cell.
 - Otherwise the other parts' floor is filled as if it were pockets. So the main chamber is the largest one that's left, and a kept part with just one floor cell gets `:too_little_floor`.
 - A dot in a room's wall is locked floor like any other. It can be reached, and it may face rock.
@@ -52,9 +52,10 @@
 - The other areas that have floor are numbered from 1, in the reading order of their first floor cells in the finished cave. Rock, doors and cells beyond the map have no number.
 
 ## A given entrance
-- It's locked floor, just as a dot is: for the rules, pockets and passages, and for the part that's kept and the cells that a `:cut_off` names. So with `fill_sealed` on, its part isn't kept just for having it.
+- It's locked floor, just as a dot is: for the rules, pockets and passages, and for the cells that a `:cut_off` names. With `fill_sealed` on, its part isn't kept just for having it.
 - It's *lone* if, when pockets are filled, its chamber has fewer than `min_chamber_size` cells, and no floor that a room locks. Dots, doors and doorsteps are such floor, even on the entrance's own cell.
 - If a lone entrance's chamber is the only floor left after pockets are filled, that's `:too_little_floor`, with `fill_sealed` on or off.
+- In choosing the kept part, a lone entrance's chamber doesn't count as floor. If another part is then kept, that's a `:cut_off`. If the entrance's part is kept for its other floor, the chamber is joined like any other, and may have the part's first floor cell.
 - It may be on a dot or a doorstep. It gets `:bad_entrance` if it's beyond the map, in the outer wall, on locked rock or on a door.
 - A bad lock or a blocked door is reported before `:bad_entrance`, and `:cut_off` or `:too_little_floor` after it.
 - A cave takes about as long with it as without, whichever area it's in.

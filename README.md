@@ -122,7 +122,7 @@ Level 3, from (44, 6) to (7, 2)
 - The cell is locked floor, as if you had drawn a dot there. So any rock that the seed put there is dug out, the rules count it as floor, its chamber is never a pocket, and passages join it to the rest. That can change other cells, so save the entrance along with the seed.
 - The entrance is *lone* if its chamber has fewer than `min_chamber_size` cells, and no dot, door or doorstep, even under the entrance itself. If that chamber is the only floor left after pockets are filled, you get `:too_little_floor`.
 - Its area is area 0, even if another is larger.
-- You get `:bad_entrance` if it's beyond the map, in the outer wall, on rock that a room locks, or on a door. If locked rock seals it off from the rest of the cave, you get `:cut_off`, with `fill_sealed` on or off.
+- You get `:bad_entrance` if it's beyond the map, in the outer wall, on rock that a room locks, or on a door. If locked rock seals it off from the rest of the cave, you get `:cut_off`, with `fill_sealed` on or off. But with it on, if the entrance's side is the [part that's kept](#sealed-floor), the floor on the other side is filled as usual.
 - So an exit can be refused as the next entrance, if the next level is smaller or has a room there. That can happen even with the same rooms, since an exit may be on a door. A `:bad_entrance` doesn't depend on the seed, so move the room, or try another seed for the level above.
 
 ## Doors
@@ -196,7 +196,7 @@ The key is at (15, 9).
 ## Sealed floor
 Locked rock can enclose cells that you left to the cave. By default, a seed that grows a chamber in there gets `:cut_off`, in case you forgot a gap in a wall. With `fill_sealed: true`:
 - Locked rock and the outer wall divide the other cells into *parts*. Two cells are in the same part if a passage could join them. Doors don't divide parts, so nothing is sealed off just by being behind one.
-- After pockets are filled, one part is kept. Of those that still have floor, it's the one with the most cells, rock and floor alike. In a tie, it's the one whose first cell comes first in reading order.
+- After pockets are filled, one part is kept. Of those that still have floor, not counting the chamber of a [lone entrance](#stacked-levels), it's the one with the most cells, rock and floor alike. In a tie, it's the one whose first cell comes first in reading order.
 - If another part has locked floor, such as a room with no way in or the `entrance` that you gave, you still get `:cut_off(a, b)`. Here `a` is the first such locked cell in reading order, and `b` is the kept part's first floor cell.
 - Otherwise the floor in the other parts is filled, as if it were pockets.
 

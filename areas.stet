@@ -43,7 +43,7 @@ pub fn connect(
   }
 
   terrain.dig(shut.floor)
-  largest = areas.of_chamber[areas.first_chamber_of_largest()]
+  largest = areas.largest_of(areas.of_chamber)
   area_0 = if terrain.locks.entrance is some(at) { areas.part_at(at) } else { largest }
   starts.sort_by(cell => (areas.part_at(cell) != area_0, cell.y, cell.x))
   starts[0] = terrain.locks.entrance else return Areas { starts }

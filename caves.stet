@@ -227,10 +227,11 @@ fn join_chambers(edit terrain: Terrain, noise: Noise, settings: Settings) -> Are
     Chambers.of(layout, terrain.floor)
   }
 
-  var main_cell =
+  remains =
     pockets.fill(edit terrain, edit chambers, settings.min_chamber_size) else fail :too_little_floor
+  var main_cell = remains.main_cell
   if settings.fill_sealed {
-    main_cell = sealed.fill(edit terrain, edit chambers, settings.rooms)
+    main_cell = sealed.fill(edit terrain, edit chambers, remains.lone_chamber, settings.rooms)
   } else if has_doors {
     // Each area is dug by itself, so no search would find that another is out of reach.
     sealed.refuse_any(terrain.locks, chambers, main_cell)

@@ -24,10 +24,7 @@ pub fn Parts.of(locks: Locks, chambers: Chambers) -> Parts {
 // The cell can't be locked rock, or in the outer wall.
 pub fn Parts.part_at(self, cell: Point) -> Id { @dug_out.chamber_at(cell) }
 
-// Returns the first chamber of the largest part that has floor, or of the first such part in a tie.
-// There has to be some floor.
-pub fn Parts.first_chamber_of_largest(self) -> Id {
-  chamber =
-    @of_chamber.find_min_by(part => (-@tallies[part].cells, part)) else panic("there's no floor")
-  Id(chamber)
+// Returns the largest of some parts, or the first in a tie. There has to be at least one.
+pub fn Parts.largest_of(self, parts: [Id]) -> Id {
+  parts.min_by(part => (-@tallies[part].cells, part)) else panic("there's no floor")
 }

@@ -5,10 +5,17 @@ import ./settings { Point }
 import ./strips { Tally }
 import ./terrain { Terrain }
 
+// What's left once the pockets are filled.
+pub data Remains {
+  // The first cell of the largest chamber, or of the first in a tie.
+  main_cell: Point,
+  // The entrance's chamber, if it's lone. There's then some other chamber too.
+  lone_chamber: Id?,
+}
+
 // Fills each chamber that has fewer than min_size cells, unless some of them are locked. Returns
-// the first cell of the largest chamber that's left, or of the first in a tie. Returns none if no
-// floor is left, or only a lone entrance's chamber.
-pub fn fill(edit terrain: Terrain, edit chambers: Chambers, min_size: Size) -> Point? {
+// none if no floor is left, or only a lone entrance's chamber.
+pub fn fill(edit terrain: Terrain, edit chambers: Chambers, min_size: Size) -> Remains? {
   claim terrain.locks == old terrain.locks
 
   tallies = chambers.tally(terrain.locks.floor)
@@ -16,7 +23,7 @@ pub fn fill(edit terrain: Terrain, edit chambers: Chambers, min_size: Size) -> P
   lone = lone_entrance(terrain.locks, chambers, tallies, min_size)
   main_cell = try fill_chosen(edit terrain, edit chambers, tallies, is_pocket)
   if lone is not none and chambers.count() == 1 { return none }
-  main_cell
+  Remains { main_cell, lone_chamber: lone.map(at => chambers.chamber_at(at)) }
 }
 
 // Returns the entrance if it's lone, which means that its chamber would be a pocket but for the

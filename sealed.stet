@@ -20,8 +20,14 @@ pub fn refuse_any(locks: Locks, chambers: Chambers, main_cell: Point) fails Prob
 }
 
 // Keeps the largest part that has floor, or the first in a tie, and fills the rest like pockets.
-// Returns the first cell of the largest chamber that's left. There has to be some floor.
-pub fn fill(edit terrain: Terrain, edit chambers: Chambers, rooms: [Room]) -> Point fails Problem {
+// A lone entrance's chamber doesn't count as floor in that choice, and there has to be another.
+// Returns the first cell of the largest chamber that's left.
+pub fn fill(
+  edit terrain: Terrain,
+  edit chambers: Chambers,
+  lone_chamber: Id?,
+  rooms: [Room],
+) -> Point fails Problem {
   proved require terrain.locks.are_just(rooms)
   claim terrain.locks == old terrain.locks
   claim if fails problem {
@@ -30,10 +36,12 @@ pub fn fill(edit terrain: Terrain, edit chambers: Chambers, rooms: [Room]) -> Po
   }
 
   parts = Parts.of(terrain.locks, chambers)
-  first_kept_chamber = parts.first_chamber_of_largest()
-  kept = parts.of_chamber[first_kept_chamber]
+  var with_floor = copy parts.of_chamber
+  if lone_chamber is some(chamber) { _ = with_floor.swap_remove(chamber) }
+  kept = parts.largest_of(with_floor)
   if first_locked_floor_outside(kept, parts, terrain.locks, rooms) is some(locked) {
-    fail :cut_off(locked, chambers.first_point(first_kept_chamber))
+    first_kept_chamber = parts.of_chamber.find(kept) else panic("the kept part has no floor")
+    fail :cut_off(locked, chambers.first_point(Id(first_kept_chamber)))
   }
 
   tallies = chambers.tally(terrain.locks.floor)

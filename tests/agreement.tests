@@ -68,7 +68,8 @@ test "an entrance on each cell in and around a map that has areas and a sealed p
   rooms: List<Room> = [Room.draw(2, 1, "#??#???#\n#??+???+\n#??#???#")]
   entrance = Point { x: each(-1..=12), y: each(-1..=5) }
   fill_sealed = each(false, true)
-  expect_agreement(1, Settings { width: 12, height: 5, schedule: [], rooms, fill_sealed, entrance })
+  settings = Settings { width: 12, height: 5, schedule: [], rooms, fill_sealed, entrance }
+  expect_agreement(1, Settings { ..settings, min_chamber_size: each(2, 12) })
 }
 
 type Coordinate = Int where -1 <= it <= 5

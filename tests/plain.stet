@@ -62,7 +62,7 @@ pub fn generate(seed: u64, settings: Settings) -> Cave fails Problem {
   entrance = settings.entrance.map(at => grid.index(at))
   lone = grid.lone_chamber(entrance, room_locks, settings.min_chamber_size)
   if grid.floor.count(is_floor => is_floor) == lone.size { fail :too_little_floor }
-  if settings.fill_sealed { grid.fill_sealed() }
+  if settings.fill_sealed { grid.fill_sealed(lone) }
   grid.connect(seed, settings.passage_radius)
   place_ends(grid, seed, entrance)
 }
@@ -198,9 +198,10 @@ fn Grid.lone_chamber(self, entrance: Int?, room_locks: [Cell?], min_size: Int) -
   if is_lone { Set.of(chamber) } else { Set() }
 }
 
-fn Grid.fill_sealed(edit self) fails Problem {
+fn Grid.fill_sealed(edit self, lone: Set<Int>) fails Problem {
   with_floor = @parts().filter(part => part.any(cell => @floor[cell]))
-  kept = with_floor.min_by(part => (-part.size, part[0])) else fail :too_little_floor
+  choices = with_floor.filter(part => part.any(cell => @floor[cell] and not lone.has(cell)))
+  kept = choices.min_by(part => (-part.size, part[0])) else fail :too_little_floor
   others = with_floor.filter(part => part[0] != kept[0]).flat_map(part => copy part)
   if others.filter(cell => @locks[cell] is some(:floor | :door)).min() is some(locked) {
     first_floor = kept.filter(cell => @floor[cell]).min() else panic("the kept part has floor")
