@@ -107,7 +107,7 @@ pub fn Numbering.floor_of_largest(self) -> [u32] {
 // Numbers the chamber that has start, which no flood can have reached.
 fn Numbering.flood(edit self, start: Point, area: u32) {
   spec before = old self
-  require area != no_label
+  proved require area != no_label
   proved require @is_unreached(start.x, start.y)
   claim @is_flooded_from(before, start, area, [])
 
