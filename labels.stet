@@ -3,12 +3,15 @@
 import ./boards { Layout }
 import ./settings { Point }
 
-pub const no_label = u32.max_value()
+// A label is a u32, so none can be mistaken for this.
+pub const no_label = 1 << 32
+
+type LabelOrNone = Int where 0 <= it <= no_label
 
 const cells_in_block = 16 * 32
 
 // While a block's cells all have its first label, by_cell is empty.
-data BlockLabels { first: u32 = no_label, by_cell: List<u32> = [] }
+data BlockLabels { first: LabelOrNone = no_label, by_cell: List<u32> = [] }
 
 pub type Labels { pub readonly layout: Layout, blocks: List<BlockLabels> }
   claim @blocks.size == @layout.word_count() / 16
@@ -21,7 +24,7 @@ pub fn Labels.new(layout: Layout) -> Labels {
 }
 
 // A cell that was never given a label may have any.
-pub inline fn Labels.get(self, cell: Point) -> u32 {
+pub inline fn Labels.get(self, cell: Point) -> Size {
   claim result == @at(cell.x, cell.y)
 
   (block, index) = place_of(@layout, cell)
@@ -43,7 +46,7 @@ pub inline fn Labels.set(edit self, cell: Point, label: u32) {
   if labels.by_cell.is_empty() {
     if labels.first == no_label { labels.first = label }
     if labels.first == label { return }
-    labels.by_cell = List.filled(cells_in_block, labels.first)
+    labels.by_cell = List.filled(cells_in_block, u32(labels.first))
   }
 
   labels.by_cell[index] = label

@@ -100,18 +100,20 @@ proof fn flood_goes_on(
   claim now.is_flooded_from(before, start, area, front[done + 1..] + next)
 
   (maze, cell) = (before.maze(start), front[done])
-  prove maze.leads_to(cell.x, cell.y)
-  paths.leads_on(maze, cell.x, cell.y - 1)
-  paths.leads_on(maze, cell.x, cell.y + 1)
-  paths.leads_on(maze, cell.x - 1, cell.y)
-  paths.leads_on(maze, cell.x + 1, cell.y)
-  prove every y in 0..maze.layout.height {
-    every x in 0..maze.layout.width {
-      if is_beside(cell, x, y) and earlier.is_unreached(x, y) { maze.leads_to(x, y) }
-    }
-  }
-
+  leads_to_neighbors(earlier, maze, cell)
   prove every other in next { maze.leads_to(other.x, other.y) }
+}
+
+// This is apart from flood_goes_on, where the search for it would be long.
+proof fn leads_to_neighbors(numbering: Numbering, maze: Maze, cell: Point) {
+  require maze == numbering.maze(maze.start), maze.leads_to(cell.x, cell.y)
+  claim every y in 0..maze.layout.height {
+    every x in 0..maze.layout.width {
+      if is_beside(cell, x, y) and numbering.is_unreached(x, y) { maze.leads_to(x, y) }
+    }
+  } by {
+    paths.leads_on(maze, x, y)
+  }
 }
 
 // Whether the areas before end have been flooded, each from its start, apart from the largest.
