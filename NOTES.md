@@ -21,7 +21,7 @@
 15. If no room locks any floor, a cave that I get has at least `min_chamber_size` floor cells.
 
 ## Other rules
-- A diagonal step doesn't count, so a cave can be played with four directions or with eight.
+- A diagonal step doesn't count, so all floor can be reached with four directions or with eight. But area numbers and shut doors hold with eight only if the game forbids a diagonal step between two cells that are each rock or a shut door.
 - The package is for maps from one screen to some thousands of cells on a side. Thousands of locked lanes may be slow.
 - The rules count locked cells and the outer wall as neighbors, like any others.
 - `rock_percent` is rounded to the nearest 128th.

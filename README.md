@@ -182,6 +182,8 @@ The key is at (15, 9).
 - Walks go through doors, so the exit may be behind one, or even on one, which the drawing then shows as `>`.
 - `doors` lists each door once, in reading order.
 
+**If your player moves in eight directions,** area numbers and shut doors hold only if your game forbids a diagonal step between two cells that are each rock or a shut door. Otherwise a player can slip into a room at a corner that you left to the cave. Drawing `#` in a room's corners, as above, also keeps such a player out.
+
 ## When there's no cave
 | `Problem` | Why |
 |-|-|
