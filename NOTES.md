@@ -1,8 +1,5 @@
 # Notes
 
-## Open questions
-- Should an `entrance` on locked rock, or in the outer wall, be refused? The ticket says to dig out rock at the entrance, and only lists a door and a cell beyond the map as refused. But digging there would break rule 2 or 3, and moving the entrance would break rule 12. So both get `:bad_entrance`.
-
 ## What must always hold
 1. I can walk from the entrance to every floor cell, or else I get no cave and am told why.
 2. A cell that I locked is exactly as I drew it.
@@ -39,7 +36,7 @@
 - A dot in a room's wall is locked floor like any other. It can be reached, and it may face rock.
 - A passage is the quickest route to other floor, where a random half of the rock takes five times as long to dig. Widening goes around locked rock, so a passage can be narrower there.
 - If no `entrance` is given, the seed picks a corner, and the entrance is the floor cell of area 0 that's nearest to it. If several cells tie for the exit, it's the first in reading order.
-- The entrance or the exit may be on a room's floor. The exit may be on a door or behind one, since walks go through doors.
+- The entrance or the exit may be on a room's floor. The exit may be on a door or behind one, since it has to be the farthest cell, and walks go through doors.
 - There's no least distance to the exit. A game that needs one can test `exit_distance`, and try another seed.
 
 ## Doors
@@ -58,4 +55,5 @@
 - In choosing the kept part, a lone entrance's chamber doesn't count as floor. If another part is then kept, that's a `:cut_off`. If the entrance's part is kept for its other floor, the chamber is joined like any other, and may have the part's first floor cell.
 - It may be on a dot or a doorstep. It gets `:bad_entrance` if it's beyond the map, in the outer wall, on locked rock or on a door.
 - A bad lock or a blocked door is reported before `:bad_entrance`, and `:cut_off` or `:too_little_floor` after it.
+- A game that saves it as JSON saves its x and y.
 - A cave takes about as long with it as without, whichever area it's in.
