@@ -261,7 +261,10 @@ The proofs hold for every seed and all settings. But it's only tested that you g
 - The cave, its entrance, its exit and any refusal are the same as those of the plain version in tests/plain.stet. That covers which pockets are filled, where passages go, and which cells are picked for the entrance and for an exit that ties. It's tried on generated designs, on patterns of locks with any rules, on drawn maps and on maps of two million cells.
 - With `fill_sealed` on, the same comparison covers which part is kept, what's filled, and that a `:cut_off` names the first sealed lock and the kept part's first floor. It's also only tested that turning it on changes no cave that you'd get without it.
 - With doors, it covers which floor is in each area, which area has the entrance, the order of the other numbers, `area_count()`, and which cells a refusal names (test/door_maps.stet has the largest maps).
-- With an `entrance`, it covers how that cell's chamber is joined, the order of the other areas' numbers, and which refusal comes first.
+- With an `entrance`, it covers how that cell's chamber is joined, when it's lone and what that does, the order of the other areas' numbers, and which refusal comes first.
+- If no room locks any floor, a cave has at least `min_chamber_size` floor cells.
+- A shut door keeps out a player who moves diagonally, within the limit under [Doors](#doors). That's tried on one vault, with 500 seeds.
+- A new game that adds the package can be released, which proves again the claims that it relies on (test/new_game.sh). The same for this page's examples is run by hand (slow/readme_games.sh).
 - Each of the search's shortcuts finds the same route as a slow model, on 30,000 scenes that are full of ties (test/searches.sh).
 - The two cells of a `:cut_off` are floor that had to be joined, `:too_little_floor` is only reported when the plain version agrees, and the default settings give a roomy cave at 80 by 40.
 - 96 saved seeds and settings give the caves that they always have. That's tried with AVX-512 if the processor has it, with AVX2 and with no vectors, each on 1, 2, 3 and 8 cores (test/saved_seeds.sh). No test runs on another family of processors.

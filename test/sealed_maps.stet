@@ -1,6 +1,6 @@
 // Times fill_sealed on maps whose parts cross many blocks and strips, and compares the caves and
 // the refusals with the plain version's.
-import caves { Coordinate, Room, Settings }
+import caves { Coordinate, Point, Room, Settings }
 import ../tests/comparison { agree }
 
 fn hollow_block(left: Coordinate, top: Coordinate, inside: Size) -> Room {
@@ -16,6 +16,12 @@ fn hundred_blocks(inside: Size) -> Settings {
   square(4096, List.filled_by(100, n => hollow_block(n % 10 * 400 + 50, n / 10 * 400 + 50, inside)))
 }
 
+// Only chambers with locked floor are left, and the entrance's runs through every strip.
+fn all_pockets(take rooms: List<Room>) -> Settings {
+  entrance = Point { x: 100, y: 1 }
+  Settings { ..square(1001, rooms), rock_percent: 0, min_chamber_size: 1_000_000, entrance }
+}
+
 // Each comes with whether it should give a cave.
 fn cases() -> List<(Text, Settings, Bool)> {
   halving = Room.draw(500, 0, "#\n".repeat(1001))
@@ -26,6 +32,9 @@ fn cases() -> List<(Text, Settings, Bool)> {
     ("equal halves", square(1001, [halving]), true),
     ("halves that differ by a cell", square(1001, [halving, Room.draw(1, 999, "#")]), true),
     ("locked floor in the second half", square(1001, [halving, Room.draw(999, 999, ".")]), false),
+    ("a huge lone entrance", all_pockets([halving]), false),
+    ("the same, sealed off from a dot", all_pockets([halving, Room.draw(999, 999, ".")]), false),
+    ("a dot at the far end of its chamber", all_pockets([halving, Room.draw(100, 999, ".")]), true),
   ]
 }
 
