@@ -71,6 +71,7 @@ fn beyond_reach(layout: Layout, open: [u32], start: Point) -> List<u32> {
     if front.is_empty() { return unreached }
     next.clear()
     for done, cell in front {
+      // The start stays reached, and the flood can go on from the rest of this front and the next.
       invariant not layout.holds(unreached, start.x, start.y)
       invariant is_flooded(layout, open, unreached, front[done..] + next)
 

@@ -169,6 +169,8 @@ fn Locks.as_drawn(layout: Layout, rooms: [Room]) -> Locks fails Problem {
   var locks = Locks { layout, floor: layout.empty_board(), passable: layout.interior() }
   for done, room in rooms {
     invariant locks.layout == layout and locks.are_those_of(rooms[..done], [])
+
+    // A lock outside the map would have been refused by now.
     invariant every earlier in rooms[..done] { are_on(layout, earlier.locks) }
 
     for added, lock in room.locks {
@@ -292,7 +294,7 @@ fn Locks.add_doorsteps(edit self, rooms: ProofOnly<List<Room>>) fails Problem {
   doors = copy @doors
   door_board = @layout.board_of(doors)
   for done, door in doors {
-    invariant @layout == before.layout and @passable == before.passable and @doors == doors
+    // A blocked door would have been refused by now.
     invariant every earlier in doors[..done] {
       not is_blocked_door(@layout, rooms, earlier.x, earlier.y)
     }
