@@ -119,10 +119,10 @@ Level 3, from (44, 6) to (7, 2)
 ################################################
 ```
 
-- The cell is locked floor, as if you had drawn a dot there. So any rock that the seed put there is dug out, the rules count it as floor, its chamber is never a pocket, and passages join it to the rest. That can change other cells, so save the entrance along with the seed. In JSON, save its `x` and `y`, since a `Point` isn't `Json`.
+- The cell is locked floor, as if you had drawn a dot there. So any rock that the seed put there is dug out, the rules count it as floor, its chamber is never filled, and passages join it to the rest. That can change other cells, so save the entrance along with the seed. In JSON, save its `x` and `y`, since a `Point` isn't `Json`.
 - The entrance is *lone* if its chamber has fewer than `min_chamber_size` cells, and no dot, door or doorstep, even under the entrance itself. If that chamber is the only floor left after pockets are filled, you get `:too_little_floor`.
 - Its area is area 0, even if another is larger.
-- You get `:bad_entrance` if it's beyond the map, in the outer wall, on rock that a room locks, or on a door. If locked rock seals it off from the rest of the cave, you get `:cut_off`, with `fill_sealed` on or off. But with it on, if the entrance's side is the [part that's kept](#sealed-floor), the floor on the other side is filled as usual.
+- You get `:bad_entrance` if it's beyond the map, in the outer wall, on rock that a room locks, or on a door. If locked rock seals it off from the rest of the cave, you get `:cut_off`, with `fill_sealed` on or off. The exception is with it on, when the entrance's side is the [part that's kept](#sealed-floor), and the other side is filled as usual. A lone entrance's chamber is never enough for that.
 - So an exit can be refused as the next entrance, if the next level is smaller or has a room there. That can happen even with the same rooms, since an exit may be on a door. A `:bad_entrance` doesn't depend on the seed, so move the room, or try another seed for the level above.
 
 ## Doors
