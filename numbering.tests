@@ -1,6 +1,6 @@
-const map = Layout { width: 40, height: 40 }
+import ./tests/helpers { at }
 
-fn at(x: Int, y: Int) -> Point { Point { x, y } }
+const map = Layout { width: 40, height: 40 }
 
 // There are three chambers. The last two touch at a corner, and one of them is in three blocks.
 fn numbered_from(starts: [Point], largest: Size) -> Numbering? {

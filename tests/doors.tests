@@ -1,29 +1,6 @@
 // How doors are drawn, dug around and played.
-import caves { Cave, Coordinate, Lock, Point, Room, Settings }
-
-fn at(x: Int, y: Int) -> Point { Point { x, y } }
-
-fn gate(x: Coordinate) -> Room { Room.draw(x, 1, "#\n+\n#") }
-
-fn wall(x: Coordinate) -> Room { Room.draw(x, 1, "#\n#\n#") }
-
-fn bare_map(take rooms: List<Room>) -> Settings {
-  Settings { width: 9, height: 5, rock_percent: 0, schedule: [], min_chamber_size: 1, rooms }
-}
-
-fn bare_cave(take rooms: List<Room>) -> Cave { caves.generate(1, bare_map(rooms)) }
-
-// Returns the number of floor cells in each area.
-fn area_sizes(cave: Cave) -> List<Int> {
-  var sizes = List.filled(cave.area_count(), 0)
-  for y in 0..cave.height() {
-    for x in 0..cave.width() {
-      if cave.area_at(x, y) is some(area) { sizes[area] += 1 }
-    }
-  }
-
-  sizes
-}
+import caves { Lock, Point, Room, Settings }
+import ./helpers { area_sizes, at, bare_cave, bare_map, gate, wall }
 
 test "in solid rock, a door's doorsteps are floor, and are joined around it" {
   cave = caves.generate(1, Settings { ..bare_map([Room.draw(4, 2, "+")]), rock_percent: 100 })

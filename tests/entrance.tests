@@ -1,34 +1,9 @@
 // What a given entrance does to a cave, and where it's refused.
-import caves { Cave, Coordinate, Point, Room, Rule, Settings, Stage }
+import caves { Cave, Point, Room, Rule, Settings, Stage }
+import ./helpers { at, bare_cave, bare_map, gate, summary, wall }
 
-fn at(x: Int, y: Int) -> Point { Point { x, y } }
-
-fn gate(x: Coordinate) -> Room { Room.draw(x, 1, "#\n+\n#") }
-
-fn wall(x: Coordinate) -> Room { Room.draw(x, 1, "#\n#\n#") }
-
-fn bare_map(entrance: Point, take rooms: List<Room> = []) -> Settings {
-  Settings {
-    width: 9,
-    height: 5,
-    rock_percent: 0,
-    schedule: [],
-    min_chamber_size: 1,
-    rooms,
-    entrance,
-  }
-}
-
-fn bare_cave(entrance: Point, take rooms: List<Room> = []) -> Cave {
-  caves.generate(1, bare_map(entrance, rooms))
-}
-
-fn filled_cave(entrance: Point, take rooms: List<Room>) -> Cave {
-  caves.generate(1, Settings { ..bare_map(entrance, rooms), fill_sealed: true })
-}
-
-fn summary(cave: Cave) -> (Int, Point, Point, Int) {
-  (cave.floor_count(), cave.entrance, cave.exit, cave.exit_distance)
+fn filled_cave(take rooms: List<Room>, entrance: Point) -> Cave {
+  caves.generate(1, Settings { ..bare_map(rooms, entrance), fill_sealed: true })
 }
 
 fn level(seed: u64, entrance: Point?) -> Cave {
@@ -52,12 +27,12 @@ test "the stairs line up through 500 levels" {
 }
 
 test "in the open, the corners tie for the exit" {
-  expect summary(bare_cave(at(4, 2))) == (21, at(4, 2), at(1, 1), 4)
+  expect summary(bare_cave(entrance: at(4, 2))) == (21, at(4, 2), at(1, 1), 4)
 }
 
 test "an entrance in rock is dug out, isn't a pocket, and is joined to other floor" {
   solid = Settings {
-    ..bare_map(at(1, 2)),
+    ..bare_map(entrance: at(1, 2)),
     rock_percent: 100,
     min_chamber_size: 12,
     passage_radius: 0,
@@ -78,7 +53,7 @@ test "an entrance in rock is dug out, isn't a pocket, and is joined to other flo
 
 test "the rules count the entrance as floor" {
   schedule: List<Stage> = [Stage { rule: Rule.parse("B012345678/S01234568"), steps: 1 }]
-  cave = caves.generate(1, Settings { ..bare_map(at(4, 2)), rock_percent: 100, schedule })
+  cave = caves.generate(1, Settings { ..bare_map(entrance: at(4, 2)), rock_percent: 100, schedule })
   expect cave.exit_distance == 2
   expect cave.drawing() == """
     #########
@@ -90,7 +65,7 @@ test "the rules count the entrance as floor" {
 }
 
 test "the entrance's area is area 0, even if it's the smaller" {
-  cave = bare_cave(at(7, 1), [gate(5)])
+  cave = bare_cave([gate(5)], at(7, 1))
   expect cave.area_at(6, 1) == 0 and cave.area_at(1, 1) == 1 and cave.exit_distance == 8
   expect cave.drawing() == """
     #########
@@ -102,46 +77,47 @@ test "the entrance's area is area 0, even if it's the smaller" {
 }
 
 test "the entrance may be on a doorstep or a dot" {
-  cave = bare_cave(at(6, 2), [gate(5), Room.draw(6, 2, each("?", "."))])
+  cave = bare_cave([gate(5), Room.draw(6, 2, each("?", "."))], at(6, 2))
   expect cave.area_at(6, 1) == 0 and cave.area_at(1, 1) == 1
   expect summary(cave) == (19, at(6, 2), at(1, 1), 6)
 }
 
 test "the largest area is numbered in reading order, like the others" {
-  cave = caves.generate(1, Settings { ..bare_map(at(11, 1), [gate(3), gate(9)]), width: 13 })
+  cave = caves.generate(1, Settings { ..bare_map([gate(3), gate(9)], at(11, 1)), width: 13 })
   expect cave.area_at(10, 1) == 0 and cave.area_at(1, 1) == 1 and cave.area_at(4, 1) == 2
 }
 
 test "an entrance that's sealed off is refused, as a dot would be" {
-  expect bare_cave(at(2, 2), [wall(3)]) fails :cut_off(Point { x: 1, y: 1 }, Point { x: 4, y: 1 })
-  expect filled_cave(at(2, 2), [wall(3)]) fails :cut_off(Point { x: 2, y: 2 }, Point { x: 4, y: 1 })
-  expect summary(filled_cave(at(5, 2), [wall(3)])) == (12, at(5, 2), at(7, 1), 3)
+  expect bare_cave([wall(3)], at(2, 2)) fails :cut_off(Point { x: 1, y: 1 }, Point { x: 4, y: 1 })
+  expect filled_cave([wall(3)], at(2, 2)) fails :cut_off(Point { x: 2, y: 2 }, Point { x: 4, y: 1 })
+  expect summary(filled_cave([wall(3)], at(5, 2))) == (12, at(5, 2), at(7, 1), 3)
 }
 
 test "of a sealed entrance and a sealed dot, the first in reading order is named" {
   (entrance, dot) = each((at(2, 1), at(1, 2)), (at(1, 2), at(2, 1)))
   rooms: List<Room> = [wall(3), Room.draw(dot.x, dot.y, ".")]
-  expect filled_cave(entrance, rooms) fails :cut_off(Point { x: 2, y: 1 }, Point { x: 4, y: 1 })
+  expect filled_cave(rooms, entrance) fails :cut_off(Point { x: 2, y: 1 }, Point { x: 4, y: 1 })
 }
 
 test "an entrance on a door or beyond the map is refused" {
   entrance = each(at(5, 2), at(9, 2), at(-1, 0), at(Int.max_value(), Int.min_value()))
-  expect bare_cave(entrance, [gate(5)]) fails :bad_entrance(named) and named == entrance
+  expect bare_cave([gate(5)], entrance) fails :bad_entrance(named) and named == entrance
 }
 
 test "locked rock and the outer wall aren't dug out for an entrance" {
   entrance = each(at(5, 1), at(0, 2), at(8, 2), at(3, 0), at(3, 4))
-  expect bare_cave(entrance, [gate(5)]) fails :bad_entrance(named) and named == entrance
+  expect bare_cave([gate(5)], entrance) fails :bad_entrance(named) and named == entrance
 }
 
 test "a bad entrance is reported after the rooms' faults, and before the cave's" {
   beyond = at(9, 2)
-  expect bare_cave(beyond, [gate(1)]) fails :door_blocked(Point { x: 1, y: 2 })
-  expect bare_cave(beyond, [gate(4), wall(4)]) fails :locks_disagree(Point { x: 4, y: 2 })
-  expect bare_cave(beyond, [wall(3)]) fails :bad_entrance(_)
-  expect caves.generate(1, Settings { ..bare_map(beyond), rock_percent: 100 }) fails :bad_entrance(
-    _
-  )
+  expect bare_cave([gate(1)], beyond) fails :door_blocked(Point { x: 1, y: 2 })
+  expect bare_cave([gate(4), wall(4)], beyond) fails :locks_disagree(Point { x: 4, y: 2 })
+  expect bare_cave([wall(3)], beyond) fails :bad_entrance(_)
+  expect caves.generate(1, Settings {
+    ..bare_map(entrance: beyond),
+    rock_percent: 100,
+  }) fails :bad_entrance(_)
 }
 
 test "an entrance's pocket doesn't make a cave by itself" {
@@ -152,12 +128,17 @@ test "an entrance's pocket doesn't make a cave by itself" {
 }
 
 test "an entrance on a doorstep isn't lone, even if that's its whole chamber" {
-  settings = Settings { ..bare_map(at(6, 2), [gate(5)]), rock_percent: 100, min_chamber_size: 12 }
+  settings = Settings { ..bare_map([gate(5)], at(6, 2)), rock_percent: 100, min_chamber_size: 12 }
   expect summary(caves.generate(1, settings)) == (3, at(6, 2), at(4, 2), 2)
 }
 
 test "an entrance is lone one cell under min_chamber_size, unless a room locks some of its floor" {
-  settings = Settings { ..bare_map(at(4, 2)), min_chamber_size: 22, fill_sealed: each(false, true) }
+  settings = Settings {
+    ..bare_map(entrance: at(4, 2)),
+    min_chamber_size: 22,
+    fill_sealed: each(false, true),
+  }
+
   cave = caves.generate(1, Settings { ..settings, min_chamber_size: 21 })
   expect summary(cave) == (21, at(4, 2), at(1, 1), 4)
   expect caves.generate(1, settings) fails :too_little_floor
@@ -212,7 +193,7 @@ test "a lone entrance that's sealed off isn't blamed on the rules, though a dot 
 }
 
 test "a lone entrance's chamber doesn't count in choosing the kept part" {
-  settings = Settings { ..bare_map(at(5, 2), [wall(3), Room.draw(2, 2, ".")]), fill_sealed: true }
+  settings = Settings { ..bare_map([wall(3), Room.draw(2, 2, ".")], at(5, 2)), fill_sealed: true }
   (large_enough, lone) =
     (Settings { ..settings, min_chamber_size: 12 }, Settings { ..settings, min_chamber_size: 13 })
   expect caves.generate(1, large_enough) fails :cut_off(Point { x: 2, y: 2 }, Point { x: 4, y: 1 })
@@ -221,7 +202,7 @@ test "a lone entrance's chamber doesn't count in choosing the kept part" {
 
 test "a lone entrance can still be the first floor of a part that's kept for its other floor" {
   rooms: List<Room> = [wall(3), Room.draw(2, 2, ".????.")]
-  solid = Settings { ..bare_map(at(4, 1), rooms), rock_percent: 100, min_chamber_size: 12 }
+  solid = Settings { ..bare_map(rooms, at(4, 1)), rock_percent: 100, min_chamber_size: 12 }
   settings = Settings { ..solid, fill_sealed: true }
   expect caves.generate(1, settings) fails :cut_off(Point { x: 2, y: 2 }, Point { x: 4, y: 1 })
 }

@@ -1,20 +1,11 @@
 // What fill_sealed keeps, fills and refuses.
-import caves { Cave, Point, Room, Settings }
-
-fn at(x: Int, y: Int) -> Point { Point { x, y } }
+import caves { Point, Room, Settings }
+import ./helpers { at, bare_map, summary, wall }
 
 fn filling(take settings: Settings) -> Settings { Settings { ..settings, fill_sealed: true } }
 
-fn summary(cave: Cave) -> (Int, Point, Point, Int) {
-  (cave.floor_count(), cave.entrance, cave.exit, cave.exit_distance)
-}
-
 fn wall_down(x: caves.Coordinate, top: caves.Coordinate, length: Size) -> Room {
   Room.draw(x, top, "#\n".repeat(length))
-}
-
-fn bare_map(take rooms: List<Room>) -> Settings {
-  Settings { width: 9, height: 5, rock_percent: 0, schedule: [], min_chamber_size: 1, rooms }
 }
 
 fn hollow_block() -> Settings {
@@ -53,7 +44,7 @@ test "a wall across a corner" {
 }
 
 test "the larger part is kept" {
-  settings = bare_map([wall_down(3, 1, 3)])
+  settings = bare_map([wall(3)])
   expect caves.generate(1, settings) fails :cut_off(Point { x: 1, y: 1 }, Point { x: 4, y: 1 })
   expect caves.generate(1, filling(settings)).drawing() == """
     #########
@@ -65,7 +56,7 @@ test "the larger part is kept" {
 }
 
 test "the first part is kept in a tie" {
-  expect caves.generate(1, filling(bare_map([wall_down(4, 1, 3)]))).drawing() == """
+  expect caves.generate(1, filling(bare_map([wall(4)]))).drawing() == """
     #########
     #..<#####
     #...#####
@@ -83,7 +74,7 @@ test "a tie goes by the parts' first cells, and not their first floor" {
 }
 
 test "locked floor that's sealed off is refused" {
-  settings = bare_map([wall_down(3, 1, 3), Room.draw(2, 2, ".")])
+  settings = bare_map([wall(3), Room.draw(2, 2, ".")])
   expect caves.generate(1, filling(settings)) fails :cut_off(
     Point { x: 2, y: 2 },
     Point { x: 4, y: 1 },
@@ -122,7 +113,7 @@ test "a part that only had pockets isn't kept" {
 }
 
 test "there's too little floor if there's none, or the kept part has one cell" {
-  solid = Settings { ..bare_map([wall_down(3, 1, 3)]), rock_percent: 100 }
+  solid = Settings { ..bare_map([wall(3)]), rock_percent: 100 }
   specks = bare_map([Room.draw(1, 1, "?#?#?#?\n#######\n#######")])
   expect caves.generate(1, filling(each(solid, specks))) fails :too_little_floor
 }
