@@ -25,6 +25,11 @@ pub fn bare_cave(take rooms: List<Room> = [], entrance: Point? = none) -> Cave {
   caves.generate(1, bare_map(rooms, entrance))
 }
 
+// A ring of rock from (30, 15) to (41, 24).
+pub fn hollow_block() -> Room {
+  Room.draw(30, 15, "############\n" + "#??????????#\n".repeat(8) + "############")
+}
+
 pub fn summary(cave: Cave) -> (Int, Point, Point, Int) {
   (cave.floor_count(), cave.entrance, cave.exit, cave.exit_distance)
 }

@@ -1,6 +1,6 @@
 // What fill_sealed keeps, fills and refuses.
 import caves { Point, Room, Settings }
-import ./helpers { at, bare_map, summary, wall }
+import ./helpers { at, bare_map, hollow_block, summary, wall }
 
 fn filling(take settings: Settings) -> Settings { Settings { ..settings, fill_sealed: true } }
 
@@ -8,17 +8,14 @@ fn wall_down(x: caves.Coordinate, top: caves.Coordinate, length: Size) -> Room {
   Room.draw(x, top, "#\n".repeat(length))
 }
 
-fn hollow_block() -> Settings {
-  drawing = "############\n" + "#??????????#\n".repeat(8) + "############"
-  Settings { width: 80, height: 40, rooms: [Room.draw(30, 15, drawing)] }
-}
+fn map_with_block() -> Settings { Settings { width: 80, height: 40, rooms: [hollow_block()] } }
 
 test "a chamber in a hollow block is refused by default, and filled with fill_sealed" {
-  expect caves.generate(0, hollow_block()) fails :cut_off(
+  expect caves.generate(0, map_with_block()) fails :cut_off(
     Point { x: 35, y: 17 },
     Point { x: 24, y: 1 },
   )
-  cave = caves.generate(0, filling(hollow_block()))
+  cave = caves.generate(0, filling(map_with_block()))
   expect summary(cave) == (1455, at(5, 33), at(74, 6), 98)
   for y in 15..25 {
     for x in 30..42 { expect not cave.is_floor(x, y) }
@@ -28,8 +25,8 @@ test "a chamber in a hollow block is refused by default, and filled with fill_se
 test "every seed gives a cave around a hollow block, and the same one if it gave one before" {
   var same_count = 0
   for seed in 0..500 {
-    cave = caves.generate(u64(seed), filling(hollow_block()))
-    unfilled = caves.generate(u64(seed), hollow_block()) catch :cut_off(_, _) { continue }
+    cave = caves.generate(u64(seed), filling(map_with_block()))
+    unfilled = caves.generate(u64(seed), map_with_block()) catch :cut_off(_, _) { continue }
     expect cave.drawing() == unfilled.drawing() and summary(cave) == summary(unfilled)
     same_count += 1
   }
