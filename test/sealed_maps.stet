@@ -1,7 +1,7 @@
 // Times fill_sealed on maps whose parts cross many blocks and strips, and compares the caves and
 // the refusals with the plain version's.
 import caves { Coordinate, Point, Room, Settings }
-import ../tests/comparison { agree }
+import ../tests/comparison { agree, problem_with }
 
 fn hollow_block(left: Coordinate, top: Coordinate, inside: Size) -> Room {
   edge = "#".repeat(inside + 2) + "\n"
@@ -38,15 +38,10 @@ fn cases() -> List<(Text, Settings, Bool)> {
   ]
 }
 
-fn gives_cave(settings: Settings) -> Bool {
-  _ = caves.generate(1, settings) catch _ { return false }
-  true
-}
-
 fn main() -> u8 {
   for (name, settings, should_give_cave) in cases() {
     start = Clock.monotonic()
-    gave_cave = gives_cave(settings)
+    gave_cave = problem_with(1, settings) is none
     Console.print("{name}: {(Clock.monotonic() - start).ms()} ms")
     if gave_cave != should_give_cave or not agree(1, settings) {
       Log.line("{name}: the outcome is wrong")

@@ -1,7 +1,7 @@
 // Rule 4: the package gives the same cave as the plain version.
-import caves { Cell, Lock, Percent, Point, Problem, Room, Rule, Settings, Stage }
+import caves { Cell, Lock, Percent, Point, Room, Rule, Settings, Stage }
+import ./comparison
 import ./designs
-import ./plain
 
 // These sides end at every place in a vector or a word, and reach into a third band.
 type Width = Int where 3 <= it <= 75
@@ -9,30 +9,7 @@ type Height = Int where 3 <= it <= 70
 type ShortStage = Stage where it.steps <= 3
 type Schedule = List<ShortStage> where it.size <= 3
 
-fn problem_with(seed: u64, settings: Settings) -> Problem? {
-  _ = caves.generate(seed, settings) catch problem { return problem }
-  none
-}
-
-fn expect_agreement(seed: u64, settings: Settings) {
-  expected = plain.generate(seed, settings) catch problem {
-    expect problem_with(seed, settings) == problem
-    return
-  }
-
-  cave = caves.generate(seed, settings)
-  for y in 0..settings.height {
-    for x in 0..settings.width {
-      expect cave.is_floor(x, y) == expected.grid.is_floor(x, y)
-      expect cave.area_at(x, y) == expected.area_at(x, y)
-    }
-  }
-
-  expect cave.floor_count() == expected.grid.floor.count(is_floor => is_floor)
-  expect cave.entrance == expected.entrance and cave.exit == expected.exit
-  expect cave.exit_distance == expected.exit_distance
-  expect cave.doors == expected.grid.doors() and cave.area_count() == expected.area_count
-}
+fn expect_agreement(seed: u64, settings: Settings) { expect comparison.agree(seed, settings) }
 
 test "any noise" (seed: u64, width: Width, height: Height, rock_percent: Percent) {
   expect_agreement(seed, Settings { width, height, rock_percent, schedule: [] })

@@ -1,8 +1,9 @@
-// The scripts in test/ share this.
+// Compares the package with the plain version, for the tests and for the scripts in test/.
 import caves { Cave, Problem, Settings }
 import ./plain
 
 pub fn are_same(cave: Cave, expected: plain.Cave) -> Bool {
+  if cave.width() != expected.grid.width or cave.height() != expected.grid.height { return false }
   for y in 0..cave.height() {
     for x in 0..cave.width() {
       if cave.is_floor(x, y) != expected.grid.is_floor(x, y) { return false }
@@ -18,7 +19,8 @@ pub fn are_same(cave: Cave, expected: plain.Cave) -> Bool {
     and cave.floor_count() == expected.grid.floor.count(is_floor => is_floor)
 }
 
-fn problem_with(seed: u64, settings: Settings) -> Problem? {
+// Returns none if the package gives a cave.
+pub fn problem_with(seed: u64, settings: Settings) -> Problem? {
   _ = caves.generate(seed, settings) catch problem { return problem }
   none
 }

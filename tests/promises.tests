@@ -1,5 +1,6 @@
 // Checks the rules in NOTES.md from a player's side, with no help from the plain version.
 import caves { Cave, Cell, Point, Problem, Settings }
+import ./comparison { problem_with }
 import ./designs
 
 fn neighbors(at: Point) -> List<Point> {
@@ -120,6 +121,15 @@ fn expect_promises_kept(seed: u64, settings: Settings) -> Bool {
   true
 }
 
+// If a design gives a cave with fill_sealed off, this expects the same one with it on, and returns
+// that.
+fn expect_fill_changes_no_cave(seed: u64, design: Settings) -> Cave? {
+  unfilled = caves.generate(seed, Settings { ..design, fill_sealed: false }) catch _ { return none }
+  filled = caves.generate(seed, Settings { ..design, fill_sealed: true })
+  expect filled.drawing() == unfilled.drawing()
+  filled
+}
+
 test "any design gives a playable cave, or a true reason" (seed: u64) {
   _ = expect_promises_kept(seed, designs.from_seed(seed))
 }
@@ -141,13 +151,11 @@ test "fill_sealed rescues many divided designs, and changes no cave that didn't 
   var rescued = 0, unchanged = 0
   for seed in u64(0)..200 {
     settings = designs.divided(seed)
-    unfilled = caves.generate(seed, Settings { ..settings, fill_sealed: false }) catch _ {
+    if expect_fill_changes_no_cave(seed, settings) is none {
       rescued += Int(expect_promises_kept(seed, settings))
-      continue
+    } else {
+      unchanged += 1
     }
-
-    expect caves.generate(seed, settings).drawing() == unfilled.drawing()
-    unchanged += 1
   }
 
   expect rescued == 81 and unchanged == 32
@@ -161,14 +169,9 @@ test "many designs with doors have several areas, and fill_sealed changes none o
   var divided_count = 0
   for seed in u64(0)..200 {
     settings = designs.with_doors(seed)
-    unfilled = caves.generate(seed, Settings { ..settings, fill_sealed: false }) catch _ {
-      continue
-    }
-
-    filled = caves.generate(seed, Settings { ..settings, fill_sealed: true })
-    expect filled.drawing() == unfilled.drawing()
-    expect_doors_to_work(filled, settings)
-    divided_count += Int(filled.area_count() > 1)
+    cave = expect_fill_changes_no_cave(seed, settings) else continue
+    expect_doors_to_work(cave, settings)
+    divided_count += Int(cave.area_count() > 1)
   }
 
   expect divided_count == 70
@@ -186,8 +189,7 @@ test "an entrance may be in any area, and fill_sealed changes none of those cave
     entrance = doorsteps(design).first_where(at => usual.area_at(at.x, at.y) != 0) else continue
     settings = Settings { ..design, entrance }
     expect expect_promises_kept(seed, settings)
-    filled = caves.generate(seed, Settings { ..settings, fill_sealed: true })
-    expect filled.drawing() == caves.generate(seed, settings).drawing()
+    expect expect_fill_changes_no_cave(seed, settings) is not none
     count += 1
   }
 
@@ -207,8 +209,7 @@ test "if no room locks floor, a cave has at least min_chamber_size cells" (seed:
 }
 
 fn has_too_little_floor(seed: u64, settings: Settings) -> Bool {
-  _ = caves.generate(seed, settings) catch problem { return problem is :too_little_floor }
-  false
+  problem_with(seed, settings) is some(:too_little_floor)
 }
 
 test "if no room locks floor, fill_sealed never fills so much that there's too little" (seed: u64) {
@@ -219,9 +220,7 @@ test "if no room locks floor, fill_sealed never fills so much that there's too l
 
 test "where the entrance is often lone, fill_sealed changes no cave" (seed: u64) {
   design = each(designs.with_large_pockets(seed), designs.with_no_locked_floor(seed))
-  unfilled = caves.generate(seed, Settings { ..design, fill_sealed: false }) catch _ { return }
-  expect caves.generate(seed, Settings { ..design, fill_sealed: true }).drawing()
-    == unfilled.drawing()
+  _ = expect_fill_changes_no_cave(seed, design)
 }
 
 test "the default settings give a roomy cave with a distant exit" {
