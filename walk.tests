@@ -1,11 +1,5 @@
 fn walk_from(start: Point, layout: Layout, cells: [Point]) -> Farthest? {
-  var floor = layout.empty_board()
-  for cell in cells {
-    patch = layout.patch_at(cell)
-    floor[patch.word] |= patch.cells
-  }
-
-  farthest(layout, floor, start)
+  farthest(layout, layout.board_of(cells), start)
 }
 
 const map = Layout { width: 100, height: 70 }

@@ -1,10 +1,8 @@
 // Compares the package with the plain version on designs that look nothing like a cave. They have
-// any rules, locks in a pattern all over the map, and settings at their limits. Every fourth is
-// tried with doors too, and every third with an entrance. An argument sets the number of designs.
+// any rules, locks in a pattern all over the map, and settings at their limits.
 import caves { Cell, Lock, Point, Room, Rule, Settings, Stage }
 import random { Rng }
-import ../tests/comparison { agree_both_ways }
-import ../tests/doorways
+import ../tests/trials
 
 type Pattern = blank | grid | diagonals | rings | switchbacks | posts
 
@@ -64,25 +62,4 @@ fn any_room(edit rng: Rng, width: Int, height: Int) -> Room {
   Room { locks }
 }
 
-fn main() -> u8 {
-  count = Size.of(if Env.args() is [word] { word.to_int() else -1 } else { 300 }) else {
-    Log.line("usage: odd_maps [COUNT]")
-    return 2
-  }
-
-  for seed in 0..count {
-    var rng = random.new(u64(seed))
-    var designs: List<Settings> = [any_settings(edit rng)]
-    if seed % 4 == 0 { designs.push(doorways.added_to(designs[0], edit rng)) }
-    if seed % 3 == 0 {
-      designs.push(doorways.with_entrance(designs[designs.size - 1], edit rng))
-    }
-
-    if not designs.all(settings => agree_both_ways(u64(seed), settings)) {
-      Log.line("design {seed}: the caves differ")
-      return 1
-    }
-  }
-
-  0
-}
+fn main() -> u8 { trials.run("odd_maps", 300, any_settings) }

@@ -1,11 +1,8 @@
 // Compares the package with the plain version on random designs that are too large for a test's
 // own build. They have the long routes and the huge chambers that take the search's other paths.
-// Every fourth is tried with doors too, and every third with an entrance. An argument sets the
-// number of designs.
 import caves { Lock, Point, Room, Rule, Settings, Stage }
 import random { Rng }
-import ../tests/comparison { agree_both_ways }
-import ../tests/doorways
+import ../tests/trials
 
 fn any_settings(edit rng: Rng) -> Settings {
   area = [5_000, 60_000, 60_000, 600_000][rng.below(4)]
@@ -49,25 +46,4 @@ fn any_rooms(edit rng: Rng, width: Int, height: Int) -> List<Room> {
   rooms
 }
 
-fn main() -> u8 {
-  count = Size.of(if Env.args() is [word] { word.to_int() else -1 } else { 120 }) else {
-    Log.line("usage: random_maps [COUNT]")
-    return 2
-  }
-
-  for seed in 0..count {
-    var rng = random.new(u64(seed))
-    var designs: List<Settings> = [any_settings(edit rng)]
-    if seed % 4 == 0 { designs.push(doorways.added_to(designs[0], edit rng)) }
-    if seed % 3 == 0 {
-      designs.push(doorways.with_entrance(designs[designs.size - 1], edit rng))
-    }
-
-    if not designs.all(settings => agree_both_ways(u64(seed), settings)) {
-      Log.line("design {seed}: the caves differ")
-      return 1
-    }
-  }
-
-  0
-}
+fn main() -> u8 { trials.run("random_maps", 120, any_settings) }

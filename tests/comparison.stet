@@ -25,12 +25,6 @@ pub fn problem_with(seed: u64, settings: Settings) -> Problem? {
   none
 }
 
-// Whether they agree with fill_sealed off, and with it on.
-pub fn agree_both_ways(seed: u64, settings: Settings) -> Bool {
-  agree(seed, Settings { ..settings, fill_sealed: false })
-    and agree(seed, Settings { ..settings, fill_sealed: true })
-}
-
 // Whether the package and the plain version give the same cave, or the same refusal.
 pub fn agree(seed: u64, settings: Settings) -> Bool {
   expected = plain.generate(seed, settings) catch problem {

@@ -2,7 +2,7 @@
 // rules that leave a cave with several chambers.
 import caves { Cell, Lock, Point, Room, Rule, Settings, Stage }
 import random { Rng }
-import ./doorways
+import ./additions
 
 pub fn from_seed(seed: u64) -> Settings {
   var rng = random.new(seed)
@@ -47,7 +47,7 @@ pub fn with_doors(seed: u64) -> Settings {
   var rng = random.new(seed +% 1)
   settings = if rng.chance(0.5) { from_seed(seed) } else { divided(seed) }
   fill_sealed = rng.chance(0.5)
-  doorways.added_to(Settings { ..settings, fill_sealed }, edit rng)
+  additions.with_doors(Settings { ..settings, fill_sealed }, edit rng)
 }
 
 // Any of those, with an entrance.
@@ -59,7 +59,7 @@ pub fn with_entrance(seed: u64) -> Settings {
     else => with_doors(seed)
   }
 
-  doorways.with_entrance(settings, edit rng)
+  additions.with_entrance(settings, edit rng)
 }
 
 // The same, with a min_chamber_size that often makes a pocket of the entrance's chamber.
@@ -91,7 +91,7 @@ fn halved(edit rng: Rng) -> Settings {
     fill_sealed: true,
   }
 
-  doorways.with_entrance(settings, edit rng)
+  additions.with_entrance(settings, edit rng)
 }
 
 fn any_stage(edit rng: Rng) -> Stage {

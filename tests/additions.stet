@@ -6,7 +6,7 @@ import random { Rng }
 const most_doors = 300
 
 // Turns some locks into doors, mostly in walls. No door is blocked, unless by another.
-pub fn added_to(take settings: Settings, edit rng: Rng) -> Settings {
+pub fn with_doors(take settings: Settings, edit rng: Rng) -> Settings {
   var locks = settings.rooms.flat_map(room => copy room.locks), doors = Set<Point>()
   rock = Set.of(locks.filter(lock => lock.cell is :rock).map(lock => lock.at))
   rng.shuffle(edit locks)
