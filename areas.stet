@@ -7,7 +7,7 @@ import ./chambers { Chambers, Id }
 import ./noise { Noise }
 import ./parts { Parts }
 import ./passages
-import ./settings { Point }
+import ./points { Point }
 import ./strips { Tally }
 import ./terrain { Terrain }
 

@@ -4,9 +4,9 @@
 // This only runs once generation has failed, so it goes a cell at a time.
 import ./boards { Layout, is_listed }
 import ./locks { Locks, is_drawn }
+import ./points { Point }
 import ./problem { Problem }
 import ./rooms { Room }
-import ./settings { Point }
 
 // Whether both cells could be floor, and yet no passage of any length could join them.
 pub spec fn are_cut_off(layout: Layout, rooms: [Room], a: Point, b: Point) -> Bool {

@@ -3,7 +3,8 @@
 // A word is a u32 that holds a column of 32 cells, with the top one in bit 0. A band is 32 rows of
 // the map, with a word for each x, and a board is a list of words, band by band. So the words to a
 // word's left and right are next to it in memory, and code that goes along a row can be vectorized.
-import ./settings { Point, Side }
+import ./points { Point }
+import ./settings { Side }
 
 // Some of the cells of one word.
 pub data Patch { word: Size, cells: u32 }

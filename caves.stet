@@ -4,6 +4,7 @@ pub module
 
 import ./areas { Areas }
 import ./barriers
+import ./boards { Layout }
 import ./chambers { Chambers }
 import ./ends { Ends }
 import ./locks
@@ -12,13 +13,13 @@ import ./numbering { Numbering }
 import ./passages
 import ./paths { Maze }
 import ./pockets
+import ./points
 import ./problem
 import ./rooms
 import ./rules
 import ./sealed
 import ./settings as model
 import ./terrain { Terrain, obeys_locks }
-import ./boards { Layout }
 
 pub type Cell = rooms.Cell
 pub type Coordinate = rooms.Coordinate
@@ -27,7 +28,7 @@ pub type InvalidDrawing = rooms.InvalidDrawing
 pub type InvalidRule = rules.InvalidRule
 pub type Lock = rooms.Lock
 pub type Percent = model.Percent
-pub type Point = model.Point
+pub type Point = points.Point
 pub type Problem = problem.Problem
 pub type Room = rooms.Room
 pub type Rule = rules.Rule

@@ -6,7 +6,7 @@
 import parallel
 import ./blocks { Block, Patches }
 import ./boards { Layout }
-import ./settings { Point }
+import ./points { Point }
 import ./strips { Bounds, Part, Strip, Tally }
 
 // The chambers are numbered in the reading order of their first cells, afresh after each change.

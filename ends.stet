@@ -1,8 +1,8 @@
 // Places the entrance and the exit.
+import ./boards { Layout }
 import ./noise { Noise }
 import ./paths { Maze }
-import ./settings { Point }
-import ./boards { Layout }
+import ./points { Point }
 import ./walk
 
 pub data Ends { entrance: Point, exit: Point, distance: Size }

@@ -1,7 +1,7 @@
 // A number for each of some cells of a board. It takes little memory if few blocks have cells with
 // different numbers.
 import ./boards { Layout }
-import ./settings { Point }
+import ./points { Point }
 
 // A label is a u32, so none can be mistaken for this.
 pub const no_label = 1 << 32

@@ -1,9 +1,9 @@
 // The cells that nothing may change: those of the rooms, their doorsteps, any entrance that was
 // given, and the outer wall.
+import ./boards { Layout, Patch, is_listed }
+import ./points { Point }
 import ./problem { Problem }
 import ./rooms { Cell, Lock, Room }
-import ./settings { Point }
-import ./boards { Layout, Patch, is_listed }
 
 pub type Locks {
   pub readonly layout: Layout,

@@ -1,4 +1,4 @@
-import ./settings { Point }
+import ./points { Point }
 
 const square = Layout { width: 200, height: 200 }
 

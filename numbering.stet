@@ -7,7 +7,7 @@ part proofs/numbering
 import ./boards { Layout, Patch, is_listed }
 import ./labels { Labels, no_label }
 import ./paths { Maze, Steps }
-import ./settings { Point }
+import ./points { Point }
 import ./walk
 
 pub type Numbering {

@@ -3,7 +3,7 @@
 // parts of a strip, which only Chambers sees.
 import ./chambers { Chambers, Id }
 import ./locks { Locks }
-import ./settings { Point }
+import ./points { Point }
 import ./strips { Tally }
 
 // Like chambers, parts are numbered in the reading order of their first cells.

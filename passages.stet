@@ -5,9 +5,9 @@
 // every one of those chambers to another, so it at least halves their number.
 import ./chambers { Chambers }
 import ./noise { Noise }
+import ./points { Point }
 import ./routes { NoRoute }
 import ./search { Ground }
-import ./settings { Point }
 import ./survey { Survey }
 import ./terrain { Terrain }
 import ./widening { Passages }

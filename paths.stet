@@ -1,6 +1,6 @@
 // Says where a player can walk, for the claims about a cave. None of this is compiled.
 import ./boards { Layout }
-import ./settings { Point }
+import ./points { Point }
 
 // Some floor, and the cell that the player starts from.
 pub spec data Maze { layout: Layout, floor: List<u32>, start: Point }

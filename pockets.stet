@@ -1,7 +1,7 @@
 // Fills the chambers that are too small to be worth a passage.
 import ./chambers { Chambers, Id }
 import ./locks { Locks }
-import ./settings { Point }
+import ./points { Point }
 import ./strips { Tally }
 import ./terrain { Terrain }
 

@@ -1,5 +1,5 @@
 // The reasons that a cave can't be made.
-import ./settings { Point }
+import ./points { Point }
 
 pub type Problem =
   | lock_outside_map(Point)

@@ -1,5 +1,5 @@
 // Hand-drawn rooms, whose cells are locked in place.
-import ./settings { Point }
+import ./points { Point }
 
 // A door is floor that a game can shut.
 pub type Cell = rock | floor | door

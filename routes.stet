@@ -8,8 +8,8 @@ import parallel
 import ./boards { Layout }
 import ./chambers { Id }
 import ./finder { Finder }
+import ./points { Point }
 import ./search { Arrival, Ground }
-import ./settings { Point }
 import ./widening { Passages }
 
 // A chamber that spans more blocks than this waits for the last pass, where all threads work on it.

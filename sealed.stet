@@ -3,9 +3,9 @@ import ./chambers { Chambers, Id }
 import ./locks { Locks, is_locked_floor }
 import ./parts { Parts }
 import ./pockets
+import ./points { Point }
 import ./problem { Problem }
 import ./rooms { Lock, Room }
-import ./settings { Point }
 import ./terrain { Terrain }
 
 // Fails if any floor is in another part than main_cell, and names the first such cell.

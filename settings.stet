@@ -1,4 +1,5 @@
 // What a designer asks for. This is only data, which the plain version reads too.
+import ./points { Point }
 import ./rooms { Room }
 import ./rules { Rule }
 
@@ -6,13 +7,6 @@ import ./rules { Rule }
 pub type Side = Int where 3 <= it < 1 << 28
 
 pub type Percent = Int where 0 <= it <= 100
-
-// The top left cell is (0, 0), and y grows downward.
-pub data Point { x: Int, y: Int }
-
-Point is Shown {
-  fn text(self) -> Text { "({@x}, {@y})" }
-}
 
 // A rule, and how many times in a row to apply it.
 pub data Stage { rule: Rule, steps: Size }

@@ -5,9 +5,10 @@ import ./boards { Layout }
 import ./growth { is_floor_after, repeated, steps_of }
 import ./locks { Locks }
 import ./noise { Noise }
+import ./points { Point }
 import ./problem { Problem }
 import ./rules { Rule }
-import ./settings { Point, Settings }
+import ./settings { Settings }
 
 pub type Terrain { pub readonly locks: Locks, pub readonly floor: List<u32> }
   claim @floor.size == @locks.floor.size

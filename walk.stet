@@ -13,7 +13,7 @@ import ./blocks {
 }
 import ./boards { Layout }
 import ./paths { Maze }
-import ./settings { Point }
+import ./points { Point }
 
 // This is even, so that each leg starts from the same color.
 const leg_steps = 8

@@ -5,8 +5,8 @@
 // gives up if the front gets to the window's edge.
 import ./boards
 import ./chambers { Extent }
+import ./points { Point }
 import ./search { Arrival, Ground, hard_delay }
-import ./settings { Point }
 
 // A window has a u64 for each column, in vectors of 8.
 const vector_count = 7

@@ -1,10 +1,11 @@
 // The plain version, which says what cave a seed and settings give. It works a cell at a time, and
 // shares only the types of the settings and the problems with the package. Keep it that way, so
 // that one slip can't change both.
+import ../points { Point }
 import ../problem { Problem }
 import ../rooms { Cell, Lock }
 import ../rules { Rule }
-import ../settings { Point, Settings }
+import ../settings { Settings }
 
 pub data Cave {
   grid: Grid,

@@ -7,8 +7,8 @@ import random { Rng }
 import ../../boards { Layout }
 import ../../chambers { Chambers, Id }
 import ../../finder { Finder }
+import ../../points { Point }
 import ../../search { Arrival, Ground }
-import ../../settings { Point }
 import ../../survey { Survey }
 import ../../window { Shortcut }
 
