@@ -120,8 +120,8 @@ inline fn enter(layout: Layout, x: Int, y: Int, edit unreached: [u32], edit fron
 
   cell = Point { x, y }
   if not layout.has(unreached, cell) { return }
-  patch = layout.patch_at(cell)
-  unreached[patch.word] &= ~patch.cells
+  bit = layout.bit_of(cell)
+  unreached[bit.word] &= ~bit.mask
   front.push(cell)
 }
 

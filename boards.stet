@@ -6,8 +6,18 @@
 import ./points { Point }
 import ./settings { Side }
 
-// Some of the cells of one word.
-pub data Patch { word: Size, cells: u32 }
+// Where a cell is kept in a board. The mask has just that cell's bit.
+pub data Bit { word: Size, mask: u32 }
+
+// A Bit in half the space, for the long lists of rock that routes go through.
+pub type PackedBit = distinct Int where 0 <= it <= 1 << 56
+
+// The row counts from the top of the word.
+pub inline fn PackedBit.at(word: Int, row: Int) -> PackedBit { PackedBit(word * 32 + row) }
+
+pub inline fn PackedBit.unpacked(self) -> Bit {
+  Bit { word: Int(self) / 32, mask: u32(1) << (Int(self) % 32) }
+}
 
 // Says where each cell is in a board. There are empty words before and after the map, so that code
 // can look at a word's neighbors without testing for an edge. The sides need none: a band's last
@@ -40,10 +50,10 @@ pub fn Layout.is_outer_wall(self, point: Point) -> Bool {
   point.x == 0 or point.y == 0 or point.x == @width - 1 or point.y == @height - 1
 }
 
-pub fn Layout.patch_at(self, point: Point) -> Patch {
+pub fn Layout.bit_of(self, point: Point) -> Bit {
   require @contains(point)
 
-  Patch { word: @band_start(point.y / 32) + point.x, cells: u32(1) << (point.y % 32) }
+  Bit { word: @band_start(point.y / 32) + point.x, mask: u32(1) << (point.y % 32) }
 }
 
 // Returns a block's top left cell. Block n is the 16 words from 16 * n on.
@@ -58,19 +68,12 @@ pub fn Layout.distance_to_block(self, point: Point, block: Size) -> Int {
   (point.x.clamp(x, x + 15) - point.x).abs() + (point.y.clamp(y, y + 31) - point.y).abs()
 }
 
-// Returns a number for a cell of the map, which grows in reading order.
-pub inline fn position_of(x: Int, y: Int) -> Size { y * (1 << 28) + x }
-
-pub inline fn point_at(position: Size) -> Point {
-  Point { x: position % (1 << 28), y: position >> 28 }
-}
-
 pub fn Layout.has(self, board: [u32], point: Point) -> Bool {
   claim result == @holds(board, point.x, point.y)
 
   if not @contains(point) { return false }
-  patch = @patch_at(point)
-  board[patch.word] & patch.cells != 0
+  bit = @bit_of(point)
+  board[bit.word] & bit.mask != 0
 }
 
 // The cells have to be on the map.
@@ -81,8 +84,8 @@ pub fn Layout.board_of(self, cells: [Point]) -> List<u32> {
   for done, cell in cells {
     invariant @is_board_of(board, cells[..done])
 
-    patch = @patch_at(cell)
-    board[patch.word] |= patch.cells
+    bit = @bit_of(cell)
+    board[bit.word] |= bit.mask
   }
 
   board

@@ -91,19 +91,19 @@ pub fn Chambers.remove(edit self, is_removed: [Bool]) -> List<Patches> {
 pub inline fn Chambers.count(self) -> Size { @bounds.size }
 
 pub inline fn Chambers.first_point(self, chamber: Id) -> Point {
-  boards.point_at(@bounds[chamber].first_cell)
+  @bounds[chamber].first_cell.point()
 }
 
 pub inline fn Chambers.extent_of(self, chamber: Id) -> Extent {
   Bounds { first_cell, left, right, bottom } = @bounds[chamber]
-  Extent { left, right, top: boards.point_at(first_cell).y, bottom }
+  Extent { left, right, top: first_cell.point().y, bottom }
 }
 
 // The cell has to be floor.
 pub fn Chambers.chamber_at(self, point: Point) -> Id {
-  cell = @layout.patch_at(point)
-  n = @strip_at(cell.word / 16)
-  @chamber_of_part[@first_parts[n] + @strips[n].part_at(cell.word, cell.cells)]
+  bit = @layout.bit_of(point)
+  n = @strip_at(bit.word / 16)
+  @chamber_of_part[@first_parts[n] + @strips[n].part_at(bit.word, bit.mask)]
 }
 
 // Returns a chamber's cells in a block.

@@ -46,7 +46,7 @@ test "two shafts through every strip become one chamber when the last strip join
   expect chambers.chamber_at(Point { x: 10, y: 5000 }) == 1
 
   passage = List.filled_by(9, n => Point { x: 11 + n, y: 8190 })
-  dug_blocks: List<Size> = [passage[0], passage[8]].map(end => layout.patch_at(end).word / 16)
+  dug_blocks: List<Size> = [passage[0], passage[8]].map(end => layout.bit_of(end).word / 16)
   chambers.add(dug_blocks, layout.board_of(passage), layout.board_of(shafts + passage))
   expect chambers.count() == 1 and chambers.first_point(0) == Point { x: 20, y: 1 }
   expect chambers.extent_of(0) == Extent { left: 10, right: 20, top: 1, bottom: 8190 }

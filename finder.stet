@@ -1,6 +1,6 @@
 // Finds one chamber's quickest route to other floor, starting from as little of it as possible.
 import parallel
-import ./boards { Layout }
+import ./boards { Layout, PackedBit }
 import ./chambers { Id }
 import ./search { Arrival, Ground, Search, Start }
 import ./window { Shortcut }
@@ -17,7 +17,12 @@ pub type Finder { search: Search, shortcut: Shortcut = Shortcut(), blocks: List<
 pub fn Finder.new(layout: Layout) -> Finder { Finder { search: Search(layout) } }
 
 // Adds the rock on a chamber's route. Returns none if locked rock shuts off all other floor.
-pub fn Finder.route(edit self, ground: Ground, chamber: Id, edit rock: List<Size>) -> Arrival? {
+pub fn Finder.route(
+  edit self,
+  ground: Ground,
+  chamber: Id,
+  edit rock: List<PackedBit>,
+) -> Arrival? {
   claim terminates
 
   extent = ground.chambers.extent_of(chamber)
@@ -34,7 +39,7 @@ pub fn route_together(
   edit finders: [Finder],
   ground: Ground,
   chamber: Id,
-  edit rock: List<Size>,
+  edit rock: List<PackedBit>,
 ) -> Arrival? {
   var exposed = List<Size>()
   _ = ground.survey.list_blocks(ground.chambers, chamber, true, edit exposed)
@@ -50,7 +55,7 @@ pub fn route_together(
   edit finder = finders[0]
   finder.blocks.clear()
   if arrivals.filter_map(arrival => arrival).min() is some(best) {
-    end = boards.point_at(best.position)
+    end = best.position.point()
     finder.blocks =
       exposed.filter(block => ground.layout.distance_to_block(end, block) <= best.steps)
   }
@@ -79,7 +84,7 @@ fn Finder.route_from_blocks(
   ground: Ground,
   chamber: Id,
   is_whole: Bool,
-  edit rock: List<Size>,
+  edit rock: List<PackedBit>,
 ) -> Arrival? {
   claim terminates
 

@@ -54,7 +54,7 @@ pub inline fn Labels.set(edit self, cell: Point, label: u32) {
 
 // Returns a cell's block, and its place among that block's cells.
 inline fn place_of(layout: Layout, cell: Point) -> (Size, Size) {
-  word = layout.patch_at(cell).word
+  word = layout.bit_of(cell).word
   (word / 16, cell.y % 32 * 16 + word % 16)
 }
 

@@ -1,6 +1,6 @@
 // The cells that nothing may change: those of the rooms, their doorsteps, any entrance that was
 // given, and the outer wall.
-import ./boards { Layout, Patch, is_listed }
+import ./boards { Layout, Bit, is_listed }
 import ./points { Point }
 import ./problem { Problem }
 import ./rooms { Cell, Lock, Room }
@@ -251,16 +251,16 @@ fn Locks.add(edit self, lock: Lock) fails Problem {
   }
 
   if not @layout.contains(lock.at) { fail :lock_outside_map(lock.at) }
-  Patch { word, cells } = @layout.patch_at(lock.at)
+  Bit { word, mask } = @layout.bit_of(lock.at)
   match lock.cell {
     :rock => {
-      if @floor[word] & cells != 0 { fail :locks_disagree(lock.at) }
-      @passable[word] &= ~cells
+      if @floor[word] & mask != 0 { fail :locks_disagree(lock.at) }
+      @passable[word] &= ~mask
     }
     :floor | :door => {
       if @layout.is_outer_wall(lock.at) { fail :floor_on_outer_wall(lock.at) }
-      if @passable[word] & cells == 0 { fail :locks_disagree(lock.at) }
-      @floor[word] |= cells
+      if @passable[word] & mask == 0 { fail :locks_disagree(lock.at) }
+      @floor[word] |= mask
       if lock.cell is :door { @doors.push(lock.at) }
     }
   }
@@ -344,8 +344,8 @@ fn Locks.add_floor(edit self, at: Point) {
     }
   }
 
-  Patch { word, cells } = @layout.patch_at(at)
-  @floor[word] |= cells
+  Bit { word, mask } = @layout.bit_of(at)
+  @floor[word] |= mask
 }
 
 spec fn is_beside_any(cells: [Point], x: Int, y: Int) -> Bool {

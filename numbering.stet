@@ -4,7 +4,7 @@
 // That one is what's left, and the walk checks, in vectors, that it's all one chamber.
 part proofs/numbering
 
-import ./boards { Layout, Patch, is_listed }
+import ./boards { Layout, Bit, is_listed }
 import ./labels { Labels, no_label }
 import ./paths { Maze, Steps }
 import ./points { Point }
@@ -157,8 +157,8 @@ inline fn Numbering.enter(edit self, x: Int, y: Int, area: u32, edit front: List
 
   cell = Point { x, y }
   if not @layout.has(@unreached, cell) { return }
-  Patch { word, cells } = @layout.patch_at(cell)
-  @unreached[word] &= ~cells
+  Bit { word, mask } = @layout.bit_of(cell)
+  @unreached[word] &= ~mask
   @labels.set(cell, area)
   front.push(cell)
 }

@@ -5,7 +5,7 @@
 // each, guessing which will need one. A last pass in order then picks the routes that count, and
 // finds any that are missing. So the cave is the same with any number of threads.
 import parallel
-import ./boards { Layout }
+import ./boards { Layout, PackedBit }
 import ./chambers { Id }
 import ./finder { Finder }
 import ./points { Point }
@@ -21,12 +21,12 @@ pub data NoRoute { from: Point }
 data Route { chamber: Id, end_chamber: Id, steps: Size }
 
 fn Route.of(ground: Ground, chamber: Id, arrival: Arrival) -> Route {
-  end_chamber = ground.chambers.chamber_at(boards.point_at(arrival.position))
+  end_chamber = ground.chambers.chamber_at(arrival.position.point())
   Route { chamber, end_chamber, steps: arrival.steps }
 }
 
 // The routes that one thread found in advance, in order, each with the end of its run of the rock.
-data Guesses { routes: List<(Route, Size)> = [], rock: List<Size> = [] }
+data Guesses { routes: List<(Route, Size)> = [], rock: List<PackedBit> = [] }
 
 // Returns a finder for each share of the work.
 pub fn finders_for(layout: Layout) -> List<Finder> {
@@ -108,7 +108,7 @@ type LastPass {
   next: Size = 0,
   most_steps: Size = 0,
   // This is scratch space.
-  rock: List<Size> = [],
+  rock: List<PackedBit> = [],
 }
 
 fn LastPass.note(edit self, route: Route) {

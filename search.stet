@@ -9,8 +9,9 @@
 import ./blocks {
   Block, block_at, columns, difference, has_cells, in_rows, intersection, no_cells, union,
 }
-import ./boards { Layout }
+import ./boards { Layout, PackedBit }
 import ./chambers { Chambers, Id }
+import ./points { Position }
 import ./survey { Survey }
 
 // Hard rock takes this many more steps to dig than soft rock, which takes one.
@@ -37,7 +38,7 @@ inline fn Ground.cells_of(self, chamber: Id, block: Size) -> Block {
 pub data Start { chamber: Id, blocks: [Size], is_whole: Bool }
 
 // The floor that a search came to. Of two, the one with the lesser steps and then position is best.
-pub data Arrival { steps: Size, position: Size }
+pub data Arrival { steps: Size, position: Position }
 
 pub Arrival is Ordered
 
@@ -172,8 +173,8 @@ inline fn Search.step(edit self, number: Size) -> Size {
 }
 
 // Returns the position of the first floor that a step reached, if it reached any.
-inline fn Search.answer_alarms(edit self, ground: Ground, number: Size, count: Size) -> Size? {
-  var first: Size? = none
+inline fn Search.answer_alarms(edit self, ground: Ground, number: Size, count: Size) -> Position? {
+  var first: Position? = none
   for index in 0..count {
     slot = @alarmed[index]
     block = @links[slot].block
@@ -182,7 +183,7 @@ inline fn Search.answer_alarms(edit self, ground: Ground, number: Size, count: S
     if has_cells(floor) {
       (x, y) = blocks.first_cell(floor)
       corner = ground.layout.corner_of(block)
-      position = boards.position_of(corner.x + x, corner.y + y)
+      position = Position.at(corner.x + x, corner.y + y)
       first = min(first else position, position)
     } else if first is none {
       @follow(ground, slot, reached)
@@ -281,12 +282,11 @@ inline fn Slot.cells_on_their_way(self) -> Block {
   cells
 }
 
-// Adds the cells of rock that lead to the floor that the search came to, each as 32 times its word
-// plus its bit.
-pub fn Search.trace_back(self, ground: Ground, arrival: Arrival, edit route: List<Size>) {
-  end = boards.point_at(arrival.position)
+// Adds the cells of rock that lead to the floor that the search came to.
+pub fn Search.trace_back(self, ground: Ground, arrival: Arrival, edit route: List<PackedBit>) {
+  end = arrival.position.point()
   first = route.size
-  var block = ground.layout.patch_at(end).word / 16, x = end.x % 16, y = end.y % 32
+  var block = ground.layout.bit_of(end).word / 16, x = end.x % 16, y = end.y % 32
 
   // A route has no more cells than steps. If a bug led this in a circle, the count would panic.
   var cells_left: Size = arrival.steps + 1
@@ -301,7 +301,7 @@ pub fn Search.trace_back(self, ground: Ground, arrival: Arrival, edit route: Lis
       cells_left -= 1
       cell = u32(1) << y
       if floor[x] & cell == 0 {
-        route.push((block * 16 + x) * 32 + y)
+        route.push(PackedBit.at(block * 16 + x, y))
       } else if route.size > first {
         return
       }

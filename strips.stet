@@ -9,6 +9,7 @@ import ./blocks {
 }
 import ./boards { Layout }
 import ./pieces
+import ./points { Position }
 
 // The number of a piece, a part or a chamber. It would take over 400 GB of pieces to use these up.
 pub type Id = u32
@@ -23,8 +24,8 @@ data Piece { block: u32, next_in_block: Id }
 
 // Where some floor lies.
 pub data Bounds {
-  // The position of its first cell in reading order.
-  first_cell: Size,
+  // Its first cell in reading order.
+  first_cell: Position,
   // The outermost cells on the other three sides.
   left: u32,
   right: u32,
@@ -184,7 +185,7 @@ pub simd fn Strip.remove(edit self, is_removed: [Bool]) -> Patches {
 }
 
 // The cell has to be floor in this strip.
-pub inline fn Strip.part_at(self, word: Size, cell: u32) -> Id { @part_of[@piece_at(word, cell)] }
+pub inline fn Strip.part_at(self, word: Size, mask: u32) -> Id { @part_of[@piece_at(word, mask)] }
 
 // Returns a block's cells that are in the parts that is_wanted picks.
 pub inline fn Strip.cells_where(self, block: Size, is_wanted: fn(Id) -> Bool) -> Block {
@@ -240,7 +241,7 @@ inline fn Strip.bounds_of(self, block: Size, cells: Block) -> Bounds {
   (x, y) = blocks.first_cell(cells)
   (xs, ys) = (columns(cells), blocks.rows(cells))
   Bounds {
-    first_cell: boards.position_of(corner.x + x, corner.y + y),
+    first_cell: Position.at(corner.x + x, corner.y + y),
     left: u32(corner.x + xs.trailing_zeros()),
     right: u32(corner.x + xs.bit_width() - 1),
     bottom: u32(corner.y + ys.bit_width() - 1),
@@ -305,9 +306,9 @@ inline fn Strip.join_forward(edit self, piece: Id, block: Size, cells: Block, fl
 
 // Returns no_piece for a cell in another strip. It does that too for a cell that's yet to be added,
 // whose own piece will do the joining.
-inline fn Strip.piece_at(self, word: Size, cell: u32) -> Id {
+inline fn Strip.piece_at(self, word: Size, mask: u32) -> Id {
   var piece = @first_in_block[word / 16 - @list_base]
-  while piece != no_piece and @cells[piece][word % 16] & cell == 0 {
+  while piece != no_piece and @cells[piece][word % 16] & mask == 0 {
     decreases piece
 
     piece = @pieces[piece].next_in_block
@@ -356,7 +357,7 @@ fn Strip.number_parts(edit self) {
   }
 
   @parts.truncate(count)
-  @parts.sort_by_int(part => part.bounds.first_cell)
+  @parts.sort_by_int(part => Int(part.bounds.first_cell))
   @label_pieces()
 }
 

@@ -1,6 +1,6 @@
 // Collects a round's routes, and widens them into passages.
 import ./blocks { Patches, block_at, columns, difference, has_cells, in_rows, no_cells, union }
-import ./boards { Layout }
+import ./boards { Bit, Layout, PackedBit }
 
 pub type Passages {
   across: Size,
@@ -23,11 +23,11 @@ pub fn Passages.new(layout: Layout) -> Passages {
 
 pub inline fn Passages.blocks(self) -> [Size] { @used.blocks() }
 
-// Each cell is given as 32 times its word, plus its bit.
-pub fn Passages.add_route(edit self, route: [Size]) {
+pub fn Passages.add_route(edit self, route: [PackedBit]) {
   for cell in route {
-    @cells[cell / 32] |= u32(1) << (cell % 32)
-    @used.add_if(true, cell / (32 * 16))
+    Bit { word, mask } = cell.unpacked()
+    @cells[word] |= mask
+    @used.add_if(true, word / 16)
   }
 }
 

@@ -3,9 +3,9 @@
 // It takes the same steps as search.stet, but over a whole window that's centered on the chamber.
 // With nothing to look up or allocate, that's quicker, even though it moves many empty words. It
 // gives up if the front gets to the window's edge.
-import ./boards
+import ./boards { PackedBit }
 import ./chambers { Extent }
-import ./points { Point }
+import ./points { Point, Position }
 import ./search { Arrival, Ground, hard_delay }
 
 // A window has a u64 for each column, in vectors of 8.
@@ -35,7 +35,7 @@ pub simd fn Shortcut.route(
   ground: Ground,
   first: Point,
   extent: Extent,
-  edit rock: List<Size>,
+  edit rock: List<PackedBit>,
 ) -> Arrival? {
   if extent.right - extent.left >= width - 2 * least_margin { return none }
   if extent.bottom - extent.top >= height - 2 * least_margin { return none }
@@ -63,10 +63,10 @@ pub simd fn Shortcut.route(
   if not (0 < end_x < width - 1 and 0 < end_y < height - 1) { return none }
   trace_back(@history, hard_columns, end_x, end_y, steps, (x, y) => {
     row = top % 32 + y
-    rock.push((first_word + (row >> 5) * stride + x) * 32 + (row & 31))
+    rock.push(PackedBit.at(first_word + (row >> 5) * stride + x, row & 31))
   })
 
-  Arrival { steps, position: boards.position_of(left + end_x, top + end_y) }
+  Arrival { steps, position: Position.at(left + end_x, top + end_y) }
 }
 
 // Takes steps until they reach other floor or the window's edge, and returns how many that took

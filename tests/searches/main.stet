@@ -4,7 +4,7 @@
 // A shortcut's slip seldom changes a whole cave, since it takes a tie or a route of just the wrong
 // length. So these scenes have few chambers, often only one kind of rock, and any reach.
 import random { Rng }
-import ../../boards { Layout }
+import ../../boards { Bit, Layout, PackedBit }
 import ../../chambers { Chambers, Id }
 import ../../finder { Finder }
 import ../../points { Point }
@@ -34,8 +34,8 @@ fn Scene.paint(edit self, left: Int, top: Int, width: Int, height: Int, kind: Ce
 fn Scene.board(self, layout: Layout, is_set: fn(Cell) -> Bool) -> List<u32> {
   var board = layout.empty_board()
   for cell, kind in @cells {
-    patch = layout.patch_at(@point(cell))
-    if is_set(kind) { board[patch.word] |= patch.cells }
+    bit = layout.bit_of(@point(cell))
+    if is_set(kind) { board[bit.word] |= bit.mask }
   }
 
   board
@@ -138,14 +138,15 @@ fn Scene.trace_back(self, reached_in: [Int?], end: Int, steps: Int) -> Route {
 }
 
 // Takes the rock out of its list, which is left empty for the next search.
-fn as_route(layout: Layout, arrival: Arrival?, edit rock: List<Size>) -> Route? {
+fn as_route(layout: Layout, arrival: Arrival?, edit rock: List<PackedBit>) -> Route? {
   points = replace(edit rock, []).map(cell => {
-    corner = layout.corner_of(cell / 32 / 16)
-    Point { x: corner.x + cell / 32 % 16, y: corner.y + cell % 32 }
+    Bit { word, mask } = cell.unpacked()
+    corner = layout.corner_of(word / 16)
+    Point { x: corner.x + word % 16, y: corner.y + mask.trailing_zeros() }
   })
 
   Arrival { steps, position } = try arrival
-  Route { steps, end: boards.point_at(position), rock: points }
+  Route { steps, end: position.point(), rock: points }
 }
 
 data Mismatch { way: Text, first_cell: Point }
@@ -162,7 +163,9 @@ fn compare(scene: Scene, edit rng: Rng, edit tally: Tally) fails Mismatch {
   is_floor_hard = rng.chance(0.5)
   hard = scene.board(layout, kind => kind is :hard or (kind is :floor and is_floor_hard))
   chambers = Chambers.of(layout, floor)
-  var finders = List.filled_by(3, _ => Finder(layout)), shortcut = Shortcut(), rock = List<Size>()
+  var finders = List.filled_by(3, _ => Finder(layout))
+  var shortcut = Shortcut()
+  var rock = List<PackedBit>()
   for number in 0..chambers.count() {
     (chamber, first_cell) = (Id(number), chambers.first_point(Id(number)))
     expected = scene.quickest_route(first_cell.y * scene.width + first_cell.x)
