@@ -1,13 +1,13 @@
 // Keeps track of the chambers as the floor changes. A chamber is all the floor that can be reached
 // from one cell by steps up, down, left and right.
 //
-// The strips do most of the work, side by side. What's left is to join their parts across the
+// The strips do most of the work, side by side. What's left is to join their fragments across the
 // seams.
 import parallel
 import ./blocks { Block, Patches }
 import ./boards { Layout }
 import ./points { Point }
-import ./strips { Bounds, Part, Strip, Tally }
+import ./strips { Bounds, Fragment, Strip, Tally }
 
 // The chambers are numbered in the reading order of their first cells, afresh after each change.
 pub type Id = strips.Id
@@ -24,9 +24,9 @@ pub type Chambers {
   strips: List<Strip>,
   // The number of blocks in each strip but the last.
   strip_size: Size,
-  // The parts of all the strips are numbered in one sequence, in which each strip's start here.
-  first_parts: List<Size> = [],
-  chamber_of_part: List<Id> = [],
+  // The fragments of all the strips are numbered in one sequence, in which each strip's start here.
+  first_fragments: List<Size> = [],
+  chamber_of_fragment: List<Id> = [],
   bounds: List<Bounds> = [],
 }
 
@@ -38,7 +38,7 @@ pub fn Chambers.of(layout: Layout, floor: [u32]) -> Chambers {
   })
 
   var chambers = Chambers { layout, strips: all_strips, strip_size }
-  chambers.join_parts()
+  chambers.join_fragments()
   chambers
 }
 
@@ -46,16 +46,16 @@ pub fn Chambers.of(layout: Layout, floor: [u32]) -> Chambers {
 // already, and in exactly the blocks that are listed.
 pub fn Chambers.add(edit self, dug_blocks: [Size], dug: [u32], floor: [u32]) {
   @strips.parallel_each((_, edit strip) => strip.add(dug_blocks, dug, floor))
-  @join_parts()
+  @join_fragments()
 }
 
 // Counts each chamber's cells, and those of them that are locked. This is only right before any
 // digging.
 pub fn Chambers.tally(self, locked: [u32]) -> List<Tally> {
   var tallies = List.filled(@count(), Tally {})
-  for n, parts in parallel.map(@strips, strip => strip.tally(locked)) {
-    for part, tally in parts {
-      edit total = tallies[@chamber_of_part[@first_parts[n] + part]]
+  for n, fragments in parallel.map(@strips, strip => strip.tally(locked)) {
+    for fragment, tally in fragments {
+      edit total = tallies[@chamber_of_fragment[@first_fragments[n] + fragment]]
       total.cells += tally.cells
       total.locked_cells += tally.locked_cells
     }
@@ -66,12 +66,12 @@ pub fn Chambers.tally(self, locked: [u32]) -> List<Tally> {
 
 // Forgets some chambers, and returns their cells. This too has to come before any digging.
 pub fn Chambers.remove(edit self, is_removed: [Bool]) -> List<Patches> {
-  is_part_removed = @chamber_of_part.map(chamber => is_removed[chamber])
+  is_fragment_removed = @chamber_of_fragment.map(chamber => is_removed[chamber])
   var removed = List.filled(@strips.size, Patches())
-  first_parts = @first_parts[..]
+  first_fragments = @first_fragments[..]
   edit all_strips = @strips[..]
   parallel.each_index(all_strips.size, n => {
-    removed[n] = all_strips[n].remove(is_part_removed[first_parts[n]..])
+    removed[n] = all_strips[n].remove(is_fragment_removed[first_fragments[n]..])
   })
 
   var new_ids = List.filled(@count(), Id(0)), count: Size = 0
@@ -82,9 +82,9 @@ pub fn Chambers.remove(edit self, is_removed: [Bool]) -> List<Patches> {
   }
 
   @bounds.truncate(count)
-  @chamber_of_part.retain(chamber => not is_removed[chamber])
-  for edit chamber in @chamber_of_part { chamber = new_ids[chamber] }
-  _ = @number_parts()
+  @chamber_of_fragment.retain(chamber => not is_removed[chamber])
+  for edit chamber in @chamber_of_fragment { chamber = new_ids[chamber] }
+  _ = @number_fragments()
   removed
 }
 
@@ -103,14 +103,14 @@ pub inline fn Chambers.extent_of(self, chamber: Id) -> Extent {
 pub fn Chambers.chamber_at(self, point: Point) -> Id {
   bit = @layout.bit_of(point)
   n = @strip_at(bit.word / 16)
-  @chamber_of_part[@first_parts[n] + @strips[n].part_at(bit.word, bit.mask)]
+  @chamber_of_fragment[@first_fragments[n] + @strips[n].fragment_at(bit.word, bit.mask)]
 }
 
 // Returns a chamber's cells in a block.
 pub inline fn Chambers.cells_of(self, chamber: Id, block: Size) -> Block {
   n = @strip_at(block)
-  chamber_of_part = @chamber_of_part[@first_parts[n]..]
-  @strips[n].cells_where(block, part => chamber_of_part[part] == chamber)
+  chamber_of_fragment = @chamber_of_fragment[@first_fragments[n]..]
+  @strips[n].cells_where(block, fragment => chamber_of_fragment[fragment] == chamber)
 }
 
 // Lowers least and raises greatest, for each block, until they cover the chambers that are in it.
@@ -121,10 +121,11 @@ pub fn Chambers.find_ranges(self, edit least: [Id], edit greatest: [Id]) {
   parallel.each_index(@strips.size, n => {
     edit lows = all_least.chunk_up_to(n, size)
     edit highs = all_greatest.chunk_up_to(n, size)
-    (chamber_of_part, first_block) = (@chamber_of_part[@first_parts[n]..], @strips[n].first_block)
-    @strips[n].each_piece((part, block) => {
-      lows[block - first_block] = min(lows[block - first_block], chamber_of_part[part])
-      highs[block - first_block] = max(highs[block - first_block], chamber_of_part[part])
+    (chamber_of_fragment, first_block) =
+      (@chamber_of_fragment[@first_fragments[n]..], @strips[n].first_block)
+    @strips[n].each_piece((fragment, block) => {
+      lows[block - first_block] = min(lows[block - first_block], chamber_of_fragment[fragment])
+      highs[block - first_block] = max(highs[block - first_block], chamber_of_fragment[fragment])
     })
   })
 }
@@ -133,57 +134,58 @@ inline fn Chambers.strip_at(self, block: Size) -> Size {
   if @strips.size == 1 { 0 } else { (block - @strips[0].first_block) / @strip_size }
 }
 
-// Returns how many parts there are.
-fn Chambers.number_parts(edit self) -> Size {
+// Returns how many fragments there are.
+fn Chambers.number_fragments(edit self) -> Size {
   var count: Size = 0
-  @first_parts = @strips.map(strip => replace(edit count, count + strip.parts.size))
+  @first_fragments = @strips.map(strip => replace(edit count, count + strip.fragments.size))
   count
 }
 
-// The parts are in reading order, so a chamber's earliest part has its first cell.
-fn Chambers.join_parts(edit self) {
+// The fragments are in reading order, so a chamber's earliest fragment has its first cell.
+fn Chambers.join_fragments(edit self) {
   claim terminates
 
-  var parents = List.filled_by(@number_parts(), part => Id(part))
+  var parents = List.filled_by(@number_fragments(), fragment => Id(fragment))
   for n in 1..@strips.size {
-    for crossing, upper_part in @strips[n - 1].parts_going_down {
-      a = root_of(edit parents, @first_parts[n - 1] + upper_part)
-      b = root_of(edit parents, @first_parts[n] + @strips[n].parts_going_up[crossing])
+    for crossing, upper_fragment in @strips[n - 1].fragments_going_down {
+      a = root_of(edit parents, @first_fragments[n - 1] + upper_fragment)
+      b = root_of(edit parents, @first_fragments[n] + @strips[n].fragments_going_up[crossing])
       parents[max(a, b)] = Id(min(a, b))
     }
   }
 
-  // Each part's parent is earlier, so it has been replaced by its chamber by the time it's needed.
+  // Each fragment's parent is earlier, so it has been replaced by its chamber by the time it's
+  // needed.
   @bounds.clear()
   @bounds.reserve_exact(parents.size)
   for n, strip in @strips {
-    for index, Part { bounds, .. } in strip.parts {
-      part = @first_parts[n] + index
-      if parents[part] == part {
-        parents[part] = Id(@bounds.size)
+    for index, Fragment { bounds, .. } in strip.fragments {
+      fragment = @first_fragments[n] + index
+      if parents[fragment] == fragment {
+        parents[fragment] = Id(@bounds.size)
         @bounds.push(bounds)
       } else {
-        chamber = parents[parents[part]]
-        parents[part] = chamber
+        chamber = parents[parents[fragment]]
+        parents[fragment] = chamber
         @bounds[chamber] = @bounds[chamber].including(bounds)
       }
     }
   }
 
-  @chamber_of_part = parents
+  @chamber_of_fragment = parents
 }
 
 fn root_of(edit parents: [Id], start: Size) -> Size {
-  proved require every part, parent in parents { parent <= part }
-  claim every part, parent in parents { parent <= part }
+  proved require every fragment, parent in parents { parent <= fragment }
+  claim every fragment, parent in parents { parent <= fragment }
 
-  var part = start
-  while parents[part] != part {
-    decreases part
+  var fragment = start
+  while parents[fragment] != fragment {
+    decreases fragment
 
-    parents[part] = parents[parents[part]]
-    part = parents[part]
+    parents[fragment] = parents[parents[fragment]]
+    fragment = parents[fragment]
   }
 
-  part
+  fragment
 }

@@ -23,8 +23,8 @@ pub fn Rule.parse(text: Str) -> Rule fails InvalidRule {
   Rule { birth, survival }
 }
 
-fn parse_counts(part: Str, letter: Str) -> Counts? {
-  digits = try part.strip_prefix(letter)
+fn parse_counts(half: Str, letter: Str) -> Counts? {
+  digits = try half.strip_prefix(letter)
   var counts: u16 = 0
   for digit in digits.bytes {
     if digit is not '0'..='8' { return none }

@@ -3,7 +3,7 @@
 //
 // The floor is held as pieces, each within one block, and pieces that touch are joined in a
 // union-find forest. So a cell is only flooded once, however many rounds of digging follow. Each
-// tree is a part, which is all that's connected without leaving the strip.
+// tree is a fragment, which is all that's connected without leaving the strip.
 import ./blocks {
   Block, Patches, block_at, bottom_row, columns, has_cells, in_rows, no_cells, top_row,
 }
@@ -11,7 +11,8 @@ import ./boards { Layout }
 import ./pieces
 import ./points { Position }
 
-// The number of a piece, a part or a chamber. It would take over 400 GB of pieces to use these up.
+// The number of a piece, a fragment or a chamber. It would take over 400 GB of pieces to use these
+// up.
 pub type Id = u32
 
 // This piece has no cells, and ends each block's list.
@@ -41,8 +42,8 @@ pub inline fn Bounds.including(self, other: Bounds) -> Bounds {
   }
 }
 
-// While cells are being added, a part may have several of these, each with any piece of it.
-pub data Part { piece: Id, bounds: Bounds }
+// While cells are being added, a fragment may have several of these, each with any piece of it.
+pub data Fragment { piece: Id, bounds: Bounds }
 
 pub data Tally { cells: Int = 0, locked_cells: Int = 0 }
 
@@ -57,14 +58,15 @@ pub type Strip {
   // These four have an item for each piece.
   pieces: List<Piece> = [Piece { block: 0, next_in_block: no_piece }],
   cells: List<Block> = [no_cells],
-  // An earlier piece of the same part, or else the piece itself, which is then the part's root.
+  // An earlier piece of the same fragment, or else the piece itself, which is then the fragment's
+  // root.
   parents: List<Id> = [no_piece],
-  part_of: List<Id> = [],
-  // The parts are numbered in the reading order of their first cells.
-  pub readonly parts: List<Part> = [],
-  // The part at each place where floor crosses the strip's top or bottom, from left to right.
-  pub readonly parts_going_up: List<Id> = [],
-  pub readonly parts_going_down: List<Id> = [],
+  fragment_of: List<Id> = [],
+  // The fragments are numbered in the reading order of their first cells.
+  pub readonly fragments: List<Fragment> = [],
+  // The fragment at each place where floor crosses the strip's top or bottom, from left to right.
+  pub readonly fragments_going_up: List<Id> = [],
+  pub readonly fragments_going_down: List<Id> = [],
 }
   // Every link leads to an earlier piece, so there are no cycles.
   claim every piece, parent in @parents { parent <= piece }
@@ -97,7 +99,7 @@ pub simd fn Strip.of(layout: Layout, floor: [u32], first_block: Size, end_block:
     first_new = strip.pieces.size
     pieces.split(edit patches, (block, cells) => {
       piece = strip.add_piece(block, cells)
-      strip.parts.push(Part { piece, bounds: strip.bounds_of(block, cells) })
+      strip.fragments.push(Fragment { piece, bounds: strip.bounds_of(block, cells) })
     })
 
     for piece in first_new..strip.pieces.size {
@@ -105,16 +107,16 @@ pub simd fn Strip.of(layout: Layout, floor: [u32], first_block: Size, end_block:
     }
   }
 
-  strip.number_parts()
+  strip.number_fragments()
   strip.list_crossings(floor)
   strip
 }
 
-// Adds the strip's share of the cells that were dug, and joins the parts that they touch. They have
-// to be in floor already, and in exactly the blocks that are listed.
+// Adds the strip's share of the cells that were dug, and joins the fragments that they touch. They
+// have to be in floor already, and in exactly the blocks that are listed.
 pub simd fn Strip.add(edit self, dug_blocks: [Size], dug: [u32], floor: [u32]) {
   own_blocks = dug_blocks.filter(block => (@first_block <= block) & (block < @end_block))
-  @parts.reserve_exact(2 * own_blocks.size)
+  @fragments.reserve_exact(2 * own_blocks.size)
   var patches = Patches()
   patches.reserve(blocks_at_once + 1)
   for batch in own_blocks.chunks(blocks_at_once) {
@@ -122,25 +124,25 @@ pub simd fn Strip.add(edit self, dug_blocks: [Size], dug: [u32], floor: [u32]) {
     @prefetch(batch)
     pieces.split(edit patches, (block, cells) => {
       piece = @merge_into_block(block, cells)
-      @parts.push(Part { piece, bounds: @bounds_of(block, cells) })
+      @fragments.push(Fragment { piece, bounds: @bounds_of(block, cells) })
       @join_back(piece, block, cells, floor)
       @join_forward(piece, block, cells, floor)
     })
   }
 
-  if not own_blocks.is_empty() { @number_parts() }
+  if not own_blocks.is_empty() { @number_fragments() }
   @list_crossings(floor)
 }
 
-// Counts each part's cells, and those of them that are locked. This is only right before any
+// Counts each fragment's cells, and those of them that are locked. This is only right before any
 // digging.
 pub simd fn Strip.tally(self, locked: [u32]) -> List<Tally> {
   claim terminates
 
-  var tallies = List.filled(@parts.size, Tally {})
+  var tallies = List.filled(@fragments.size, Tally {})
   for piece in 1..@pieces.size {
     cells = @cells[piece]
-    edit tally = tallies[@part_of[piece]]
+    edit tally = tallies[@fragment_of[piece]]
     tally.cells += blocks.cell_count(cells)
     locked_cells = blocks.intersection(cells, block_at(locked, @pieces[piece].block))
     if has_cells(locked_cells) { tally.locked_cells += blocks.cell_count(locked_cells) }
@@ -149,8 +151,8 @@ pub simd fn Strip.tally(self, locked: [u32]) -> List<Tally> {
   tallies
 }
 
-// Forgets some parts, and returns their pieces. This too has to come before any digging. It leaves
-// the lists of crossings out of date until the next call of add.
+// Forgets some fragments, and returns their pieces. This too has to come before any digging. It
+// leaves the lists of crossings out of date until the next call of add.
 pub simd fn Strip.remove(edit self, is_removed: [Bool]) -> Patches {
   claim terminates
 
@@ -161,7 +163,7 @@ pub simd fn Strip.remove(edit self, is_removed: [Bool]) -> Patches {
     invariant every first in @first_in_block { first < count }
 
     (block, cells) = (@pieces[piece].block, @cells[piece])
-    if is_removed[@part_of[piece]] {
+    if is_removed[@fragment_of[piece]] {
       removed.push(block, cells)
       continue
     }
@@ -177,33 +179,35 @@ pub simd fn Strip.remove(edit self, is_removed: [Bool]) -> Patches {
   @pieces.truncate(count)
   @cells.truncate(count)
   @parents.truncate(count)
-  for edit part in @parts { part.piece = new_ids[part.piece] }
-  @parts.retain(part => part.piece != no_piece)
-  @parts.shrink_to_fit()
+  for edit fragment in @fragments { fragment.piece = new_ids[fragment.piece] }
+  @fragments.retain(fragment => fragment.piece != no_piece)
+  @fragments.shrink_to_fit()
   @label_pieces()
   removed
 }
 
 // The cell has to be floor in this strip.
-pub inline fn Strip.part_at(self, word: Size, mask: u32) -> Id { @part_of[@piece_at(word, mask)] }
+pub inline fn Strip.fragment_at(self, word: Size, mask: u32) -> Id {
+  @fragment_of[@piece_at(word, mask)]
+}
 
-// Returns a block's cells that are in the parts that is_wanted picks.
+// Returns a block's cells that are in the fragments that is_wanted picks.
 pub inline fn Strip.cells_where(self, block: Size, is_wanted: fn(Id) -> Bool) -> Block {
   var cells = no_cells, piece = @first_in_block[block - @list_base]
   while piece != no_piece {
     decreases piece
 
     // This reads the empty piece in place of an unwanted one, to save a branch.
-    cells = blocks.union(cells, @cells[piece * Id(Int(is_wanted(@part_of[piece])))])
+    cells = blocks.union(cells, @cells[piece * Id(Int(is_wanted(@fragment_of[piece])))])
     piece = @pieces[piece].next_in_block
   }
 
   cells
 }
 
-// Calls visit with the part and the block of every piece.
+// Calls visit with the fragment and the block of every piece.
 pub inline fn Strip.each_piece(self, visit: fn(Id, Size)) {
-  for piece in 1..@pieces.size { visit(@part_of[piece], @pieces[piece].block) }
+  for piece in 1..@pieces.size { visit(@fragment_of[piece], @pieces[piece].block) }
 }
 
 // Starts to load the first few pieces of some blocks. Going down one block's list at a time would
@@ -224,7 +228,7 @@ fn Strip.reserve(edit self, count: Size) {
   @pieces.reserve_exact(count)
   @cells.reserve_exact(count)
   @parents.reserve_exact(count)
-  @parts.reserve_exact(count)
+  @fragments.reserve_exact(count)
 }
 
 inline fn Strip.add_piece(edit self, block: Size, cells: Block) -> Id {
@@ -336,51 +340,51 @@ inline fn Strip.root_of(edit self, start: Id) -> Id {
   piece
 }
 
-// Combines the items of parts that have been joined, and puts them in order.
-fn Strip.number_parts(edit self) {
+// Combines the items of fragments that have been joined, and puts them in order.
+fn Strip.number_fragments(edit self) {
   edit parents = @parents[..]
   for piece in 0..parents.size { parents[piece] = parents[parents[piece]] }
 
-  // Until the pieces are labeled, part_of says where each root's item is, if it has one yet.
-  @part_of.clear()
-  @part_of.grow_to(parents.size, Id.max_value())
-  edit places = @part_of[..]
-  edit parts = @parts[..]
+  // Until the pieces are labeled, fragment_of says where each root's item is, if it has one yet.
+  @fragment_of.clear()
+  @fragment_of.grow_to(parents.size, Id.max_value())
+  edit places = @fragment_of[..]
+  edit fragments = @fragments[..]
   var count: Size = 0
-  for index in 0..parts.size {
-    (root, bounds) = (parents[parts[index].piece], parts[index].bounds)
+  for index in 0..fragments.size {
+    (root, bounds) = (parents[fragments[index].piece], fragments[index].bounds)
     place = min(places[root], Id(count))
     places[root] = place
-    parts[count].bounds = bounds
-    parts[place] = Part { piece: root, bounds: parts[place].bounds.including(bounds) }
+    fragments[count].bounds = bounds
+    fragments[place] = Fragment { piece: root, bounds: fragments[place].bounds.including(bounds) }
     count += Int(place == count)
   }
 
-  @parts.truncate(count)
-  @parts.sort_by_int(part => Int(part.bounds.first_cell))
+  @fragments.truncate(count)
+  @fragments.sort_by_int(fragment => Int(fragment.bounds.first_cell))
   @label_pieces()
 }
 
-// Each piece's parent has to be its root, and so does each part's piece.
+// Each piece's parent has to be its root, and so does each fragment's piece.
 fn Strip.label_pieces(edit self) {
-  edit part_of = @part_of[..]
-  part_of[no_piece] = 0
-  for number, part in @parts { part_of[part.piece] = Id(number) }
-  for piece, root in @parents { part_of[piece] = part_of[root] }
+  edit fragment_of = @fragment_of[..]
+  fragment_of[no_piece] = 0
+  for number, fragment in @fragments { fragment_of[fragment.piece] = Id(number) }
+  for piece, root in @parents { fragment_of[piece] = fragment_of[root] }
 }
 
 simd fn Strip.list_crossings(edit self, floor: [u32]) {
   across = @layout.stride() / 16
-  @parts_going_up.clear()
-  @parts_going_down.clear()
+  @fragments_going_up.clear()
+  @fragments_going_down.clear()
   for column in 0..across {
     (top, bottom) = (@first_block + column, @end_block - across + column)
     each_run(
       crossings_over(floor, top, across),
-      x => @parts_going_up.push(@part_at(top * 16 + x, top_row)),
+      x => @fragments_going_up.push(@fragment_at(top * 16 + x, top_row)),
     )
     each_run(crossings_over(floor, bottom + across, across), x => {
-      @parts_going_down.push(@part_at(bottom * 16 + x, bottom_row))
+      @fragments_going_down.push(@fragment_at(bottom * 16 + x, bottom_row))
     })
   }
 }
@@ -392,7 +396,7 @@ inline fn crossings_over(floor: [u32], block: Size, across: Size) -> u32 {
 }
 
 // Calls visit with the lowest bit of each run of set bits. Cells that are side by side belong to
-// one part, so it's enough to look up one of them.
+// one fragment, so it's enough to look up one of them.
 inline fn each_run(bits: u32, visit: fn(Size)) {
   var starts = bits & ~(bits <<% 1)
   while starts != 0 {

@@ -18,7 +18,7 @@ import ./points { Point }
 // This is even, so that each leg starts from the same color.
 const leg_steps = 8
 
-// From these parts of a square, a leg can get into the next one.
+// From these edges of a square, a leg can get into the next one.
 const top_rows: u32 = (1 << leg_steps) - 1
 const bottom_rows: u32 = top_rows << (32 - leg_steps)
 const left_words: u32 = (1 << (leg_steps / 2)) - 1
@@ -178,7 +178,7 @@ inline fn Walk.step(edit self, nearby: [Size], from: Color, distance: ProofOnly<
   var all_reached = no_cells
   for index, at in nearby {
     invariant every other in 0..squares.size {
-      if is_listed(nearby[..index], other) {
+      if has_square(nearby[..index], other) {
         is_stepped(before.maze, other, distance, before.squares[other], squares[other])
       } else {
         squares[other] == before.squares[other]
@@ -192,7 +192,7 @@ inline fn Walk.step(edit self, nearby: [Size], from: Color, distance: ProofOnly<
     invariant is_empty(all_reached)
       == every k in 0..index { is_empty(squares[nearby[k]].front[to]) }
 
-    prove not is_listed(nearby[..index], at)
+    prove not has_square(nearby[..index], at)
     reached = blocks.intersection(
       beside_front(squares, at, across, from, left_rows),
       squares[at].unreached[to],

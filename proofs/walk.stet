@@ -147,7 +147,7 @@ spec fn Walk.has_reached(self, steps: Int) -> Bool {
 spec fn Walk.lists_front(self, steps: Int, nearby: [Size]) -> Bool {
   color = steps.floor_mod(2)
   every at in 0..@squares.size {
-    if is_listed(nearby, at) {
+    if has_square(nearby, at) {
       is_front(@maze, at, color, @squares[at].front[color], steps)
     } else {
       is_empty(@squares[at].front[0])
@@ -187,7 +187,7 @@ spec fn are_distinct(squares: [Size]) -> Bool {
 spec fn covers(maze: Maze, squares: [Size], steps: Int) -> Bool {
   every y in 0..maze.layout.height {
     every x in 0..maze.layout.width {
-      if maze.is_at(x, y, steps) { is_listed(squares, square_of(maze, x, y)) }
+      if maze.is_at(x, y, steps) { has_square(squares, square_of(maze, x, y)) }
     }
   }
 }
@@ -310,9 +310,9 @@ proof fn reaches_cell(walk: Walk, steps: Int, at: Int, from: Color, pair: Int, r
   spec x = x_of(maze, at, 1 - from, pair, row)
   spec y = y_of(maze, at, row)
   spec is_unreached = has_cell(walk.squares[at].unreached[1 - from], pair, row)
-  spec is_beside =
+  spec is_by_front =
     is_beside_front(walk.squares, at, walk.across, from, walk.left_rows[1 - from], pair, row)
-  claim (is_unreached and is_beside) == maze.is_at(x, y, steps + 1)
+  claim (is_unreached and is_by_front) == maze.is_at(x, y, steps + 1)
 
   bit_means(walk, steps, at, 1 - from, pair, row, x, y)
   if is_unreached {
@@ -388,7 +388,7 @@ spec fn is_missed(maze: Maze, at: Int, color: Int, steps: Int) -> Bool {
 proof fn step_misses(maze: Maze, nearby: [Size], at: Int, color: Int, steps: Int) {
   require 0 <= color < 2,
     covers(maze, nearby, steps + 1),
-    color == steps.floor_mod(2) or not is_listed(nearby, at)
+    color == steps.floor_mod(2) or not has_square(nearby, at)
   claim is_missed(maze, at, color, steps + 1)
 
   prove every pair in 0..16 {
@@ -465,7 +465,7 @@ proof fn square_keeps_up(
   after: Square,
 ) {
   require is_up_to_date(maze, at, before, steps), covers(maze, nearby, steps + 1)
-  require if is_listed(nearby, at) {
+  require if has_square(nearby, at) {
     is_stepped(maze, at, steps, before, after)
   } else {
     after == before
@@ -478,7 +478,7 @@ proof fn square_keeps_up(
     is_beyond(maze, at, color, after.unreached[color], steps + 1)
       and has_front(maze, at, color, after.front[color], steps + 1)
   } by {
-    if color == steps.floor_mod(2) or not is_listed(nearby, at) {
+    if color == steps.floor_mod(2) or not has_square(nearby, at) {
       step_misses(maze, nearby, at, color, steps)
       missed_block_stays(maze, at, color, before.unreached[color], before.front[color], steps)
     }
@@ -494,7 +494,7 @@ proof fn step_is_taken(before: Walk, after: Walk, nearby: [Size], steps: Int) {
   require before.has_taken(steps, nearby), covers(before.maze, nearby, steps + 1)
   require after.maze == before.maze, after.is_laid_out(), are_inner(before.maze, nearby)
   require every at in 0..after.squares.size {
-    if is_listed(nearby, at) {
+    if has_square(nearby, at) {
       is_stepped(before.maze, at, steps, before.squares[at], after.squares[at])
     } else {
       after.squares[at] == before.squares[at]
@@ -634,13 +634,13 @@ proof fn ending_is_final(walk: Walk, steps: Int, nearby: [Size]) {
 
 spec fn Nearby.listed(self) -> [Size] { @list[..min(@size, @list.size)] }
 
-spec fn is_listed(squares: [Size], at: Int) -> Bool {
+spec fn has_square(squares: [Size], at: Int) -> Bool {
   any square in squares { square == at }
 }
 
 // Whether a square is listed, or could be.
 spec fn is_known(listed: [Size], is_candidate: [u8], at: Int) -> Bool {
-  is_listed(listed, at) or (0 <= at < is_candidate.size and is_candidate[at] == 1)
+  has_square(listed, at) or (0 <= at < is_candidate.size and is_candidate[at] == 1)
 }
 
 spec fn is_suited(walk: Walk, listed: [Size], is_candidate: [u8]) -> Bool {
@@ -682,9 +682,9 @@ spec fn is_front_of(
     and (every at in kept { at < walk.squares.size })
     and every at in 0..walk.squares.size {
       square = walk.squares[at]
-      is_listed(kept, at) == (is_listed(before, at) and not is_empty(square.front[0]))
+      has_square(kept, at) == (has_square(before, at) and not is_empty(square.front[0]))
         and is_candidate[at]
-          == if is_listed(before, at) {
+          == if has_square(before, at) {
             Int(square.has_unreached() and is_empty(square.front[0]))
           } else {
             Int(was_candidate[at])
@@ -779,12 +779,12 @@ proof fn leg_is_covered(
   claim every later in steps..=steps + leg_steps { covers(walk.maze, listed, later) }
 
   maze = walk.maze
-  prove every at in kept { is_listed(listed, at) }
+  prove every at in kept { has_square(listed, at) }
 
   prove every later in steps..=steps + leg_steps {
     every y in 0..maze.layout.height {
       every x in 0..maze.layout.width {
-        if maze.is_at(x, y, later) { is_listed(listed, square_of(maze, x, y)) }
+        if maze.is_at(x, y, later) { has_square(listed, square_of(maze, x, y)) }
       }
     }
   } by {
@@ -805,13 +805,13 @@ proof fn cell_is_covered(
   require steps % 2 == 0, walk.has_reached(steps), is_suited(walk, listed, is_candidate)
   require every at in 0..walk.squares.size {
     if not is_empty(walk.squares[at].front[0]) {
-      is_listed(listed, at)
+      has_square(listed, at)
         and is_surrounded(walk.squares[at].front[0], at, walk.across, is_candidate)
     }
   }
 
   require steps <= later <= steps + leg_steps, walk.maze.is_at(x, y, later)
-  claim is_listed(listed, square_of(walk.maze, x, y))
+  claim has_square(listed, square_of(walk.maze, x, y))
 
   maze = walk.maze
   paths.earlier_is_near(maze, x, y, later, later - steps)
