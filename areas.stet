@@ -4,9 +4,9 @@
 // that there would be if the doors were locked rock, and the digging is done on a copy where they
 // are.
 import ./chambers { Chambers, Id }
+import ./digging
 import ./noise { Noise }
 import ./parts { Parts }
-import ./passages
 import ./points { Point }
 import ./strips { Tally }
 import ./terrain { Terrain }
@@ -38,7 +38,7 @@ pub fn connect(
   areas = Parts.of(shut.locks, chambers)
   main_chambers = largest_in_each(areas, chambers.tally(shut.locks.floor))
   main_cells = main_chambers.map(chamber => chambers.first_point(chamber))
-  var starts = passages.connect(edit shut, chambers, main_cells, noise, radius) catch _ {
+  var starts = digging.connect(edit shut, chambers, main_cells, noise, radius) catch _ {
     panic("a search missed a route within an area")
   }
 

@@ -6,11 +6,11 @@ import ./areas { Areas }
 import ./barriers
 import ./boards { Layout }
 import ./chambers { Chambers }
+import ./digging
 import ./ends { Ends }
 import ./locks
 import ./noise { Noise }
 import ./numbering { Numbering }
-import ./passages
 import ./paths { Maze }
 import ./pockets
 import ./points
@@ -240,7 +240,7 @@ fn join_chambers(edit terrain: Terrain, noise: Noise, settings: Settings) -> Are
 
   radius = settings.passage_radius
   if has_doors { return areas.connect(edit terrain, chambers, noise, radius) }
-  _ = passages.connect(edit terrain, chambers, [main_cell], noise, radius) catch no_route {
+  _ = digging.connect(edit terrain, chambers, [main_cell], noise, radius) catch no_route {
     if settings.fill_sealed { panic("a search missed a route within the kept part") }
     fail :cut_off(no_route.from, main_cell)
   }
