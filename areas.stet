@@ -1,13 +1,13 @@
 // Joins the chambers of a design that has doors.
 //
-// Locked rock, the outer wall and doors divide the other cells into areas. So they're the parts
+// Locked rock, the outer wall and doors divide the other cells into areas. So they're the regions
 // that there would be if the doors were locked rock, and the digging is done on a copy where they
 // are.
 import ./chambers { Chambers, Id }
 import ./digging
 import ./noise { Noise }
-import ./parts { Parts }
 import ./points { Point }
+import ./regions { Regions }
 import ./strips { Tally }
 import ./terrain { Terrain }
 
@@ -35,7 +35,7 @@ pub fn connect(
   claim result.has_area_0_for(terrain.locks.entrance)
 
   var shut = terrain.with_doors_shut()
-  areas = Parts.of(shut.locks, chambers)
+  areas = Regions.of(shut.locks, chambers)
   main_chambers = largest_in_each(areas, chambers.tally(shut.locks.floor))
   main_cells = main_chambers.map(chamber => chambers.first_point(chamber))
   var starts = digging.connect(edit shut, chambers, main_cells, noise, radius) catch _ {
@@ -44,16 +44,16 @@ pub fn connect(
 
   terrain.dig(shut.floor)
   largest = areas.largest_of(areas.of_chamber)
-  area_0 = if terrain.locks.entrance is some(at) { areas.part_at(at) } else { largest }
-  starts.sort_by(cell => (areas.part_at(cell) != area_0, cell.y, cell.x))
+  area_0 = if terrain.locks.entrance is some(at) { areas.region_at(at) } else { largest }
+  starts.sort_by(cell => (areas.region_at(cell) != area_0, cell.y, cell.x))
   starts[0] = terrain.locks.entrance else return Areas { starts }
-  number = starts.find_where(cell => areas.part_at(cell) == largest)
+  number = starts.find_where(cell => areas.region_at(cell) == largest)
     else panic("the largest area has floor")
   Areas { starts, largest: number }
 }
 
 // Returns the largest chamber of each area that has any, or its first in a tie.
-fn largest_in_each(areas: Parts, tallies: [Tally]) -> List<Id> {
+fn largest_in_each(areas: Regions, tallies: [Tally]) -> List<Id> {
   var largest = Map<Id, Id>()
   for chamber, area in areas.of_chamber {
     edit so_far = largest.get_or_insert(area, Id(chamber))

@@ -5,12 +5,12 @@
 // every one of those chambers to another, so it at least halves their number.
 import ./chambers { Chambers }
 import ./noise { Noise }
+import ./passages { Passages }
 import ./points { Point }
 import ./routes { NoRoute }
 import ./search { Ground }
 import ./survey { Survey }
 import ./terrain { Terrain }
-import ./widening { Passages }
 
 // A round's routes are seldom longer than the last round's longest, so its survey looks that far.
 // A longer route is still found, by a slower search.

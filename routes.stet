@@ -8,9 +8,9 @@ import parallel
 import ./boards { Layout, PackedBit }
 import ./chambers { Id }
 import ./finder { Finder }
+import ./passages { Passages }
 import ./points { Point }
 import ./search { Arrival, Ground }
-import ./widening { Passages }
 
 // A chamber that spans more blocks than this waits for the last pass, where all threads work on it.
 const huge_area = 512

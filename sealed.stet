@@ -1,10 +1,10 @@
 // Fills the floor that locked rock seals off, or refuses the design for it.
 import ./chambers { Chambers, Id }
 import ./locks { Locks, is_locked_floor }
-import ./parts { Parts }
 import ./pockets
 import ./points { Point }
 import ./problem { Problem }
+import ./regions { Regions }
 import ./rooms { Lock, Room }
 import ./terrain { Terrain }
 
@@ -12,8 +12,8 @@ import ./terrain { Terrain }
 pub fn refuse_any(locks: Locks, chambers: Chambers, main_cell: Point) fails Problem {
   claim if fails problem { problem is :cut_off(_, _) }
 
-  parts = Parts.of(locks, chambers)
-  main_part = parts.part_at(main_cell)
+  parts = Regions.of(locks, chambers)
+  main_part = parts.region_at(main_cell)
   if parts.of_chamber.find_where(part => part != main_part) is some(chamber) {
     fail :cut_off(chambers.first_point(Id(chamber)), main_cell)
   }
@@ -35,7 +35,7 @@ pub fn fill(
       and is_locked_floor(terrain.locks.layout, rooms, terrain.locks.entrance, at.x, at.y)
   }
 
-  parts = Parts.of(terrain.locks, chambers)
+  parts = Regions.of(terrain.locks, chambers)
   var with_floor = copy parts.of_chamber
   if lone_chamber is some(chamber) { _ = with_floor.swap_remove(chamber) }
   kept = parts.largest_of(with_floor)
@@ -51,17 +51,17 @@ pub fn fill(
 }
 
 // The first is in reading order, whatever order the rooms are in.
-fn first_locked_floor_outside(kept: Id, parts: Parts, locks: Locks, rooms: [Room]) -> Point? {
+fn first_locked_floor_outside(kept: Id, parts: Regions, locks: Locks, rooms: [Room]) -> Point? {
   proved require locks.are_just(rooms)
   claim if result is some(at) {
     is_locked_floor(locks.layout, rooms, locks.entrance, at.x, at.y)
   }
 
   var first: Point? = none
-  if locks.entrance is some(at) and parts.part_at(at) != kept { first = at }
+  if locks.entrance is some(at) and parts.region_at(at) != kept { first = at }
   for room in rooms {
     for lock in room.locks {
-      if lock.cell is :rock or parts.part_at(lock.at) == kept { continue }
+      if lock.cell is :rock or parts.region_at(lock.at) == kept { continue }
       at = first_cell_locked_by(lock, locks)
       if first is some(earlier) and (earlier.y, earlier.x) < (at.y, at.x) { continue }
       first = at
