@@ -2,9 +2,10 @@
 // aren't proved, and without this, one that gave up too soon would blame the designer.
 //
 // This only runs once generation has failed, so it goes a cell at a time.
-import ./boards { Layout, is_listed }
-import ./locks { Locks, is_drawn }
-import ./points { Point }
+import ./boards { Layout }
+import ./drawn { is_drawn }
+import ./locks { Locks }
+import ./points { Point, is_listed }
 import ./problem { Problem }
 import ./rooms { Room }
 
@@ -33,7 +34,7 @@ spec fn can_dig(layout: Layout, rooms: [Room], start: Point, x: Int, y: Int, ste
 
 // Panics if the problem is a :cut_off that isn't true.
 pub fn confirm(problem: Problem, locks: Locks, rooms: ProofOnly<List<Room>>) {
-  proved require locks.are_just(rooms)
+  proved require locks.are_finished_for(rooms)
   claim if problem is :cut_off(a, b) { are_cut_off(locks.layout, rooms, a, b) }
 
   if problem is :cut_off(a, b) and not separate(locks, a, b, rooms) {
@@ -43,7 +44,7 @@ pub fn confirm(problem: Problem, locks: Locks, rooms: ProofOnly<List<Room>>) {
 
 // Returns whether the locks cut a off from b.
 fn separate(locks: Locks, a: Point, b: Point, rooms: ProofOnly<List<Room>>) -> Bool {
-  proved require locks.are_just(rooms)
+  proved require locks.are_finished_for(rooms)
   claim terminates
   claim if result { are_cut_off(locks.layout, rooms, a, b) }
 
@@ -158,7 +159,7 @@ proof fn passages_stay_in_reach(
 ) {
   spec layout = locks.layout
 
-  require locks.are_just(rooms), is_flooded(layout, locks.passable, unreached, [])
+  require locks.are_finished_for(rooms), is_flooded(layout, locks.passable, unreached, [])
   require not layout.holds(unreached, start.x, start.y)
 
   claim if can_dig(layout, rooms, start, x, y, steps) {

@@ -3,7 +3,7 @@
 // A word is a u32 that holds a column of 32 cells, with the top one in bit 0. A band is 32 rows of
 // the map, with a word for each x, and a board is a list of words, band by band. So the words to a
 // word's left and right are next to it in memory, and code that goes along a row can be vectorized.
-import ./points { Point }
+import ./points { Point, is_listed }
 import ./settings { Side }
 
 // Where a cell is kept in a board. The mask has just that cell's bit.
@@ -156,10 +156,6 @@ pub spec fn Layout.is_walled(self, board: [u32]) -> Bool {
       if @bit_at(board, x, y) { @is_inside_wall(x, y) }
     }
   }
-}
-
-pub spec fn is_listed(cells: [Point], x: Int, y: Int) -> Bool {
-  any cell in cells { cell.x == x and cell.y == y }
 }
 
 pub spec fn Layout.is_board_of(self, board: [u32], cells: [Point]) -> Bool {

@@ -7,8 +7,8 @@ import ./barriers
 import ./boards { Layout }
 import ./chambers { Chambers }
 import ./digging
+import ./drawn
 import ./ends { Ends }
-import ./locks
 import ./noise { Noise }
 import ./numbering { Numbering }
 import ./paths { Maze }
@@ -97,16 +97,16 @@ pub fn generate(seed: u64, settings: Settings) -> Cave fails Problem {
 
   // The doors are those that were drawn, each once and in reading order, and none is blocked.
   claim if succeeds {
-    locks.is_in_reading_order(result.doors) and every point: Point {
-      result.doors.has(point) == locks.is_drawn(settings.rooms, point.x, point.y, :door)
-        and not locks.is_blocked_door(map, settings.rooms, point.x, point.y)
+    points.is_in_reading_order(result.doors) and every point: Point {
+      result.doors.has(point) == drawn.is_drawn(settings.rooms, point.x, point.y, :door)
+        and not drawn.is_blocked_door(map, settings.rooms, point.x, point.y)
     }
   }
 
   // Every doorstep is floor.
   claim if succeeds {
     every point: Point {
-      if locks.is_doorstep(map, settings.rooms, point.x, point.y) {
+      if drawn.is_doorstep(map, settings.rooms, point.x, point.y) {
         result.is_floor(point.x, point.y)
       }
     }
@@ -146,13 +146,13 @@ pub fn generate(seed: u64, settings: Settings) -> Cave fails Problem {
   // An entrance that was given is never moved, and is only refused where there can't be one.
   claim if succeeds and settings.entrance is some(given) { result.entrance == given }
   claim if fails :bad_entrance(at) {
-    settings.entrance == at and not locks.can_be_entrance(map, settings.rooms, at)
+    settings.entrance == at and not drawn.can_be_entrance(map, settings.rooms, at)
   }
 
   // Rooms are only refused for a fault that they have, at the cell that's named.
   claim if fails problem {
     problem is :bad_entrance(_) | :too_little_floor | :cut_off(_, _)
-      or locks.is_fault_of(problem, map, settings.rooms)
+      or drawn.is_fault_of(problem, map, settings.rooms)
   }
 
   // Two cells are only said to be cut off if no passage could join them.
@@ -161,7 +161,7 @@ pub fn generate(seed: u64, settings: Settings) -> Cave fails Problem {
   // With fill_sealed, the first of them is locked floor, which may be a doorstep or the entrance.
   claim if fails :cut_off(a, _) {
     if settings.fill_sealed {
-      locks.is_locked_floor(map, settings.rooms, settings.entrance, a.x, a.y)
+      drawn.is_locked_floor(map, settings.rooms, settings.entrance, a.x, a.y)
     }
   }
 
@@ -210,14 +210,14 @@ pub fn generate(seed: u64, settings: Settings) -> Cave fails Problem {
 // Fills the pockets, deals with any floor that's sealed off, and digs passages between the rest.
 // Returns the areas, if there are any doors.
 fn join_chambers(edit terrain: Terrain, noise: Noise, settings: Settings) -> Areas? fails Problem {
-  proved require terrain.locks.are_just(settings.rooms)
+  proved require terrain.locks.are_finished_for(settings.rooms)
   claim terrain.locks == old terrain.locks
   claim if succeeds { (result is not none) == terrain.locks.has_doors() }
   claim if succeeds and result is some(found) { found.has_area_0_for(terrain.locks.entrance) }
   claim if fails problem { problem is :too_little_floor | :cut_off(_, _) }
   claim if fails :cut_off(a, _) {
     if settings.fill_sealed {
-      locks.is_locked_floor(terrain.locks.layout, settings.rooms, terrain.locks.entrance, a.x, a.y)
+      drawn.is_locked_floor(terrain.locks.layout, settings.rooms, terrain.locks.entrance, a.x, a.y)
     }
   }
 

@@ -1,6 +1,6 @@
 // Says what the noise and the schedule make of each cell, for the claims. None of this is compiled.
 import ./boards { Layout }
-import ./locks { is_drawn, is_locked_floor }
+import ./drawn { is_drawn, is_locked_floor }
 import ./noise { Noise }
 import ./rules { Rule }
 import ./settings { Settings, Stage }

@@ -1,9 +1,13 @@
 // The cells that nothing may change: those of the rooms, their doorsteps, any entrance that was
 // given, and the outer wall.
-import ./boards { Layout, Bit, is_listed }
-import ./points { Point }
+import ./boards { Bit, Layout }
+import ./drawn {
+  are_on, can_be_entrance, is_among, is_blocked_door, is_doorstep, is_drawn, is_fault_of,
+  is_locked_floor,
+}
+import ./points { Point, in_reading_order, is_beside_any, is_in_reading_order, is_listed }
 import ./problem { Problem }
-import ./rooms { Cell, Lock, Room }
+import ./rooms { Lock, Room }
 
 pub type Locks {
   pub readonly layout: Layout,
@@ -22,118 +26,9 @@ pub type Locks {
   claim @layout.is_walled(@passable)
   claim every door in @doors { @layout.is_inside_wall(door.x, door.y) }
 
-// Whether some room locks a cell as this.
-pub spec fn is_drawn(rooms: [Room], x: Int, y: Int, cell: Cell) -> Bool {
-  any room in rooms { is_among(room.locks, x, y, cell) }
-}
-
-spec fn is_among(locks: [Lock], x: Int, y: Int, cell: Cell) -> Bool {
-  any lock in locks { lock.at.x == x and lock.at.y == y and lock.cell == cell }
-}
-
-spec fn is_drawn_open(rooms: [Room], x: Int, y: Int) -> Bool {
-  is_drawn(rooms, x, y, :floor) or is_drawn(rooms, x, y, :door)
-}
-
-pub spec fn is_locked_floor(
-  layout: Layout,
-  rooms: [Room],
-  entrance: Point?,
-  x: Int,
-  y: Int,
-) -> Bool {
-  is_drawn_open(rooms, x, y)
-    or is_doorstep(layout, rooms, x, y)
-    or (entrance is some(at) and at.x == x and at.y == y)
-}
-
-pub spec fn can_be_entrance(layout: Layout, rooms: [Room], at: Point) -> Bool {
-  layout.is_inside_wall(at.x, at.y)
-    and not is_drawn(rooms, at.x, at.y, :rock)
-    and not is_drawn(rooms, at.x, at.y, :door)
-}
-
-pub spec fn is_doorstep(layout: Layout, rooms: [Room], x: Int, y: Int) -> Bool {
-  is_beside_door = is_drawn(rooms, x, y - 1, :door)
-    or is_drawn(rooms, x, y + 1, :door)
-    or is_drawn(rooms, x - 1, y, :door)
-    or is_drawn(rooms, x + 1, y, :door)
-  is_beside_door
-    and layout.is_inside_wall(x, y)
-    and not is_drawn(rooms, x, y, :rock)
-    and not is_drawn(rooms, x, y, :door)
-}
-
-pub spec fn is_blocked_door(layout: Layout, rooms: [Room], x: Int, y: Int) -> Bool {
-  is_drawn(rooms, x, y, :door)
-    and not (is_doorstep(layout, rooms, x, y - 1) and is_doorstep(layout, rooms, x, y + 1))
-    and not (is_doorstep(layout, rooms, x - 1, y) and is_doorstep(layout, rooms, x + 1, y))
-}
-
-pub spec fn Locks.has(self, lock: Lock) -> Bool {
-  match lock.cell {
-    :rock => not @layout.has(@passable, lock.at)
-    :floor | :door => @layout.has(@floor, lock.at)
-  }
-}
-
-// Whether the locked cells are those of the rooms, their doorsteps, the entrance and the outer
-// wall, and no others.
-pub spec fn Locks.are_just(self, rooms: [Room]) -> Bool {
-  every y in 0..@layout.height {
-    every x in 0..@layout.width {
-      @layout.holds(@floor, x, y) == is_locked_floor(@layout, rooms, @entrance, x, y)
-        and is_listed(@doors, x, y) == is_drawn(rooms, x, y, :door)
-        and @layout.holds(@passable, x, y)
-          == (@layout.is_inside_wall(x, y) and not is_drawn(rooms, x, y, :rock))
-    }
-  }
-}
-
-// Whether the list of doors has all that were drawn, in order, and none is blocked.
-pub spec fn Locks.has_good_doors(self, rooms: [Room]) -> Bool {
-  is_in_reading_order(@doors) and every at: Point {
-    @doors.has(at) == is_drawn(rooms, at.x, at.y, :door)
-      and not is_blocked_door(@layout, rooms, at.x, at.y)
-  }
-}
-
-// This also rules out repeats.
-pub spec fn is_in_reading_order(cells: [Point]) -> Bool {
-  every n in 1..cells.size { (cells[n - 1].y, cells[n - 1].x) < (cells[n].y, cells[n].x) }
-}
-
-// This is are_just while the rooms are being added, before there are any doorsteps.
-spec fn Locks.are_those_of(self, rooms: [Room], more: [Lock]) -> Bool {
-  every y in 0..@layout.height {
-    every x in 0..@layout.width {
-      is_floor = is_drawn(rooms, x, y, :floor) or is_among(more, x, y, :floor)
-      is_door = is_drawn(rooms, x, y, :door) or is_among(more, x, y, :door)
-      is_rock = is_drawn(rooms, x, y, :rock) or is_among(more, x, y, :rock)
-      @layout.holds(@floor, x, y) == (is_floor or is_door)
-        and is_listed(@doors, x, y) == is_door
-        and @layout.holds(@passable, x, y) == (@layout.is_inside_wall(x, y) and not is_rock)
-    }
-  }
-}
-
-// Whether the rooms really have the fault that a problem names.
-pub spec fn is_fault_of(problem: Problem, layout: Layout, rooms: [Room]) -> Bool {
-  match problem {
-    :lock_outside_map(at) => not layout.contains(at)
-      and (is_drawn(rooms, at.x, at.y, :rock) or is_drawn_open(rooms, at.x, at.y))
-    :floor_on_outer_wall(at) => layout.contains(at)
-      and not layout.is_inside_wall(at.x, at.y)
-      and is_drawn_open(rooms, at.x, at.y)
-    :locks_disagree(at) => is_drawn(rooms, at.x, at.y, :rock) and is_drawn_open(rooms, at.x, at.y)
-    :door_blocked(at) => is_blocked_door(layout, rooms, at.x, at.y)
-    :bad_entrance(_) | :too_little_floor | :cut_off(_, _) => false
-  }
-}
-
 pub fn Locks.new(layout: Layout, rooms: [Room]) -> Locks fails Problem {
   claim if succeeds {
-    result.layout == layout and result.entrance is none and result.are_just(rooms)
+    result.layout == layout and result.entrance is none and result.are_finished_for(rooms)
   }
 
   claim if succeeds {
@@ -157,7 +52,7 @@ pub fn Locks.new(layout: Layout, rooms: [Room]) -> Locks fails Problem {
 // Returns just the rooms' own locks, with the doors in the order they were drawn.
 fn Locks.as_drawn(layout: Layout, rooms: [Room]) -> Locks fails Problem {
   claim if succeeds {
-    result.layout == layout and result.entrance is none and result.are_those_of(rooms, [])
+    result.layout == layout and result.entrance is none and result.are_drawn_so_far(rooms, [])
   }
 
   claim if succeeds {
@@ -168,13 +63,14 @@ fn Locks.as_drawn(layout: Layout, rooms: [Room]) -> Locks fails Problem {
 
   var locks = Locks { layout, floor: layout.empty_board(), passable: layout.interior() }
   for done, room in rooms {
-    invariant locks.layout == layout and locks.are_those_of(rooms[..done], [])
+    invariant locks.layout == layout and locks.are_drawn_so_far(rooms[..done], [])
 
     // A lock outside the map would have been refused by now.
     invariant every earlier in rooms[..done] { are_on(layout, earlier.locks) }
 
     for added, lock in room.locks {
-      invariant locks.layout == layout and locks.are_those_of(rooms[..done], room.locks[..added])
+      invariant locks.layout == layout
+        and locks.are_drawn_so_far(rooms[..done], room.locks[..added])
       invariant are_on(layout, room.locks[..added])
 
       locks.add(lock)
@@ -187,10 +83,10 @@ fn Locks.as_drawn(layout: Layout, rooms: [Room]) -> Locks fails Problem {
 // Locks the entrance as floor. Locked rock and the outer wall aren't dug out even for this.
 pub fn Locks.add_entrance(edit self, at: Point, rooms: ProofOnly<List<Room>>) fails Problem {
   spec before = old self
-  proved require @entrance is none and @are_just(rooms)
+  proved require @entrance is none and @are_finished_for(rooms)
   claim @layout == before.layout and @passable == before.passable and @doors == before.doors
   claim succeeds == can_be_entrance(@layout, rooms, at)
-  claim if succeeds { @entrance == at and @are_just(rooms) }
+  claim if succeeds { @entrance == at and @are_finished_for(rooms) }
   claim if succeeds {
     @is_entrance_on_lock == is_locked_floor(@layout, rooms, none, at.x, at.y)
   }
@@ -260,31 +156,19 @@ fn Locks.add(edit self, lock: Lock) fails Problem {
     :floor | :door => {
       if @layout.is_outer_wall(lock.at) { fail :floor_on_outer_wall(lock.at) }
       if @passable[word] & mask == 0 { fail :locks_disagree(lock.at) }
-      @floor[word] |= mask
+      @add_floor(lock.at)
       if lock.cell is :door { @doors.push(lock.at) }
     }
   }
 }
 
-// Sorts some cells, and drops any repeats.
-fn in_reading_order(cells: [Point]) -> List<Point> {
-  claim every cell in cells { is_listed(result, cell.x, cell.y) }
-  claim every cell in result { is_listed(cells, cell.x, cell.y) }
-  claim is_in_reading_order(result)
-
-  var places = cells.map(cell => (cell.y, cell.x))
-  places.sort()
-  places.dedup()
-  places.map(((y, x)) => Point { x, y })
-}
-
 // This waits for all the rooms, since a later one may lock rock or another door beside a door.
 fn Locks.add_doorsteps(edit self, rooms: ProofOnly<List<Room>>) fails Problem {
   spec before = old self
-  proved require @entrance is none and @are_those_of(rooms, [])
+  proved require @entrance is none and @are_drawn_so_far(rooms, [])
   proved require every room in rooms { are_on(@layout, room.locks) }
   claim @layout == before.layout and @doors == before.doors
-  claim if succeeds { @are_just(rooms) }
+  claim if succeeds { @are_finished_for(rooms) }
   claim if succeeds {
     every door in @doors { not is_blocked_door(@layout, rooms, door.x, door.y) }
   }
@@ -348,13 +232,47 @@ fn Locks.add_floor(edit self, at: Point) {
   @floor[word] |= mask
 }
 
-spec fn is_beside_any(cells: [Point], x: Int, y: Int) -> Bool {
-  is_listed(cells, x, y - 1)
-    or is_listed(cells, x, y + 1)
-    or is_listed(cells, x - 1, y)
-    or is_listed(cells, x + 1, y)
+// The claims about Locks are written in terms of these definitions, and those in drawn.stet.
+
+pub spec fn Locks.has(self, lock: Lock) -> Bool {
+  match lock.cell {
+    :rock => not @layout.has(@passable, lock.at)
+    :floor | :door => @layout.has(@floor, lock.at)
+  }
 }
 
-spec fn are_on(layout: Layout, locks: [Lock]) -> Bool {
-  every lock in locks { layout.contains(lock.at) }
+// Whether the locked cells are those of the rooms, their doorsteps, the entrance and the outer
+// wall, and no others.
+pub spec fn Locks.are_finished_for(self, rooms: [Room]) -> Bool {
+  every y in 0..@layout.height {
+    every x in 0..@layout.width {
+      @layout.holds(@floor, x, y) == is_locked_floor(@layout, rooms, @entrance, x, y)
+        and is_listed(@doors, x, y) == is_drawn(rooms, x, y, :door)
+        and @layout.holds(@passable, x, y)
+          == (@layout.is_inside_wall(x, y) and not is_drawn(rooms, x, y, :rock))
+    }
+  }
+}
+
+// Whether the list of doors has all that were drawn, in order, and none is blocked.
+pub spec fn Locks.has_good_doors(self, rooms: [Room]) -> Bool {
+  is_in_reading_order(@doors) and every at: Point {
+    @doors.has(at) == is_drawn(rooms, at.x, at.y, :door)
+      and not is_blocked_door(@layout, rooms, at.x, at.y)
+  }
+}
+
+// Whether the locked cells are those of some rooms, some more locks and the outer wall, with no
+// doorsteps or entrance yet.
+spec fn Locks.are_drawn_so_far(self, rooms: [Room], more: [Lock]) -> Bool {
+  every y in 0..@layout.height {
+    every x in 0..@layout.width {
+      is_floor = is_drawn(rooms, x, y, :floor) or is_among(more, x, y, :floor)
+      is_door = is_drawn(rooms, x, y, :door) or is_among(more, x, y, :door)
+      is_rock = is_drawn(rooms, x, y, :rock) or is_among(more, x, y, :rock)
+      @layout.holds(@floor, x, y) == (is_floor or is_door)
+        and is_listed(@doors, x, y) == is_door
+        and @layout.holds(@passable, x, y) == (@layout.is_inside_wall(x, y) and not is_rock)
+    }
+  }
 }

@@ -4,10 +4,10 @@
 // That one is what's left, and the walk checks, in vectors, that it's all one chamber.
 part proofs/numbering
 
-import ./boards { Layout, Bit, is_listed }
+import ./boards { Bit, Layout }
 import ./labels { Labels, no_label }
 import ./paths { Maze, Steps }
-import ./points { Point }
+import ./points { Point, is_listed }
 import ./walk
 
 pub type Numbering {

@@ -1,6 +1,7 @@
 // Fills the floor that locked rock seals off, or refuses the design for it.
 import ./chambers { Chambers, Id }
-import ./locks { Locks, is_locked_floor }
+import ./drawn { is_locked_floor }
+import ./locks { Locks }
 import ./pockets
 import ./points { Point }
 import ./problem { Problem }
@@ -28,7 +29,7 @@ pub fn fill(
   lone_chamber: Id?,
   rooms: [Room],
 ) -> Point fails Problem {
-  proved require terrain.locks.are_just(rooms)
+  proved require terrain.locks.are_finished_for(rooms)
   claim terrain.locks == old terrain.locks
   claim if fails problem {
     problem is :cut_off(at, _)
@@ -52,7 +53,7 @@ pub fn fill(
 
 // The first is in reading order, whatever order the rooms are in.
 fn first_locked_floor_outside(kept: Id, parts: Regions, locks: Locks, rooms: [Room]) -> Point? {
-  proved require locks.are_just(rooms)
+  proved require locks.are_finished_for(rooms)
   claim if result is some(at) {
     is_locked_floor(locks.layout, rooms, locks.entrance, at.x, at.y)
   }

@@ -2,6 +2,7 @@
 import ./automaton { obeys }
 import ./blocks { Patches, block_at }
 import ./boards { Layout }
+import ./drawn
 import ./growth { is_floor_after, repeated, steps_of }
 import ./locks { Locks }
 import ./noise { Noise }
@@ -40,7 +41,7 @@ pub fn Terrain.grown(noise: Noise, settings: Settings) -> Terrain fails Problem 
   claim if succeeds {
     result.locks.layout == layout
       and result.locks.entrance == settings.entrance
-      and result.locks.are_just(settings.rooms)
+      and result.locks.are_finished_for(settings.rooms)
       and result.locks.has_good_doors(settings.rooms)
       and is_grown(layout, result.floor, noise, settings, steps_of(settings.schedule))
   }
@@ -52,14 +53,14 @@ pub fn Terrain.grown(noise: Noise, settings: Settings) -> Terrain fails Problem 
   }
 
   claim if succeeds and settings.entrance is some(at) {
-    locks.can_be_entrance(layout, settings.rooms, at)
+    drawn.can_be_entrance(layout, settings.rooms, at)
   }
 
   claim if fails problem {
     if problem is :bad_entrance(at) {
-      settings.entrance == at and not locks.can_be_entrance(layout, settings.rooms, at)
+      settings.entrance == at and not drawn.can_be_entrance(layout, settings.rooms, at)
     } else {
-      locks.is_fault_of(problem, layout, settings.rooms)
+      drawn.is_fault_of(problem, layout, settings.rooms)
     }
   }
 
@@ -84,7 +85,7 @@ pub fn Terrain.shut_floor(self) -> List<u32> {
   claim layout.is_walled(result) and every y in 0..layout.height {
     every x in 0..layout.width {
       layout.holds(result, x, y)
-        == (layout.holds(@floor, x, y) and not boards.is_listed(@locks.doors, x, y))
+        == (layout.holds(@floor, x, y) and not points.is_listed(@locks.doors, x, y))
     }
   }
 
@@ -160,7 +161,7 @@ spec fn allows(locks: Locks, board: [u32]) -> Bool {
 spec fn are_locks_for(locks: Locks, settings: Settings) -> Bool {
   locks.layout == Layout { width: settings.width, height: settings.height }
     and locks.entrance == settings.entrance
-    and locks.are_just(settings.rooms)
+    and locks.are_finished_for(settings.rooms)
 }
 
 // Whether a board is the floor after some steps.
