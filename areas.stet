@@ -3,7 +3,8 @@
 // Locked rock, the outer wall and doors divide the other cells into areas. So they're the regions
 // that there would be if the doors were locked rock, and the digging is done on a copy where they
 // are.
-import ./chambers { Chambers, Id }
+import ./census { Census }
+import ./chambers { Id }
 import ./digging
 import ./noise { Noise }
 import ./points { Point }
@@ -24,19 +25,15 @@ pub spec fn Areas.has_area_0_for(self, entrance: Point?) -> Bool {
   if entrance is some(at) { @starts.first() == at } else { @largest == 0 }
 }
 
-// Digs until each area's floor is one chamber. The chambers are those with the doors shut.
-pub fn connect(
-  edit terrain: Terrain,
-  take chambers: Chambers,
-  noise: Noise,
-  radius: Size,
-) -> Areas {
+// Digs until each area's floor is one chamber.
+pub fn connect(edit terrain: Terrain, take census: Census, noise: Noise, radius: Size) -> Areas {
   claim terrain.locks == old terrain.locks
   claim result.has_area_0_for(terrain.locks.entrance)
 
   var shut = terrain.with_doors_shut()
-  areas = Regions.of(shut.locks, chambers)
-  main_chambers = largest_in_each(areas, chambers.tally(shut.locks.floor))
+  areas = Regions.of(shut.locks, census.chambers)
+  main_chambers = largest_in_each(areas, census.tallies)
+  chambers = census.into_chambers()
   main_cells = main_chambers.map(chamber => chambers.first_point(chamber))
   var starts = digging.connect(edit shut, chambers, main_cells, noise, radius) catch _ {
     panic("a search missed a route within an area")

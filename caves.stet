@@ -5,7 +5,7 @@ pub module
 import ./areas { Areas }
 import ./barriers
 import ./boards { Layout }
-import ./chambers { Chambers }
+import ./census { Census }
 import ./digging
 import ./drawn
 import ./ends { Ends }
@@ -221,25 +221,21 @@ fn join_chambers(edit terrain: Terrain, noise: Noise, settings: Settings) -> Are
     }
   }
 
-  (layout, has_doors) = (terrain.locks.layout, terrain.locks.has_doors())
-  var chambers = if has_doors {
-    Chambers.of(layout, terrain.shut_floor())
-  } else {
-    Chambers.of(layout, terrain.floor)
-  }
-
+  has_doors = terrain.locks.has_doors()
+  var census = Census.of(terrain)
   remains =
-    pockets.fill(edit terrain, edit chambers, settings.min_chamber_size) else fail :too_little_floor
-  var main_cell = remains.main_cell
+    pockets.fill(edit terrain, edit census, settings.min_chamber_size) else fail :too_little_floor
   if settings.fill_sealed {
-    main_cell = sealed.fill(edit terrain, edit chambers, remains.lone_chamber, settings.rooms)
+    sealed.fill(edit terrain, edit census, remains.lone_chamber, settings.rooms)
   } else if has_doors {
     // Each area is dug by itself, so no search would find that another is out of reach.
-    sealed.refuse_any(terrain.locks, chambers, main_cell)
+    sealed.refuse_any(terrain.locks, census)
   }
 
   radius = settings.passage_radius
-  if has_doors { return areas.connect(edit terrain, chambers, noise, radius) }
+  if has_doors { return areas.connect(edit terrain, census, noise, radius) }
+  main_cell = census.main_cell()
+  chambers = census.into_chambers()
   _ = digging.connect(edit terrain, chambers, [main_cell], noise, radius) catch no_route {
     if settings.fill_sealed { panic("a search missed a route within the kept part") }
     fail :cut_off(no_route.from, main_cell)

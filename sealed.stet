@@ -1,34 +1,30 @@
 // Fills the floor that locked rock seals off, or refuses the design for it.
-import ./chambers { Chambers, Id }
+import ./census { Census }
+import ./chambers { Id }
 import ./drawn { is_locked_floor }
 import ./locks { Locks }
-import ./pockets
 import ./points { Point }
 import ./problem { Problem }
 import ./regions { Regions }
 import ./rooms { Lock, Room }
 import ./terrain { Terrain }
 
-// Fails if any floor is in another part than main_cell, and names the first such cell.
-pub fn refuse_any(locks: Locks, chambers: Chambers, main_cell: Point) fails Problem {
+// Fails if any floor is in another part than the main chamber, and names the first such cell.
+pub fn refuse_any(locks: Locks, census: Census) fails Problem {
   claim if fails problem { problem is :cut_off(_, _) }
 
-  parts = Regions.of(locks, chambers)
+  parts = Regions.of(locks, census.chambers)
+  main_cell = census.main_cell()
   main_part = parts.region_at(main_cell)
   if parts.of_chamber.find_where(part => part != main_part) is some(chamber) {
-    fail :cut_off(chambers.first_point(Id(chamber)), main_cell)
+    fail :cut_off(census.chambers.first_point(Id(chamber)), main_cell)
   }
 }
 
 // Keeps the largest part that has floor, or the first in a tie, and fills the rest like pockets.
 // A lone entrance's chamber doesn't count as floor in that choice, and there has to be another.
-// Returns the first cell of the largest chamber that's left.
-pub fn fill(
-  edit terrain: Terrain,
-  edit chambers: Chambers,
-  lone_chamber: Id?,
-  rooms: [Room],
-) -> Point fails Problem {
+pub fn fill(edit terrain: Terrain, edit census: Census, lone_chamber: Id?, rooms: [Room])
+    fails Problem {
   proved require terrain.locks.are_finished_for(rooms)
   claim terrain.locks == old terrain.locks
   claim if fails problem {
@@ -36,19 +32,16 @@ pub fn fill(
       and is_locked_floor(terrain.locks.layout, rooms, terrain.locks.entrance, at.x, at.y)
   }
 
-  parts = Regions.of(terrain.locks, chambers)
+  parts = Regions.of(terrain.locks, census.chambers)
   var with_floor = copy parts.of_chamber
   if lone_chamber is some(chamber) { _ = with_floor.swap_remove(chamber) }
   kept = parts.largest_of(with_floor)
   if first_locked_floor_outside(kept, parts, terrain.locks, rooms) is some(locked) {
     first_kept_chamber = parts.of_chamber.find(kept) else panic("the kept part has no floor")
-    fail :cut_off(locked, chambers.first_point(Id(first_kept_chamber)))
+    fail :cut_off(locked, census.chambers.first_point(Id(first_kept_chamber)))
   }
 
-  tallies = chambers.tally(terrain.locks.floor)
-  is_sealed = parts.of_chamber.map(part => part != kept)
-  pockets.fill_chosen(edit terrain, edit chambers, tallies, is_sealed)
-    else panic("the kept part has no floor")
+  census.fill(edit terrain, parts.of_chamber.map(part => part != kept))
 }
 
 // The first is in reading order, whatever order the rooms are in.
