@@ -76,6 +76,32 @@ pub fn Layout.has(self, board: [u32], point: Point) -> Bool {
   board[bit.word] & bit.mask != 0
 }
 
+// Returns the first of a board's cells in reading order that's wanted.
+pub fn Layout.first_where(self, board: [u32], is_wanted: fn(Point) -> Bool) -> Point? {
+  claim if result is some(cell) { @has(board, cell) }
+
+  var first: Point? = none
+  for band in 0..@band_count() {
+    for x in 0..@width {
+      var rest = board[@band_start(band) + x]
+      while rest != 0 {
+        decreases rest
+
+        cell = Point { x, y: 32 * band + rest.trailing_zeros() }
+
+        // The columns go from left to right, so only a higher cell can come before an earlier find.
+        if first is some(found) and found.y <= cell.y { break }
+        if is_wanted(cell) { first = cell }
+        rest &= rest - 1
+      }
+    }
+
+    if first is not none { break }
+  }
+
+  first
+}
+
 // The cells have to be on the map.
 pub fn Layout.board_of(self, cells: [Point]) -> List<u32> {
   claim @is_board_of(result, cells)

@@ -223,10 +223,11 @@ fn join_chambers(edit terrain: Terrain, noise: Noise, settings: Settings) -> Are
 
   has_doors = terrain.locks.has_doors()
   var census = Census.of(terrain)
-  remains =
-    pockets.fill(edit terrain, edit census, settings.min_chamber_size) else fail :too_little_floor
+  pockets.fill(edit terrain, edit census, settings.min_chamber_size)
+  counted = pockets.chambers_that_count(terrain.locks, census, settings.min_chamber_size)
+  if counted.is_empty() { fail :too_little_floor }
   if settings.fill_sealed {
-    sealed.fill(edit terrain, edit census, remains.lone_chamber, settings.rooms)
+    sealed.fill(edit terrain, edit census, counted)
   } else if has_doors {
     // Each area is dug by itself, so no search would find that another is out of reach.
     sealed.refuse_any(terrain.locks, census)

@@ -1,34 +1,37 @@
-// Fills the chambers that are too small to be worth a passage.
+// A pocket is a chamber that's too small to be worth a passage, and has no locked floor. Pockets
+// are filled.
+//
+// A given entrance is lone if its chamber would be a pocket but for the entrance's own lock. That
+// chamber stays, but it doesn't count as floor: it can't make a cave by itself, or get its part
+// kept.
 import ./census { Census }
-import ./chambers { Chambers, Id }
+import ./chambers { Id }
 import ./locks { Locks }
-import ./points { Point }
 import ./strips { Tally }
 import ./terrain { Terrain }
 
-// What's left once the pockets are filled.
-pub data Remains {
-  // The entrance's chamber, if it's lone. There's then some other chamber too.
-  lone_chamber: Id?,
+fn is_pocket(tally: Tally, min_size: Size) -> Bool {
+  (tally.cells < min_size) & (tally.locked_cells == 0)
 }
 
-// Fills each chamber that has fewer than min_size cells, unless some of them are locked. Returns
-// none if no floor is left, or only a lone entrance's chamber.
-pub fn fill(edit terrain: Terrain, edit census: Census, min_size: Size) -> Remains? {
+pub fn fill(edit terrain: Terrain, edit census: Census, min_size: Size) {
   claim terrain.locks == old terrain.locks
 
-  is_pocket = census.tallies.map(tally => (tally.cells < min_size) & (tally.locked_cells == 0))
-  census.fill(edit terrain, is_pocket)
-  lone = lone_entrance(terrain.locks, census.chambers, census.tallies, min_size)
-  if census.chambers.count() == Int(lone is not none) { return none }
-  Remains { lone_chamber: lone.map(at => census.chambers.chamber_at(at)) }
+  census.fill(edit terrain, census.tallies.map(tally => is_pocket(tally, min_size)))
 }
 
-// Returns the entrance if it's lone, which means that its chamber would be a pocket but for the
-// entrance's own lock.
-fn lone_entrance(locks: Locks, chambers: Chambers, tallies: [Tally], min_size: Size) -> Point? {
-  entrance = try locks.entrance
-  tally = tallies[chambers.chamber_at(entrance)]
-  has_room_floor = tally.locked_cells > 1 or locks.is_entrance_on_lock
-  if tally.cells < min_size and not has_room_floor { entrance } else { none }
+// Returns all the chambers but a lone entrance's. The pockets have to be filled already.
+pub fn chambers_that_count(locks: Locks, census: Census, min_size: Size) -> List<Id> {
+  var counted = List.filled_by(census.chambers.count(), chamber => Id(chamber))
+  if lone_chamber(locks, census, min_size) is some(lone) { _ = counted.remove(lone) }
+  counted
+}
+
+fn lone_chamber(locks: Locks, census: Census, min_size: Size) -> Id? {
+  chamber = census.chambers.chamber_at(try locks.entrance)
+  var tally = census.tallies[chamber]
+
+  // Take away the entrance's own lock. Its cell stays locked if it's also a dot or a doorstep.
+  if not locks.is_entrance_on_lock { tally.locked_cells -= 1 }
+  if is_pocket(tally, min_size) { chamber } else { none }
 }
