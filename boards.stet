@@ -3,6 +3,7 @@
 // A word is a u32 that holds a column of 32 cells, with the top one in bit 0. A band is 32 rows of
 // the map, with a word for each x, and a board is a list of words, band by band. So the words to a
 // word's left and right are next to it in memory, and code that goes along a row can be vectorized.
+import ./blocks { block_at, has_cells }
 import ./points { Point, is_listed }
 import ./settings { Side }
 
@@ -76,23 +77,17 @@ pub fn Layout.has(self, board: [u32], point: Point) -> Bool {
   board[bit.word] & bit.mask != 0
 }
 
-// Returns the first of a board's cells in reading order that's wanted.
-pub fn Layout.first_where(self, board: [u32], is_wanted: fn(Point) -> Bool) -> Point? {
+// Returns the first of a board's cells in reading order that's wanted. It's quick if there are few.
+pub simd fn Layout.first_where(self, board: [u32], is_wanted: fn(Point) -> Bool) -> Point? {
   claim if result is some(cell) { @has(board, cell) }
 
   var first: Point? = none
   for band in 0..@band_count() {
-    for x in 0..@width {
-      var rest = board[@band_start(band) + x]
-      while rest != 0 {
-        decreases rest
-
-        cell = Point { x, y: 32 * band + rest.trailing_zeros() }
-
-        // The columns go from left to right, so only a higher cell can come before an earlier find.
-        if first is some(found) and found.y <= cell.y { break }
-        if is_wanted(cell) { first = cell }
-        rest &= rest - 1
+    for left in 0..@width by 16 {
+      if not has_cells(block_at(board, (@band_start(band) + left) / 16)) { continue }
+      for x in left..min(left + 16, @width) {
+        cell = @first_in_word(board, band, x, is_wanted) else continue
+        if cell.y < (first?.y else @height) { first = cell }
       }
     }
 
@@ -100,6 +95,27 @@ pub fn Layout.first_where(self, board: [u32], is_wanted: fn(Point) -> Bool) -> P
   }
 
   first
+}
+
+inline fn Layout.first_in_word(
+  self,
+  board: [u32],
+  band: Size,
+  x: Size,
+  is_wanted: fn(Point) -> Bool,
+) -> Point? {
+  claim if result is some(cell) { cell.x == x and cell.y >= 0 and @bit_at(board, x, cell.y) }
+
+  var rest = board[@band_start(band) + x]
+  while rest != 0 {
+    decreases rest
+
+    cell = Point { x, y: 32 * band + rest.trailing_zeros() }
+    if is_wanted(cell) { return cell }
+    rest &= rest - 1
+  }
+
+  none
 }
 
 // The cells have to be on the map.
