@@ -2,7 +2,7 @@
 
 pub module
 
-import ./areas { Areas }
+import ./areas { AreaOrder, Areas }
 import ./barriers
 import ./boards { Layout }
 import ./census { Census }
@@ -168,14 +168,14 @@ pub fn generate(seed: u64, settings: Settings) -> Cave fails Problem {
   noise = Noise(seed)
   var terrain = Terrain.grown(noise, settings)
   layout = terrain.locks.layout
-  joined = join_chambers(edit terrain, noise, settings) catch problem {
+  order = join_chambers(edit terrain, noise, settings) catch problem {
     barriers.confirm(problem, terrain.locks, proof_only(settings.rooms))
     fail problem
   }
 
   proof obeys_locks(terrain)
-  numbering: Numbering? = if joined is some(Areas { starts, largest }) {
-    Numbering.of(layout, terrain.shut_floor(), starts, largest)
+  numbering: Numbering? = if terrain.locks.has_doors() {
+    Numbering.of(layout, terrain.shut_floor(), order.starts, order.largest)
       else panic("an area's floor isn't one chamber")
   } else {
     none
@@ -207,13 +207,13 @@ pub fn generate(seed: u64, settings: Settings) -> Cave fails Problem {
   }
 }
 
-// Fills the pockets, deals with any floor that's sealed off, and digs passages between the rest.
-// Returns the areas, if there are any doors.
-fn join_chambers(edit terrain: Terrain, noise: Noise, settings: Settings) -> Areas? fails Problem {
+// Fills the pockets, fills or refuses any floor that's sealed off, and digs until each area's floor
+// is one chamber.
+fn join_chambers(edit terrain: Terrain, noise: Noise, settings: Settings) -> AreaOrder
+    fails Problem {
   proved require terrain.locks.are_finished_for(settings.rooms)
   claim terrain.locks == old terrain.locks
-  claim if succeeds { (result is not none) == terrain.locks.has_doors() }
-  claim if succeeds and result is some(found) { found.has_area_0_for(terrain.locks.entrance) }
+  claim if succeeds { result.has_area_0_for(terrain.locks.entrance) }
   claim if fails problem { problem is :too_little_floor | :cut_off(_, _) }
   claim if fails :cut_off(a, _) {
     if settings.fill_sealed {
@@ -221,28 +221,26 @@ fn join_chambers(edit terrain: Terrain, noise: Noise, settings: Settings) -> Are
     }
   }
 
-  has_doors = terrain.locks.has_doors()
   var census = Census.of(terrain)
   pockets.fill(edit terrain, edit census, settings.min_chamber_size)
   counted = pockets.chambers_that_count(terrain.locks, census, settings.min_chamber_size)
   if counted.is_empty() { fail :too_little_floor }
+
   if settings.fill_sealed {
     sealed.fill(edit terrain, edit census, counted)
-  } else if has_doors {
-    // Each area is dug by itself, so no search would find that another is out of reach.
-    sealed.refuse_any(terrain.locks, census)
+  } else {
+    sealed.refuse_before_digging(terrain.locks, census)
   }
 
+  areas = Areas.of(terrain.locks, census)
+  var chambers = census.into_chambers()
   radius = settings.passage_radius
-  if has_doors { return areas.connect(edit terrain, census, noise, radius) }
-  main_cell = census.main_cell()
-  chambers = census.into_chambers()
-  _ = digging.connect(edit terrain, chambers, [main_cell], noise, radius) catch no_route {
+  digging.connect(edit terrain, edit chambers, areas.main_cells, noise, radius) catch no_route {
     if settings.fill_sealed { panic("a search missed a route within the kept part") }
-    fail :cut_off(no_route.from, main_cell)
+    fail :cut_off(no_route.from, areas.in_largest)
   }
 
-  none
+  areas.in_order(chambers, terrain.locks.entrance)
 }
 
 pub fn Cave.width(self) -> Side { @layout.width }

@@ -17,18 +17,32 @@ import ./terrain { Terrain }
 const first_reach: Size = 32
 const greatest_reach = 128
 
-// The main chambers are those that have main_cells. Locked rock has to separate each from the
-// others. Returns the first cell of each, once the digging is done.
+// The main chambers are those that have main_cells. Locked rock or doors have to separate each from
+// the others, and they're the only chambers left at the end. Nothing is dug through a door.
 pub fn connect(
   edit terrain: Terrain,
-  take chambers: Chambers,
+  edit chambers: Chambers,
   main_cells: [Point],
   noise: Noise,
   radius: Size,
-) -> List<Point> fails NoRoute {
+) fails NoRoute {
   claim terrain.locks == old terrain.locks
 
-  if chambers.count() == main_cells.size { return first_cells(chambers, main_cells) }
+  if chambers.count() == main_cells.size { return }
+  terrain.dig_with_doors_shut(
+    (edit shut) => dig_in_rounds(edit shut, edit chambers, main_cells, noise, radius)
+  )
+}
+
+fn dig_in_rounds(
+  edit terrain: Terrain,
+  edit chambers: Chambers,
+  main_cells: [Point],
+  noise: Noise,
+  radius: Size,
+) fails NoRoute {
+  claim terrain.locks == old terrain.locks
+
   layout = terrain.locks.layout
   hard = noise.hard_rock(layout)
   var finders = routes.finders_for(layout), passages = Passages(layout), reach = first_reach
@@ -47,10 +61,4 @@ pub fn connect(
     passages.clear()
     reach = min(most_steps, greatest_reach)
   }
-
-  first_cells(chambers, main_cells)
-}
-
-fn first_cells(chambers: Chambers, main_cells: [Point]) -> List<Point> {
-  main_cells.map(cell => chambers.first_point(chambers.chamber_at(cell)))
 }

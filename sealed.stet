@@ -6,10 +6,13 @@ import ./problem { Problem }
 import ./regions { Regions }
 import ./terrain { Terrain }
 
-// Fails if any floor is in another part than the main chamber, and names the first such cell.
-pub fn refuse_any(locks: Locks, census: Census) fails Problem {
+// Fails if any floor is in another part than the main chamber, and names the first such cell. With
+// no doors, this leaves that to the digging, where a chamber will find no route. With doors, each
+// area is dug by itself, so no search would find that another is out of reach.
+pub fn refuse_before_digging(locks: Locks, census: Census) fails Problem {
   claim if fails problem { problem is :cut_off(_, _) }
 
+  if not locks.has_doors() { return }
   parts = Regions.of(locks, census.chambers)
   main_cell = census.main_cell()
   main_part = parts.region_at(main_cell)

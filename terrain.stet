@@ -72,11 +72,14 @@ pub fn Terrain.grown(noise: Noise, settings: Settings) -> Terrain fails Problem 
   terrain
 }
 
-// Returns a copy that has locked rock in place of each door.
-pub fn Terrain.with_doors_shut(self) -> Terrain {
+// Lets work dig in a terrain that has locked rock in place of each door, and keeps what it digs.
+pub fn Terrain.dig_with_doors_shut<E>(edit self, work: fn(edit Terrain) fails E) fails E {
+  if not @locks.has_doors() { return work(edit self) }
+
   var shut = Terrain(@locks.with_doors_shut())
   shut.dig(@floor)
-  shut
+  work(edit shut)
+  @dig(shut.floor)
 }
 
 // Returns the floor without the doors.
