@@ -142,6 +142,18 @@ pub fn difference(board: [u32], other: [u32]) -> List<u32> {
   List.filled_by(board.size, word => board[word] & ~other[word])
 }
 
+// Returns a copy of a board without some cells, which have to be on the map.
+pub fn Layout.without(self, board: [u32], cells: [Point]) -> List<u32> {
+  proved require @is_walled(board)
+  claim @is_walled(result) and every y in 0..@height {
+    every x in 0..@width {
+      @holds(result, x, y) == (@holds(board, x, y) and not is_listed(cells, x, y))
+    }
+  }
+
+  difference(board, @board_of(cells))
+}
+
 // Returns a board of all the cells but the outer wall.
 pub fn Layout.interior(self) -> List<u32> {
   claim result.size == @word_count()

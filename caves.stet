@@ -9,8 +9,8 @@ import ./census { Census }
 import ./digging
 import ./drawn
 import ./ends { Ends }
+import ./floor_plan { FloorPlan }
 import ./noise { Noise }
-import ./numbering { Numbering }
 import ./paths { Maze }
 import ./pockets
 import ./points
@@ -37,8 +37,7 @@ pub type Side = model.Side
 pub type Stage = model.Stage
 
 pub type Cave {
-  layout: Layout,
-  floor: List<u32>,
+  plan: FloorPlan,
   pub readonly entrance: Point,
   // No cell is a longer walk from the entrance.
   pub readonly exit: Point,
@@ -46,10 +45,7 @@ pub type Cave {
   pub readonly exit_distance: Size,
   // Each door once, in reading order.
   pub readonly doors: List<Point>,
-  // With no doors, all floor is in area 0, and this isn't needed.
-  numbering: Numbering?,
 }
-  claim @floor.size == @layout.word_count()
 
 pub fn generate(seed: u64, settings: Settings) -> Cave fails Problem {
   claim if succeeds {
@@ -174,37 +170,17 @@ pub fn generate(seed: u64, settings: Settings) -> Cave fails Problem {
   }
 
   proof obeys_locks(terrain)
-  numbering: Numbering? = if terrain.locks.has_doors() {
-    Numbering.of(layout, terrain.shut_floor(), order.starts, order.largest)
-      else panic("an area's floor isn't one chamber")
-  } else {
-    none
-  }
-
-  largest_area = if numbering is some(numbers) {
-    numbers.floor_of_largest()
-  } else {
-    terrain.floor[..]
-  }
-
+  plan = FloorPlan.of(layout, terrain.floor, terrain.locks.doors, order)
   Ends { entrance, exit, distance } =
-    ends.place(layout, terrain.floor, largest_area, settings.entrance, noise)
+    ends.place(layout, plan.floor, plan.floor_of_largest_area(), settings.entrance, noise)
   if distance == 0 { fail :too_little_floor }
-  spec maze = Maze { layout, floor: terrain.floor, start: entrance }
+  spec maze = plan.maze(entrance)
   prove every steps in 0..distance { not maze.is_within(exit.x, exit.y, steps) } by {
     paths.stays_within(maze, exit.x, exit.y, steps, distance - 1)
   }
 
   proof paths.all_floor_is_joined(maze, distance)
-  Cave {
-    layout,
-    floor: terrain.floor,
-    entrance,
-    exit,
-    exit_distance: distance,
-    doors: terrain.locks.doors,
-    numbering,
-  }
+  Cave { plan, entrance, exit, exit_distance: distance, doors: terrain.locks.doors }
 }
 
 // Fills the pockets, fills or refuses any floor that's sealed off, and digs until each area's floor
@@ -243,15 +219,15 @@ fn join_chambers(edit terrain: Terrain, noise: Noise, settings: Settings) -> Are
   areas.in_order(chambers, terrain.locks.entrance)
 }
 
-pub fn Cave.width(self) -> Side { @layout.width }
+pub fn Cave.width(self) -> Side { @plan.layout.width }
 
-pub fn Cave.height(self) -> Side { @layout.height }
+pub fn Cave.height(self) -> Side { @plan.layout.height }
 
 // A door counts as floor, and everything beyond the map counts as rock.
 pub fn Cave.is_floor(self, x: Int, y: Int) -> Bool {
   claim never panics
 
-  @layout.has(@floor, Point { x, y })
+  @plan.layout.has(@plan.floor, Point { x, y })
 }
 
 // Returns the number of the area that a floor cell is in. The entrance's is 0, and the others go
@@ -260,27 +236,24 @@ pub fn Cave.is_floor(self, x: Int, y: Int) -> Bool {
 pub fn Cave.area_at(self, x: Int, y: Int) -> Size? {
   claim never panics
 
-  if @numbering is some(numbering) { return numbering.area_at(Point { x, y }) }
-  if @is_floor(x, y) { 0 } else { none }
+  @plan.area_at(Point { x, y })
 }
 
 // Returns how many areas have floor.
-pub fn Cave.area_count(self) -> Size { @numbering?.area_count else 1 }
+pub fn Cave.area_count(self) -> Size { @plan.area_count() }
 
 // Whether a player can walk from the entrance to a cell, in this many steps or fewer.
 pub spec fn Cave.can_reach(self, point: Point, steps: Int) -> Bool {
-  Maze { layout: @layout, floor: @floor, start: @entrance }.is_within(point.x, point.y, steps)
+  @plan.maze(@entrance).is_within(point.x, point.y, steps)
 }
 
 pub spec fn Cave.can_walk_with_doors_shut(self, from: Point, to: Point) -> Bool {
-  Maze { layout: @layout, floor: @shut_floor(), start: from }.leads_to(to.x, to.y)
+  Maze { layout: @plan.layout, floor: @shut_floor(), start: from }.leads_to(to.x, to.y)
 }
 
-pub spec fn Cave.shut_floor(self) -> [u32] {
-  if @numbering is some(numbering) { numbering.floor } else { @floor }
-}
+pub spec fn Cave.shut_floor(self) -> [u32] { @plan.shut_floor() }
 
-pub fn Cave.floor_count(self) -> Int { @floor.sum(word => word.count_ones()) }
+pub fn Cave.floor_count(self) -> Int { @plan.floor.sum(word => word.count_ones()) }
 
 // Returns a line for each row, with # for rock, a dot for floor, + for a door, < for the entrance
 // and > for the exit, even if that's on a door.
@@ -298,5 +271,5 @@ fn Cave.symbol_at(self, point: Point) -> u8 {
   if point == @entrance { return '<' }
   if point == @exit { return '>' }
   if not @is_floor(point.x, point.y) { return '#' }
-  if @numbering is some(numbering) and numbering.area_at(point) is none { '+' } else { '.' }
+  if @plan.is_door(point) { '+' } else { '.' }
 }

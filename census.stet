@@ -8,10 +8,11 @@ import ./terrain { Terrain }
 pub type Census { pub readonly chambers: Chambers, pub readonly tallies: List<Tally> }
 
 pub fn Census.of(terrain: Terrain) -> Census {
+  layout = terrain.locks.layout
   chambers = if terrain.locks.has_doors() {
-    Chambers.of(terrain.locks.layout, terrain.shut_floor())
+    Chambers.of(layout, layout.without(terrain.floor, terrain.locks.doors))
   } else {
-    Chambers.of(terrain.locks.layout, terrain.floor)
+    Chambers.of(layout, terrain.floor)
   }
 
   Census { tallies: chambers.tally(terrain.locks.floor), chambers }

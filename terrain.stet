@@ -82,19 +82,6 @@ pub fn Terrain.dig_with_doors_shut<E>(edit self, work: fn(edit Terrain) fails E)
   @dig(shut.floor)
 }
 
-// Returns the floor without the doors.
-pub fn Terrain.shut_floor(self) -> List<u32> {
-  spec layout = @locks.layout
-  claim layout.is_walled(result) and every y in 0..layout.height {
-    every x in 0..layout.width {
-      layout.holds(result, x, y)
-        == (layout.holds(@floor, x, y) and not points.is_listed(@locks.doors, x, y))
-    }
-  }
-
-  boards.difference(@floor, @locks.layout.board_of(@locks.doors))
-}
-
 // Turns the patches into rock, where that's allowed.
 pub simd fn Terrain.fill(edit self, patches: Patches) {
   for index, block in patches.blocks {
