@@ -25,13 +25,16 @@ pub inline fn PackedBit.unpacked(self) -> Bit {
 // word is next to the following band's first, but the outer wall keeps both of those empty.
 pub data Layout { width: Side, height: Side }
 
+// The range leaves no test for overflow in finding a cell's word.
+type Band = Int where 0 <= it <= 1 << 23
+
 // The number of words in a band, which is a whole number of blocks (see blocks.stet).
 pub fn Layout.stride(self) -> Size { (@width + 15) / 16 * 16 }
 
 pub fn Layout.band_count(self) -> Size { (@height + 31) / 32 }
 
 // Returns the first word of a band, counting from the map's top one.
-pub fn Layout.band_start(self, band: Size) -> Size { (band + 1) * @stride() + 16 }
+pub fn Layout.band_start(self, band: Band) -> Size { (band + 1) * @stride() + 16 }
 
 pub fn Layout.word_count(self) -> Size { (@band_count() + 2) * @stride() + 32 }
 
@@ -201,6 +204,14 @@ pub spec fn Layout.bit_at(self, board: [u32], x: Int, y: Int) -> Bool {
 // This is `has`, for a proof's numbers.
 pub spec fn Layout.holds(self, board: [u32], x: Int, y: Int) -> Bool {
   0 <= x < @width and 0 <= y < @height and @bit_at(board, x, y)
+}
+
+// Whether a board has any of a cell's four neighbors.
+pub spec fn Layout.borders(self, board: [u32], x: Int, y: Int) -> Bool {
+  @holds(board, x, y - 1)
+    or @holds(board, x, y + 1)
+    or @holds(board, x - 1, y)
+    or @holds(board, x + 1, y)
 }
 
 // Whether a board has nothing in the outer wall, or in the spare cells beyond it.

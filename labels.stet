@@ -1,7 +1,7 @@
 // A number for each of some cells of a board. It takes little memory if few blocks have cells with
 // different numbers.
 import ./boards { Layout }
-import ./points { Point }
+import ./points { Point, is_listed }
 
 // A label is a u32, so none can be mistaken for this.
 pub const no_label = 1 << 32
@@ -52,6 +52,16 @@ pub inline fn Labels.set(edit self, cell: Point, label: u32) {
   labels.by_cell[index] = label
 }
 
+pub inline fn Labels.set_all(edit self, cells: [Point], label: u32) {
+  claim @has_set(old self, cells, label)
+
+  for done, cell in cells {
+    invariant @has_set(old self, cells[..done], label)
+
+    @set(cell, label)
+  }
+}
+
 // Returns a cell's block, and its place among that block's cells.
 inline fn place_of(layout: Layout, cell: Point) -> (Size, Size) {
   word = layout.bit_of(cell).word
@@ -63,4 +73,17 @@ pub spec fn Labels.at(self, x: Int, y: Int) -> Int {
   word = @layout.word_of(x, y)
   labels = @blocks.get(word / 16) else return no_label
   labels.by_cell.get(y % 32 * 16 + word % 16) else labels.first
+}
+
+// Whether some cells have been given a label, and the others have kept any that they had.
+pub spec fn Labels.has_set(self, before: Labels, cells: [Point], label: Int) -> Bool {
+  @layout == before.layout and every y in 0..@layout.height {
+    every x in 0..@layout.width {
+      if is_listed(cells, x, y) {
+        @at(x, y) == label
+      } else {
+        before.at(x, y) == no_label or @at(x, y) == before.at(x, y)
+      }
+    }
+  }
 }

@@ -4,7 +4,8 @@
 // That one is what's left, and the walk checks, in vectors, that it's all one chamber.
 part proofs/numbering
 
-import ./boards { Bit, Layout }
+import ./boards { Layout }
+import ./floods { Flood, is_flooded }
 import ./labels { Labels, no_label }
 import ./paths { Maze, Steps }
 import ./points { Point, is_listed }
@@ -109,58 +110,20 @@ fn Numbering.flood(edit self, start: Point, area: u32) {
   spec before = old self
   proved require area != no_label
   proved require @is_unreached(start.x, start.y)
-  claim @is_flooded_from(before, start, area, [])
+  claim @is_flooded_from(before, start, area)
 
-  var front = List<Point>(), next = List<Point>()
-  proof paths.leads_on(before.maze(start), start.x, start.y)
-  @enter(start.x, start.y, area, edit front)
-  for _ in 0..@layout.width * @layout.height {
-    invariant @is_flooded_from(before, start, area, front)
+  spec maze = Maze { layout: @layout, floor: @unreached, start }
+  var flood = Flood(@layout, edit @unreached, start)
+  while not flood.front.is_empty() {
+    invariant flood.maze == maze and is_flooded(maze, @unreached, flood.front)
+    invariant @has_labeled(before, area, flood.front)
+    decreases flood.steps_left
 
-    if front.is_empty() { return }
-    next.clear()
-    for done, cell in front {
-      // The flood can still go on from the rest of this front, and from the next.
-      invariant @is_flooded_from(before, start, area, front[done..] + next)
-
-      spec (earlier, waiting) = (self, next)
-      @enter_neighbors(cell, area, edit next)
-      proof flood_goes_on(before, earlier, self, start, area, front, done, waiting, next)
-    }
-
-    swap(edit front, edit next)
+    @labels.set_all(flood.front, area)
+    flood.step(edit @unreached)
   }
 
-  panic("each step but the last reaches a new cell")
-}
-
-inline fn Numbering.enter_neighbors(edit self, cell: Point, area: u32, edit front: List<Point>) {
-  proved require area != no_label
-  claim @has_entered_neighbors(old self, cell, area, old front, front)
-
-  @enter(cell.x, cell.y - 1, area, edit front)
-  @enter(cell.x, cell.y + 1, area, edit front)
-  @enter(cell.x - 1, cell.y, area, edit front)
-  @enter(cell.x + 1, cell.y, area, edit front)
-}
-
-// Numbers a cell and moves it to the front, if it's floor that's yet to be reached.
-inline fn Numbering.enter(edit self, x: Int, y: Int, area: u32, edit front: List<Point>) {
-  spec before = old self
-  claim @is_same_map(before)
-  claim front == if before.is_unreached(x, y) { old front + [Point { x, y }] } else { old front }
-  claim every row in 0..@layout.height {
-    every column in 0..@layout.width {
-      @has_entered(before, column, row, area, column == x and row == y)
-    }
-  }
-
-  cell = Point { x, y }
-  if not @layout.has(@unreached, cell) { return }
-  Bit { word, mask } = @layout.bit_of(cell)
-  @unreached[word] &= ~mask
-  @labels.set(cell, area)
-  front.push(cell)
+  proof chamber_is_flooded(before, self, start, area)
 }
 
 // The claims are written in terms of these definitions.

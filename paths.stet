@@ -257,6 +257,20 @@ pub proof fn ends_are_alike(maze: Maze, other: Maze, x: Int, y: Int, steps: Int)
   }
 }
 
+// A walk is still a walk if there's more floor around it.
+pub proof fn more_floor_leads_there(maze: Maze, other: Maze, x: Int, y: Int) {
+  require other.layout == maze.layout, other.start == maze.start
+  require maze.layout.is_subset(maze.floor, other.floor), maze.is_floor(maze.start.x, maze.start.y)
+  claim if maze.leads_to(x, y) { other.leads_to(x, y) }
+
+  leads_on(other, maze.start.x, maze.start.y)
+  prove every steps: Steps {
+    if maze.is_within(x, y, steps.count) { other.leads_to(x, y) }
+  } by {
+    ends_are_alike(maze, other, x, y, steps.count)
+  }
+}
+
 pub proof fn all_floor_is_joined(maze: Maze, steps: Int) {
   require maze.is_all_within(steps)
   claim every a: Point {

@@ -8,111 +8,52 @@ spec fn Numbering.is_same_map(self, other: Numbering) -> Bool {
     and @largest == other.largest
 }
 
-// What became of a cell, given whether the flood tried to enter it.
-spec fn Numbering.has_entered(
-  self,
-  before: Numbering,
-  x: Int,
-  y: Int,
-  area: Int,
-  is_tried: Bool,
-) -> Bool {
-  if before.is_unreached(x, y) {
-    @is_unreached(x, y) == not is_tried and if is_tried { @number(x, y) == area }
-  } else {
-    not @is_unreached(x, y)
-      and if before.number(x, y) != no_label { @number(x, y) == before.number(x, y) }
-  }
-}
-
-spec fn is_beside(cell: Point, x: Int, y: Int) -> Bool {
-  (x == cell.x and (y == cell.y - 1 or y == cell.y + 1))
-    or (y == cell.y and (x == cell.x - 1 or x == cell.x + 1))
-}
-
-spec fn Numbering.has_entered_neighbors(
-  self,
-  before: Numbering,
-  cell: Point,
-  area: Int,
-  old_front: [Point],
-  front: [Point],
-) -> Bool {
+// Whether the cells that a flood has reached have its number, apart from its front, and those that
+// earlier floods reached have kept theirs.
+spec fn Numbering.has_labeled(self, before: Numbering, area: Int, front: [Point]) -> Bool {
   @is_same_map(before)
-    and (every added in front {
-      is_listed(old_front, added.x, added.y)
-        or (is_beside(cell, added.x, added.y) and before.is_unreached(added.x, added.y))
-    })
+    and (every cell in front { before.is_unreached(cell.x, cell.y) })
     and every y in 0..@layout.height {
       every x in 0..@layout.width {
-        @has_entered(before, x, y, area, is_beside(cell, x, y))
-          and is_listed(front, x, y)
-            == (is_listed(old_front, x, y) or (is_beside(cell, x, y) and before.is_unreached(x, y)))
+        if before.is_unreached(x, y) {
+          @is_unreached(x, y) or is_listed(front, x, y) or @number(x, y) == area
+        } else {
+          not @is_unreached(x, y)
+            and (before.number(x, y) == no_label or @number(x, y) == before.number(x, y))
+        }
       }
     }
 }
 
-spec fn Numbering.is_beside_unreached(self, x: Int, y: Int) -> Bool {
-  @is_unreached(x, y - 1)
-    or @is_unreached(x, y + 1)
-    or @is_unreached(x - 1, y)
-    or @is_unreached(x + 1, y)
-}
-
-// Whether a flood has only numbered cells that start leads to, and can only go on from its front.
-spec fn Numbering.is_flooded_from(
-  self,
-  before: Numbering,
-  start: Point,
-  area: Int,
-  front: [Point],
-) -> Bool {
-  @is_same_map(before)
+// Whether a flood has numbered only cells that start leads to, and can't go on.
+spec fn Numbering.is_flooded_from(self, before: Numbering, start: Point, area: Int) -> Bool {
+  @has_labeled(before, area, [])
     and not @is_unreached(start.x, start.y)
-    and (every cell in front { before.maze(start).leads_to(cell.x, cell.y) })
     and every y in 0..@layout.height {
       every x in 0..@layout.width {
-        is_new = before.is_unreached(x, y) and not @is_unreached(x, y)
-        @has_entered(before, x, y, area, is_new)
-          and if is_new {
-            before.maze(start).leads_to(x, y)
-              and (is_listed(front, x, y) or not @is_beside_unreached(x, y))
-          }
+        if before.is_unreached(x, y) and not @is_unreached(x, y) {
+          before.maze(start).leads_to(x, y) and not @layout.borders(@unreached, x, y)
+        }
       }
     }
 }
 
-proof fn flood_goes_on(
-  before: Numbering,
-  earlier: Numbering,
-  now: Numbering,
-  start: Point,
-  area: Int,
-  front: [Point],
-  done: Int,
-  waiting: [Point],
-  next: [Point],
-) {
-  require area != no_label,
-    0 <= done < front.size,
-    earlier.is_flooded_from(before, start, area, front[done..] + waiting)
-  require now.has_entered_neighbors(earlier, front[done], area, waiting, next)
-  claim now.is_flooded_from(before, start, area, front[done + 1..] + next)
+// The flood only knew of the floor that was still unreached, but a walk there is a walk on the
+// floor.
+proof fn chamber_is_flooded(before: Numbering, now: Numbering, start: Point, area: Int) {
+  spec maze = Maze { layout: before.layout, floor: before.unreached, start }
 
-  (maze, cell) = (before.maze(start), front[done])
-  leads_to_neighbors(earlier, maze, cell)
-  prove every other in next { maze.leads_to(other.x, other.y) }
-}
+  require before.is_unreached(start.x, start.y)
+  require now.has_labeled(before, area, []), is_flooded(maze, now.unreached, [])
 
-// This is apart from flood_goes_on, where the search for it would be long.
-proof fn leads_to_neighbors(numbering: Numbering, maze: Maze, cell: Point) {
-  require maze == numbering.maze(maze.start), maze.leads_to(cell.x, cell.y)
-  claim every y in 0..maze.layout.height {
+  claim now.is_flooded_from(before, start, area)
+
+  prove every y in 0..maze.layout.height {
     every x in 0..maze.layout.width {
-      if is_beside(cell, x, y) and numbering.is_unreached(x, y) { maze.leads_to(x, y) }
+      if maze.leads_to(x, y) { before.maze(start).leads_to(x, y) }
     }
   } by {
-    paths.leads_on(maze, x, y)
+    paths.more_floor_leads_there(maze, before.maze(start), x, y)
   }
 }
 
@@ -144,7 +85,7 @@ spec fn Numbering.neighbors_agree(self) -> Bool {
 proof fn area_is_numbered(before: Numbering, now: Numbering, starts: [Point], area: Int) {
   require 0 <= area < starts.size, area != before.largest, area != no_label
   require before.has_numbered(starts, area)
-  require now.is_flooded_from(before, starts[area], area, [])
+  require now.is_flooded_from(before, starts[area], area)
   claim now.has_numbered(starts, area + 1)
 }
 
