@@ -59,18 +59,31 @@ inline fn enter_all_beside(
   for done, cell in front {
     invariant has_stepped(layout, old unreached, front[..done], unreached, next)
 
-    enter(layout, cell.x, cell.y - 1, edit unreached, edit next)
-    enter(layout, cell.x, cell.y + 1, edit unreached, edit next)
-    enter(layout, cell.x - 1, cell.y, edit unreached, edit next)
-    enter(layout, cell.x + 1, cell.y, edit unreached, edit next)
+    spec (earlier, waiting) = (unreached, next)
+    enter_neighbors(layout, cell, edit unreached, edit next)
+    proof step_goes_on(layout, old unreached, front, done, earlier, waiting, unreached, next)
   }
+}
+
+inline fn enter_neighbors(
+  layout: Layout,
+  cell: Point,
+  edit unreached: [u32],
+  edit next: List<Point>,
+) {
+  claim has_entered_neighbors(layout, cell, old unreached, old next, unreached, next)
+
+  enter(layout, cell.x, cell.y - 1, edit unreached, edit next)
+  enter(layout, cell.x, cell.y + 1, edit unreached, edit next)
+  enter(layout, cell.x - 1, cell.y, edit unreached, edit next)
+  enter(layout, cell.x + 1, cell.y, edit unreached, edit next)
 }
 
 // Moves a cell to the front, if it's yet to be reached.
 inline fn enter(layout: Layout, x: Int, y: Int, edit unreached: [u32], edit front: List<Point>) {
   spec before = old unreached
   claim front == if layout.holds(before, x, y) { old front + [Point { x, y }] } else { old front }
-  claim every word in 0..before.size { unreached[word] & ~before[word] == 0 }
+  claim has_no_new_bits(before, unreached)
   claim every row in 0..layout.height {
     every column in 0..layout.width {
       layout.holds(unreached, column, row)
@@ -108,12 +121,16 @@ pub spec fn is_flooded(maze: Maze, unreached: [u32], front: [Point]) -> Bool {
 
 // Whether the front's cells, and no others, have been taken off a board.
 pub spec fn has_moved(layout: Layout, before: [u32], after: [u32], front: [Point]) -> Bool {
-  after.size == before.size
-    and (every word in 0..before.size { after[word] & ~before[word] == 0 })
+  has_no_new_bits(before, after)
     and (every cell in front { layout.holds(before, cell.x, cell.y) })
     and every y in 0..layout.height {
       every x in 0..layout.width {
         layout.holds(after, x, y) == (layout.holds(before, x, y) and not is_listed(front, x, y))
       }
     }
+}
+
+// This covers a board's spare cells too, which are beyond the map.
+spec fn has_no_new_bits(before: [u32], after: [u32]) -> Bool {
+  after.size == before.size and every word in 0..before.size { after[word] & ~before[word] == 0 }
 }

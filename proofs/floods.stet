@@ -16,6 +16,42 @@ spec fn has_stepped(
   }
 }
 
+spec fn has_entered_neighbors(
+  layout: Layout,
+  cell: Point,
+  before: [u32],
+  waiting: [Point],
+  after: [u32],
+  next: [Point],
+) -> Bool {
+  has_no_new_bits(before, after)
+    and (every added in next {
+      is_listed(waiting, added.x, added.y) or layout.holds(before, added.x, added.y)
+    })
+    and every y in 0..layout.height {
+      every x in 0..layout.width {
+        is_entered = is_beside_any([cell], x, y) and layout.holds(before, x, y)
+        layout.holds(after, x, y) == (layout.holds(before, x, y) and not is_entered)
+          and is_listed(next, x, y) == (is_listed(waiting, x, y) or is_entered)
+      }
+    }
+}
+
+proof fn step_goes_on(
+  layout: Layout,
+  before: [u32],
+  front: [Point],
+  done: Int,
+  earlier: [u32],
+  waiting: [Point],
+  after: [u32],
+  next: [Point],
+) {
+  require 0 <= done < front.size, has_stepped(layout, before, front[..done], earlier, waiting)
+  require has_entered_neighbors(layout, front[done], earlier, waiting, after, next)
+  claim has_stepped(layout, before, front[..done + 1], after, next)
+}
+
 proof fn flood_goes_on(maze: Maze, before: [u32], front: [Point], after: [u32], next: [Point]) {
   require is_flooded(maze, before, front), has_stepped(maze.layout, before, front, after, next)
   claim is_flooded(maze, after, next)
