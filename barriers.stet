@@ -69,7 +69,6 @@ fn beyond_reach(layout: Layout, open: [u32], start: Point) -> List<u32> {
   var unreached = copy open
   var flood = Flood(layout, edit unreached, start)
   while not flood.front.is_empty() {
-    invariant flood.maze == maze and is_flooded(maze, unreached, flood.front)
     decreases flood.steps_left
 
     flood.step(edit unreached)

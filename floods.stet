@@ -59,9 +59,7 @@ inline fn enter_all_beside(
   for done, cell in front {
     invariant has_stepped(layout, old unreached, front[..done], unreached, next)
 
-    spec (earlier, waiting) = (unreached, next)
     enter_neighbors(layout, cell, edit unreached, edit next)
-    proof step_goes_on(layout, old unreached, front, done, earlier, waiting, unreached, next)
   }
 }
 

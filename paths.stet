@@ -263,7 +263,6 @@ pub proof fn more_floor_leads_there(maze: Maze, other: Maze, x: Int, y: Int) {
   require maze.layout.is_subset(maze.floor, other.floor), maze.is_floor(maze.start.x, maze.start.y)
   claim if maze.leads_to(x, y) { other.leads_to(x, y) }
 
-  leads_on(other, maze.start.x, maze.start.y)
   prove every steps: Steps {
     if maze.is_within(x, y, steps.count) { other.leads_to(x, y) }
   } by {

@@ -37,21 +37,6 @@ spec fn has_entered_neighbors(
     }
 }
 
-proof fn step_goes_on(
-  layout: Layout,
-  before: [u32],
-  front: [Point],
-  done: Int,
-  earlier: [u32],
-  waiting: [Point],
-  after: [u32],
-  next: [Point],
-) {
-  require 0 <= done < front.size, has_stepped(layout, before, front[..done], earlier, waiting)
-  require has_entered_neighbors(layout, front[done], earlier, waiting, after, next)
-  claim has_stepped(layout, before, front[..done + 1], after, next)
-}
-
 proof fn flood_goes_on(maze: Maze, before: [u32], front: [Point], after: [u32], next: [Point]) {
   require is_flooded(maze, before, front), has_stepped(maze.layout, before, front, after, next)
   claim is_flooded(maze, after, next)

@@ -48,6 +48,8 @@ proof fn chamber_is_flooded(before: Numbering, now: Numbering, start: Point, are
 
   claim now.is_flooded_from(before, start, area)
 
+  // This step is apart, since the search for it would be long here.
+  unreached_is_floor(before)
   prove every y in 0..maze.layout.height {
     every x in 0..maze.layout.width {
       if maze.leads_to(x, y) { before.maze(start).leads_to(x, y) }
@@ -55,6 +57,10 @@ proof fn chamber_is_flooded(before: Numbering, now: Numbering, start: Point, are
   } by {
     paths.more_floor_leads_there(maze, before.maze(start), x, y)
   }
+}
+
+proof fn unreached_is_floor(numbering: Numbering) {
+  claim numbering.layout.is_subset(numbering.unreached, numbering.floor)
 }
 
 // Whether the areas before end have been flooded, each from its start, apart from the largest.
