@@ -7,9 +7,9 @@ import ./walk
 
 pub data Ends { entrance: Point, exit: Point, distance: Size }
 
-// The floor has to be one chamber, and the entrance goes on the given cell, or else on the part of
-// the floor that's largest_area. The exit is the longest walk from the entrance, and the first in
-// reading order if there's a tie.
+// The floor has to be one chamber, and the entrance goes on the given cell, or else on a cell of
+// largest_area. The exit is the longest walk from the entrance, and the first in reading order if
+// there's a tie.
 pub fn place(
   layout: Layout,
   floor: [u32],
