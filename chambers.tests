@@ -1,5 +1,7 @@
-// Returns each chamber's first cell and its size.
+// Returns each chamber's first cell and its size. The drawing is a rectangle.
 fn chambers_in(drawing: Str) -> List<(Point, Int)> {
+  require drawing.lines().all(line => line.size == drawing.lines()[0].size)
+
   lines = drawing.lines()
   layout = Layout { width: lines[0].size, height: lines.size }
   var floor = List<Point>()
