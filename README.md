@@ -206,7 +206,7 @@ Cells are bits, which the rules and the searches move in vectors. A map of over 
 
 Making a cave usually takes 1.5 to 2.5 bytes a cell. The finished cave takes a bit a cell, or 3.5 with doors, and is quickest to read a row at a time. More steps, an entrance or `fill_sealed` make little difference to the time, and a few hundred small rooms with doors about double it.
 
-Unusual designs cost much more. Noise that no rule has smoothed, or a rule that leaves specks of floor, can take 30 bytes a cell or more. So can a map that's only a few cells high or wide. At 4096 × 4096, thousands of walled lanes or millions of parts or areas can take 20 s, and the areas 3 GB.
+Unusual designs cost much more. Noise that no rule has smoothed, or a rule that leaves specks of floor, can take 30 bytes a cell or more. So can a map that's only a few cells high or wide. At 4096 × 4096, thousands of walled lanes or millions of parts or areas can take 20 s or 3 GB.
 
 To time your own machine, run `stet build test/large_maps.stet -o tmp/bench && tmp/bench 1024`, or build bench/levels.stet for a whole game's levels.
 
